@@ -1,0 +1,115 @@
+// A review form as its designer writes it, and what makes one usable.
+import json { Json }
+
+// How a review says that an item doesn't apply.
+pub const not_applicable = "n/a"
+
+pub type Name = Text where 1 <= it.size <= 40
+pub type Title = Text where 1 <= it.size <= 200
+pub type Question = Text where 1 <= it.size <= 500
+pub type Percent = Int where 0 <= it <= 100
+pub type Weight = Int where 0 <= it <= 1_000
+pub type BonusPoints = Int where 0 <= it <= 100
+
+pub data Design {
+  title: Title,
+  scales: List<Scale> where 1 <= it.size <= 50,
+  sections: List<Section> where 1 <= it.size <= 30,
+}
+
+pub Design is Json
+
+// The levels go from worst to best.
+pub data Scale { id: Name, levels: List<Level> where 2 <= it.size <= 21 }
+
+// `credit` is how much of an item's weight or bonus this answer earns.
+pub data Level { name: Name, credit: Percent }
+
+pub data Section {
+  title: Title,
+  weight: Weight where it > 0,
+  items: List<Item> where 1 <= it.size <= 50,
+}
+
+pub data Item {
+  id: Name,
+  text: Question,
+  scale: Name,
+  weight: Weight = 0,
+  bonus: BonusPoints = 0,
+  may_not_apply: Bool = false,
+  critical: Bool = false,
+  passes_at: Name? = none,  // The lowest level that passes a critical item. None means the best.
+}
+
+// What's wrong with a request, and the path of the field that's at fault.
+pub data Flaw { field: Text, reason: Literal }
+
+pub fn Scale.find_level(self, name: Str) -> Int? { @levels.find_where(level => level.name == name) }
+
+// Fails with the first flaw that the types above can't rule out.
+pub fn Design.check(self) {
+  var scale_ids = Set<Text>(), item_ids = Set<Text>()
+  for at, scale in @scales {
+    demand(not scale_ids.has(scale.id), "scales[{at}].id", "is already another scale's id")
+    scale_ids.add(scale.id)
+    scale.check("scales[{at}]")
+  }
+
+  for at, section in @sections {
+    for position, item in section.items {
+      path = "sections[{at}].items[{position}]"
+      demand(not item_ids.has(item.id), "{path}.id", "is already another item's id")
+      item_ids.add(item.id)
+      scale = @scales.first_where(each => each.id == item.scale)
+        else fail Flaw { field: "{path}.scale", reason: "isn't one of the form's scales" }
+      item.check(scale, path)
+    }
+
+    has_weight = section.items.any(item => item.weight > 0)
+    demand(has_weight, "sections[{at}].items", "must include one that has a weight")
+  }
+}
+
+// If the worst level earned something, or the best didn't earn everything, an item that doesn't
+// apply could cost more than a miss, or less than a perfect answer.
+fn Scale.check(self, path: Str) {
+  for at, level in @levels {
+    field = "{path}.levels[{at}]"
+    demand(level.name != not_applicable, "{field}.name", "is kept for items that don't apply")
+    demand(@find_level(level.name) == at, "{field}.name", "is already another level's name")
+    if at == 0 {
+      demand(level.credit == 0, "{field}.credit", "must be 0, since the first level is the worst")
+    } else {
+      is_rising = level.credit >= @levels[at - 1].credit
+      demand(is_rising, "{field}.credit", "can't be less than the level before it")
+    }
+
+    if at == @levels.size - 1 {
+      demand(level.credit == 100, "{field}.credit", "must be 100, since the last level is the best")
+    }
+  }
+}
+
+fn Item.check(self, scale: Scale, path: Str) {
+  if @bonus > 0 {
+    demand(@weight == 0, "{path}.weight", "can't be given to a bonus item")
+    demand(not @critical, "{path}.critical", "can't be true of a bonus item")
+  } else {
+    demand(
+      @weight > 0 or @critical,
+      "{path}.weight",
+      "is needed, except by a bonus or critical item",
+    )
+  }
+
+  if @passes_at is some(name) {
+    demand(@critical, "{path}.passes_at", "is only for a critical item")
+    can_fail = scale.find_level(name) is some(at) and at > 0
+    demand(can_fail, "{path}.passes_at", "must be a level of the item's scale, above the worst")
+  }
+}
+
+fn demand(holds: Bool, field: Str, reason: Literal) {
+  if not holds { fail Flaw { field, reason } }
+}

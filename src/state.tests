@@ -1,0 +1,32 @@
+// These tests break each rule in `State.rules` on purpose. The routes never do, so nothing else
+// would notice if a rule were weakened or removed.
+import ./access { Role }
+import ./samples { support_design }
+
+// Returns whether the rules let this person make this edit to a State that has one form.
+fn is_allowed(user_id: Str, role: Role, make_edit: fn(edit State)) -> Bool {
+  var before = State {}
+  add_version(edit before, 1)
+  var after = copy before, tx = saved_state.fake_tx(user_id, Moment.epoch(), rank(role))
+  make_edit(edit after)
+  saved_state.run_rules(before, after, edit tx)
+  tx.broken_rule is none
+}
+
+fn add_version(edit state: State, number: Int) {
+  version = Version { design: support_design(), adopted_by: "lee", adopted_at: Moment.epoch() }
+  state.versions.insert(("form", number), version)
+}
+
+test "an adopted version never changes" {
+  expect not is_allowed("lee", :manager, state => state.versions.remove(("form", 1)))
+  expect not is_allowed("lee", :manager, state => {
+    _ = state.versions.update(("form", 1), version => { version.design.title = "Other" })
+  })
+}
+
+test "only a lead adopts a version, and it's the form's next" {
+  expect is_allowed("lee", :lead, state => add_version(edit state, 2))
+  expect not is_allowed("lee", :lead, state => add_version(edit state, 3))
+  expect not is_allowed("ann", :agent, state => add_version(edit state, 2))
+}
