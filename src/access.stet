@@ -1,5 +1,6 @@
 // Who may do what.
 import server/http
+import server/verbs
 
 // Each role can do all that the ones before it can.
 pub type Role = agent | lead | manager
@@ -13,3 +14,11 @@ pub table rank(role: Role) -> Int {
 
 // A shift lead or a manager.
 pub type Lead = http.Staff<Text>
+
+pub type Manager = verbs.HasRole<Text, 2>
+
+expect rank(:manager) == 2
+
+pub fn role_of(stored_rank: Int) -> Role {
+  Role.all.first_where(role => rank(role) == stored_rank) else panic("only a Role's rank is stored")
+}

@@ -1,4 +1,6 @@
 // These tests run the real server on a simulated network, disk and clock.
+import json
+import tasks
 import server/scenarios { TestClient, anonymous, as_user, kill, start }
 import ./samples { support_form, support_form_with }
 
@@ -9,6 +11,81 @@ fn with_server(scenario: fn()) { scenarios.run(main, settings: first_manager, sc
 fn log_in(name: Str) -> TestClient {
   as_user(name)
     .with_login(anonymous().post("/login", "name={name}&password={name}+password", :form))
+}
+
+data Person { id: Text, client: TestClient }
+
+fn join(code: Str, password: Str) -> Int {
+  anonymous()
+    .post("/join", json.object().put("code", code).put("password", password).finish())
+    .status()
+}
+
+fn hire(manager: TestClient, name: Str, role: Str = "agent") -> Person {
+  invitation = manager.post("/people", json.object().put("name", name).finish())
+  id = invitation.text_at("id")
+  expect join(invitation.text_at("code"), "{name} password") == 204
+  expect manager.patch("/people/{id}", json.object().put("role", role).finish()).status() == 200
+  Person { id, client: log_in(name) }
+}
+
+test "an invitation works once, and only a manager gives one" with scenarios {
+  with_server(() => {
+    mia = log_in("mia")
+    code = mia.post("/people", `{"name":"ann"}`).text_at("code")
+    expect join("a guess", "ann password") == 403
+    expect join(code, "ann password") == 204
+    expect join(code, "thief password") == 403
+    expect mia.post("/people", `{"name":"ann"}`).status() == 409
+    expect log_in("ann").get("/people").status() == 403
+
+    lee = hire(mia, "lee", "lead").client
+    expect lee.get("/people").int_at("people.size") == 3
+    expect lee.post("/people", `{"name":"bo"}`).status() == 403
+    expect lee.post("/logout", "").status() == 204 and lee.get("/people").status() == 401
+  })
+}
+
+test "a role is given after joining, and ends at once" with scenarios {
+  with_server(() => {
+    mia = log_in("mia")
+    invited = mia.post("/people", `{"name":"ann"}`).text_at("id")
+    expect mia.patch("/people/{invited}", `{"role":"lead"}`).text_at("error") == "not_joined"
+
+    lee = hire(mia, "lee", "lead")
+    expect lee.client.post("/forms", support_form).status() == 201
+    expect mia.patch("/people/{lee.id}", `{"role":"agent"}`).text_at("role") == "agent"
+    expect lee.client.post("/forms", support_form).status() == 403
+    expect mia.patch("/people/{lee.id}", `{"disabled":true}`).status() == 200
+    expect lee.client.post("/forms", support_form).status() == 401
+    expect mia.patch("/people/{lee.id}", `{"disabled":false,"role":"lead"}`).status() == 200
+    expect log_in("lee").post("/forms", support_form).status() == 201
+  })
+}
+
+test "a second invitation replaces a forgotten password, and ends the role" with scenarios {
+  with_server(() => {
+    mia = log_in("mia")
+    lee = hire(mia, "lee", "lead")
+    lost_code = mia.post("/people/{lee.id}/invitation", "").text_at("code")
+    code = mia.post("/people/{lee.id}/invitation", "").text_at("code")
+    expect lee.client.get("/people").status() == 401
+    expect join(lost_code, "lee password") == 403 and join(code, "lee password") == 204
+    expect log_in("lee").get("/people").status() == 403
+  })
+}
+
+test "there's always a manager, even if two demote each other at once" with scenarios {
+  with_server(() => {
+    mia = log_in("mia")
+    pair = [hire(mia, "max", "manager"), hire(mia, "moe", "manager")]
+    expect pair[0].client.patch("/people/{pair[0].id}", `{"role":"lead"}`).status() == 403
+    statuses = simulate(only: [], () => tasks.map_index(2, i => {
+      pair[i].client.patch("/people/{pair[1 - i].id}", `{"role":"agent"}`).status()
+    }))
+
+    expect statuses.sorted() == [200, 403]
+  })
 }
 
 test "a manager defines a form, and a stranger can't" with scenarios {

@@ -1,15 +1,126 @@
-// Accounts and their roles.
-import server/http { Anyone, NoLimit, Request, Response }
-import server/members
+// Accounts and their roles. Nobody joins uninvited: a manager invites them and hands them a code,
+// with which they choose a password.
+import error
+import json { Json }
+import client/new_token { NewToken }
+import server/account
+import server/auth
+import server/http { Anyone, Created, NoLimit, Reply, Request, Response, SignedIn }
+import server/members { Member }
+import server/password_reset
+import server/saved_state { Draft, Tx }
 import server/verbs { Verbs }
+import ./access { Lead, Manager, Role, rank }
+import ./paging { Paging }
 import ./state { database }
 
 pub fn add_routes(edit router: http.Router<Text>) {
-  // This hashes a password, so it gets a longer time limit.
-  router.with(members.slow, group => group.write("POST /login", log_in))
+  // These hash a password, so they get a longer time limit.
+  router.with(members.slow, group => {
+    group.write("POST /join", join)
+    group.write("POST /login", log_in)
+  })
+
+  router.write("POST /logout", log_out)
+  router.read("GET /people", list)
+  router.write("POST /people", invite)
+  router.write("POST /people/:id/invitation", invite_again)
+  router.write("PATCH /people/:id", change)
 }
 
-// server/members limits this itself.
+data Person is Json { id: Text, name: Text, role: Role, invited: Bool, disabled: Bool }
+
+fn person(member: Member) -> Person {
+  Member { id, name, role, invited, disabled, .. } = member
+  Person { id, name, role: access.role_of(role), invited, disabled }
+}
+
+data Joining is Json { code: Text, password: account.Password }
+
+// server/members limits this and `log_in` itself.
+fn join(_: Anyone<NoLimit>, request: Request, joining: Joining) -> Response {
+  password_reset.finish(
+    request,
+    joining.code,
+    joining.password,
+    database,
+    (_, _) => http.empty(204),
+  )
+}
+
 fn log_in(_: Anyone<NoLimit>, request: Request) -> Response {
   members.log_in_by_name(request, database)
+}
+
+fn log_out(caller: SignedIn<Text>, request: Request) -> Response {
+  members.log_out(request, caller, database)
+}
+
+data People is Json { people: List<Person>, next: Text? }
+
+fn list(_: Lead, paging: Paging) -> People {
+  page = database.members().list(paging.from, paging.limit)
+  People { people: page.items.map(person), next: page.next }
+}
+
+data Invitee is Json { name: Text }
+data Invitation is Json { id: Text, name: Text }
+
+fn invite(manager: Manager, request: Request, invitee: Invitee) -> Response {
+  code = auth.new_token()
+  database
+    .write(request, manager.caller, (_, tx) => add_invitation(edit tx, invitee.name, code))
+    .with_token("code", code)
+}
+
+// For a forgotten password or a lost code. Whoever has the code gets the account, so it goes back
+// to being an agent's until a manager knows that the right person has joined.
+fn invite_again(manager: Manager, request: Request, id: Str) -> Response {
+  code = auth.new_token()
+  response = database.write(request, manager.caller, (_, tx) => {
+    member = someone_else(tx, id)
+    members.set_role(edit tx, id, rank(:agent), members.allowed_by_app(), database)
+    members.set_password(edit tx, id, members.no_password(), members.allowed_by_app(), database)
+    add_invitation(edit tx, member.name, code)
+  })
+
+  response.with_token("code", code)
+}
+
+fn add_invitation(edit tx: Tx, name: Str, code: NewToken) -> Response {
+  member = password_reset.invite_by_hand(edit tx, name, code, members.allowed_by_app(), database)
+  Created(Invitation { id: member.id, name: member.name }).respond()
+}
+
+data Changes is Json { role: Role?, disabled: Bool? }
+
+fn change(manager: Manager, request: Request, id: Str, changes: Changes) -> Response {
+  database.write(request, manager.caller, (_, tx) => {
+    member = someone_else(tx, id)
+    if changes.role is some(role) {
+      // Otherwise a manager who is leaving could keep a code that lets them back in.
+      if member.invited and role is not :agent {
+        fail error.conflict("They have to join before they're promoted.", code: "not_joined")
+      }
+
+      members.set_role(edit tx, id, rank(role), members.allowed_by_app(), database)
+    }
+
+    match changes.disabled {
+      some(true) => members.disable(edit tx, id, members.allowed_by_app(), database)
+      some(false) => members.enable(edit tx, id, members.allowed_by_app(), database)
+      none => {}
+    }
+
+    http.json_of(200, person(error.found(tx.members.get(id))))
+  })
+}
+
+// Managers can't change their own accounts, so there's always one left.
+fn someone_else(tx: Tx, id: Str) -> Member {
+  if id == tx.user_id {
+    fail error.forbidden("Ask another manager.", code: "own_account")
+  }
+
+  error.found(tx.members.get(id))
 }
