@@ -20,10 +20,10 @@ pub data Design {
 pub Design is Json
 
 // The levels go from worst to best.
-pub data Scale { id: Name, levels: List<Level> where 2 <= it.size <= 21 }
+pub data Scale { id: Name, levels: List<ScaleLevel> where 2 <= it.size <= 21 }
 
 // `credit` is how much of an item's weight or bonus this answer earns.
-pub data Level { name: Name, credit: Percent }
+pub data ScaleLevel { name: Name, credit: Percent }
 
 pub data Section {
   title: Title,
@@ -39,13 +39,19 @@ pub data Item {
   bonus: BonusPoints = 0,
   may_not_apply: Bool = false,
   critical: Bool = false,
-  passes_at: Name? = none,  // The lowest level that passes a critical item. None means the best.
+  // The lowest level that passes a critical item. By default, that's the first with full credit.
+  passes_at: Name? = none,
 }
 
 // What's wrong with a request, and the path of the field that's at fault.
 pub data Flaw { field: Text, reason: Literal }
 
 pub fn Scale.find_level(self, name: Str) -> Int? { @levels.find_where(level => level.name == name) }
+
+pub fn Design.scale_of(self, item: Item) -> read Scale {
+  @scales.first_where(scale => scale.id == item.scale)
+    else panic("a checked design has its items' scales")
+}
 
 // Fails with the first flaw that the types above can't rule out.
 pub fn Design.check(self) {

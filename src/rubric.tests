@@ -1,0 +1,75 @@
+import ./model { Call }
+import ./samples { support_design }
+
+// Reads one level for each item, section by section, as in "11 2-0". A dash doesn't apply.
+fn answers_in(levels: Str) -> Answers {
+  levels.words().map(word => word.bytes.map(byte => {
+    if byte == '-' { Answer.not_applicable } else { Answer.level(Int(byte - '0')) }
+  }))
+}
+
+// The items are greeting and identity, and then solution, hold and extra.
+fn sample_score(levels: Str) -> Int { Rubric(support_design()).sheet(answers_in(levels)).score() }
+
+test "a miss costs its share of its section" {
+  expect sample_score("11 210") == 100_00
+  expect sample_score("01 210") == 86_67
+  expect sample_score("11 110") == 77_50
+  expect sample_score("11 200") == 85_00
+}
+
+test "an item that doesn't apply passes its weight to the others in its section" {
+  expect sample_score("11 2-0") == 100_00
+  expect sample_score("11 1-0") == 70_00
+  expect sample_score("01 2-0") == 86_67
+}
+
+test "a section that doesn't apply passes its weight to the other sections" {
+  expect sample_score("01 --0") == 66_67
+  expect not Rubric(support_design()).sheet(answers_in("-- --1")).applies()
+}
+
+test "a missed critical item costs its whole section, and no other" {
+  expect sample_score("10 210") == 60_00
+  expect sample_score("00 211") == 65_00
+}
+
+test "a bonus goes on top, unless its section fails" {
+  expect sample_score("11 211") == 105_00
+  expect sample_score("11 21-") == 100_00
+
+  var design = support_design()
+  design.sections[1].items[0].critical = true
+  expect Rubric(design).sheet(answers_in("11 111")).score() == 40_00
+  design.sections[1].items[0].passes_at = "fair"
+  expect Rubric(design).sheet(answers_in("11 111")).score() == 82_50
+}
+
+test "a tie rounds up, even if it's made of thirds" {
+  var design = support_design()
+  design.sections[0].weight = 3
+  design.sections[1].weight = 29
+  expect Rubric(design).sheet(answers_in("01 210")).score() == 96_88  // 96.875
+}
+
+fn score_of(call: Call) -> Int { Rubric(call.design()).sheet(call.answers()).score() }
+
+test "a score is the model's, to the nearest hundredth" (call: Call) {
+  expect (F64(score_of(call)) - 100.0 * call.exact_score()).abs() <= 0.500_002
+}
+
+test "each better answer scores no less, and n/a is between the worst and the best" (call: Call) {
+  for at, section in call.sections {
+    for position in 0..section.items.size {
+      var changed = copy call, scores = List<Int>()
+      changed.sections[at].items[position].applies = true
+      for level in 0..4 {
+        changed.sections[at].items[position].level = level
+        scores.push(score_of(changed))
+      }
+
+      changed.sections[at].items[position].applies = false
+      expect scores.is_sorted() and scores[0] <= score_of(changed) <= scores[3]
+    }
+  }
+}

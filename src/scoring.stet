@@ -1,0 +1,66 @@
+// The arithmetic of a score. A call starts at 100 points, loses what its misses cost and gains its
+// bonuses. It's all in whole numbers, and a score is in hundredths of a point.
+import ./design { Weight }
+
+pub const full_score = 10_000
+
+// A section's loss is counted in this many parts, so that the only rounding that shows is the last.
+const whole_section = 10_000_000_000
+
+// An item's weight times a percentage.
+pub type Amount = Int where 0 <= it <= 100_000
+
+pub type Hundredths = Int where 0 <= it <= full_score
+
+// What one answer does. An item that doesn't apply has the defaults: its weight is neither earned
+// nor lost, which leaves the others to share its section.
+pub data Mark {
+  earned: Amount = 0,
+  lost: Amount = 0,
+  bonus: Hundredths = 0,
+  fails_section: Bool = false,
+}
+
+pub data MarkedSection { weight: Weight where it > 0, marks: List<Mark> where it.size <= 50 }
+
+pub data Sheet { sections: List<MarkedSection> where it.size <= 30 }
+
+pub fn Sheet.score(self) -> Int {
+  full_score - points_lost(@lost(), @at_stake()) + @sections.sum(section => section.bonus())
+}
+
+// Whether the call was graded on anything. If it wasn't, its score means nothing.
+pub fn Sheet.applies(self) -> Bool { @sections.any(section => section.applies()) }
+
+fn Sheet.lost(self) -> Int { @sections.sum(section => section.weight * section.loss()) }
+
+// A section that doesn't apply is left out, so the others share its weight.
+fn Sheet.at_stake(self) -> Int {
+  @sections.sum(section => if section.applies() { section.weight * whole_section } else { 0 })
+}
+
+// Rounds to the nearest hundredth. A tie goes to the agent.
+fn points_lost(lost: Int, at_stake: Int) -> Int {
+  if at_stake == 0 { 0 } else { (2 * full_score * lost + at_stake - 1) / (2 * at_stake) }
+}
+
+fn MarkedSection.earned(self) -> Int { @marks.sum(mark => mark.earned) }
+
+fn MarkedSection.lost(self) -> Int { @marks.sum(mark => mark.lost) }
+
+pub fn MarkedSection.is_failed(self) -> Bool { @marks.any(mark => mark.fails_section) }
+
+pub fn MarkedSection.applies(self) -> Bool { @is_failed() or @earned() + @lost() > 0 }
+
+// How much of `whole_section` is lost.
+fn MarkedSection.loss(self) -> Int {
+  if @is_failed() { whole_section } else { share_of_section(@lost(), @earned() + @lost()) }
+}
+
+fn share_of_section(amount: Int, total: Int) -> Int {
+  if total == 0 { 0 } else { whole_section * amount / total }
+}
+
+fn MarkedSection.bonus(self) -> Int {
+  if @is_failed() { 0 } else { @marks.sum(mark => mark.bonus) }
+}
