@@ -85,3 +85,16 @@ pub fn Call.exact_score(self) -> F64 {
 
   score
 }
+
+// A miss costs the part of its weight that it didn't earn. What's left of a failed section is shared
+// equally among the critical items that failed it.
+pub fn Call.exact_cost(self, section: CallSection, item: CallItem) -> F64 {
+  var fraction = section.fraction(item) * (1.0 - item.credit())
+  if item.is_fatal() {
+    var left = 1.0
+    for each in section.items { left -= section.fraction(each) * (1.0 - each.credit()) }
+    fraction += left / F64(section.items.count(each => each.is_fatal()))
+  }
+
+  @worth(section) * fraction
+}

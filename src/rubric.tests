@@ -73,3 +73,39 @@ test "each better answer scores no less, and n/a is between the worst and the be
     }
   }
 }
+
+fn sample_deductions(levels: Str) -> List<Int> {
+  card = Rubric(support_design()).sheet(answers_in(levels)).scorecard()
+  card.sections.flat_map(section => section.lines.map(line => Int(line.deduction)))
+}
+
+test "each miss has its own cost, and a critical one also has the rest of its section" {
+  expect sample_deductions("01 101") == [13_33, 0, 22_50, 15_00, 0]
+  expect sample_deductions("11 1-0") == [0, 0, 30_00, 0, 0]
+  expect sample_deductions("10 210") == [0, 40_00, 0, 0, 0]
+  expect sample_deductions("00 210") == [13_33, 26_67, 0, 0, 0]
+}
+
+test "thirds are rounded so that they add up" {
+  var design = support_design()
+  design.sections.truncate(1)
+  design.sections[0].items = List.filled(3, design.sections[0].items[0])
+  card = Rubric(design).sheet(answers_in("000")).scorecard()
+  expect card.score == 0
+  expect card.sections[0].lines.map(line => line.deduction) == [33_33, 33_34, 33_33]
+}
+
+test "each deduction is within a hundredth of the model's, and they add up" (call: Call) {
+  card = Rubric(call.design()).sheet(call.answers()).scorecard()
+  var total = 100_00
+  for at, section in call.sections {
+    for position, item in section.items {
+      line = card.sections[at].lines[position]
+      expect (F64(line.deduction) - 100.0 * call.exact_cost(section, item)).abs() <= 1.000_01
+      if not item.applies { expect line.deduction == 0 and not line.is_miss }
+      total += line.bonus - line.deduction
+    }
+  }
+
+  expect total == card.score and card.score == score_of(call)
+}

@@ -2,6 +2,8 @@
 // bonuses. It's all in whole numbers, and a score is in hundredths of a point.
 import ./design { Weight }
 
+part scorecard
+
 pub const full_score = 10_000
 
 // A section's loss is counted in this many parts, so that the only rounding that shows is the last.
@@ -20,6 +22,8 @@ pub data Mark {
   bonus: Hundredths = 0,
   fails_section: Bool = false,
 }
+
+pub fn Mark.is_miss(self) -> Bool { @lost > 0 or @fails_section }
 
 pub data MarkedSection { weight: Weight where it > 0, marks: List<Mark> where it.size <= 50 }
 
