@@ -25,7 +25,11 @@ pub fn Call.design(self) -> Design {
   levels = List.filled_by(4, at => ScaleLevel { name: "{at}", credit: credits[at] })
   sections = List.filled_by(@sections.size, at => {
     CallSection { weight, items } = @sections[at]
-    Section { title: "s", weight, items: List.filled_by(items.size, i => items[i].item("{at}.{i}")) }
+    Section {
+      title: "s",
+      weight,
+      items: List.filled_by(items.size, i => items[i].item("{at}.{i}")),
+    }
   })
 
   Design { title: "t", scales: [Scale { id: "s", levels }], sections }
@@ -60,14 +64,16 @@ fn CallSection.counts(self) -> Bool { @items.any(item => item.is_weighed() or it
 // The points out of 100 that a section is worth on this call.
 fn Call.worth(self, section: CallSection) -> F64 {
   if not section.counts() { return 0.0 }
-  100.0 * F64(section.weight) / F64(@sections.filter(each => each.counts()).sum(each => each.weight))
+  100.0 * F64(section.weight)
+    / F64(@sections.filter(each => each.counts()).sum(each => each.weight))
 }
 
 // An item's own weight, and its share of the weight of those that don't apply, as a fraction of its
 // section.
 fn CallSection.fraction(self, item: CallItem) -> F64 {
   if not item.is_weighed() { return 0.0 }
-  all_weight = F64(@items.filter(each => each.kind is :weighted | :critical).sum(each => each.weight))
+  all_weight =
+    F64(@items.filter(each => each.kind is :weighted | :critical).sum(each => each.weight))
   kept_weight = F64(@items.filter(each => each.is_weighed()).sum(each => each.weight))
   passed_on = (all_weight - kept_weight) * F64(item.weight) / kept_weight
   (F64(item.weight) + passed_on) / all_weight
@@ -86,8 +92,8 @@ pub fn Call.exact_score(self) -> F64 {
   score
 }
 
-// A miss costs the part of its weight that it didn't earn. What's left of a failed section is shared
-// equally among the critical items that failed it.
+// A miss costs the part of its weight that it didn't earn. What's left of a failed section is
+// shared equally among the critical items that failed it.
 pub fn Call.exact_cost(self, section: CallSection, item: CallItem) -> F64 {
   var fraction = section.fraction(item) * (1.0 - item.credit())
   if item.is_fatal() {

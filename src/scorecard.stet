@@ -10,27 +10,66 @@ pub data Line { deduction: Hundredths, bonus: Hundredths, is_miss: Bool, fails_s
 
 pub data SectionCard { outcome: Outcome, lines: List<Line> where it.size <= 50 }
 
-pub data Scorecard { score: Int, sections: List<SectionCard> where it.size <= 30 }
+pub type Scorecard {
+  pub readonly score: Int,
+  pub readonly sections: List<SectionCard> where it.size <= 30,
+}
+  claim @score
+    == full_score - @sections.sum(card => card.deductions()) + @sections.sum(card => card.bonuses())
+
+pub Scorecard is Equal
 
 pub fn SectionCard.deductions(self) -> Int { @lines.sum(line => line.deduction) }
 
 pub fn SectionCard.bonuses(self) -> Int { @lines.sum(line => line.bonus) }
 
+// Only a miss is called one, or costs anything.
+pub spec fn is_line_for(line: Line, mark: Mark) -> Bool {
+  line.is_miss == (mark.lost > 0 or mark.fails_section) and (line.is_miss or line.deduction == 0)
+}
+
+pub spec fn itemizes(card: SectionCard, section: MarkedSection) -> Bool {
+  card.lines.size == section.marks.size
+    and every at in 0..card.lines.size { is_line_for(card.lines[at], section.marks[at]) }
+}
+
 pub fn Sheet.scorecard(self) -> Scorecard {
+  claim result.score == @score()
+  claim result.sections.size == @sections.size
+  claim every at in 0..@sections.size { itemizes(result.sections[at], @sections[at]) }
+
   at_stake = @at_stake()
   var cards = List<SectionCard>(), lost_before = 0
-  for section in @sections {
+  for at, section in @sections {
+    invariant lost_before == @sections[..at].sum(each => each.weighted_loss())
+    invariant cards.sum(card => card.deductions()) == points_lost(lost_before, at_stake)
+    invariant cards.sum(card => card.bonuses()) == @sections[..at].sum(each => each.bonus())
+    invariant cards.size == at and every i in 0..at { itemizes(cards[i], @sections[i]) }
+
     cards.push(section.card(lost_before, at_stake))
-    lost_before += section.weight * section.loss()
+    lost_before += section.weighted_loss()
   }
 
   Scorecard { score: @score(), sections: cards }
 }
 
-fn MarkedSection.card(self, lost_before: Int, at_stake: Int) -> SectionCard {
+fn MarkedSection.card(self, lost_before: Stake, at_stake: Stake) -> SectionCard {
+  claim result.deductions()
+    == points_lost(lost_before + @weighted_loss(), at_stake) - points_lost(lost_before, at_stake)
+  claim result.bonuses() == @bonus()
+  claim itemizes(result, self)
+
+  proof runs_from_none_to_all(self)
   is_failed = @is_failed()
   var lines = List<Line>(), deducted = points_lost(lost_before, at_stake)
   for at, mark in @marks {
+    invariant deducted == points_lost(lost_before + @weight * running_loss(self, at), at_stake)
+    invariant lines.sum(line => line.deduction) == deducted - points_lost(lost_before, at_stake)
+    invariant lines.sum(line => line.bonus)
+      == if is_failed { 0 } else { @marks[..at].sum(each => each.bonus) }
+    invariant lines.size == at and every i in 0..at { is_line_for(lines[i], @marks[i]) }
+
+    proof only_a_miss_adds_loss(self, at)
     total = points_lost(lost_before + @weight * @loss_of_first(at + 1), at_stake)
     lines.push(Line {
       deduction: total - deducted,
@@ -42,18 +81,34 @@ fn MarkedSection.card(self, lost_before: Int, at_stake: Int) -> SectionCard {
     deducted = total
   }
 
-  outcome: Outcome = if is_failed { :failed } else if @applies() { :scored } else { :not_applicable }
+  outcome: Outcome = if is_failed {
+    :failed
+  } else if @applies() {
+    :scored
+  } else {
+    :not_applicable
+  }
+
   SectionCard { outcome, lines }
 }
 
 // The part of `loss` that's due to the first `count` items. Each miss bears what it lost, and the
 // critical items that failed the section share the rest of it equally.
-fn MarkedSection.loss_of_first(self, count: Int) -> Int {
+fn MarkedSection.loss_of_first(self, count: Size) -> Share {
+  require count <= @marks.size
+  claim never panics
+  claim result == running_loss(self, count)
+
   first = @marks[..count]
   total = @earned() + @lost()
+  prove 0 <= first.sum(mark => mark.lost) <= @lost() <= total <= 10_000_000
   missed = share_of_section(first.sum(mark => mark.lost), total)
   failures = @marks.count(mark => mark.fails_section)
   if failures == 0 { return missed }
   rest = whole_section - share_of_section(@lost(), total)
-  missed + rest * first.count(mark => mark.fails_section) / failures
+  failures_so_far = first.count(mark => mark.fails_section)
+  prove failures_so_far <= failures <= 50
+  prove missed <= share_of_section(@lost(), total)
+  prove rest * failures_so_far / failures <= rest
+  missed + rest * failures_so_far / failures
 }

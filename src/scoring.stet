@@ -2,12 +2,17 @@
 // bonuses. It's all in whole numbers, and a score is in hundredths of a point.
 import ./design { Weight }
 
-part scorecard
+part scorecard, lemmas/itemizing
 
 pub const full_score = 10_000
 
 // A section's loss is counted in this many parts, so that the only rounding that shows is the last.
 const whole_section = 10_000_000_000
+
+type Share = Int where 0 <= it <= whole_section
+
+// Shares of sections, each times its section's weight.
+type Stake = Int where 0 <= it <= 30 * 1_000 * whole_section
 
 // An item's weight times a percentage.
 pub type Amount = Int where 0 <= it <= 100_000
@@ -36,15 +41,12 @@ pub fn Sheet.score(self) -> Int {
 // Whether the call was graded on anything. If it wasn't, its score means nothing.
 pub fn Sheet.applies(self) -> Bool { @sections.any(section => section.applies()) }
 
-fn Sheet.lost(self) -> Int { @sections.sum(section => section.weight * section.loss()) }
+fn Sheet.lost(self) -> Stake { @sections.sum(section => section.weighted_loss()) }
 
-// A section that doesn't apply is left out, so the others share its weight.
-fn Sheet.at_stake(self) -> Int {
-  @sections.sum(section => if section.applies() { section.weight * whole_section } else { 0 })
-}
+fn Sheet.at_stake(self) -> Stake { @sections.sum(section => section.at_stake()) }
 
 // Rounds to the nearest hundredth. A tie goes to the agent.
-fn points_lost(lost: Int, at_stake: Int) -> Int {
+fn points_lost(lost: Stake, at_stake: Stake) -> Int {
   if at_stake == 0 { 0 } else { (2 * full_score * lost + at_stake - 1) / (2 * at_stake) }
 }
 
@@ -56,12 +58,25 @@ pub fn MarkedSection.is_failed(self) -> Bool { @marks.any(mark => mark.fails_sec
 
 pub fn MarkedSection.applies(self) -> Bool { @is_failed() or @earned() + @lost() > 0 }
 
-// How much of `whole_section` is lost.
-fn MarkedSection.loss(self) -> Int {
+// A section that doesn't apply is left out, so the others share its weight.
+fn MarkedSection.at_stake(self) -> Stake {
+  if @applies() { @weight * whole_section } else { 0 }
+}
+
+fn MarkedSection.weighted_loss(self) -> Stake {
+  claim result <= @at_stake()
+
+  @weight * @loss()
+}
+
+fn MarkedSection.loss(self) -> Share {
   if @is_failed() { whole_section } else { share_of_section(@lost(), @earned() + @lost()) }
 }
 
-fn share_of_section(amount: Int, total: Int) -> Int {
+fn share_of_section(amount: Int, total: Int) -> Share {
+  require 0 <= amount <= total <= 100_000_000
+  claim never panics
+
   if total == 0 { 0 } else { whole_section * amount / total }
 }
 
