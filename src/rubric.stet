@@ -49,16 +49,43 @@ fn rule_for(item: Item, scale: Scale) -> Rule {
   }
 }
 
+// Whether there's one answer for each item, and it's on that item's scale.
+pub fn Rubric.fits(self, answers: Answers) -> Bool {
+  answers.size == @sections.size and every at in 0..answers.size { @sections[at].fits(answers[at]) }
+}
+
+fn RubricSection.fits(self, answers: [Answer]) -> Bool {
+  answers.size == @rules.size and every at in 0..answers.size { @rules[at].fits(answers[at]) }
+}
+
+fn Rule.fits(self, answer: Answer) -> Bool {
+  match answer {
+    :level(level) => level < @credits.size
+    :not_applicable => true
+  }
+}
+
 pub fn Rubric.sheet(self, answers: Answers) -> Sheet {
+  require @fits(answers)
+  claim result.sections.size == @sections.size
+  claim every at in 0..@sections.size { result.sections[at] == @sections[at].marked(answers[at]) }
+
   Sheet { sections: List.filled_by(@sections.size, at => @sections[at].marked(answers[at])) }
 }
 
 fn RubricSection.marked(self, answers: [Answer]) -> MarkedSection {
+  require @fits(answers)
+  claim result.weight == @weight and result.marks.size == @rules.size
+  claim every at in 0..@rules.size { result.marks[at] == @rules[at].mark(answers[at]) }
+
   marks = List.filled_by(@rules.size, at => @rules[at].mark(answers[at]))
   MarkedSection { weight: @weight, marks }
 }
 
 fn Rule.mark(self, answer: Answer) -> Mark {
+  require @fits(answer)
+  claim if answer is :not_applicable { result == Mark {} }
+
   :level(level) = answer else return Mark {}
   credit = @credits[level]
   Mark {
@@ -67,4 +94,50 @@ fn Rule.mark(self, answer: Answer) -> Mark {
     bonus: @bonus * credit,
     fails_section: level < @pass_level,
   }
+}
+
+// An item that doesn't apply is no worse than the worst level, and no better than the best.
+pub spec fn Rule.is_no_worse(self, before: Answer, after: Answer) -> Bool {
+  match (before, after) {
+    (:level(from), :level(to)) => from <= to
+    (:level(from), :not_applicable) => from == 0
+    (:not_applicable, :level(to)) => to == @credits.size - 1
+    (:not_applicable, :not_applicable) => true
+  }
+}
+
+pub proof fn improving_never_lowers_a_score(rubric: Rubric, before: Answers, after: Answers) {
+  require rubric.fits(before) and rubric.fits(after)
+  require every at in 0..before.size {
+    every i in 0..before[at].size {
+      rubric.sections[at].rules[i].is_no_worse(before[at][i], after[at][i])
+    }
+  }
+
+  claim rubric.sheet(before).score() <= rubric.sheet(after).score()
+
+  prove every at in 0..before.size {
+    rubric.sections[at].marked(before[at]).is_at_most(rubric.sections[at].marked(after[at]))
+  } by {
+    improving_a_section(rubric.sections[at], before[at], after[at])
+  }
+
+  scoring.better_marks_score_no_less(rubric.sheet(before), rubric.sheet(after))
+}
+
+proof fn improving_a_section(section: RubricSection, before: [Answer], after: [Answer]) {
+  require section.fits(before) and section.fits(after)
+  require every i in 0..before.size { section.rules[i].is_no_worse(before[i], after[i]) }
+  claim section.marked(before).is_at_most(section.marked(after))
+
+  prove every i in 0..before.size {
+    section.rules[i].mark(before[i]).is_at_most(section.rules[i].mark(after[i]))
+  } by {
+    improving_an_item(section.rules[i], before[i], after[i])
+  }
+}
+
+proof fn improving_an_item(rule: Rule, before: Answer, after: Answer) {
+  require rule.fits(before) and rule.fits(after) and rule.is_no_worse(before, after)
+  claim rule.mark(before).is_at_most(rule.mark(after))
 }

@@ -2,7 +2,7 @@
 // bonuses. It's all in whole numbers, and a score is in hundredths of a point.
 import ./design { Weight }
 
-part scorecard, lemmas/itemizing
+part scorecard, lemmas/itemizing, lemmas/comparing
 
 pub const full_score = 10_000
 
