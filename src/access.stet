@@ -1,6 +1,9 @@
 // Who may do what.
 import server/http
+import server/private_rows { Private }
+import server/saved_state { Tx }
 import server/verbs
+import ./state { Review }
 
 // Each role can do all that the ones before it can.
 pub type Role = agent | lead | manager
@@ -22,3 +25,13 @@ expect rank(:manager) == 2
 pub fn role_of(stored_rank: Int) -> Role {
   Role.all.first_where(role => rank(role) == stored_rank) else panic("only a Role's rank is stored")
 }
+
+// A review's owner is the agent whose call it was. Returns none if the caller may not see it.
+pub fn read_review(caller: http.SignedIn<Text>, stored: Private<Review>) -> read Review? {
+  claim if result is not none { stored.owner == caller.id or caller.role >= rank(:lead) }
+
+  reader = if caller.role >= rank(:lead) { stored.owner } else { caller.id }
+  stored.read(private_rows.read_as(reader))
+}
+
+pub fn may_review(tx: Tx, agent: Str) -> Bool { tx.role >= rank(:lead) and agent != tx.user_id }

@@ -8,17 +8,25 @@ import server/auth
 import server/config
 import server/http
 import server/members
+import server/private_rows
 import server/saved_state
 import ./access { rank }
 import ./forms
 import ./people
+import ./reviews
 import ./state { database }
+
+// Apart from the store's rules, `read_review` is the only way to look inside a saved review.
+claim never uses private_rows.read_as except [access.read_review, state.State.rules]
 
 fn add_routes(edit router: http.Router<Text>) {
   people.add_routes(edit router)
 
-  // The largest form is about 1 MB, and only leads can send these routes anything.
-  router.with(http.Options { max_body: 2_000_000 }, group => { forms.add_routes(edit group) })
+  // The largest form is about 1 MB.
+  router.with(http.Options { max_body: 2_000_000 }, group => {
+    forms.add_routes(edit group)
+    reviews.add_routes(edit group)
+  })
 
   router.health("/healthz", () => true)
 }

@@ -1,7 +1,7 @@
 // These tests run the real server on a simulated network, disk and clock.
 import json
 import tasks
-import server/scenarios { TestClient, anonymous, as_user, kill, start }
+import server/scenarios { Reply, TestClient, anonymous, as_user, kill, start }
 import ./samples { support_form, support_form_with }
 
 const first_manager: List<Text> = ["MANAGER_NAME=mia", "MANAGER_PASSWORD=mia password"]
@@ -108,5 +108,93 @@ test "a flawed form is refused, with the field that's at fault" with scenarios {
       reply = mia.post("/forms", support_form_with(piece, replacement))
       expect reply.status() == 400 and reply.text_at("field") == field
     }
+  })
+}
+
+// A lead, two agents and the sample form.
+data Center { mia: TestClient, lee: Person, ann: Person, bo: Person, form: Text }
+
+fn open_center() -> Center {
+  mia = log_in("mia")
+  form = mia.post("/forms", support_form).text_at("id")
+  Center { mia, lee: hire(mia, "lee", "lead"), ann: hire(mia, "ann"), bo: hire(mia, "bo"), form }
+}
+
+// `answers` is a list such as "greeting=yes hold=n/a".
+fn review_body(form: Str, agent: Str, answers: Str, version: Int = 1) -> Text {
+  var written = json.object()
+  for pair in answers.words() {
+    (item, level) = pair.cut('=')
+    written = written.put(item, level else panic("each answer has a level"))
+  }
+
+  body = json.object().put("form", form).put("version", version).put("agent", agent)
+  body.put("call", "call 1").object("answers", written).finish()
+}
+
+fn Center.review(self, agent: Person, answers: Str, version: Int = 1) -> Reply {
+  @lee.client.post("/reviews", review_body(@form, agent.id, answers, version))
+}
+
+const good_call = "greeting=yes identity=yes solution=good hold=yes extra=no"
+const mixed_call = "greeting=no identity=yes solution=fair hold=n/a extra=yes"
+const failed_call = "greeting=yes identity=no solution=good hold=yes extra=no"
+
+test "an agent sees their score and what each miss cost, and no other agent does" with scenarios {
+  with_server(() => {
+    center = open_center()
+    submitted = center.review(center.ann, mixed_call)
+    expect submitted.status() == 201
+
+    path = "/reviews/{submitted.text_at("id")}"
+    seen = center.ann.client.get(path)
+    expect seen.body == submitted.body
+    expect seen.json_at("score") == "61.67" and seen.text_at("reviewer.name") == "lee"
+    expect seen.json_at("sections.0.items.0")
+      == `{"id":"greeting","text":"Greeted the caller",`
+        + `"answer":"no","missed":true,"failed_section":false,"deduction":13.33,"bonus":0.00}`
+    expect seen.json_at("sections.1.items.0.deduction") == "30.00"
+    expect seen.text_at("sections.1.items.1.answer") == "n/a"
+    expect seen.json_at("sections.1.items.1.missed") == "false"
+    expect seen.json_at("sections.1.items.2.bonus") == "5.00"
+    expect center.review(center.ann, failed_call).text_at("sections.0.outcome") == "failed"
+
+    expect center.bo.client.get(path).status() == 404
+    expect center.mia.get(path).status() == 200
+  })
+}
+
+test "a review has to answer the form exactly" with scenarios {
+  with_server(() => {
+    center = open_center()
+    for (answers, field) in [
+      ("greeting=yes identity=yes solution=good hold=yes", "answers.extra"),
+      ("greeting=n/a identity=yes solution=good hold=yes extra=no", "answers.greeting"),
+      ("greeting=yes identity=yes solution=yes hold=yes extra=no", "answers.solution"),
+      ("greeting=yes identity=yes solution=good hold=yes extra=no tone=no", "answers.tone"),
+    ] {
+      reply = center.review(center.ann, answers)
+      expect reply.status() == 400 and reply.text_at("field") == field
+    }
+
+    lee = center.lee.client
+    expect lee.post("/reviews", review_body("x", center.ann.id, good_call)).text_at("field")
+      == "form"
+    expect lee.post("/reviews", review_body(center.form, "x", good_call)).text_at("field")
+      == "agent"
+    expect center.review(center.ann, good_call, version: 2).status() == 409
+    expect center.review(center.lee, good_call).text_at("error") == "own_call"
+  })
+}
+
+test "a call where nothing applies gets no score" with scenarios {
+  with_server(() => {
+    var center = open_center()
+    optional = support_form
+      .replace(`, "may_not_apply": true`, "")
+      .replace(`"scale":`, `"may_not_apply": true, "scale":`)
+    center.form = center.mia.post("/forms", optional).text_at("id")
+    reply = center.review(center.ann, "greeting=n/a identity=n/a solution=n/a hold=n/a extra=yes")
+    expect reply.status() == 400 and reply.text_at("error") == "nothing_applies"
   })
 }

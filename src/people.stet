@@ -6,7 +6,7 @@ import client/new_token { NewToken }
 import server/account
 import server/auth
 import server/http { Anyone, Created, NoLimit, Reply, Request, Response, SignedIn }
-import server/members { Member }
+import server/members { Member, Members }
 import server/password_reset
 import server/saved_state { Draft, Tx }
 import server/verbs { Verbs }
@@ -33,6 +33,15 @@ data Person is Json { id: Text, name: Text, role: Role, invited: Bool, disabled:
 fn person(member: Member) -> Person {
   Member { id, name, role, invited, disabled, .. } = member
   Person { id, name, role: access.role_of(role), invited, disabled }
+}
+
+// Someone whom a review mentions.
+pub data Named { id: Text, name: Text }
+pub Named is Json
+
+pub fn named(everyone: Members, id: Str) -> Named {
+  member = everyone.get(id) else panic("accounts are disabled, and never removed")
+  Named { id, name: member.name }
 }
 
 data Joining is Json { code: Text, password: account.Password }

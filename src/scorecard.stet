@@ -18,6 +18,7 @@ pub type Scorecard {
     == full_score - @sections.sum(card => card.deductions()) + @sections.sum(card => card.bonuses())
 
 pub Scorecard is Equal
+pub Scorecard is store.Row
 
 pub fn SectionCard.deductions(self) -> Int { @lines.sum(line => line.deduction) }
 

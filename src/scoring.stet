@@ -1,5 +1,6 @@
 // The arithmetic of a score. A call starts at 100 points, loses what its misses cost and gains its
 // bonuses. It's all in whole numbers, and a score is in hundredths of a point.
+import server/store
 import ./design { Weight }
 
 part scorecard, lemmas/itemizing, lemmas/comparing

@@ -1,26 +1,54 @@
 // The stored data, and the rules that every change to it has to keep.
+import server/private_rows { Private }
 import server/saved_state { Tx }
 import server/store
 import ./access { rank }
-import ./design { Design }
+import ./design { Design, Title }
+import ./rubric { Answers }
+import ./scoring { Scorecard }
 
 pub data Version { design: Design, adopted_by: Text, adopted_at: Moment }
+
+pub type Comment = Text where it.size <= 4_000
+
+// The scorecard is saved, so that what an agent was shown doesn't depend on a later release.
+pub data Review {
+  form: Text,
+  version: Int,
+  reviewer: Text,
+  call: Title,
+  comment: Comment,
+  submitted_at: Moment,
+  answers: Answers,
+  card: Scorecard,
+}
 
 pub type State {
   // By form and number. A form's versions are numbered from 1, and the last is the one in use.
   pub versions: store.Table<(Text, Int), Version> = store.Table(),
+  pub reviews: store.Table<Text, Private<Review>> = store.Table(),
 }
 
 pub State is store.Tables
 
 pub const database = saved_state.Database<State>.new()
 
+// Returns none if there's no such form.
+pub fn State.current_version(self, form: Str) -> Int? {
+  count = @versions.count_under(form)
+  if count == 0 { none } else { count }
+}
+
+pub fn State.design(self, form: Str, version: Int) -> Design {
+  @versions.get((form, version))?.design else panic("an adopted version is never removed")
+}
+
 pub State is saved_state.Stored {
   keeps_members = true
 
   fn rules(before: State, after: State, edit tx: Tx) {
     // A new table won't compile until it's listed here.
-    State { versions } = after
+    State { versions, reviews } = after
     is_lead = tx.role >= rank(:lead)
 
     tx.guard_rule(
@@ -33,5 +61,15 @@ pub State is saved_state.Stored {
     })
 
     tx.guard_rule("only a lead adopts a version, and it's the form's next", adopted_in_order)
+
+    reviews_are_fair = reviews.all_changes(before.reviews, (_, old_row, new_row) => {
+      (none, some(stored)) = (old_row, new_row) else return false
+      review = stored.read(private_rows.read_as(stored.owner)) else panic("its owner can read it")
+      access.may_review(tx, stored.owner)
+        and review.reviewer == tx.user_id
+        and after.current_version(review.form) == review.version
+    })
+
+    tx.guard_rule("a lead reviews someone else on the current form, for good", reviews_are_fair)
   }
 }

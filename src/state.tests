@@ -1,12 +1,15 @@
 // These tests break each rule in `State.rules` on purpose. The routes never do, so nothing else
 // would notice if a rule were weakened or removed.
 import ./access { Role }
+import ./rubric { Rubric }
 import ./samples { support_design }
 
-// Returns whether the rules let this person make this edit to a State that has one form.
+// Returns whether the rules let this person make this edit to a State that has one form, on
+// which Lee has reviewed Ann.
 fn is_allowed(user_id: Str, role: Role, make_edit: fn(edit State)) -> Bool {
   var before = State {}
   add_version(edit before, 1)
+  before.reviews.insert("1", review_of("ann", by: "lee"))
   var after = copy before, tx = saved_state.fake_tx(user_id, Moment.epoch(), rank(role))
   make_edit(edit after)
   saved_state.run_rules(before, after, edit tx)
@@ -16,6 +19,20 @@ fn is_allowed(user_id: Str, role: Role, make_edit: fn(edit State)) -> Bool {
 fn add_version(edit state: State, number: Int) {
   version = Version { design: support_design(), adopted_by: "lee", adopted_at: Moment.epoch() }
   state.versions.insert(("form", number), version)
+}
+
+fn review_of(agent: Str, by: Str, version: Int = 1) -> Private<Review> {
+  answers: Answers = [List.filled(2, :level(1)), List.filled(3, :level(1))]
+  Private(agent, Review {
+    form: "form",
+    version,
+    reviewer: by,
+    call: "1",
+    comment: "",
+    submitted_at: Moment.epoch(),
+    answers,
+    card: Rubric(support_design()).sheet(answers).scorecard(),
+  })
 }
 
 test "an adopted version never changes" {
@@ -29,4 +46,16 @@ test "only a lead adopts a version, and it's the form's next" {
   expect is_allowed("lee", :lead, state => add_version(edit state, 2))
   expect not is_allowed("lee", :lead, state => add_version(edit state, 3))
   expect not is_allowed("ann", :agent, state => add_version(edit state, 2))
+}
+
+test "a lead reviews someone else, in their own name and on the current version" {
+  expect is_allowed("lee", :lead, state => state.reviews.put("2", review_of("ann", "lee")))
+  expect not is_allowed("bo", :agent, state => state.reviews.put("2", review_of("ann", "bo")))
+  expect not is_allowed("lee", :manager, state => state.reviews.put("2", review_of("lee", "lee")))
+  expect not is_allowed("lou", :lead, state => state.reviews.put("2", review_of("ann", "lee")))
+  expect not is_allowed("lee", :lead, state => state.reviews.put("2", review_of("ann", "lee", 2)))
+}
+
+test "a review is never edited" {
+  expect not is_allowed("lee", :manager, state => state.reviews.put("1", review_of("bo", "lee")))
 }

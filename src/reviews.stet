@@ -1,0 +1,115 @@
+// The routes for reviews of calls.
+import error
+import format
+import json { Json }
+import server/http { Created, Reply, Request, Response, SignedIn }
+import server/members { Members }
+import server/private_rows { Private }
+import server/verbs { Verbs }
+import ./access { Lead }
+import ./answers
+import ./design { Flaw, Title }
+import ./forms
+import ./people { Named }
+import ./rubric { Rubric }
+import ./state { Comment, database, Review, State }
+import ./statement { Statement }
+
+pub fn add_routes(edit router: http.Router<Text>) {
+  router.write("POST /reviews", submit)
+  router.read("GET /reviews/:id", show)
+}
+
+data Heading is Json {
+  id: Text,
+  form: Text,
+  version: Int,
+  agent: Named,
+  reviewer: Named,
+  call: Text,
+  submitted_at: Moment,
+}
+
+fn heading(everyone: Members, id: Str, agent: Str, review: Review) -> Heading {
+  Heading {
+    id,
+    form: review.form,
+    version: review.version,
+    agent: people.named(everyone, agent),
+    reviewer: people.named(everyone, review.reviewer),
+    call: review.call,
+    submitted_at: review.submitted_at,
+  }
+}
+
+data ReviewResponse is Json {
+  heading: format.Flat<Heading>,
+  comment: Text,
+  statement: format.Flat<Statement>,
+}
+
+fn response(
+  state: State,
+  everyone: Members,
+  id: Str,
+  agent: Str,
+  review: Review,
+) -> ReviewResponse {
+  design = state.design(review.form, review.version)
+  ReviewResponse {
+    heading: format.Flat(heading(everyone, id, agent, review)),
+    comment: review.comment,
+    statement: format.Flat(Statement(design, review.answers, review.card)),
+  }
+}
+
+data NewReview is Json {
+  form: Text,
+  version: Int,  // The one that the lead filled in, which has to be the one in use.
+  agent: Text,
+  call: Title,
+  comment: Comment = "",
+  answers: Map<Text, Text>,
+}
+
+fn submit(caller: Lead, request: Request, new: NewReview) -> Response {
+  database.write(request, caller, (state, tx) => {
+    _ = error.check_field("agent", tx.members.get(new.agent), "isn't anyone's id")
+    if not access.may_review(tx, new.agent) {
+      fail error.forbidden("You can't review your own call.", code: "own_call")
+    }
+
+    current = error.check_field("form", state.current_version(new.form), "isn't a form's id")
+    if new.version != current {
+      fail error.conflict("The form is at version {current}.", code: "other_version")
+    }
+
+    design = state.design(new.form, current)
+    given = answers.read(design, new.answers) catch Flaw(flaw) { fail forms.refusal(flaw) }
+    sheet = Rubric(design).sheet(given)
+    error.check(sheet.applies(), "Nothing that's scored applies.", code: "nothing_applies")
+
+    id = tx.new_id()
+    review = Review {
+      form: new.form,
+      version: current,
+      reviewer: tx.user_id,
+      call: new.call,
+      comment: new.comment,
+      submitted_at: tx.now,
+      answers: given,
+      card: sheet.scorecard(),
+    }
+
+    state.reviews.insert(id, Private(new.agent, review))
+    Created(response(state, tx.members, id, new.agent, review)).respond()
+  })
+}
+
+// Another agent's review gets 404, as if it didn't exist.
+fn show(caller: SignedIn<Text>, id: Str) -> ReviewResponse {
+  state = database.state()
+  stored = error.found(state.reviews.get(id))
+  review = access.read_review(caller, stored) else fail error.not_found()
+  response(state, database.members(), id, stored.owner, review)
+}
