@@ -1,4 +1,5 @@
 // Who may do what.
+import error
 import server/http
 import server/private_rows { Private }
 import server/saved_state { Tx }
@@ -35,3 +36,14 @@ pub fn read_review(caller: http.SignedIn<Text>, stored: Private<Review>) -> read
 }
 
 pub fn may_review(tx: Tx, agent: Str) -> Bool { tx.role >= rank(:lead) and agent != tx.user_id }
+
+pub fn may_withdraw(tx: Tx, agent: Str, reviewer: Str) -> Bool {
+  may_review(tx, agent) and (reviewer == tx.user_id or tx.role >= rank(:manager))
+}
+
+// Whose reviews a list is of. None means everyone's.
+pub fn agent_to_list(caller: http.SignedIn<Text>, asked_for: Str?) -> Text? {
+  if caller.role >= rank(:lead) { return asked_for }
+  if asked_for is some(agent) and agent != caller.id { fail error.forbidden() }
+  caller.id
+}

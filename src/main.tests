@@ -198,3 +198,69 @@ test "a call where nothing applies gets no score" with scenarios {
     expect reply.status() == 400 and reply.text_at("error") == "nothing_applies"
   })
 }
+
+// The values of one field in a reply's list, with spaces between them.
+fn column(reply: Reply, list: Str, field: Str) -> Text {
+  List.filled_by(reply.int_at("{list}.size"), at => reply.json_at("{list}.{at}.{field}")).join(" ")
+}
+
+fn scores(client: TestClient, query: Str = "") -> Text {
+  column(client.get("/reviews{query}"), "reviews", "score")
+}
+
+test "a lead lists everyone's reviews, and an agent only their own" with scenarios {
+  with_server(() => {
+    center = open_center()
+    Center { mia, lee, ann, bo, form } = center
+    _ = center.review(ann, good_call)
+    _ = center.review(bo, failed_call)
+    other_form = mia.post("/forms", support_form).text_at("id")
+    _ = mia.post("/reviews", review_body(other_form, ann.id, mixed_call))
+
+    expect scores(lee.client) == "61.67 60.00 100.00"
+    expect scores(lee.client, "?form={form}") == "60.00 100.00"
+    expect scores(lee.client, "?agent={bo.id}") == "60.00"
+    expect scores(ann.client) == "61.67 100.00"
+    expect scores(ann.client, "?form={form}") == "100.00"
+    expect ann.client.get("/reviews?agent={bo.id}").status() == 403
+
+    next = lee.client.get("/reviews?limit=2").text_at("next")
+    expect scores(lee.client, "?from={next}") == "100.00"
+    expect scores(bo.client, "?from={next}") == "60.00"
+  })
+}
+
+test "a review is withdrawn once, and never by its agent" with scenarios {
+  with_server(() => {
+    center = open_center()
+    path = "/reviews/{center.review(center.ann, failed_call).text_at("id")}"
+    _ = center.mia.patch("/people/{center.ann.id}", `{"role":"manager"}`)
+    _ = center.mia.patch("/people/{center.bo.id}", `{"role":"lead"}`)
+    expect center.ann.client.delete(path).status() == 403
+    expect center.bo.client.delete(path).status() == 403
+
+    clients = [center.lee.client, center.mia]
+    statuses = simulate(only: [], () => tasks.map_index(2, i => clients[i].delete(path).status()))
+    expect statuses.sorted() == [204, 404] and scores(center.mia) == ""
+  })
+}
+
+fn Center.review_once(self, key: Int) -> Reply {
+  @lee.client.with_header("idempotency-key", "key-{key}")
+    .post("/reviews", review_body(@form, @ann.id, mixed_call))
+}
+
+test "whatever fails, an acknowledged review is kept and a retry doesn't save it twice"
+    with scenarios {
+  with_server(() => {
+    center = open_center()
+    replies = simulate(() => tasks.map_index(2, i => center.review_once(i)))
+    saved = center.ann.client.get("/reviews")
+    for reply in replies {
+      if reply.end is :status(201) { expect saved.contains(reply.text_at("id")) }
+    }
+
+    expect tasks.map_index(2, i => center.review_once(i)).all(reply => reply.status() == 201)
+    expect scores(center.ann.client) == "61.67 61.67"
+  })
+}

@@ -8,16 +8,19 @@ import server/private_rows { Private }
 import server/verbs { Verbs }
 import ./access { Lead }
 import ./answers
-import ./design { Flaw, Title }
+import ./design { Flaw, Name, Title }
 import ./forms
+import ./paging { PageSize }
 import ./people { Named }
 import ./rubric { Rubric }
 import ./state { Comment, database, Review, State }
-import ./statement { Statement }
+import ./statement { Points, Statement }
 
 pub fn add_routes(edit router: http.Router<Text>) {
   router.write("POST /reviews", submit)
+  router.read("GET /reviews", list)
   router.read("GET /reviews/:id", show)
+  router.write("DELETE /reviews/:id", withdraw)
 }
 
 data Heading is Json {
@@ -112,4 +115,39 @@ fn show(caller: SignedIn<Text>, id: Str) -> ReviewResponse {
   stored = error.found(state.reviews.get(id))
   review = access.read_review(caller, stored) else fail error.not_found()
   response(state, database.members(), id, stored.owner, review)
+}
+
+data Search is http.Query { agent: Name?, form: Name?, from: Text = "", limit: PageSize = 50 }
+data Listed is Json { heading: format.Flat<Heading>, score: Points }
+data Reviews is Json { reviews: List<Listed>, next: Text? }
+
+// The newest come first.
+fn list(caller: SignedIn<Text>, search: Search) -> Reviews {
+  state = database.state()
+  everyone = database.members()
+  scope = (access.agent_to_list(caller, search.agent) else "", search.form else "")
+  rows = state.reviews.all_with_key(it => it.scope, scope).reversed()
+  page = rows.page(search.from, search.limit, (id, stored) => {
+    review = try access.read_review(caller, stored)
+    Listed {
+      heading: format.Flat(heading(everyone, id, stored.owner, review)),
+      score: Points.units(review.card.score),
+    }
+  })
+
+  Reviews { reviews: page.items, next: page.next }
+}
+
+// A review can't be edited. To correct one, withdraw it and submit another.
+fn withdraw(caller: Lead, request: Request, id: Str) -> Response {
+  database.write(request, caller, (state, tx) => {
+    stored = error.found(state.reviews.get(id))
+    review = access.read_review(http.caller_of_staff(caller), stored) else fail error.not_found()
+    if not access.may_withdraw(tx, stored.owner, review.reviewer) {
+      fail error.forbidden("Only its reviewer or a manager may, and never its agent.")
+    }
+
+    state.reviews.remove(id)
+    http.empty(204)
+  })
 }

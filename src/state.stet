@@ -23,10 +23,20 @@ pub data Review {
   card: Scorecard,
 }
 
+// `scope` is an agent and a form, where "" stands for any.
+pub data ReviewIndexes { scope: store.Index<(Text, Text)> }
+
+pub ReviewIndexes is store.Indexes<Text, Private<Review>> {
+  fn add_keys(edit self, _id: Text, stored: Private<Review>) {
+    form = stored.read_for_index(@scope).form
+    for key in [(stored.owner, form), (stored.owner, ""), ("", form), ("", "")] { @scope.add(key) }
+  }
+}
+
 pub type State {
   // By form and number. A form's versions are numbered from 1, and the last is the one in use.
   pub versions: store.Table<(Text, Int), Version> = store.Table(),
-  pub reviews: store.Table<Text, Private<Review>> = store.Table(),
+  pub reviews: store.Table<Text, Private<Review>, store.InMemory, ReviewIndexes> = store.Table(),
 }
 
 pub State is store.Tables
@@ -63,13 +73,20 @@ pub State is saved_state.Stored {
     tx.guard_rule("only a lead adopts a version, and it's the form's next", adopted_in_order)
 
     reviews_are_fair = reviews.all_changes(before.reviews, (_, old_row, new_row) => {
-      (none, some(stored)) = (old_row, new_row) else return false
+      stored = new_row else old_row else panic("a change has a row")
       review = stored.read(private_rows.read_as(stored.owner)) else panic("its owner can read it")
-      access.may_review(tx, stored.owner)
-        and review.reviewer == tx.user_id
-        and after.current_version(review.form) == review.version
+      match (old_row, new_row) {
+        (none, _) => access.may_review(tx, stored.owner)
+          and review.reviewer == tx.user_id
+          and after.current_version(review.form) == review.version
+        (_, none) => access.may_withdraw(tx, stored.owner, review.reviewer)
+        else => false
+      }
     })
 
-    tx.guard_rule("a lead reviews someone else on the current form, for good", reviews_are_fair)
+    tx.guard_rule(
+      "a review is added or withdrawn by someone who may, and never edited",
+      reviews_are_fair,
+    )
   }
 }

@@ -59,3 +59,11 @@ test "a lead reviews someone else, in their own name and on the current version"
 test "a review is never edited" {
   expect not is_allowed("lee", :manager, state => state.reviews.put("1", review_of("bo", "lee")))
 }
+
+test "a review is withdrawn by its reviewer or a manager, and never by its agent" {
+  expect is_allowed("lee", :lead, state => state.reviews.remove("1"))
+  expect is_allowed("mia", :manager, state => state.reviews.remove("1"))
+  expect not is_allowed("lou", :lead, state => state.reviews.remove("1"))
+  expect not is_allowed("lee", :agent, state => state.reviews.remove("1"))
+  expect not is_allowed("ann", :manager, state => state.reviews.remove("1"))
+}
