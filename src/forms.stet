@@ -2,12 +2,18 @@
 import error
 import json { Json }
 import server/http { Created, Reply, Request, Response }
+import server/saved_state { Tx }
 import server/verbs { Verbs }
 import ./access { Lead }
 import ./design { Design, Flaw }
-import ./state { database, Version }
+import ./paging { Paging }
+import ./state { database, State, Version }
 
-pub fn add_routes(edit router: http.Router<Text>) { router.write("POST /forms", create) }
+pub fn add_routes(edit router: http.Router<Text>) {
+  router.write("POST /forms", create)
+  router.read("GET /forms", list)
+  router.read("GET /forms/:id", show)
+}
 
 data FormResponse is Json { id: Text, version: Int, adopted_at: Moment, design: Design }
 
@@ -24,8 +30,37 @@ fn create(caller: Lead, request: Request, design: Design) -> Response {
   design.check() catch Flaw(flaw) { fail refusal(flaw) }
   database.write(request, caller, (state, tx) => {
     id = tx.new_id()
-    version = Version { design, adopted_by: tx.user_id, adopted_at: tx.now }
-    state.versions.insert((id, 1), version)
-    Created(form_response(id, 1, version)).respond()
+    adopt(edit state, tx, id, design)
   })
+}
+
+// Makes `design` the form's next version.
+pub fn adopt(edit state: State, tx: Tx, form: Str, design: Design) -> Response {
+  number = state.versions.count_under(form) + 1
+  version = Version { design, adopted_by: tx.user_id, adopted_at: tx.now }
+  state.versions.insert((form, number), version)
+  Created(form_response(form, number, version)).respond()
+}
+
+data Listed is Json { id: Text, title: Text, version: Int }
+data Forms is Json { forms: List<Listed>, next: Text? }
+
+fn list(_: Lead, request: Request, paging: Paging) -> Forms {
+  database.read(request, state => {
+    firsts = state.versions.all_with_key(it => it.number, 1)
+    page = firsts.page(paging.from, paging.limit, ((id, _), _) => {
+      version = state.current_version(id) else panic("it has a first version")
+      Listed { id, title: state.design(id, version).title, version }
+    })
+
+    Forms { forms: page.items, next: page.next }
+  })
+}
+
+data Wanted is http.Query { version: Int? }
+
+fn show(_: Lead, id: Str, wanted: Wanted) -> FormResponse {
+  state = database.state()
+  number = error.found(wanted.version else state.current_version(id))
+  form_response(id, number, error.found(state.versions.get((id, number))))
 }

@@ -11,6 +11,7 @@ import server/members
 import server/private_rows
 import server/saved_state
 import ./access { rank }
+import ./drafts
 import ./forms
 import ./people
 import ./reviews
@@ -25,6 +26,7 @@ fn add_routes(edit router: http.Router<Text>) {
   // The largest form is about 1 MB.
   router.with(http.Options { max_body: 2_000_000 }, group => {
     forms.add_routes(edit group)
+    drafts.add_routes(edit group)
     reviews.add_routes(edit group)
   })
 
@@ -39,7 +41,11 @@ fn main() {
   system.private_file_modes()  // so that this machine's other users can't read what it saves
   host = settings.host("HOST") else "127.0.0.1"
   port = settings.port("PORT") else 8080
-  http_config = http.Config { max_body: 65_536, staff_role: rank(:lead), logged_params: ["id"] }
+  http_config = http.Config {
+    max_body: 65_536,
+    staff_role: rank(:lead),
+    logged_params: ["form", "id"],
+  }
 
   // Check the settings first, since opening the data may upgrade it, and that can't be undone.
   http_config.validate(host)

@@ -264,3 +264,76 @@ test "whatever fails, an acknowledged review is kept and a retry doesn't save it
     expect scores(center.ann.client) == "61.67 61.67"
   })
 }
+
+// Returns the new draft's path.
+fn Center.draft(self, design: Str) -> Text {
+  drafts = "/forms/{@form}/drafts"
+  "{drafts}/{@lee.client.post(drafts, design).text_at("id")}"
+}
+
+test "adopting a draft changes new scores, and no old one" with scenarios {
+  with_server(() => {
+    center = open_center()
+    lee = center.lee.client
+    old_review = center.review(center.ann, failed_call)
+    draft = center.draft(support_form_with(`"weight": 40`, `"weight": 90`))
+    expect lee.get(draft).int_at("design.sections.0.weight") == 90
+    expect lee.get("/forms/{center.form}").int_at("design.sections.0.weight") == 40
+
+    expect lee.post("{draft}/adopt", "").int_at("version") == 2
+    expect center.review(center.ann, failed_call).text_at("error") == "other_version"
+    expect center.review(center.ann, failed_call, version: 2).json_at("score") == "40.00"
+
+    kill()
+    start([])
+    expect center.ann.client.get("/reviews/{old_review.text_at("id")}").body == old_review.body
+    expect column(lee.get("/forms"), "forms", "version") == "2"
+    expect lee.get("/forms/{center.form}").int_at("design.sections.0.weight") == 90
+    expect lee.get("/forms/{center.form}?version=1").int_at("design.sections.0.weight") == 40
+    expect lee.get("/forms/{center.form}?version=3").status() == 404
+    expect lee.get(draft).status() == 404
+  })
+}
+
+test "a draft is checked, listed and discarded" with scenarios {
+  with_server(() => {
+    center = open_center()
+    (lee, drafts) = (center.lee.client, "/forms/{center.form}/drafts")
+    expect lee.post(drafts, support_form_with(`"weight": 3`, `"weight": 0`)).status() == 400
+    expect lee.post("/forms/x/drafts", support_form).status() == 404
+
+    draft = center.draft(support_form)
+    expect column(lee.get(drafts), "drafts", "replaces") == "1"
+    expect lee.delete(draft).status() == 204 and lee.delete(draft).status() == 404
+    expect lee.get(drafts).int_at("drafts.size") == 0
+  })
+}
+
+test "of two drafts that are adopted at once, one is refused" with scenarios {
+  with_server(() => {
+    center = open_center()
+    drafts = [center.draft(support_form), center.draft(support_form)]
+    statuses = simulate(only: [], () => tasks.map_index(2, i => {
+      center.mia.post("{drafts[i]}/adopt", "").status()
+    }))
+
+    expect statuses.sorted() == [201, 409]
+  })
+}
+
+test "a review that races with an adoption is scored on the version that it names" with scenarios {
+  with_server(() => {
+    center = open_center()
+    draft = center.draft(support_form_with(`"weight": 40`, `"weight": 90`))
+    replies = simulate(only: [], () => tasks.map_index(2, i => {
+      if i == 0 {
+        center.review(center.ann, failed_call)
+      } else {
+        center.mia.post("{draft}/adopt", "")
+      }
+    }))
+
+    expect replies[1].status() == 201
+    expect (replies[0].status(), scores(center.mia)) is (201, "60.00") | (409, "")
+  })
+}

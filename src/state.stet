@@ -9,6 +9,15 @@ import ./scoring { Scorecard }
 
 pub data Version { design: Design, adopted_by: Text, adopted_at: Moment }
 
+pub data VersionIndexes { number: store.Index<Int> }
+
+pub VersionIndexes is store.Indexes<(Text, Int), Version> {
+  fn add_keys(edit self, key: (Text, Int), _version: Version) { @number.add(key.1) }
+}
+
+// `replaces` is the version that was in use when the draft was made.
+pub data Draft { design: Design, replaces: Int, created_at: Moment }
+
 pub type Comment = Text where it.size <= 4_000
 
 // The scorecard is saved, so that what an agent was shown doesn't depend on a later release.
@@ -35,7 +44,8 @@ pub ReviewIndexes is store.Indexes<Text, Private<Review>> {
 
 pub type State {
   // By form and number. A form's versions are numbered from 1, and the last is the one in use.
-  pub versions: store.Table<(Text, Int), Version> = store.Table(),
+  pub versions: store.Table<(Text, Int), Version, store.InMemory, VersionIndexes> = store.Table(),
+  pub drafts: store.Table<(Text, Text), Draft> = store.Table(),  // by form and id
   pub reviews: store.Table<Text, Private<Review>, store.InMemory, ReviewIndexes> = store.Table(),
 }
 
@@ -58,7 +68,7 @@ pub State is saved_state.Stored {
 
   fn rules(before: State, after: State, edit tx: Tx) {
     // A new table won't compile until it's listed here.
-    State { versions, reviews } = after
+    State { versions, drafts, reviews } = after
     is_lead = tx.role >= rank(:lead)
 
     tx.guard_rule(
@@ -71,6 +81,12 @@ pub State is saved_state.Stored {
     })
 
     tx.guard_rule("only a lead adopts a version, and it's the form's next", adopted_in_order)
+
+    drafts_are_fixed = drafts.all_changes(before.drafts, (_, old_row, new_row) => {
+      is_lead and (old_row is none or new_row is none)
+    })
+
+    tx.guard_rule("only a lead adds or removes a draft, and nobody edits one", drafts_are_fixed)
 
     reviews_are_fair = reviews.all_changes(before.reviews, (_, old_row, new_row) => {
       stored = new_row else old_row else panic("a change has a row")

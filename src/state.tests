@@ -4,11 +4,12 @@ import ./access { Role }
 import ./rubric { Rubric }
 import ./samples { support_design }
 
-// Returns whether the rules let this person make this edit to a State that has one form, on
-// which Lee has reviewed Ann.
+// Returns whether the rules let this person make this edit to a State that has one form, a draft
+// of it, and Lee's review of Ann.
 fn is_allowed(user_id: Str, role: Role, make_edit: fn(edit State)) -> Bool {
   var before = State {}
   add_version(edit before, 1)
+  before.drafts.insert(("form", "1"), draft_of(1))
   before.reviews.insert("1", review_of("ann", by: "lee"))
   var after = copy before, tx = saved_state.fake_tx(user_id, Moment.epoch(), rank(role))
   make_edit(edit after)
@@ -19,6 +20,10 @@ fn is_allowed(user_id: Str, role: Role, make_edit: fn(edit State)) -> Bool {
 fn add_version(edit state: State, number: Int) {
   version = Version { design: support_design(), adopted_by: "lee", adopted_at: Moment.epoch() }
   state.versions.insert(("form", number), version)
+}
+
+fn draft_of(version: Int) -> Draft {
+  Draft { design: support_design(), replaces: version, created_at: Moment.epoch() }
 }
 
 fn review_of(agent: Str, by: Str, version: Int = 1) -> Private<Review> {
@@ -66,4 +71,12 @@ test "a review is withdrawn by its reviewer or a manager, and never by its agent
   expect not is_allowed("lou", :lead, state => state.reviews.remove("1"))
   expect not is_allowed("lee", :agent, state => state.reviews.remove("1"))
   expect not is_allowed("ann", :manager, state => state.reviews.remove("1"))
+}
+
+test "only a lead adds or removes a draft, and nobody edits one" {
+  expect is_allowed("lee", :lead, state => state.drafts.put(("form", "2"), draft_of(1)))
+  expect is_allowed("lee", :lead, state => state.drafts.remove(("form", "1")))
+  expect not is_allowed("ann", :agent, state => state.drafts.put(("form", "2"), draft_of(1)))
+  expect not is_allowed("ann", :agent, state => state.drafts.remove(("form", "1")))
+  expect not is_allowed("mia", :manager, state => state.drafts.put(("form", "1"), draft_of(2)))
 }
