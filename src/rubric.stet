@@ -2,6 +2,8 @@
 import ./design { BonusPoints, Design, Item, Percent, Scale, Weight }
 import ./scoring { Mark, MarkedSection, Sheet }
 
+part ranges
+
 // A position in an item's scale, where 0 is the worst.
 pub type Level = Int where 0 <= it <= 20
 

@@ -109,3 +109,52 @@ test "each deduction is within a hundredth of the model's, and they add up" (cal
 
   expect total == card.score and card.score == score_of(call)
 }
+
+test "an unrecorded answer gives a range, and a critical one puts its section at stake" {
+  rubric = Rubric(support_design())
+  yes = Evidence.between(1, 1)
+  handling: List<Evidence> = [:between(2, 2), :did_not_apply, :between(0, 0)]
+  expect rubric.range([[yes, yes], handling]) == Range { low: 100_00, high: 100_00 }
+  expect rubric.range([[:unrecorded, yes], handling]) == Range { low: 86_67, high: 100_00 }
+  expect rubric.range([[yes, :unrecorded], handling]) == Range { low: 60_00, high: 100_00 }
+  expect rubric.range([[yes, yes], [:between(0, 1), :did_not_apply, :unrecorded]])
+    == Range { low: 40_00, high: 75_00 }
+  expect rubric.range([List.filled(2, :did_not_apply), [:did_not_apply, :did_not_apply, yes]])
+    is none
+}
+
+test "a range is the least and the most that the missing answers could give" (
+  call: Call,
+  first: u8,
+  second: u8,
+) {
+  places = List
+    .filled_by(call.sections.size, at => at)
+    .flat_map(at => List.filled_by(call.sections[at].items.size, position => (at, position)))
+  (a, b) = (places[Int(first) % places.size], places[Int(second) % places.size])
+  rubric = Rubric(call.design())
+  var known = call.answers().map(section => section.map(answer => match answer {
+    :level(level) => Evidence.between(level, level)
+    :not_applicable => Evidence.did_not_apply
+  }))
+
+  known[a.0][a.1] = :unrecorded
+  known[b.0][b.1] = :unrecorded
+
+  choices: List<Answer> = [:level(0), :level(1), :level(2), :level(3), :not_applicable]
+  var scores = List<Int>(), can_apply = false
+  for one in choices {
+    for other in choices {
+      var answers = call.answers()
+      answers[a.0][a.1] = one
+      answers[b.0][b.1] = other
+      scores.push(rubric.sheet(answers).score())
+      if rubric.sheet(answers).applies() { can_apply = true }
+    }
+  }
+
+  match rubric.range(known) {
+    some(range) => expect can_apply and range.low == scores.min() and range.high == scores.max()
+    none => expect not can_apply
+  }
+}
