@@ -46,6 +46,8 @@ pub data Item {
 // What's wrong with a request, and the path of the field that's at fault.
 pub data Flaw { field: Text, reason: Literal }
 
+pub fn Scale.names(self) -> List<Name> { @levels.map(level => level.name) }
+
 pub fn Scale.find_level(self, name: Str) -> Int? { @levels.find_where(level => level.name == name) }
 
 pub fn Design.scale_of(self, item: Item) -> read Scale {

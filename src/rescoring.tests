@@ -1,0 +1,64 @@
+import json
+import ./model { Call }
+import ./rubric { Range, Rubric }
+import ./samples { support_design, support_form_with }
+
+// The greeting was missed, the solution was fair and there was no hold, which scored 56.67.
+const recorded: Answers = [[:level(0), :level(1)], [:level(1), :not_applicable, :level(0)]]
+
+fn rescored(redesign: Design) -> (Int, Int) {
+  redesign.check() catch _ { panic("the redesign is flawed") }
+  known = Translation(support_design(), redesign).evidence(recorded)
+  range = Rubric(redesign).range(known) else panic("something applies")
+  (range.low, range.high)
+}
+
+fn rescored_with(piece: Str, replacement: Str) -> (Int, Int) {
+  rescored(json.decode<Design>(support_form_with(piece, replacement)))
+}
+
+test "new weights, credits, wording and critical items give an exact score" {
+  expect rescored_with(`"Greeted the caller"`, `"Said hello"`) == (56_67, 56_67)
+  expect rescored_with(`"weight": 40`, `"weight": 90`) == (60_00, 60_00)
+  expect rescored_with(`"credit": 50`, `"credit": 75`) == (71_67, 71_67)
+  expect rescored_with(`"weight": 3`, `"weight": 3, "critical": true`) == (26_67, 26_67)
+}
+
+test "an item keeps its answer when it moves, and a dropped one is ignored" {
+  var design = support_design()
+  greeting = design.sections[0].items.remove(0)
+  expect rescored(design) == (70_00, 70_00)
+  design.sections[1].items.push(greeting)
+  design.sections.reverse()
+  expect rescored(design) == (62_50, 62_50)
+}
+
+test "a new item gives a range" {
+  expect rescored_with(`"id": "greeting"`, `"id": "welcome"`) == (56_67, 70_00)
+  expect rescored_with(`"id": "identity"`, `"id": "consent"`) == (30_00, 56_67)
+  expect rescored_with(`"id": "extra"`, `"id": "upsell"`) == (56_67, 61_67)
+}
+
+test "an item that didn't apply gives a range once it has to be answered" {
+  expect rescored_with(`, "may_not_apply": true`, "") == (49_17, 64_17)
+}
+
+test "an answer on another scale gives a range, even if its name is on both" {
+  expect rescored_with(`"good"`, `"great"`) == (26_67, 86_67)
+
+  var design = support_design()
+  design.scales[0].levels[0].name = "yes"
+  design.scales[0].levels[1].name = "no"
+  expect rescored(design) == (30_00, 75_00)
+}
+
+test "a redesign that only reorders the form changes no score" (call: Call) {
+  var redesign = call.design()
+  redesign.sections.reverse()
+  for edit section in redesign.sections { section.items.reverse() }
+
+  sheet = Rubric(call.design()).sheet(call.answers())
+  range = Rubric(redesign).range(Translation(call.design(), redesign).evidence(call.answers()))
+  same = Range { low: sheet.score(), high: sheet.score() }
+  expect range == if sheet.applies() { some(same) } else { none }
+}
