@@ -16,6 +16,7 @@ import ./forms
 import ./people
 import ./reviews
 import ./state { database }
+import ./trial_routes
 
 // Apart from the store's rules, `read_review` is the only way to look inside a saved review.
 claim never uses private_rows.read_as except [access.read_review, state.State.rules]
@@ -29,6 +30,9 @@ fn add_routes(edit router: http.Router<Text>) {
     drafts.add_routes(edit group)
     reviews.add_routes(edit group)
   })
+
+  // A trial's summary rescores every review of a form.
+  router.with(http.Options { time_limit: 5m }, group => trial_routes.add_routes(edit group))
 
   router.health("/healthz", () => true)
 }

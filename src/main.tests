@@ -337,3 +337,58 @@ test "a review that races with an adoption is scored on the version that it name
     expect (replies[0].status(), scores(center.mia)) is (201, "60.00") | (409, "")
   })
 }
+
+test "a trial rescores old reviews, with a range for a new item, and changes none" with scenarios {
+  with_server(() => {
+    center = open_center()
+    lee = center.lee.client
+    draft = center.draft(support_form_with(`"id": "greeting"`, `"id": "welcome"`))
+    expect lee.get("{draft}/trial").json_at("average_after") == "null"
+
+    _ = center.review(center.bo, failed_call)
+    _ = center.review(center.ann, good_call)
+    _ = center.review(center.ann, mixed_call)
+    each_review = lee.get("{draft}/trial/reviews")
+    expect column(each_review, "reviews", "before") == "61.67 100.00 60.00"
+    expect column(each_review, "reviews", "after.low") == "61.67 86.67 60.00"
+    expect column(each_review, "reviews", "after.high") == "75.00 100.00 60.00"
+    expect column(each_review, "reviews", "change") == `"uncertain" "uncertain" "same"`
+    expect each_review.json_at("reviews.0.unknown") == `["welcome"]`
+
+    summary = lee.get("{draft}/trial")
+    expect summary.json_at("average_before") == "73.89"
+    expect summary.json_at("average_after") == `{"low":69.45,"high":78.33}`
+    expect summary.json_at("unknown") == `{"welcome":3}` and summary.int_at("uncertain") == 2
+    expect column(summary, "agents", "agent.name") == `"ann" "bo"`
+    expect column(summary, "agents", "average_before") == "80.84 60.00"
+    expect lee.get("{draft}/trial?agent={center.bo.id}").int_at("reviews") == 1
+
+    expect scores(lee) == "61.67 100.00 60.00"
+    expect center.ann.client.get("{draft}/trial").status() == 403
+    expect lee.get("/forms/{center.form}/drafts/x/trial").status() == 404
+  })
+}
+
+test "a trial reads each review by its own version, and leaves out other forms" with scenarios {
+  with_server(() => {
+    center = open_center()
+    lee = center.lee.client
+    other_form = lee.post("/forms", support_form).text_at("id")
+    _ = lee.post("/reviews", review_body(other_form, center.ann.id, good_call))
+    _ = center.review(center.ann, failed_call)
+    second = support_form_with(`"id": "hold"`, `"id": "transfer"`)
+    _ = lee.post("{center.draft(second)}/adopt", "")
+    _ = center.review(center.ann, failed_call.replace("hold=yes", "transfer=no"), version: 2)
+
+    draft = center.draft(second.replace(`, "critical": true`, ""))
+    each_review = lee.get("{draft}/trial/reviews")
+    expect column(each_review, "reviews", "after.low") == "58.33 58.33"
+    expect column(each_review, "reviews", "after.high") == "58.33 73.33"
+    expect column(each_review, "reviews", "change") == `"rises" "uncertain"`
+    expect lee.get("{draft}/trial?version=2").json_at("average_before") == "45.00"
+    expect column(lee.get("{draft}/trial/reviews?version=1"), "reviews", "before") == "60.00"
+
+    next = lee.get("{draft}/trial/reviews?limit=1").text_at("next")
+    expect column(lee.get("{draft}/trial/reviews?from={next}"), "reviews", "version") == "1"
+  })
+}

@@ -1,0 +1,144 @@
+// The routes that show how a draft would change past scores. They save nothing.
+import error
+import format
+import json { Json }
+import server/http { Request }
+import server/verbs { Verbs }
+import ./access { Lead }
+import ./design { Name }
+import ./paging { Paging }
+import ./people { Named }
+import ./rubric { Range }
+import ./state { database, Review, State }
+import ./statement { Points }
+import ./trial { Change, Tally, Trial }
+
+pub fn add_routes(edit router: http.Router<Text>) {
+  claim before http.Router.adds(_, route, _) { route.entry is :staff and not route.writes }
+
+  router.read("GET /forms/:form/drafts/:id/trial", summarize)
+  router.read("GET /forms/:form/drafts/:id/trial/reviews", list)
+}
+
+// Which of the form's reviews to rescore. By default, it's all of them.
+data Sample is http.Query { agent: Name?, version: Int? }
+
+fn Sample.includes(self, review: Review) -> Bool { @version is none or @version == review.version }
+
+fn trial_of(state: State, form: Str, id: Str) -> Trial {
+  Trial(error.found(state.drafts.get((form, id))).design)
+}
+
+data PointRange is Json { low: Points, high: Points }
+
+fn in_points(range: Range) -> PointRange {
+  PointRange { low: Points.units(range.low), high: Points.units(range.high) }
+}
+
+data Totals {
+  reviews: Int,
+  average_before: Points?,
+  average_after: PointRange?,
+  rises: Int,
+  falls: Int,
+  same: Int,
+  uncertain: Int,
+  unscored: Int,
+}
+
+Totals is Json { writes_null = true }
+
+fn totals(tally: Tally) -> format.Flat<Totals> {
+  format.Flat(Totals {
+    reviews: tally.scored + tally.unscored,
+    average_before: tally.average_before().map(score => Points.units(score)),
+    average_after: tally.average_after().map(in_points),
+    rises: tally.count(:rises),
+    falls: tally.count(:falls),
+    same: tally.count(:same),
+    uncertain: tally.count(:uncertain),
+    unscored: tally.unscored,
+  })
+}
+
+data AgentTotals is Json { agent: Named, totals: format.Flat<Totals> }
+
+data Summary is Json {
+  totals: format.Flat<Totals>,
+  unknown: Map<Text, Int>,  // For each item, how many reviews don't settle its answer.
+  agents: List<AgentTotals>,
+}
+
+fn summarize(caller: Lead, request: Request, form: Str, id: Str, sample: Sample) -> Summary {
+  lead = http.caller_of_staff(caller)
+  (overall, by_agent, unknown) = database.read(request, state => {
+    var rescorer = trial_of(state, form, id)
+    var all = Tally(), agents = Map<Text, Tally>(), items = Map<Text, Int>()
+    for row in state.reviews.all_with_key(it => it.scope, (sample.agent else "", form)) {
+      stored = row.value()
+      review = access.read_review(lead, stored) else panic("a lead may see every review")
+      if not sample.includes(review) { continue }
+      rescored = rescorer.rescore(state, review)
+      all.add(rescored)
+      agents.get_or_insert(stored.owner, Tally()).add(rescored)
+      for item in rescored.unknown { items.increment(item) }
+    }
+
+    (all, agents, items)
+  })
+
+  everyone = database.members()
+  agents = by_agent.map((agent, tally) => {
+    AgentTotals { agent: people.named(everyone, agent), totals: totals(tally) }
+  })
+
+  Summary { totals: totals(overall), unknown, agents: agents.sorted_by(each => each.agent.name) }
+}
+
+data Listed {
+  id: Text,
+  version: Int,
+  agent: Text,
+  call: Text,
+  before: Points,
+  after: PointRange?,
+  change: Change?,
+  unknown: List<Text>,
+}
+
+Listed is Json { writes_null = true }
+
+data Reviews is Json { reviews: List<Listed>, next: Text? }
+
+// The newest come first.
+fn list(
+  caller: Lead,
+  request: Request,
+  form: Str,
+  id: Str,
+  sample: Sample,
+  paging: Paging,
+) -> Reviews {
+  lead = http.caller_of_staff(caller)
+  database.read(request, state => {
+    var rescorer = trial_of(state, form, id)
+    rows = state.reviews.all_with_key(it => it.scope, (sample.agent else "", form)).reversed()
+    page = rows.page(paging.from, paging.limit, (review_id, stored) => {
+      review = access.read_review(lead, stored) else panic("a lead may see every review")
+      if not sample.includes(review) { return none }
+      rescored = rescorer.rescore(state, review)
+      some(Listed {
+        id: review_id,
+        version: review.version,
+        agent: stored.owner,
+        call: review.call,
+        before: Points.units(rescored.before),
+        after: rescored.after.map(in_points),
+        change: rescored.after.map(after => trial.change_of(rescored.before, after)),
+        unknown: rescored.unknown,
+      })
+    })
+
+    Reviews { reviews: page.items, next: page.next }
+  })
+}
