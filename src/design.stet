@@ -20,7 +20,14 @@ pub data Design {
 pub Design is Json
 
 // The levels go from worst to best.
-pub data Scale { id: Name, levels: List<ScaleLevel> where 2 <= it.size <= 21 }
+pub data Scale {
+  id: Name,
+  levels: List<ScaleLevel> where 2 <= it.size <= 21,
+  converts: List<Conversion> where it.size <= 20 = [],
+}
+
+// For each level of an older scale, the levels of this one that it could stand for.
+pub type Conversion = Map<Text, List<Text>>
 
 // `credit` is how much of an item's weight or bonus this answer earns.
 pub data ScaleLevel { name: Name, credit: Percent }
@@ -46,9 +53,14 @@ pub data Item {
 // What's wrong with a request, and the path of the field that's at fault.
 pub data Flaw { field: Text, reason: Literal }
 
-pub fn Scale.names(self) -> List<Name> { @levels.map(level => level.name) }
+pub fn Scale.names(self) -> List<Text> { @levels.map(level => level.name) }
 
 pub fn Scale.find_level(self, name: Str) -> Int? { @levels.find_where(level => level.name == name) }
+
+// Finds the conversion from a scale that has exactly these levels.
+pub fn Scale.find_conversion(self, names: [Text]) -> Int? {
+  @converts.find_where(each => each.size == names.size and names.all(name => each.has(name)))
+}
 
 pub fn Design.scale_of(self, item: Item) -> read Scale {
   @scales.first_where(scale => scale.id == item.scale)
@@ -62,6 +74,7 @@ pub fn Design.check(self) {
     demand(not scale_ids.has(scale.id), "scales[{at}].id", "is already another scale's id")
     scale_ids.add(scale.id)
     scale.check("scales[{at}]")
+    scale.check_conversions("scales[{at}]")
   }
 
   for at, section in @sections {
@@ -95,6 +108,19 @@ fn Scale.check(self, path: Str) {
 
     if at == @levels.size - 1 {
       demand(level.credit == 100, "{field}.credit", "must be 100, since the last level is the best")
+    }
+  }
+}
+
+fn Scale.check_conversions(self, path: Str) {
+  for at, conversion in @converts {
+    field = "{path}.converts[{at}]"
+    demand(2 <= conversion.size <= 21, field, "must name each level of an older scale")
+    is_first = @find_conversion(conversion.keys()) == at
+    demand(is_first, field, "is for the same scale as an earlier one")
+    for old_name, names in conversion {
+      is_on_scale = not names.is_empty() and names.all(name => @find_level(name) is not none)
+      demand(is_on_scale, "{field}.{old_name}", "must list one or more levels of this scale")
     }
   }
 }

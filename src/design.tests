@@ -46,3 +46,16 @@ test "a section needs a weighted item" {
   for edit item in design.sections[0].items { item.weight = 0 }
   expect design.check() fails Flaw { field: "sections[0].items", .. }
 }
+
+fn conversion_flaw(conversions: Str) -> Text? {
+  flaw_after(`"id": "quality"`, `"id": "quality", "converts": [` + conversions + "]")
+}
+
+test "a conversion leads to the scale's own levels, and is the only one from its scale" {
+  usable = `{"no": ["poor"], "yes": ["fair", "good"]}`
+  expect conversion_flaw(usable) is none
+  expect conversion_flaw(`{"no": ["poor"]}`) == "scales[1].converts[0]"
+  expect conversion_flaw(`{"no": ["poor"], "yes": []}`) == "scales[1].converts[0].yes"
+  expect conversion_flaw(`{"no": ["bad"], "yes": ["good"]}`) == "scales[1].converts[0].no"
+  expect conversion_flaw(usable + `, {"yes": ["good"], "no": ["poor"]}`) == "scales[1].converts[1]"
+}

@@ -35,7 +35,15 @@ fn meanings(from: Scale, to: Scale) -> List<Evidence> {
     return List.filled_by(to.levels.size, at => :between(at, at))
   }
 
-  List.filled(from.levels.size, :between(0, to.levels.size - 1))
+  found = to.find_conversion(from.names())
+    else return List.filled(from.levels.size, :between(0, to.levels.size - 1))
+  from.levels.map(level => span(to, to.converts[found][level.name]))
+}
+
+fn span(scale: Scale, names: [Text]) -> Evidence {
+  levels = names.map(name => scale.find_level(name) else panic("a conversion's levels are checked"))
+  (some(low), some(high)) = (levels.min(), levels.max()) else panic("a conversion lists a level")
+  :between(low, high)
 }
 
 // `answers` has to be from a review on the old form.

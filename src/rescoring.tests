@@ -1,4 +1,5 @@
 import json
+import ./design { ScaleLevel }
 import ./model { Call }
 import ./rubric { Range, Rubric }
 import ./samples { support_design, support_form_with }
@@ -61,4 +62,36 @@ test "a redesign that only reorders the form changes no score" (call: Call) {
   range = Rubric(redesign).range(Translation(call.design(), redesign).evidence(call.answers()))
   same = Range { low: sheet.score(), high: sheet.score() }
   expect range == if sheet.applies() { some(same) } else { none }
+}
+
+fn rescored_on_pass_fail(conversion: Str) -> (Int, Int) {
+  redesign =
+    support_form_with(`"id": "quality"`, `"id": "quality", "converts": [` + conversion + "]")
+  var design = json.decode<Design>(redesign)
+  design.scales[1].levels = [
+    ScaleLevel { name: "fail", credit: 0 },
+    ScaleLevel { name: "weak", credit: 25 },
+    ScaleLevel { name: "pass", credit: 100 },
+  ]
+
+  rescored(design)
+}
+
+test "a conversion settles an answer on another scale, or narrows its range" {
+  expect rescored_on_pass_fail(`{"poor": ["fail"], "fair": ["pass"], "good": ["pass"]}`)
+    == (86_67, 86_67)
+  expect rescored_on_pass_fail(`{"good": ["pass"], "fair": ["weak", "fail"], "poor": ["fail"]}`)
+    == (26_67, 41_67)
+}
+
+test "a conversion is only for a scale with exactly its levels" {
+  expect rescored_on_pass_fail(`{"poor": ["fail"], "fair": ["pass"]}`) == (26_67, 86_67)
+  expect rescored_on_pass_fail(
+    `{"poor": ["fail"], "fair": ["pass"], "good": ["pass"], "top": ["pass"]}`
+  ) == (26_67, 86_67)
+}
+
+test "a conversion doesn't touch an answer that's already on the new scale" {
+  swapped = `"id": "yes_no", "converts": [{"no": ["yes"], "yes": ["no"]}]`
+  expect rescored_with(`"id": "yes_no"`, swapped) == (56_67, 56_67)
 }
