@@ -1,7 +1,10 @@
 // These tests run the real server on a simulated network, disk and clock.
 import json
 import tasks
+import server/access_test { Customer }
+import server/request_search
 import server/scenarios { Reply, TestClient, anonymous, as_user, kill, start }
+import server/two_worlds
 import ./samples { support_form, support_form_with }
 
 const first_manager: List<Text> = ["MANAGER_NAME=mia", "MANAGER_PASSWORD=mia password"]
@@ -390,5 +393,66 @@ test "a trial reads each review by its own version, and leaves out other forms" 
 
     next = lee.get("{draft}/trial/reviews?limit=1").text_at("next")
     expect column(lee.get("{draft}/trial/reviews?from={next}"), "reviews", "version") == "1"
+  })
+}
+
+// An agent who has been reviewed. The next four tests find each route by themselves. If one can't
+// make a request work, send that route one here.
+fn set_up_agent(name: Str) -> Customer {
+  mia = log_in("mia")
+  (agent, lead) = (hire(mia, name), hire(mia, "lead_of_{name}", "lead"))
+  design = support_form_with(`"critical": true`, `"critical": true, "passes_at": "yes"`)
+    .replace(`"id": "quality"`, `"id": "quality", "converts": [{"no": ["poor"], "yes": ["good"]}]`)
+  form = lead.client.post("/forms", design).text_at("id")
+  body = review_body(form, agent.id, mixed_call)
+    .replace(`"call 1"`, "\"call of {name}\",\"comment\":\"about {name}\"")
+  _ = lead.client.post("/reviews", body)
+  _ = lead.client.post("/forms/{form}/drafts", design)
+  Customer {
+    people: [agent.client],
+    staff: [mia, lead.client],
+    staff_only: ["/forms/*", "/people/*", "POST /reviews", "DELETE /reviews/:id"],
+    refused: [(lead.client, "POST PATCH /people/*")],
+  }
+}
+
+// An invitation is meant to work for whoever is handed it.
+const invitation_code = access_test.Exception.shared_input("POST /join", "code")
+
+test "each route keeps agents apart" with scenarios {
+  set_time_limit(5m)
+  access_test.run(with_server, set_up_agent, [invitation_code])
+}
+
+// This is apart from the test above, which would reinvite the spare, and so sign them out, before
+// it could see them use anything.
+test "a lead who has been shut out keeps nothing" with scenarios {
+  set_time_limit(5m)
+  access_test.run(
+    with_server,
+    name => {
+      customer = set_up_agent(name)
+      mia = customer.staff[0]
+      spare = hire(mia, "spare_of_{name}", "lead")
+      removal = mia.new_request("PATCH", "/people/{spare.id}", `{"disabled":true}`)
+      Customer { ..customer, leavers: [(spare.client, removal)] }
+    },
+    [invitation_code, :untested("POST /people/:id/invitation")],
+  )
+}
+
+test "no sequence of requests breaks a rule" (seed: request_search.Seed) with scenarios {
+  request_search.run(with_server, seed, set_up_agent)
+}
+
+test "no other agent can tell that Ann has been reviewed" with scenarios {
+  two_worlds.run(with_server, worlds => {
+    center = open_center()
+    _ = center.review(center.bo, good_call)
+    _ = worlds.secretly(
+      owner: center.ann.client,
+      outsiders: [center.bo.client, anonymous()],
+      () => center.review(center.ann, failed_call),
+    )
   })
 }
