@@ -1,6 +1,7 @@
 // Who may do what.
 import error
 import server/http
+import server/members { Members }
 import server/private_rows { Private }
 import server/saved_state { Tx }
 import server/verbs
@@ -25,6 +26,10 @@ expect rank(:manager) == 2
 
 pub fn role_of(stored_rank: Int) -> Role {
   Role.all.first_where(role => rank(role) == stored_rank) else panic("only a Role's rank is stored")
+}
+
+pub fn is_manager(everyone: Members, id: Str) -> Bool {
+  everyone.get(id) is some(member) and member.role >= rank(:manager) and not member.disabled
 }
 
 // A review's owner is the agent whose call it was. Returns none if the caller may not see it.

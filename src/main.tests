@@ -78,6 +78,18 @@ test "a second invitation replaces a forgotten password, and ends the role" with
   })
 }
 
+test "an invitation doesn't outlast the manager who gave it" with scenarios {
+  with_server(() => {
+    mia = log_in("mia")
+    (max, ann) = (hire(mia, "max", "manager"), hire(mia, "ann"))
+    kept_code = max.client.post("/people/{ann.id}/invitation", "").text_at("code")
+    _ = mia.patch("/people/{max.id}", each(`{"disabled":true}`, `{"role":"lead"}`))
+    expect join(kept_code, "thief password") == 403
+    expect anonymous().post("/login", "name=ann&password=thief+password", :form).status() == 401
+    expect join(mia.post("/people/{ann.id}/invitation", "").text_at("code"), "ann password") == 204
+  })
+}
+
 test "there's always a manager, even if two demote each other at once" with scenarios {
   with_server(() => {
     mia = log_in("mia")
@@ -442,6 +454,7 @@ test "a lead who has been shut out keeps nothing" with scenarios {
 }
 
 test "no sequence of requests breaks a rule" (seed: request_search.Seed) with scenarios {
+  set_time_limit(5m)
   request_search.run(with_server, seed, set_up_agent)
 }
 

@@ -12,7 +12,7 @@ import server/saved_state { Draft, Tx }
 import server/verbs { Verbs }
 import ./access { Lead, Manager, Role, rank }
 import ./paging { Paging }
-import ./state { database }
+import ./state { database, State }
 
 pub fn add_routes(edit router: http.Router<Text>) {
   // These hash a password, so they get a longer time limit.
@@ -48,13 +48,17 @@ data Joining is Json { code: Text, password: account.Password }
 
 // server/members limits this and `log_in` itself.
 fn join(_: Anyone<NoLimit>, request: Request, joining: Joining) -> Response {
-  password_reset.finish(
-    request,
-    joining.code,
-    joining.password,
-    database,
-    (_, _) => http.empty(204),
-  )
+  Joining { code, password } = joining
+  password_reset.finish(request, code, password, database, (Draft { state, tx }, member) => {
+    // Otherwise a manager who has left could use a code that they'd kept.
+    inviter = state.inviters.get(member.id) else panic("each code comes from an invitation")
+    if not access.is_manager(tx.members, inviter) {
+      fail error.forbidden("Ask a manager for a new invitation.", code: "inviter_left")
+    }
+
+    state.inviters.remove(member.id)
+    http.empty(204)
+  })
 }
 
 fn log_in(_: Anyone<NoLimit>, request: Request) -> Response {
@@ -77,27 +81,30 @@ data Invitation is Json { id: Text, name: Text }
 
 fn invite(manager: Manager, request: Request, invitee: Invitee) -> Response {
   code = auth.new_token()
-  database
-    .write(request, manager.caller, (_, tx) => add_invitation(edit tx, invitee.name, code))
-    .with_token("code", code)
+  response = database.write(request, manager.caller, (state, tx) => {
+    add_invitation(edit state, edit tx, invitee.name, code)
+  })
+
+  response.with_token("code", code)
 }
 
 // For a forgotten password or a lost code. Whoever has the code gets the account, so it goes back
 // to being an agent's until a manager knows that the right person has joined.
 fn invite_again(manager: Manager, request: Request, id: Str) -> Response {
   code = auth.new_token()
-  response = database.write(request, manager.caller, (_, tx) => {
+  response = database.write(request, manager.caller, (state, tx) => {
     member = someone_else(tx, id)
     members.set_role(edit tx, id, rank(:agent), members.allowed_by_app(), database)
     members.set_password(edit tx, id, members.no_password(), members.allowed_by_app(), database)
-    add_invitation(edit tx, member.name, code)
+    add_invitation(edit state, edit tx, member.name, code)
   })
 
   response.with_token("code", code)
 }
 
-fn add_invitation(edit tx: Tx, name: Str, code: NewToken) -> Response {
+fn add_invitation(edit state: State, edit tx: Tx, name: Str, code: NewToken) -> Response {
   member = password_reset.invite_by_hand(edit tx, name, code, members.allowed_by_app(), database)
+  state.inviters.put(member.id, tx.user_id)
   Created(Invitation { id: member.id, name: member.name }).respond()
 }
 
@@ -107,7 +114,7 @@ fn change(manager: Manager, request: Request, id: Str, changes: Changes) -> Resp
   database.write(request, manager.caller, (_, tx) => {
     member = someone_else(tx, id)
     if changes.role is some(role) {
-      // Otherwise a manager who is leaving could keep a code that lets them back in.
+      // A code that goes astray mustn't be worth more than an agent's account.
       if member.invited and role is not :agent {
         fail error.conflict("They have to join before they're promoted.", code: "not_joined")
       }

@@ -47,6 +47,8 @@ pub type State {
   pub versions: store.Table<(Text, Int), Version, store.InMemory, VersionIndexes> = store.Table(),
   pub drafts: store.Table<(Text, Text), Draft> = store.Table(),  // by form and id
   pub reviews: store.Table<Text, Private<Review>, store.InMemory, ReviewIndexes> = store.Table(),
+  // For each person who has yet to join, the manager who invited them.
+  pub inviters: store.Table<Text, Text> = store.Table(),
 }
 
 pub State is store.Tables
@@ -68,7 +70,7 @@ pub State is saved_state.Stored {
 
   fn rules(before: State, after: State, edit tx: Tx) {
     // A new table won't compile until it's listed here.
-    State { versions, drafts, reviews } = after
+    State { versions, drafts, reviews, inviters } = after
     is_lead = tx.role >= rank(:lead)
 
     tx.guard_rule(
@@ -81,6 +83,14 @@ pub State is saved_state.Stored {
     })
 
     tx.guard_rule("only a lead adopts a version, and it's the form's next", adopted_in_order)
+
+    own_invitations = inviters.all_new_values(
+      before.inviters,
+      id => id,
+      id => { id == tx.user_id and tx.role >= rank(:manager) },
+    )
+
+    tx.guard_rule("only a manager invites someone, in their own name", own_invitations)
 
     drafts_are_fixed = drafts.all_changes(before.drafts, (_, old_row, new_row) => {
       is_lead and (old_row is none or new_row is none)

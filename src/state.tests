@@ -80,3 +80,9 @@ test "only a lead adds or removes a draft, and nobody edits one" {
   expect not is_allowed("ann", :agent, state => state.drafts.remove(("form", "1")))
   expect not is_allowed("mia", :manager, state => state.drafts.put(("form", "1"), draft_of(2)))
 }
+
+test "only a manager invites someone, in their own name" {
+  expect is_allowed("mia", :manager, state => state.inviters.put("bo", "mia"))
+  expect not is_allowed("mia", :manager, state => state.inviters.put("bo", "max"))
+  expect not is_allowed("lee", :lead, state => state.inviters.put("bo", "lee"))
+}
