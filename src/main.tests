@@ -49,6 +49,18 @@ test "an invitation works once, and only a manager gives one" with scenarios {
   })
 }
 
+test "a new password needs the old one, and ends the other sessions" with scenarios {
+  with_server(() => {
+    (mia, elsewhere) = (log_in("mia"), log_in("mia"))
+    expect mia.post("/password", `{"old_password":"a guess","password":"another one"}`).status()
+      == 403
+    changed = mia.post("/password", `{"old_password":"mia password","password":"another one"}`)
+    expect as_user("mia").with_login(changed).get("/people").status() == 200
+    expect elsewhere.get("/people").status() == 401
+    expect anonymous().post("/login", "name=mia&password=another+one", :form).status() == 200
+  })
+}
+
 test "a role is given after joining, and ends at once" with scenarios {
   with_server(() => {
     mia = log_in("mia")
@@ -467,5 +479,21 @@ test "no other agent can tell that Ann has been reviewed" with scenarios {
       outsiders: [center.bo.client, anonymous()],
       () => center.review(center.ann, failed_call),
     )
+  })
+}
+
+test "an id that's too long to be anyone's is refused" with scenarios {
+  with_server(() => {
+    center = open_center()
+    (mia, long) = (center.mia, "x".repeat(20_000))
+    expect mia.post("/reviews", review_body(long, center.ann.id, good_call)).status() == 400
+    expect mia.post("/reviews", review_body(center.form, long, good_call)).status() == 400
+    expect mia.post("/forms/{long}/drafts", support_form).status() == 414
+
+    fits = long[..4_000]  // A path may have 4,096 bytes.
+    expect mia.post("/forms/{fits}/drafts", support_form).status() == 404
+    expect mia.get("/forms/{fits}/drafts/x/trial").status() == 404
+    expect mia.delete("/reviews/{fits}").status() == 404
+    expect mia.patch("/people/{fits}", "\{}").status() == 404
   })
 }

@@ -19,6 +19,7 @@ pub fn add_routes(edit router: http.Router<Text>) {
   router.with(members.slow, group => {
     group.write("POST /join", join)
     group.write("POST /login", log_in)
+    group.write("POST /password", change_password)
   })
 
   router.write("POST /logout", log_out)
@@ -63,6 +64,15 @@ fn join(_: Anyone<NoLimit>, request: Request, joining: Joining) -> Response {
 
 fn log_in(_: Anyone<NoLimit>, request: Request) -> Response {
   members.log_in_by_name(request, database)
+}
+
+data NewPassword is Json { old_password: account.Password, password: account.Password }
+
+// This ends the caller's sessions, and the response has a new token.
+fn change_password(caller: SignedIn<Text>, request: Request, new: NewPassword) -> Response {
+  members.new_password(request, caller, new.old_password, new.password, database, (_, member) => {
+    http.json_of(200, person(member))
+  })
 }
 
 fn log_out(caller: SignedIn<Text>, request: Request) -> Response {
