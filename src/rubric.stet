@@ -118,28 +118,5 @@ pub proof fn improving_never_lowers_a_score(rubric: Rubric, before: Answers, aft
 
   claim rubric.sheet(before).score() <= rubric.sheet(after).score()
 
-  prove every at in 0..before.size {
-    rubric.sections[at].marked(before[at]).is_at_most(rubric.sections[at].marked(after[at]))
-  } by {
-    improving_a_section(rubric.sections[at], before[at], after[at])
-  }
-
   scoring.better_marks_score_no_less(rubric.sheet(before), rubric.sheet(after))
-}
-
-proof fn improving_a_section(section: RubricSection, before: [Answer], after: [Answer]) {
-  require section.fits(before) and section.fits(after)
-  require every i in 0..before.size { section.rules[i].is_no_worse(before[i], after[i]) }
-  claim section.marked(before).is_at_most(section.marked(after))
-
-  prove every i in 0..before.size {
-    section.rules[i].mark(before[i]).is_at_most(section.rules[i].mark(after[i]))
-  } by {
-    improving_an_item(section.rules[i], before[i], after[i])
-  }
-}
-
-proof fn improving_an_item(rule: Rule, before: Answer, after: Answer) {
-  require rule.fits(before) and rule.fits(after) and rule.is_no_worse(before, after)
-  claim rule.mark(before).is_at_most(rule.mark(after))
 }

@@ -109,7 +109,6 @@ fn MarkedSection.loss_of_first(self, count: Size) -> Share {
   rest = whole_section - share_of_section(@lost(), total)
   failures_so_far = first.count(mark => mark.fails_section)
   prove failures_so_far <= failures <= 50
-  prove missed <= share_of_section(@lost(), total)
   prove rest * failures_so_far / failures <= rest
   missed + rest * failures_so_far / failures
 }

@@ -36,11 +36,6 @@ pub fn Statement.new(design: Design, given: Answers, card: Scorecard) -> Stateme
 
   var sections = List<StatementSection>()
   for at, section_card in card.sections {
-    invariant sections.sum(section => section.deductions())
-      == card.sections[..at].sum(each => each.deductions())
-    invariant sections.sum(section => section.bonuses())
-      == card.sections[..at].sum(each => each.bonuses())
-
     sections.push(section_of(design, design.sections[at], given[at], section_card))
   }
 

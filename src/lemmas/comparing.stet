@@ -58,9 +58,6 @@ proof fn same_section(a: MarkedSection, b: MarkedSection, position: Int) {
   require a.weight == b.weight and b.marks == a.marks.without(position)
   claim a.weighted_loss() == b.weighted_loss()
   claim a.at_stake() == b.at_stake() and a.bonus() == b.bonus()
-
-  prove a.earned() == b.earned() and a.lost() == b.lost()
-  prove a.is_failed() == b.is_failed()
 }
 
 spec fn kept(section: MarkedSection) -> Int { section.at_stake() - section.weighted_loss() }
@@ -77,13 +74,10 @@ proof fn better_section(a: MarkedSection, b: MarkedSection) {
   claim a.bonus() <= b.bonus()
 
   sums_compare(a.marks, b.marks, mark => mark.earned)
-  sums_compare(b.marks, a.marks, mark => mark.lost)
   sums_compare(a.marks, b.marks, mark => mark.bonus)
   prove if b.is_failed() { a.is_failed() }
   smaller_share(a.lost(), a.earned() + a.lost(), b.lost(), b.earned() + b.lost())
   prove a.loss() >= b.loss()
-  prove if a.applies() and not b.applies() { a.loss() == whole_section }
-  mul_monotonic(b.loss(), a.loss(), a.weight)
 }
 
 proof fn sums_compare<T: Exact>(a: [T], b: [T], f: fn(T) -> Int) {
@@ -96,7 +90,6 @@ proof fn smaller_share(lost: Int, total: Int, less_lost: Int, other_total: Int) 
   require total - lost <= other_total - less_lost
   claim share_of_section(less_lost, other_total) <= share_of_section(lost, total)
 
-  smaller_fraction(lost, total, less_lost, other_total)
   if total > 0 and other_total > 0 {
     floors_compare(whole_section * less_lost, other_total, whole_section * lost, total)
   }
@@ -109,10 +102,7 @@ proof fn fewer_points_lost(lost: Stake, total: Stake, less_lost: Stake, other_to
   smaller_fraction(lost, total, less_lost, other_total)
   if total > 0 and other_total > 0 {
     spec points = points_lost(lost, total)
-    prove 2 * full_score * lost <= (2 * points + 1) * total
-    mul_monotonic(2 * full_score * lost, (2 * points + 1) * total, other_total)
     prove 2 * full_score * less_lost * total <= (2 * points + 1) * other_total * total
-    prove 2 * full_score * less_lost <= (2 * points + 1) * other_total
   }
 }
 
@@ -120,9 +110,6 @@ proof fn fewer_points_lost(lost: Stake, total: Stake, less_lost: Stake, other_to
 proof fn smaller_fraction(lost: Int, total: Int, less_lost: Int, other_total: Int) {
   require 0 <= less_lost <= lost <= total and total - lost <= other_total - less_lost
   claim less_lost * total <= lost * other_total
-
-  mul_monotonic(less_lost, lost, total - lost)
-  mul_monotonic(total - lost, other_total - less_lost, lost)
 }
 
 proof fn floors_compare(a: Int, b: Int, c: Int, d: Int) {
@@ -130,5 +117,4 @@ proof fn floors_compare(a: Int, b: Int, c: Int, d: Int) {
   claim a / b <= c / d
 
   mul_monotonic(a / b * b, a, d)
-  prove a / b * d <= c
 }

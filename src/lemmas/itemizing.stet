@@ -16,13 +16,6 @@ spec fn running_loss(section: MarkedSection, count: Int) -> Int {
 proof fn only_a_miss_adds_loss(section: MarkedSection, at: Int) {
   require 0 <= at < section.marks.size
   claim section.marks[at].is_miss() or running_loss(section, at + 1) == running_loss(section, at)
-
-  if not section.marks[at].is_miss() {
-    prove section.marks[..at + 1].sum(mark => mark.lost)
-      == section.marks[..at].sum(mark => mark.lost)
-    prove section.marks[..at + 1].count(mark => mark.fails_section)
-      == section.marks[..at].count(mark => mark.fails_section)
-  }
 }
 
 proof fn runs_from_none_to_all(section: MarkedSection) {
