@@ -11,6 +11,8 @@
 - **Does a failed section keep its bonuses?** No. "Outright" is taken to include them.
 - **When is a redesign's item the same question as an old one?** When it has the same id, however
   it's worded. A question whose meaning changes needs a new id.
+- **What if a redesign lets an item not apply, where the old form didn't?** The recorded answer
+  stands, since the old form said that the item applied to every call.
 
 ## Rules that must always hold
 1. An item that doesn't apply never counts against me. Its weight goes to the others in its section.
@@ -21,3 +23,27 @@
 5. A trial never guesses. Whatever the unrecorded answers were, the score would be in its range.
 6. Trying or adopting a redesign never changes a score that I've already been given.
 7. No other agent sees my reviews, and nobody submits or withdraws a review of their own call.
+
+## Other rules
+- Scores have two decimal places, and a tie rounds up. Equal misses may differ by 0.01, so that the
+  deductions add up.
+- In a failed section, each miss has its usual cost, and the critical items that failed it share the
+  rest equally.
+- A bonus that isn't earned is never a miss, and a bonus item takes no weight from an "n/a".
+- Every section needs an item that has a weight. Item ids are unique in a form.
+- A review has to answer every item. One where nothing that's scored applies is refused.
+- A review names the version that was filled in, and gets 409 unless that's the one in use.
+- A call may be reviewed more than once, and each review counts.
+- Reviews and drafts can't be edited. Withdraw or discard one, and send another. A withdrawn review
+  is deleted, and leaves the trials too.
+- A draft can't be adopted once another has been adopted since it was made. It can still be tried.
+- A trial covers the reviews on all of its form's versions, and compares with the scores that they
+  were given. If nothing that the draft scores applied to a call, the review is `unscored`, and is
+  in neither average.
+- A conversion is used for an old scale that has exactly the levels that it names, unless the new
+  scale has the same names in the same order.
+- Anyone with an account can be reviewed, even a lead, and even before they've joined.
+- An invitation works once, for seven days, and only while its giver is still a manager. Nobody is
+  promoted until they've joined, and a second invitation makes them an agent again.
+- Managers can't demote, disable or reinvite themselves. Accounts are disabled and never removed, and
+  their reviews stay.
