@@ -1,5 +1,6 @@
 // A review form as its designer writes it, and what makes one usable.
 import json { Json }
+import ./meaning
 
 // How a review says that an item doesn't apply.
 pub const not_applicable = "n/a"
@@ -63,12 +64,16 @@ pub fn Scale.find_conversion(self, names: [Text]) -> Int? {
 }
 
 pub fn Design.scale_of(self, item: Item) -> read Scale {
+  claim result.levels == meaning.levels_for(self, item)
+
   @scales.first_where(scale => scale.id == item.scale)
     else panic("a checked design has its items' scales")
 }
 
 // Fails with the first flaw that the types above can't rule out.
 pub fn Design.check(self) {
+  claim if succeeds { meaning.is_usable(self) }
+
   var scale_ids = Set<Text>(), item_ids = Set<Text>()
   for at, scale in @scales {
     demand(not scale_ids.has(scale.id), "scales[{at}].id", "is already another scale's id")
@@ -95,6 +100,8 @@ pub fn Design.check(self) {
 // If the worst level earned something, or the best didn't earn everything, an item that doesn't
 // apply could cost more than a miss, or less than a perfect answer.
 fn Scale.check(self, path: Str) {
+  claim succeeds == meaning.is_usable_scale(@levels)
+
   for at, level in @levels {
     field = "{path}.levels[{at}]"
     demand(level.name != not_applicable, "{field}.name", "is kept for items that don't apply")
@@ -126,6 +133,8 @@ fn Scale.check_conversions(self, path: Str) {
 }
 
 fn Item.check(self, scale: Scale, path: Str) {
+  claim if succeeds { meaning.is_usable_item(self, scale.levels) }
+
   if @bonus > 0 {
     demand(@weight == 0, "{path}.weight", "can't be given to a bonus item")
     demand(not @critical, "{path}.critical", "can't be true of a bonus item")

@@ -1,0 +1,92 @@
+// What a form and its answers mean, going by what people wrote. Only claims use this, and it
+// mustn't call the code that they're about.
+import ./design { Design, Item, Scale, ScaleLevel, not_applicable }
+import ./rubric { Answer, Answers }
+
+// The levels of an item's scale, which are empty if the form lacks that scale.
+pub spec fn levels_for(design: Design, item: Item) -> [ScaleLevel] {
+  at = design.scales.find_where(scale => scale.id == item.scale) else return []
+  design.scales[at].levels
+}
+
+// What the other claims need of a form. `Design.check` asks for more than this.
+pub spec fn is_usable(design: Design) -> Bool {
+  (every scale in design.scales { is_usable_scale(scale.levels) })
+    and (every section in design.sections {
+      every item in section.items { is_usable_item(item, levels_for(design, item)) }
+    })
+}
+
+// A name stands for one level, and never for "doesn't apply". Credits rise from none to all.
+pub spec fn is_usable_scale(levels: [ScaleLevel]) -> Bool {
+  levels.size >= 2
+    and levels[0].credit == 0
+    and levels[levels.size - 1].credit == 100
+    and (every at in 1..levels.size { levels[at - 1].credit <= levels[at].credit })
+    and every at in 0..levels.size {
+      levels[at].name != not_applicable and every i in 0..at { levels[i].name != levels[at].name }
+    }
+}
+
+pub spec fn is_usable_item(item: Item, levels: [ScaleLevel]) -> Bool {
+  levels.size > 0
+    and (item.bonus == 0 or (item.weight == 0 and not item.critical))
+    and if item.passes_at is some(name) {
+      item.critical and any at in 1..levels.size { levels[at].name == name }
+    }
+}
+
+// Whether `name` is how a person would write this answer.
+pub spec fn is_called(design: Design, item: Item, answer: Answer, name: Str) -> Bool {
+  levels = levels_for(design, item)
+  match answer {
+    :level(level) => level < levels.size and levels[level].name == name
+    :not_applicable => name == not_applicable
+  }
+}
+
+// Whether the form offers this answer.
+pub spec fn is_offered(design: Design, item: Item, answer: Answer) -> Bool {
+  match answer {
+    :level(level) => level < levels_for(design, item).size
+    :not_applicable => item.may_not_apply
+  }
+}
+
+// Whether each item has one answer, which the form offers.
+pub spec fn fills_in(design: Design, given: Answers) -> Bool {
+  given.size == design.sections.size and every at in 0..given.size {
+    given[at].size == design.sections[at].items.size and every i in 0..given[at].size {
+      is_offered(design, design.sections[at].items[i], given[at][i])
+    }
+  }
+}
+
+// Whether each item has the answer that was written beside its id.
+pub spec fn is_written_as(design: Design, given: Answers, written: Map<Text, Text>) -> Bool {
+  fills_in(design, given) and every at, section in design.sections {
+    every i, item in section.items {
+      written.get(item.id) is some(name) and is_called(design, item, given[at][i], name)
+    }
+  }
+}
+
+// Whether what was written answers this item, in a way that the form offers.
+pub spec fn answers_item(design: Design, item: Item, written: Map<Text, Text>) -> Bool {
+  name = written.get(item.id) else return false
+  if name == not_applicable { return item.may_not_apply }
+  any level in levels_for(design, item) { level.name == name }
+}
+
+pub spec fn has_item(design: Design, id: Str) -> Bool {
+  any section in design.sections {
+    any item in section.items { item.id == id }
+  }
+}
+
+// Whether what was written answers every item, and nothing else.
+pub spec fn answers_form(design: Design, written: Map<Text, Text>) -> Bool {
+  (every id, _ in written { has_item(design, id) }) and every section in design.sections {
+    every item in section.items { answers_item(design, item, written) }
+  }
+}
