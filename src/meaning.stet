@@ -1,7 +1,8 @@
 // What a form and its answers mean, going by what people wrote. Only claims use this, and it
 // mustn't call the code that they're about.
-import ./design { Design, Item, Scale, ScaleLevel, not_applicable }
+import ./design { Design, Item, ScaleLevel, Section, not_applicable }
 import ./rubric { Answer, Answers }
+import ./scoring { Mark, MarkedSection, Sheet }
 
 // The levels of an item's scale, which are empty if the form lacks that scale.
 pub spec fn levels_for(design: Design, item: Item) -> [ScaleLevel] {
@@ -88,5 +89,65 @@ pub spec fn has_item(design: Design, id: Str) -> Bool {
 pub spec fn answers_form(design: Design, written: Map<Text, Text>) -> Bool {
   (every id, _ in written { has_item(design, id) }) and every section in design.sections {
     every item in section.items { answers_item(design, item, written) }
+  }
+}
+
+// "n/a" is no worse than the worst level, and no better than the best.
+pub spec fn is_no_worse(design: Design, item: Item, before: Answer, after: Answer) -> Bool {
+  match (before, after) {
+    (:level(from), :level(to)) => from <= to
+    (:level(from), :not_applicable) => from == 0
+    (:not_applicable, :level(to)) => to == levels_for(design, item).size - 1
+    (:not_applicable, :not_applicable) => true
+  }
+}
+
+// The percentage of an item's weight or bonus that an answer earns.
+pub spec fn credit_for(design: Design, item: Item, answer: Answer) -> Int {
+  :level(level) = answer else return 0
+  levels_for(design, item).get(level)?.credit else 0
+}
+
+// An item's weight on this call, which is none if it doesn't apply.
+pub spec fn weight_for(item: Item, answer: Answer) -> Int {
+  if answer is :not_applicable { 0 } else { item.weight }
+}
+
+// A critical item is failed below the level that it names, or else below full credit.
+pub spec fn is_below_pass(item: Item, levels: [ScaleLevel], level: Int) -> Bool {
+  item.critical and 0 <= level < levels.size and match item.passes_at {
+    some(name) => any above in level + 1..levels.size { levels[above].name == name }
+    none => levels[level].credit < 100
+  }
+}
+
+pub spec fn is_fatal(design: Design, item: Item, answer: Answer) -> Bool {
+  answer is :level(level) and is_below_pass(item, levels_for(design, item), level)
+}
+
+pub spec fn is_mark_for(mark: Mark, design: Design, item: Item, answer: Answer) -> Bool {
+  credit = credit_for(design, item, answer)
+  mark.earned == weight_for(item, answer) * credit
+    and mark.lost == weight_for(item, answer) * (100 - credit)
+    and mark.bonus == item.bonus * credit
+    and mark.fails_section == is_fatal(design, item, answer)
+}
+
+pub spec fn are_marks_for(
+  marked: MarkedSection,
+  design: Design,
+  section: Section,
+  given: [Answer],
+) -> Bool {
+  marked.weight == section.weight
+    and marked.marks.size == section.items.size == given.size
+    and every i in 0..given.size {
+      is_mark_for(marked.marks[i], design, section.items[i], given[i])
+    }
+}
+
+pub spec fn is_sheet_for(sheet: Sheet, design: Design, given: Answers) -> Bool {
+  sheet.sections.size == design.sections.size == given.size and every at in 0..given.size {
+    are_marks_for(sheet.sections[at], design, design.sections[at], given[at])
   }
 }

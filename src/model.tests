@@ -51,6 +51,18 @@ pub fn Call.answers(self) -> Answers {
   }))
 }
 
+// The answers as a lead would write them, with the last item first.
+pub fn Call.written(self) -> Map<Text, Text> {
+  var written = Map<Text, Text>()
+  for at, section in reverse @sections {
+    for i, item in reverse section.items {
+      written["{at}.{i}"] = if item.applies { "{item.level}" } else { "n/a" }
+    }
+  }
+
+  written
+}
+
 fn CallItem.bonus_points(self) -> Int { @weight % 100 + 1 }
 
 fn CallItem.credit(self) -> F64 { F64(credits[@level]) / 100.0 }
@@ -60,6 +72,8 @@ fn CallItem.is_weighed(self) -> Bool { @applies and @kind is :weighted | :critic
 fn CallItem.is_fatal(self) -> Bool { @applies and @kind is :critical | :gate and @level < 2 }
 
 fn CallSection.counts(self) -> Bool { @items.any(item => item.is_weighed() or item.is_fatal()) }
+
+pub fn Call.is_scored(self) -> Bool { @sections.any(section => section.counts()) }
 
 // The points out of 100 that a section is worth on this call.
 fn Call.worth(self, section: CallSection) -> F64 {
@@ -80,7 +94,7 @@ fn CallSection.fraction(self, item: CallItem) -> F64 {
 }
 
 pub fn Call.exact_score(self) -> F64 {
-  var score = if @sections.any(section => section.counts()) { 0.0 } else { 100.0 }
+  var score = if @is_scored() { 0.0 } else { 100.0 }
   for section in @sections {
     if section.items.any(item => item.is_fatal()) { continue }
     for item in section.items {

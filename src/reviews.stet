@@ -10,9 +10,9 @@ import ./access { Lead }
 import ./answers
 import ./design { Flaw, Name, Title }
 import ./forms
+import ./grading
 import ./paging { PageSize }
 import ./people { Named }
-import ./rubric { Rubric }
 import ./state { Comment, database, Review, State }
 import ./statement { Points, Statement }
 
@@ -89,8 +89,8 @@ fn submit(caller: Lead, request: Request, new: NewReview) -> Response {
 
     design = state.design(new.form, current)
     given = answers.read(design, new.answers) catch Flaw(flaw) { fail forms.refusal(flaw) }
-    sheet = Rubric(design).sheet(given)
-    error.check(sheet.applies(), "Nothing that's scored applies.", code: "nothing_applies")
+    card = grading.grade(design, given)
+      else fail error.bad_request("Nothing that's scored applies.", code: "nothing_applies")
 
     id = tx.new_id()
     review = Review {
@@ -101,7 +101,7 @@ fn submit(caller: Lead, request: Request, new: NewReview) -> Response {
       comment: new.comment,
       submitted_at: tx.now,
       answers: given,
-      card: sheet.scorecard(),
+      card,
     }
 
     state.reviews.insert(id, Private(new.agent, review))

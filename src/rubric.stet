@@ -1,5 +1,6 @@
 // A form reduced to the numbers that score it.
-import ./design { BonusPoints, Design, Item, Percent, Scale, Weight }
+import ./design { BonusPoints, Design, Item, Percent, Scale, ScaleLevel, Weight }
+import ./meaning { fills_in, is_usable, is_usable_item, is_usable_scale, levels_for }
 import ./scoring { Mark, MarkedSection, Sheet }
 
 part ranges
@@ -28,6 +29,8 @@ pub data Rubric { sections: List<RubricSection> where it.size <= 30 }
 
 // The design has to have passed its `check`.
 pub fn Rubric.new(design: Design) -> Rubric {
+  claim if is_usable(design) { result.is_for(design) }
+
   sections = design.sections.map(section => RubricSection {
     weight: section.weight,
     rules: section.items.map(item => rule_for(item, design.scale_of(item))),
@@ -37,6 +40,10 @@ pub fn Rubric.new(design: Design) -> Rubric {
 }
 
 fn rule_for(item: Item, scale: Scale) -> Rule {
+  claim if is_usable_scale(scale.levels) and is_usable_item(item, scale.levels) {
+    result.is_for(item, scale.levels)
+  }
+
   credits = scale.levels.map(level => level.credit)
   pass_level = match item.passes_at {
     some(name) => scale.find_level(name)
@@ -49,6 +56,32 @@ fn rule_for(item: Item, scale: Scale) -> Rule {
     credits,
     pass_level: pass_level else panic("a checked item's pass level is in its scale"),
   }
+}
+
+// Whether these are the form's own numbers, in the form's own order.
+pub spec fn Rubric.is_for(self, design: Design) -> Bool {
+  @sections.size == design.sections.size and every at, section in design.sections {
+    @sections[at].weight == section.weight
+      and @sections[at].rules.size == section.items.size
+      and every i, item in section.items {
+        @sections[at].rules[i].is_for(item, levels_for(design, item))
+      }
+  }
+}
+
+pub spec fn Rule.is_for(self, item: Item, levels: [ScaleLevel]) -> Bool {
+  @weight == item.weight
+    and @bonus == item.bonus
+    and @credits.size == levels.size
+    and every at, level in levels {
+      @credits[at] == level.credit and (at < @pass_level) == meaning.is_below_pass(item, levels, at)
+    }
+}
+
+pub proof fn marks_follow_the_form(rubric: Rubric, design: Design, given: Answers) {
+  require rubric.is_for(design) and fills_in(design, given)
+  claim rubric.fits(given)
+  claim meaning.is_sheet_for(rubric.sheet(given), design, given)
 }
 
 // Whether there's one answer for each item, and it's on that item's scale.

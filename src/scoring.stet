@@ -36,6 +36,8 @@ pub data MarkedSection { weight: Weight where it > 0, marks: List<Mark> where it
 pub data Sheet { sections: List<MarkedSection> where it.size <= 30 }
 
 pub fn Sheet.score(self) -> Int {
+  claim never panics
+
   full_score - points_lost(@lost(), @at_stake()) + @sections.sum(section => section.bonus())
 }
 
@@ -82,5 +84,7 @@ fn share_of_section(amount: Int, total: Int) -> Share {
 }
 
 fn MarkedSection.bonus(self) -> Int {
+  claim 0 <= result <= 50 * full_score
+
   if @is_failed() { 0 } else { @marks.sum(mark => mark.bonus) }
 }
