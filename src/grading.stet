@@ -1,14 +1,19 @@
 // From a form and a call's answers to its scorecard, and the scoring rules in the form's own terms.
-import ./design { Design }
-import ./meaning { fills_in, is_no_worse, is_sheet_for, is_usable }
-import ./rubric { Answers, Rubric }
-import ./scoring { Scorecard, Sheet }
+import ./design { Design, Section }
+import ./meaning { fills_in, is_card_for, is_no_worse, is_scored, is_sheet_for, is_usable }
+import ./rubric { Answer, Answers, Rubric }
+import ./scoring { MarkedSection, Scorecard, Sheet }
 
 // Returns none if nothing that's scored applies.
 pub fn grade(design: Design, given: Answers) -> Scorecard? {
   claim if result is some(card) { card.score == sheet_of(design, given).score() }
+  claim if is_usable(design) and fills_in(design, given) {
+    (result is not none) == is_scored(design, given)
+      and if result is some(card) { is_card_for(card, design, given) }
+  }
 
   sheet = sheet_of(design, given)
+  proof if is_usable(design) and fills_in(design, given) { same_outcomes(sheet, design, given) }
   if sheet.applies() { sheet.scorecard() } else { none }
 }
 
@@ -69,4 +74,20 @@ pub proof fn not_applicable_is_left_out(
   if sheet_of(design, given) returns listed and sheet_of(shorter, rest) returns omitted {
     scoring.empty_mark_changes_nothing(listed, omitted, at, position)
   }
+}
+
+proof fn same_outcomes(sheet: Sheet, design: Design, given: Answers) {
+  require is_sheet_for(sheet, design, given)
+  claim every at, section in design.sections {
+    sheet.sections[at].is_failed() == meaning.is_failed(design, section, given[at])
+      and sheet.sections[at].applies() == meaning.counts(design, section, given[at])
+  } by {
+    same_outcome(sheet.sections[at], design, section, given[at])
+  }
+}
+
+proof fn same_outcome(marked: MarkedSection, design: Design, section: Section, given: [Answer]) {
+  require meaning.are_marks_for(marked, design, section, given)
+  claim marked.is_failed() == meaning.is_failed(design, section, given)
+  claim marked.applies() == meaning.counts(design, section, given)
 }

@@ -2,7 +2,7 @@
 // mustn't call the code that they're about.
 import ./design { Design, Item, ScaleLevel, Section, not_applicable }
 import ./rubric { Answer, Answers }
-import ./scoring { Mark, MarkedSection, Sheet }
+import ./scoring { Line, Mark, MarkedSection, Scorecard, SectionCard, Sheet }
 
 // The levels of an item's scale, which are empty if the form lacks that scale.
 pub spec fn levels_for(design: Design, item: Item) -> [ScaleLevel] {
@@ -125,6 +125,29 @@ pub spec fn is_fatal(design: Design, item: Item, answer: Answer) -> Bool {
   answer is :level(level) and is_below_pass(item, levels_for(design, item), level)
 }
 
+pub spec fn is_miss(design: Design, item: Item, answer: Answer) -> Bool {
+  is_fatal(design, item, answer)
+    or (weight_for(item, answer) > 0 and credit_for(design, item, answer) < 100)
+}
+
+pub spec fn is_failed(design: Design, section: Section, given: [Answer]) -> Bool {
+  any i in 0..min(section.items.size, given.size) { is_fatal(design, section.items[i], given[i]) }
+}
+
+// A section counts toward the score if it's failed, or if something in it that has a weight
+// applies.
+pub spec fn counts(design: Design, section: Section, given: [Answer]) -> Bool {
+  is_failed(design, section, given) or any i in 0..min(section.items.size, given.size) {
+    weight_for(section.items[i], given[i]) > 0
+  }
+}
+
+pub spec fn is_scored(design: Design, given: Answers) -> Bool {
+  any at in 0..min(design.sections.size, given.size) {
+    counts(design, design.sections[at], given[at])
+  }
+}
+
 pub spec fn is_mark_for(mark: Mark, design: Design, item: Item, answer: Answer) -> Bool {
   credit = credit_for(design, item, answer)
   mark.earned == weight_for(item, answer) * credit
@@ -149,5 +172,40 @@ pub spec fn are_marks_for(
 pub spec fn is_sheet_for(sheet: Sheet, design: Design, given: Answers) -> Bool {
   sheet.sections.size == design.sections.size == given.size and every at in 0..given.size {
     are_marks_for(sheet.sections[at], design, design.sections[at], given[at])
+  }
+}
+
+pub spec fn are_lines_for(
+  card: SectionCard,
+  design: Design,
+  section: Section,
+  given: [Answer],
+) -> Bool {
+  failed = is_failed(design, section, given)
+  (card.outcome is :failed) == failed
+    and (card.outcome is :not_applicable) == not counts(design, section, given)
+    and card.lines.size == section.items.size == given.size
+    and every i in 0..given.size {
+      is_line_for(card.lines[i], design, section.items[i], given[i], failed)
+    }
+}
+
+// Only a miss is called one, or costs anything. A failed section has no bonuses.
+pub spec fn is_line_for(
+  line: Line,
+  design: Design,
+  item: Item,
+  answer: Answer,
+  failed: Bool,
+) -> Bool {
+  line.is_miss == is_miss(design, item, answer)
+    and (line.is_miss or line.deduction == 0)
+    and line.fails_section == is_fatal(design, item, answer)
+    and line.bonus == if failed { 0 } else { item.bonus * credit_for(design, item, answer) }
+}
+
+pub spec fn is_card_for(card: Scorecard, design: Design, given: Answers) -> Bool {
+  card.sections.size == design.sections.size == given.size and every at in 0..given.size {
+    are_lines_for(card.sections[at], design, design.sections[at], given[at])
   }
 }

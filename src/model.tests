@@ -71,6 +71,8 @@ fn CallItem.is_weighed(self) -> Bool { @applies and @kind is :weighted | :critic
 
 fn CallItem.is_fatal(self) -> Bool { @applies and @kind is :critical | :gate and @level < 2 }
 
+pub fn CallItem.is_missed(self) -> Bool { @is_fatal() or (@is_weighed() and @level < 3) }
+
 fn CallSection.counts(self) -> Bool { @items.any(item => item.is_weighed() or item.is_fatal()) }
 
 pub fn Call.is_scored(self) -> Bool { @sections.any(section => section.counts()) }

@@ -25,13 +25,20 @@ pub fn SectionCard.deductions(self) -> Int { @lines.sum(line => line.deduction) 
 pub fn SectionCard.bonuses(self) -> Int { @lines.sum(line => line.bonus) }
 
 // Only a miss is called one, or costs anything.
-pub spec fn is_line_for(line: Line, mark: Mark) -> Bool {
-  line.is_miss == (mark.lost > 0 or mark.fails_section) and (line.is_miss or line.deduction == 0)
+pub spec fn is_line_for(line: Line, mark: Mark, is_failed: Bool) -> Bool {
+  line.is_miss == (mark.lost > 0 or mark.fails_section)
+    and (line.is_miss or line.deduction == 0)
+    and line.fails_section == mark.fails_section
+    and line.bonus == if is_failed { 0 } else { mark.bonus }
 }
 
 pub spec fn itemizes(card: SectionCard, section: MarkedSection) -> Bool {
-  card.lines.size == section.marks.size
-    and every at in 0..card.lines.size { is_line_for(card.lines[at], section.marks[at]) }
+  (card.outcome is :failed) == section.is_failed()
+    and (card.outcome is :not_applicable) == not section.applies()
+    and card.lines.size == section.marks.size
+    and every at in 0..card.lines.size {
+      is_line_for(card.lines[at], section.marks[at], section.is_failed())
+    }
 }
 
 pub fn Sheet.scorecard(self) -> Scorecard {
@@ -68,7 +75,7 @@ fn MarkedSection.card(self, lost_before: Stake, at_stake: Stake) -> SectionCard 
     invariant lines.sum(line => line.deduction) == deducted - points_lost(lost_before, at_stake)
     invariant lines.sum(line => line.bonus)
       == if is_failed { 0 } else { @marks[..at].sum(each => each.bonus) }
-    invariant lines.size == at and every i in 0..at { is_line_for(lines[i], @marks[i]) }
+    invariant lines.size == at and every i in 0..at { is_line_for(lines[i], @marks[i], is_failed) }
 
     proof only_a_miss_adds_loss(self, at)
     total = points_lost(lost_before + @weight * @loss_of_first(at + 1), at_stake)

@@ -1,7 +1,8 @@
 // A scorecard as people see it, with the form's words and in points.
 import json { Json }
 import ./answers
-import ./design { Design, Item, Section }
+import ./design { Design, Item, Section, not_applicable }
+import ./meaning { fills_in, is_called, is_card_for, is_usable }
 import ./rubric { Answer, Answers }
 import ./scoring { Line, Outcome, Scorecard, SectionCard, full_score }
 
@@ -26,9 +27,64 @@ pub spec fn StatementSection.deductions(self) -> Int { @items.sum(item => item.d
 
 pub spec fn StatementSection.bonuses(self) -> Int { @items.sum(item => item.bonus.units) }
 
+// Whether each line has its own item's words and answer, and the scorecard's amounts.
+pub spec fn Statement.shows(self, design: Design, given: Answers, card: Scorecard) -> Bool {
+  @score.units == card.score
+    and @sections.size == card.sections.size <= min(design.sections.size, given.size)
+    and every at, shown in @sections {
+      shown.shows(design, design.sections[at], given[at], card.sections[at])
+    }
+}
+
+pub spec fn StatementSection.shows(
+  self,
+  design: Design,
+  section: Section,
+  given: [Answer],
+  card: SectionCard,
+) -> Bool {
+  @title == section.title
+    and @outcome == card.outcome
+    and @items.size == card.lines.size <= min(section.items.size, given.size)
+    and every at, shown in @items {
+      shown.shows(design, section.items[at], given[at], card.lines[at])
+    }
+}
+
+pub spec fn StatementItem.shows(
+  self,
+  design: Design,
+  item: Item,
+  answer: Answer,
+  line: Line,
+) -> Bool {
+  @id == item.id
+    and @text == item.text
+    and is_called(design, item, answer, @answer)
+    and @missed == line.is_miss
+    and @failed_section == line.fails_section
+    and @deduction.units == line.deduction
+    and @bonus.units == line.bonus
+}
+
+// What an agent can check with nothing but the statement.
+pub spec fn Statement.is_fair(self) -> Bool {
+  every section in @sections {
+    (section.outcome is :failed) == (any item in section.items { item.failed_section })
+      and every item in section.items {
+        (item.missed or (item.deduction.units == 0 and not item.failed_section))
+          and if item.answer == not_applicable { not item.missed and item.bonus.units == 0 }
+      }
+  }
+}
+
 // `card` has to be the one that `given` earned on `design`.
 pub fn Statement.new(design: Design, given: Answers, card: Scorecard) -> Statement {
-  claim result.score.units == card.score
+  claim result.shows(design, given, card)
+  claim if is_usable(design) and fills_in(design, given) and is_card_for(card, design, given) {
+    result.is_fair()
+  }
+
   claim result.score.units
     == full_score
       - result.sections.sum(section => section.deductions())
@@ -48,6 +104,7 @@ fn section_of(
   given: [Answer],
   card: SectionCard,
 ) -> StatementSection {
+  claim result.shows(design, section, given, card)
   claim result.deductions() == card.deductions() and result.bonuses() == card.bonuses()
 
   var items = List<StatementItem>()
