@@ -1,8 +1,13 @@
 // From a form and a call's answers to its scorecard, and the scoring rules in the form's own terms.
 import ./design { Design, Section }
-import ./meaning { fills_in, is_card_for, is_no_worse, is_scored, is_sheet_for, is_usable }
+import ./meaning {
+  fills_in, is_card_for, is_cost_of, is_no_worse, is_scored, is_sheet_for, is_usable,
+  weight_in_play,
+}
 import ./rubric { Answer, Answers, Rubric }
 import ./scoring { MarkedSection, Scorecard, Sheet }
+
+part lemmas/as_written
 
 // Returns none if nothing that's scored applies.
 pub fn grade(design: Design, given: Answers) -> Scorecard? {
@@ -76,18 +81,56 @@ pub proof fn not_applicable_is_left_out(
   }
 }
 
-proof fn same_outcomes(sheet: Sheet, design: Design, given: Answers) {
-  require is_sheet_for(sheet, design, given)
-  claim every at, section in design.sections {
-    sheet.sections[at].is_failed() == meaning.is_failed(design, section, given[at])
-      and sheet.sections[at].applies() == meaning.counts(design, section, given[at])
-  } by {
-    same_outcome(sheet.sections[at], design, section, given[at])
+// So missing a critical item costs its whole section, and any other only costs its own misses.
+pub proof fn each_section_costs_its_share(design: Design, given: Answers, at: Int) {
+  require is_usable(design) and fills_in(design, given) and 0 <= at < given.size
+  claim if grade(design, given) returns some(card) {
+    is_cost_of(
+      card.sections[at].deductions(),
+      design,
+      design.sections[at],
+      given[at],
+      weight_in_play(design, given),
+    )
+  }
+
+  if grade(design, given) returns some(card) and sheet_of(design, given) returns sheet {
+    same_cost(sheet, design, given, at, card.sections[at].deductions())
   }
 }
 
-proof fn same_outcome(marked: MarkedSection, design: Design, section: Section, given: [Answer]) {
-  require meaning.are_marks_for(marked, design, section, given)
-  claim marked.is_failed() == meaning.is_failed(design, section, given)
-  claim marked.applies() == meaning.counts(design, section, given)
+// Whatever else changes in a section as it's failed, the others keep their outcomes and their
+// bonuses, and none costs more, apart from a hundredth that rounding may move.
+pub proof fn a_critical_miss_costs_no_other_section(
+  design: Design,
+  before: Answers,
+  after: Answers,
+  failed: Int,
+  other: Int,
+) {
+  require is_usable(design) and fills_in(design, before) and fills_in(design, after)
+  require 0 <= failed < before.size and 0 <= other < before.size and other != failed
+  require after == before.with_item_at(failed, after[failed])
+  require meaning.is_failed(design, design.sections[failed], after[failed])
+  claim if grade(design, before) returns some(was) and grade(design, after) returns some(now) {
+    now.sections[other].outcome == was.sections[other].outcome
+      and now.sections[other].bonuses() == was.sections[other].bonuses()
+      and now.sections[other].deductions() <= was.sections[other].deductions() + 1
+  }
+
+  if grade(design, before) returns some(was)
+      and grade(design, after) returns some(now)
+      and sheet_of(design, before) returns passed
+      and sheet_of(design, after) returns missed {
+    same_outcomes(missed, design, after)
+    prove every at in 0..before.size { at == failed or missed.sections[at] == passed.sections[at] }
+    scoring.failing_spares_the_others(
+      passed,
+      missed,
+      failed,
+      other,
+      was.sections[other].deductions(),
+      now.sections[other].deductions(),
+    )
+  }
 }

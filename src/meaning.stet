@@ -209,3 +209,53 @@ pub spec fn is_card_for(card: Scorecard, design: Design, given: Answers) -> Bool
     are_lines_for(card.sections[at], design, design.sections[at], given[at])
   }
 }
+
+// Whether `hundredths` is this part of 100 points, rounded up or down.
+pub spec fn is_rounded(hundredths: Int, part: Int, whole: Int) -> Bool {
+  (hundredths - 1) * whole < 100_00 * part < (hundredths + 1) * whole
+}
+
+// The same, but it may be a millionth of a hundredth lower, since a section's loss is cut off at
+// ten places.
+pub spec fn is_near(hundredths: Int, part: Int, whole: Int) -> Bool {
+  (hundredths - 1) * whole < 100_00 * part
+    and 1_000_000 * (100_00 * part - (hundredths + 1) * whole) < whole
+}
+
+// The sections that count share 100 points by their weights, and this is the total of those.
+pub spec fn weight_in_play(design: Design, given: Answers) -> Int {
+  range_list(0, min(design.sections.size, given.size)).sum(at => {
+    if counts(design, design.sections[at], given[at]) { design.sections[at].weight } else { 0 }
+  })
+}
+
+// These two are in hundredths of an item's weight.
+pub spec fn weight_earned(design: Design, section: Section, given: [Answer]) -> Int {
+  range_list(0, min(section.items.size, given.size)).sum(i => {
+    weight_for(section.items[i], given[i]) * credit_for(design, section.items[i], given[i])
+  })
+}
+
+pub spec fn weight_missed(design: Design, section: Section, given: [Answer]) -> Int {
+  range_list(0, min(section.items.size, given.size)).sum(i => {
+    weight_for(section.items[i], given[i]) * (100 - credit_for(design, section.items[i], given[i]))
+  })
+}
+
+// A failed section costs all that it's worth. Any other costs the part of it that was missed.
+pub spec fn is_cost_of(
+  deducted: Int,
+  design: Design,
+  section: Section,
+  given: [Answer],
+  in_play: Int,
+) -> Bool {
+  if not counts(design, section, given) { return deducted == 0 }
+  if is_failed(design, section, given) { return is_rounded(deducted, section.weight, in_play) }
+  missed = weight_missed(design, section, given)
+  is_near(
+    deducted,
+    section.weight * missed,
+    in_play * (weight_earned(design, section, given) + missed),
+  )
+}

@@ -41,20 +41,34 @@ pub spec fn itemizes(card: SectionCard, section: MarkedSection) -> Bool {
     }
 }
 
+// Whether this is the section's part of the sheet's loss, rounded up or down.
+pub spec fn Sheet.charges(self, section: MarkedSection, deducted: Int) -> Bool {
+  opaque
+  if section.applies() {
+    is_rounded(deducted, section.weighted_loss(), @at_stake())
+  } else {
+    deducted == 0
+  }
+}
+
 pub fn Sheet.scorecard(self) -> Scorecard {
   claim result.score == @score()
   claim result.sections.size == @sections.size
   claim every at in 0..@sections.size { itemizes(result.sections[at], @sections[at]) }
+  claim every at in 0..@sections.size { @charges(@sections[at], result.sections[at].deductions()) }
 
   at_stake = @at_stake()
   var cards = List<SectionCard>(), lost_before = 0
   for at, section in @sections {
     invariant lost_before == @sections[..at].sum(each => each.weighted_loss())
-    invariant cards.sum(card => card.deductions()) == points_lost(lost_before, at_stake)
-    invariant cards.sum(card => card.bonuses()) == @sections[..at].sum(each => each.bonus())
+    invariant cards.sum(each => each.deductions()) == points_lost(lost_before, at_stake)
+    invariant cards.sum(each => each.bonuses()) == @sections[..at].sum(each => each.bonus())
     invariant cards.size == at and every i in 0..at { itemizes(cards[i], @sections[i]) }
+    invariant every i in 0..at { @charges(@sections[i], cards[i].deductions()) }
 
-    cards.push(section.card(lost_before, at_stake))
+    card = section.card(lost_before, at_stake)
+    proof step_is_charged(self, at, card.deductions())
+    cards.push(card)
     lost_before += section.weighted_loss()
   }
 

@@ -2,8 +2,9 @@
 // bonuses. It's all in whole numbers, and a score is in hundredths of a point.
 import server/store
 import ./design { Weight }
+import ./meaning { is_near, is_rounded }
 
-part scorecard, lemmas/itemizing, lemmas/comparing
+part scorecard, lemmas/itemizing, lemmas/comparing, lemmas/sections
 
 pub const full_score = 10_000
 

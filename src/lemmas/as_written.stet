@@ -1,0 +1,35 @@
+// What's true of a sheet's numbers is true of the form and the answers that they came from.
+part of grading
+
+proof fn same_outcomes(sheet: Sheet, design: Design, given: Answers) {
+  require is_sheet_for(sheet, design, given)
+  claim every at, section in design.sections {
+    sheet.sections[at].is_failed() == meaning.is_failed(design, section, given[at])
+      and sheet.sections[at].applies() == meaning.counts(design, section, given[at])
+  } by {
+    same_outcome(sheet.sections[at], design, section, given[at])
+  }
+}
+
+proof fn same_outcome(marked: MarkedSection, design: Design, section: Section, given: [Answer]) {
+  require meaning.are_marks_for(marked, design, section, given)
+  claim marked.is_failed() == meaning.is_failed(design, section, given)
+  claim marked.applies() == meaning.counts(design, section, given)
+}
+
+proof fn same_cost(sheet: Sheet, design: Design, given: Answers, at: Int, deducted: Int) {
+  require is_sheet_for(sheet, design, given) and 0 <= at < given.size
+  require sheet.charges(sheet.sections[at], deducted)
+  claim is_cost_of(deducted, design, design.sections[at], given[at], weight_in_play(design, given))
+
+  same_outcomes(sheet, design, given)
+  same_weights(sheet.sections[at], design, design.sections[at], given[at])
+  prove sheet.weight_in_play() == weight_in_play(design, given)
+  if sheet.sections[at].applies() { scoring.costs_its_share(sheet, at, deducted) }
+}
+
+proof fn same_weights(marked: MarkedSection, design: Design, section: Section, given: [Answer]) {
+  require meaning.are_marks_for(marked, design, section, given)
+  claim marked.marks.sum(mark => mark.earned) == meaning.weight_earned(design, section, given)
+  claim marked.marks.sum(mark => mark.lost) == meaning.weight_missed(design, section, given)
+}
