@@ -1,3 +1,8 @@
+import ./answers
+import ./grading
+import ./redesigns { Form, items_of, possible_answers, possible_reviews }
+import ./state { Version }
+
 test "a change is uncertain if the range includes the old score and another" {
   expect change_of(50, Range { low: 51, high: 60 }) is :rises
   expect change_of(50, Range { low: 40, high: 49 }) is :falls
@@ -16,4 +21,68 @@ test "averages leave out a review that the redesign can't score" {
   expect tally.average_before() == 60_01
   expect tally.average_after() == Range { low: 60_00, high: 70_01 }
   expect Change.all.map(change => tally.count(change)) == [1, 0, 0, 1]
+}
+
+// Returns none if the server would refuse the review, because nothing in it applies.
+fn review_on(form: Form, version: Int) -> Review? {
+  given = answers.read(form.design(), form.written())
+  Review {
+    form: "form",
+    version,
+    reviewer: "lee",
+    call: "1",
+    comment: "",
+    submitted_at: Moment.epoch(),
+    answers: given,
+    card: try grading.grade(form.design(), given),
+  }
+}
+
+// Scores every way that the redesign could have been filled in.
+fn expected(form: Form, review: Review, redesign: Design) -> Rescored {
+  (original, written, rubric) = (form.design(), form.written(), Rubric(redesign))
+  sheets = possible_reviews(original, written, redesign)
+    .map(each => rubric.sheet(answers.read(redesign, each)))
+  low = sheets.filter(sheet => sheet.applies()).map(sheet => sheet.score()).min()
+
+  // A call that could be unscored counts as having lost nothing (NOTES.md).
+  high = sheets.map(sheet => sheet.score()).max() else panic("some answers are possible")
+  unknown =
+    items_of(redesign).filter(item => possible_answers(original, written, redesign, item).size > 1)
+  Rescored {
+    before: review.card.score,
+    after: low.map(score => Range { low: score, high }),
+    unknown: unknown.map(item => item.id),
+  }
+}
+
+test "any redesign gives the least and the most that the call could have scored" (
+  versions: [Form; 3],
+  draft: Form,
+) {
+  var state = State {}
+  for at, form in versions {
+    form.design().check()
+    version = Version { design: form.design(), adopted_by: "lee", adopted_at: Moment.epoch() }
+    state.versions.insert(("form", at + 1), version)
+  }
+
+  redesign = draft.design()
+  redesign.check()
+  var rescorer = Trial(redesign)
+  for at in [0, 1, 0, 2, 1] {  // A version that's met again comes from the trial's cache.
+    review = review_on(versions[at], at + 1) else continue
+    expect rescorer.rescore(state, review) == expected(versions[at], review, redesign)
+  }
+}
+
+test "a redesign that changes nothing changes no score" (form: Form) {
+  var state = State {}
+  version = Version { design: form.design(), adopted_by: "lee", adopted_at: Moment.epoch() }
+  state.versions.insert(("form", 1), version)
+  review = review_on(form, 1) else return
+  score = review.card.score
+  var rescorer = Trial(form.design())
+  expect rescorer.rescore(state, review)
+    == Rescored { before: score, after: Range { low: score, high: score }, unknown: [] }
 }

@@ -1,0 +1,166 @@
+// Generated versions of a form, and a plain model of what an old answer could be on a new one. The
+// model works on names, as README.md does, and calls none of the code that it checks.
+import ./design { Conversion, Design, Item, Scale, ScaleLevel, Section }
+import ./model { Kind }
+
+// Some of these share a name, all their names in another order, or everything but their credits.
+pub table Ruler | names: Str       | middle_credit: Int {
+  yes_no        | "no yes"         | 0
+  swapped       | "yes no"         | 0
+  partly        | "no partly yes"  | 50
+  quality       | "poor fair good" | 40
+  lenient       | "poor fair good" | 100
+}
+
+fn Ruler.level_names(self) -> List<Text> { @names.words().map(name => Text(name)) }
+
+type Choice = Int where 0 <= it <= 83
+
+pub data Asked {
+  is_dropped: Bool,
+  section: Int where 0 <= it <= 2,
+  kind: Kind,
+  weight: Int where 1 <= it <= 100,
+  ruler: Ruler,
+  may_not_apply: Bool,
+  passes_above_worst: Bool,
+  answer: Choice,  // for a review on this form
+}
+
+// `choices` picks the levels that each old level converts to.
+pub data Converted { from: Ruler, to: Ruler, choices: [Choice; 3] }
+
+// An item's id is its position here, so any two forms have items in common.
+pub data Form {
+  items: [Asked; 4],
+  weights: [u8; 3],
+  conversions: List<Converted> where it.size <= 12,
+  is_reversed: Bool,
+}
+
+pub fn Form.design(self) -> Design {
+  var sections = List<Section>()
+  for at in 0..3 {
+    var items = List<Item>()
+    for id, asked in @items {
+      if asked.section == at and (id == 0 or not asked.is_dropped) { items.push(asked.item(id)) }
+    }
+
+    if items.is_empty() { continue }
+    if items.all(item => item.weight == 0) { items[0] = Item { ..items[0], weight: 1, bonus: 0 } }
+    if @is_reversed { items.reverse() }
+    sections.push(Section { title: "s", weight: Int(@weights[at]) + 1, items })
+  }
+
+  Design { title: "t", scales: Ruler.all.map(ruler => @scale(ruler)), sections }
+}
+
+fn Form.scale(self, ruler: Ruler) -> Scale {
+  names = ruler.level_names()
+  levels = List.filled_by(names.size, at => {
+    credit = if at == 0 { 0 } else if at == names.size - 1 { 100 } else { ruler.middle_credit }
+    ScaleLevel { name: names[at], credit }
+  })
+
+  var converts = List<Conversion>()
+  for converted in @conversions {
+    old_names = converted.from.level_names()
+    if converted.to != ruler or converts.any(each => is_from(each, old_names)) { continue }
+    var conversion = Map<Text, List<Text>>()
+    for at, name in reverse old_names { conversion[name] = some_of(names, converted.choices[at]) }
+    converts.push(conversion)
+  }
+
+  Scale { id: ruler.name, levels, converts }
+}
+
+// One or more of the names, best first.
+fn some_of(names: [Text], choice: Int) -> List<Text> {
+  mask = choice % ((1 << names.size) - 1) + 1
+  var chosen = List<Text>()
+  for at, name in reverse names {
+    if (mask >> at) % 2 == 1 { chosen.push(name) }
+  }
+
+  chosen
+}
+
+fn Asked.item(self, id: Int) -> Item {
+  item = Item { id: "{id}", text: "?", scale: @ruler.name, may_not_apply: @may_not_apply }
+  passes_at = if @passes_above_worst { some(@ruler.level_names()[1]) } else { none }
+  match @kind {
+    :weighted => Item { ..item, weight: @weight }
+    :critical => Item { ..item, weight: @weight, critical: true, passes_at }
+    :gate => Item { ..item, critical: true, passes_at }
+    :bonus => Item { ..item, bonus: @weight }
+  }
+}
+
+pub fn items_of(design: Design) -> List<Item> { design.sections.flat_map(each => each.items) }
+
+// A review's answers on this form.
+pub fn Form.written(self) -> Map<Text, Text> {
+  design = @design()
+  Map.of(items_of(design), item => {
+    names = offered(design, item)
+    (item.id, names[@items[item.id.to_int() else panic("an id is a position")].answer % names.size])
+  })
+}
+
+fn scale_for(design: Design, item: Item) -> Scale {
+  design.scales.first_where(scale => scale.id == item.scale) else panic("the form has its scales")
+}
+
+fn names_for(design: Design, item: Item) -> List<Text> {
+  scale_for(design, item).levels.map(level => level.name)
+}
+
+fn offered(design: Design, item: Item) -> List<Text> {
+  var names = names_for(design, item)
+  if item.may_not_apply { names.push("n/a") }
+  names
+}
+
+fn is_from(conversion: Conversion, names: [Text]) -> Bool {
+  conversion.keys().sorted() == names.sorted()
+}
+
+// Each answer that a lead could have given to an item of the redesign.
+pub fn possible_answers(
+  original: Design,
+  written: Map<Text, Text>,
+  redesign: Design,
+  item: Item,
+) -> List<Text> {
+  old_item =
+    items_of(original).first_where(each => each.id == item.id) else return offered(redesign, item)
+  (name, old_names) = (written[item.id], names_for(original, old_item))
+  if name == "n/a" {
+    return if item.may_not_apply { [name] } else { offered(redesign, item) }
+  }
+
+  if old_names == names_for(redesign, item) { return [name] }
+  match scale_for(redesign, item).converts.first_where(each => is_from(each, old_names)) {
+    some(conversion) => conversion[name]
+    none => names_for(redesign, item)
+  }
+}
+
+// Each way that a lead could have filled in the whole redesign.
+pub fn possible_reviews(
+  original: Design,
+  written: Map<Text, Text>,
+  redesign: Design,
+) -> List<Map<Text, Text>> {
+  var reviews: List<Map<Text, Text>> = [Map()]
+  for item in items_of(redesign) {
+    names = possible_answers(original, written, redesign, item)
+    reviews = reviews.flat_map(so_far => names.map(name => {
+      var longer = copy so_far
+      longer[item.id] = name
+      longer
+    }))
+  }
+
+  reviews
+}
