@@ -72,3 +72,19 @@ pub proof fn range_holds_every_possible_score(
     improving_never_lowers_a_score(rubric, actual, rubric.extreme(known, :best))
   }
 }
+
+// A call only goes without a range if no answers that it could have had would be scored.
+pub proof fn no_range_means_no_score(rubric: Rubric, known: List<List<Evidence>>, actual: Answers) {
+  require rubric.fits(actual) and allows_all(known, actual)
+  claim if rubric.range(known) returns none { not rubric.sheet(actual).applies() }
+
+  if rubric.range(known) returns none {
+    spec lowest = rubric.sheet(rubric.extreme(known, :worst))
+    spec sheet = rubric.sheet(actual)
+    prove every at in 0..actual.size { not sheet.sections[at].applies() } by {
+      prove not lowest.sections[at].applies()
+      scoring.applies_if_an_item_does(lowest.sections[at])
+      scoring.applies_if_an_item_does(sheet.sections[at])
+    }
+  }
+}

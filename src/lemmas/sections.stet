@@ -135,3 +135,8 @@ proof fn first_losses_fit(sections: [MarkedSection], count: Int) {
   prove sections == sections[..count] + sections[count..]
   prove sections[count..].sum(each => each.weighted_loss()) >= 0
 }
+
+pub proof fn applies_if_an_item_does(section: MarkedSection) {
+  claim section.applies()
+    == any mark in section.marks { mark.fails_section or mark.earned + mark.lost > 0 }
+}
