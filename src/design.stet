@@ -65,6 +65,7 @@ pub fn Scale.find_conversion(self, names: [Text]) -> Int? {
 
 pub fn Design.scale_of(self, item: Item) -> read Scale {
   claim result.levels == meaning.levels_for(self, item)
+  claim identical(result.converts[..], meaning.conversions_for(self, item))
 
   @scales.first_where(scale => scale.id == item.scale)
     else panic("a checked design has its items' scales")

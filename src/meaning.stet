@@ -1,6 +1,6 @@
 // What a form and its answers mean, going by what people wrote. Only claims use this, and it
 // mustn't call the code that they're about.
-import ./design { Design, Item, ScaleLevel, Section, not_applicable }
+import ./design { Conversion, Design, Item, ScaleLevel, Section, not_applicable }
 import ./rubric { Answer, Answers }
 import ./scoring { Line, Mark, MarkedSection, Scorecard, SectionCard, Sheet }
 
@@ -258,4 +258,86 @@ pub spec fn is_cost_of(
     section.weight * missed,
     in_play * (weight_earned(design, section, given) + missed),
   )
+}
+
+pub spec fn conversions_for(design: Design, item: Item) -> [Conversion] {
+  at = design.scales.find_where(scale => scale.id == item.scale) else return []
+  design.scales[at].converts
+}
+
+pub spec fn have_same_names(a: [ScaleLevel], b: [ScaleLevel]) -> Bool {
+  a.size == b.size and every at in 0..a.size { a[at].name == b[at].name }
+}
+
+pub spec fn is_conversion_from(conversion: Conversion, levels: [ScaleLevel]) -> Bool {
+  conversion.size == levels.size and every level in levels { conversion.has(level.name) }
+}
+
+// Whether a call that was at `old_level` of one scale could be at `level` of another. It could be
+// at any, unless the scales have the same names or the new one has a conversion from the old.
+pub spec fn could_convert(
+  old_levels: [ScaleLevel],
+  old_level: Int,
+  levels: [ScaleLevel],
+  conversions: [Conversion],
+  level: Int,
+) -> Bool {
+  if not (0 <= old_level < old_levels.size and 0 <= level < levels.size) { return false }
+  if have_same_names(old_levels, levels) { return level == old_level }
+  at = conversions.find_where(each => is_conversion_from(each, old_levels)) else return true
+  conversions[at].get(old_levels[old_level].name) is some(names) and names.has(levels[level].name)
+}
+
+// Whether a call that got `recorded` for an old item could get `answer` for the same item of a
+// redesign. One that applied still does, and one that didn't still doesn't, if that's still
+// allowed.
+pub spec fn could_become(
+  original: Design,
+  old_item: Item,
+  recorded: Answer,
+  redesign: Design,
+  item: Item,
+  answer: Answer,
+) -> Bool {
+  match recorded {
+    :not_applicable => answer is :not_applicable or not item.may_not_apply
+    :level(old_level) => answer is :level(level)
+      and could_convert(
+        levels_for(original, old_item),
+        old_level,
+        levels_for(redesign, item),
+        conversions_for(redesign, item),
+        level,
+      )
+  }
+}
+
+// Whether `answer` agrees with the old review's for the same id. Any answer does, if it has none.
+pub spec fn agrees_with(
+  original: Design,
+  recorded: Answers,
+  redesign: Design,
+  item: Item,
+  answer: Answer,
+) -> Bool {
+  fills_in(original, recorded) and every at, section in original.sections {
+    every i, old_item in section.items {
+      old_item.id != item.id
+        or could_become(original, old_item, recorded[at][i], redesign, item, answer)
+    }
+  }
+}
+
+// Whether a lead who gave `recorded` on one form could have given `actual` on its redesign.
+pub spec fn could_have_given(
+  original: Design,
+  recorded: Answers,
+  redesign: Design,
+  actual: Answers,
+) -> Bool {
+  fills_in(redesign, actual) and every at, section in redesign.sections {
+    every i, item in section.items {
+      agrees_with(original, recorded, redesign, item, actual[at][i])
+    }
+  }
 }

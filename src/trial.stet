@@ -1,8 +1,12 @@
 // Rescoring past reviews with a redesign, and adding up how they'd change.
 import ./design { Design }
+import ./grading
+import ./meaning { could_have_given, is_usable }
 import ./rescoring { Translation }
-import ./rubric { Evidence, Range, Rubric }
+import ./rubric { Answers, Evidence, Range, Rubric }
 import ./state { Review, State }
+
+part lemmas/trying
 
 pub type Change = rises | falls | same | uncertain
 
@@ -28,19 +32,36 @@ pub data Rescored {
   unknown: List<Text>,  // The items whose answers the review doesn't settle.
 }
 
+// A redesign of one form, as the data stood at one moment.
 pub type Trial {
-  redesign: Design,
+  pub readonly state: read State,
+  pub readonly form: Text,
+  pub readonly redesign: Design,
   rubric: Rubric,
   translations: Map<Int, Translation> = Map(),  // from each version that's been met so far
 }
+  claim if is_usable(@redesign) {
+    @rubric.is_for(@redesign) and every number, translation in @translations {
+      @state.versions.row((@form, number)) is some(version)
+        and translation.is_between(version.design, @redesign)
+    }
+  }
 
-pub fn Trial.new(take redesign: Design) -> Trial { Trial { rubric: Rubric(redesign), redesign } }
+pub fn Trial.new(state: State, form: Str, take redesign: Design) -> Trial {
+  Trial { state, form, rubric: Rubric(redesign), redesign }
+}
 
-// All of a trial's reviews have to be on one form.
-pub fn Trial.rescore(edit self, state: State, review: Review) -> Rescored {
+pub fn Trial.rescore(edit self, review: Review) -> Rescored {
+  require review.form == @form
+  claim result.before == review.card.score
+  claim identical(self, Trial { ..old self, translations: @translations })
+  claim if is_usable(@redesign) {
+    @state.versions.row((@form, review.version)) is some(version)
+      and holds_every_score(result.after, version.design, review.answers, @redesign)
+  }
+
   if not @translations.has(review.version) {
-    @translations[review.version] =
-      Translation(state.design(review.form, review.version), @redesign)
+    @translations[review.version] = Translation(@state.design(@form, review.version), @redesign)
   }
 
   known = @translations[review.version].evidence(review.answers)
@@ -51,7 +72,34 @@ pub fn Trial.rescore(edit self, state: State, review: Review) -> Rescored {
     }
   }
 
-  Rescored { before: review.card.score, after: @rubric.range(known), unknown }
+  after = @rubric.range(known)
+  proof if is_usable(@redesign) and @state.versions.row((@form, review.version)) is some(version) {
+    rescoring_holds_every_score(
+      @rubric,
+      @translations[review.version],
+      version.design,
+      review.answers,
+      @redesign,
+    )
+  }
+
+  Rescored { before: review.card.score, after, unknown }
+}
+
+// Whatever a lead could have answered on the redesign, if that would be scored, there's a range and
+// the score is in it.
+pub spec fn holds_every_score(
+  after: Range?,
+  original: Design,
+  recorded: Answers,
+  redesign: Design,
+) -> Bool {
+  every actual: Answers {
+    if could_have_given(original, recorded, redesign, actual)
+        and grading.grade(redesign, actual) returns some(card) {
+      after is some(range) and range.low <= card.score <= range.high
+    }
+  }
 }
 
 fn is_settled(evidence: Evidence) -> Bool {

@@ -69,10 +69,10 @@ test "any redesign gives the least and the most that the call could have scored"
 
   redesign = draft.design()
   redesign.check()
-  var rescorer = Trial(redesign)
+  var rescorer = Trial(state, "form", redesign)
   for at in [0, 1, 0, 2, 1] {  // A version that's met again comes from the trial's cache.
     review = review_on(versions[at], at + 1) else continue
-    expect rescorer.rescore(state, review) == expected(versions[at], review, redesign)
+    expect rescorer.rescore(review) == expected(versions[at], review, redesign)
   }
 }
 
@@ -82,7 +82,7 @@ test "a redesign that changes nothing changes no score" (form: Form) {
   state.versions.insert(("form", 1), version)
   review = review_on(form, 1) else return
   score = review.card.score
-  var rescorer = Trial(form.design())
-  expect rescorer.rescore(state, review)
+  var rescorer = Trial(state, "form", form.design())
+  expect rescorer.rescore(review)
     == Rescored { before: score, after: Range { low: score, high: score }, unknown: [] }
 }

@@ -26,7 +26,7 @@ data Sample is http.Query { agent: Name?, version: Int? }
 fn Sample.includes(self, review: Review) -> Bool { @version is none or @version == review.version }
 
 fn trial_of(state: State, form: Str, id: Str) -> Trial {
-  Trial(error.found(state.drafts.get((form, id))).design)
+  Trial(state, form, error.found(state.drafts.get((form, id))).design)
 }
 
 data PointRange is Json { low: Points, high: Points }
@@ -78,7 +78,7 @@ fn summarize(caller: Lead, request: Request, form: Str, id: Str, sample: Sample)
       stored = row.value()
       review = access.read_review(lead, stored) else panic("a lead may see every review")
       if not sample.includes(review) { continue }
-      rescored = rescorer.rescore(state, review)
+      rescored = rescorer.rescore(review)
       all.add(rescored)
       agents.get_or_insert(stored.owner, Tally()).add(rescored)
       for item in rescored.unknown { items.increment(item) }
@@ -126,7 +126,7 @@ fn list(
     page = rows.page(paging.from, paging.limit, (review_id, stored) => {
       review = access.read_review(lead, stored) else panic("a lead may see every review")
       if not sample.includes(review) { return none }
-      rescored = rescorer.rescore(state, review)
+      rescored = rescorer.rescore(review)
       some(Listed {
         id: review_id,
         version: review.version,

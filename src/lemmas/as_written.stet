@@ -33,3 +33,14 @@ proof fn same_weights(marked: MarkedSection, design: Design, section: Section, g
   claim marked.marks.sum(mark => mark.earned) == meaning.weight_earned(design, section, given)
   claim marked.marks.sum(mark => mark.lost) == meaning.weight_missed(design, section, given)
 }
+
+pub proof fn grades_as_its_rubric_does(rules: Rubric, design: Design, given: Answers) {
+  require is_usable(design) and fills_in(design, given) and rules.is_for(design)
+  claim rules.fits(given)
+  claim if grade(design, given) returns some(card) {
+    rules.sheet(given).applies() and card.score == rules.sheet(given).score()
+  }
+
+  rubric.marks_follow_the_form(rules, design, given)
+  if sheet_of(design, given) returns sheet { prove sheet == rules.sheet(given) }
+}
