@@ -40,6 +40,8 @@
 - A trial covers the reviews on all of its form's versions, and compares with the scores that they
   were given. If nothing that the draft scores applied to a call, the review is `unscored`, and is
   in neither average.
+- If all that could have applied is an unknown critical item with no weight, passing it would leave
+  nothing to score. The top of the range then counts the call as having lost nothing.
 - A conversion is used for an old scale that has exactly the levels that it names, unless the new
   scale has the same names in the same order.
 - Anyone with an account can be reviewed, even a lead, and even before they've joined.

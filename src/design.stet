@@ -84,7 +84,12 @@ pub fn Design.check(self) {
   }
 
   for at, section in @sections {
+    invariant every done in 0..at { @are_new(done, @sections[done].items.size, item_ids) }
+
     for position, item in section.items {
+      invariant every done in 0..at { @are_new(done, @sections[done].items.size, item_ids) }
+      invariant @are_new(at, position, item_ids)
+
       path = "sections[{at}].items[{position}]"
       demand(not item_ids.has(item.id), "{path}.id", "is already another item's id")
       item_ids.add(item.id)
@@ -95,6 +100,14 @@ pub fn Design.check(self) {
 
     has_weight = section.items.any(item => item.weight > 0)
     demand(has_weight, "sections[{at}].items", "must include one that has a weight")
+  }
+}
+
+// Whether the first items of a section each have an id of their own, which has been seen.
+spec fn Design.are_new(self, at: Int, count: Int, seen: Set<Text>) -> Bool {
+  section = @sections.get(at) else return false
+  every i, item in section.items {
+    i >= count or (seen.has(item.id) and meaning.is_new_at(self, item.id, at, i))
   }
 }
 

@@ -12,10 +12,32 @@ pub spec fn levels_for(design: Design, item: Item) -> [ScaleLevel] {
 
 // What the other claims need of a form. `Design.check` asks for more than this.
 pub spec fn is_usable(design: Design) -> Bool {
-  (every scale in design.scales { is_usable_scale(scale.levels) })
+  has_unique_ids(design)
+    and (every scale in design.scales { is_usable_scale(scale.levels) })
     and (every section in design.sections {
       every item in section.items { is_usable_item(item, levels_for(design, item)) }
     })
+}
+
+pub spec fn is_at(design: Design, id: Str, at: Int, position: Int) -> Bool {
+  design.sections.get(at) is some(section)
+    and section.items.get(position) is some(item)
+    and item.id == id
+}
+
+pub spec fn has_unique_ids(design: Design) -> Bool {
+  every at, section in design.sections {
+    every i, item in section.items { is_new_at(design, item.id, at, i) }
+  }
+}
+
+// Whether no item before this place has the id.
+pub spec fn is_new_at(design: Design, id: Str, at: Int, position: Int) -> Bool {
+  every earlier, section in design.sections {
+    every i, item in section.items {
+      item.id != id or earlier > at or (earlier == at and i >= position)
+    }
+  }
 }
 
 // A name stands for one level, and never for "doesn't apply". Credits rise from none to all.

@@ -88,3 +88,39 @@ pub proof fn no_range_means_no_score(rubric: Rubric, known: List<List<Evidence>>
     }
   }
 }
+
+// Whether each answer is at one end of what's known of it.
+pub spec fn is_an_end(design: Design, known: List<List<Evidence>>, answers: Answers) -> Bool {
+  answers.size == known.size == design.sections.size and every at, section in design.sections {
+    answers[at].size == known[at].size == section.items.size and every i, item in section.items {
+      match known[at][i] {
+        :between(low, high) => answers[at][i] is :level(level) and (level == low or level == high)
+        :did_not_apply => answers[at][i] is :not_applicable
+        :unrecorded => answers[at][i] is :level(level) and level < levels_for(design, item).size
+      }
+    }
+  }
+}
+
+pub proof fn range_ends_at_scores(rubric: Rubric, design: Design, known: List<List<Evidence>>) {
+  require rubric.is_for(design) and known.size == design.sections.size
+  require every at, section in design.sections { known[at].size == section.items.size }
+  claim if rubric.range(known) returns some(range) {
+    (any worst: Answers {
+      is_an_end(design, known, worst)
+        and rubric.fits(worst)
+        and rubric.sheet(worst).applies()
+        and rubric.sheet(worst).score() == range.low
+    })
+      and any best: Answers {
+        is_an_end(design, known, best)
+          and rubric.fits(best)
+          and rubric.sheet(best).score() == range.high
+      }
+  }
+
+  if rubric.range(known) returns some(_) {
+    prove is_an_end(design, known, rubric.extreme(known, :worst))
+    prove is_an_end(design, known, rubric.extreme(known, :best))
+  }
+}

@@ -1,9 +1,10 @@
 // What an old review's answers say about a redesign's items.
 import ./design { Conversion, Design, Item, Scale, ScaleLevel }
 import ./meaning {
-  conversions_for, could_convert, could_have_given, is_usable, is_usable_scale, levels_for,
+  conversions_for, could_convert, could_have_given, fills_in, has_item, is_at, is_usable,
+  is_usable_scale, levels_for,
 }
-import ./rubric { Answers, Evidence, allows_all }
+import ./rubric { Answers, Evidence, allows_all, is_an_end }
 
 // Where an old review has an item's answer, and what each answer means in the redesign.
 data Source { section: Int, position: Int, by_level: List<Evidence>, if_not_applicable: Evidence }
@@ -14,7 +15,10 @@ pub type Translation { sources: List<List<Source?>> }
 pub spec fn Translation.is_between(self, from: Design, to: Design) -> Bool {
   @sources.size == to.sections.size and every at, section in to.sections {
     @sources[at].size == section.items.size and every i, item in section.items {
-      if @sources[at][i] is some(source) { source.is_for(from, to, item) }
+      match @sources[at][i] {
+        some(source) => source.is_for(from, to, item)
+        none => not has_item(from, item.id)
+      }
     }
   }
 }
@@ -23,8 +27,11 @@ spec fn Source.is_for(self, from: Design, to: Design, item: Item) -> Bool {
   section = from.sections.get(@section) else return false
   old_item = section.items.get(@position) else return false
   old_item.id == item.id
-    and (@if_not_applicable is :unrecorded
-      or (@if_not_applicable is :did_not_apply and item.may_not_apply))
+    and (if item.may_not_apply {
+      @if_not_applicable is :did_not_apply
+    } else {
+      @if_not_applicable is :unrecorded
+    })
     and cover(
       @by_level,
       levels_for(from, old_item),
@@ -33,7 +40,8 @@ spec fn Source.is_for(self, from: Design, to: Design, item: Item) -> Bool {
     )
 }
 
-// Whether the evidence for each old level allows every level that it could stand for.
+// Whether the evidence for each old level runs from the lowest that it could stand for to the
+// highest.
 spec fn cover(
   by_level: [Evidence],
   old_levels: [ScaleLevel],
@@ -41,9 +49,12 @@ spec fn cover(
   conversions: [Conversion],
 ) -> Bool {
   by_level.size == old_levels.size and every old_level, known in by_level {
-    known is :between(low, high) and every level in 0..levels.size {
-      if could_convert(old_levels, old_level, levels, conversions, level) { low <= level <= high }
-    }
+    known is :between(low, high)
+      and could_convert(old_levels, old_level, levels, conversions, low)
+      and could_convert(old_levels, old_level, levels, conversions, high)
+      and every level in 0..levels.size {
+        if could_convert(old_levels, old_level, levels, conversions, level) { low <= level <= high }
+      }
   }
 }
 
@@ -68,26 +79,23 @@ pub fn Translation.new(from: Design, to: Design) -> Translation {
 
 // Each item's section, and its position there, by its id.
 fn places_in(design: Design) -> Map<Text, (Int, Int)> {
-  claim every id, place in result { is_at(design, id, place) }
+  claim every id, place in result { is_at(design, id, place.0, place.1) }
+  claim every section in design.sections {
+    every item in section.items { result.has(item.id) }
+  }
 
   var places = Map<Text, (Int, Int)>()
   for section, each in design.sections {
-    invariant every id, place in places { is_at(design, id, place) }
+    invariant every id, place in places { is_at(design, id, place.0, place.1) }
 
     for position, item in each.items {
-      invariant every id, place in places { is_at(design, id, place) }
+      invariant every id, place in places { is_at(design, id, place.0, place.1) }
 
       places[item.id] = (section, position)
     }
   }
 
   places
-}
-
-spec fn is_at(design: Design, id: Str, place: (Int, Int)) -> Bool {
-  design.sections.get(place.0) is some(section)
-    and section.items.get(place.1) is some(item)
-    and item.id == id
 }
 
 // A name alone doesn't carry over, since a 3 out of 5 isn't a 3 out of 3.
@@ -105,9 +113,14 @@ fn meanings(from: Scale, to: Scale) -> List<Evidence> {
 
 fn span(scale: Scale, names: [Text]) -> Evidence {
   claim if is_usable_scale(scale.levels) {
-    result is :between(low, high) and every at, level in scale.levels {
-      if names.has(level.name) { low <= at <= high }
-    }
+    result is :between(low, high)
+      and low < scale.levels.size
+      and names.has(scale.levels[low].name)
+      and high < scale.levels.size
+      and names.has(scale.levels[high].name)
+      and every at, level in scale.levels {
+        if names.has(level.name) { low <= at <= high }
+      }
   }
 
   levels = names.map(name => scale.find_level(name) else panic("a conversion's levels are checked"))
@@ -135,4 +148,18 @@ pub proof fn evidence_allows_what_could_have_been(
 ) {
   require translation.is_between(from, to) and could_have_given(from, recorded, to, actual)
   claim if translation.evidence(recorded) returns known { allows_all(known, actual) }
+}
+
+pub proof fn ends_could_have_been(
+  translation: Translation,
+  from: Design,
+  recorded: Answers,
+  to: Design,
+  end: Answers,
+) {
+  require is_usable(from) and fills_in(from, recorded)
+  require is_usable(to) and translation.is_between(from, to)
+  claim if translation.evidence(recorded) returns known and is_an_end(to, known, end) {
+    could_have_given(from, recorded, to, end)
+  }
 }

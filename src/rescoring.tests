@@ -95,3 +95,11 @@ test "a conversion doesn't touch an answer that's already on the new scale" {
   swapped = `"id": "yes_no", "converts": [{"no": ["yes"], "yes": ["no"]}]`
   expect rescored_with(`"id": "yes_no"`, swapped) == (56_67, 56_67)
 }
+
+test "a call that could only fail or go unscored has a range up to full marks" {
+  var design = support_design()
+  design.sections.remove(0)
+  design.sections[0].items.truncate(2)
+  design.sections[0].items[0] = Item { id: "consent", text: "?", scale: "yes_no", critical: true }
+  expect rescored(design) == (0, 100_00)
+}

@@ -1,7 +1,7 @@
 // Rescoring past reviews with a redesign, and adding up how they'd change.
 import ./design { Design }
 import ./grading
-import ./meaning { could_have_given, is_usable }
+import ./meaning { could_have_given, fills_in, is_usable }
 import ./rescoring { Translation }
 import ./rubric { Answers, Evidence, Range, Rubric }
 import ./state { Review, State }
@@ -60,6 +60,14 @@ pub fn Trial.rescore(edit self, review: Review) -> Rescored {
       and holds_every_score(result.after, version.design, review.answers, @redesign)
   }
 
+  claim if is_usable(@redesign)
+      and @state.versions.row((@form, review.version)) is some(version)
+      and is_usable(version.design)
+      and fills_in(version.design, review.answers)
+      and result.after is some(range) {
+    is_tight(range, version.design, review.answers, @redesign)
+  }
+
   if not @translations.has(review.version) {
     @translations[review.version] = Translation(@state.design(@form, review.version), @redesign)
   }
@@ -81,6 +89,15 @@ pub fn Trial.rescore(edit self, review: Review) -> Rescored {
       review.answers,
       @redesign,
     )
+    if is_usable(version.design) and fills_in(version.design, review.answers) {
+      rescoring_is_tight(
+        @rubric,
+        @translations[review.version],
+        version.design,
+        review.answers,
+        @redesign,
+      )
+    }
   }
 
   Rescored { before: review.card.score, after, unknown }
@@ -100,6 +117,20 @@ pub spec fn holds_every_score(
       after is some(range) and range.low <= card.score <= range.high
     }
   }
+}
+
+// Each end of the range is the score of answers that a lead could have given. The best of those may
+// leave nothing to score, though (NOTES.md).
+pub spec fn is_tight(range: Range, original: Design, recorded: Answers, redesign: Design) -> Bool {
+  (any worst: Answers {
+    could_have_given(original, recorded, redesign, worst)
+      and meaning.is_scored(redesign, worst)
+      and if grading.grade(redesign, worst) returns some(card) { card.score == range.low }
+  })
+    and any best: Answers {
+      could_have_given(original, recorded, redesign, best)
+        and if grading.grade(redesign, best) returns some(card) { card.score == range.high }
+    }
 }
 
 fn is_settled(evidence: Evidence) -> Bool {

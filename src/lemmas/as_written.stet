@@ -36,11 +36,12 @@ proof fn same_weights(marked: MarkedSection, design: Design, section: Section, g
 
 pub proof fn grades_as_its_rubric_does(rules: Rubric, design: Design, given: Answers) {
   require is_usable(design) and fills_in(design, given) and rules.is_for(design)
-  claim rules.fits(given)
+  claim rules.fits(given) and rules.sheet(given).applies() == is_scored(design, given)
   claim if grade(design, given) returns some(card) {
     rules.sheet(given).applies() and card.score == rules.sheet(given).score()
   }
 
   rubric.marks_follow_the_form(rules, design, given)
+  same_outcomes(rules.sheet(given), design, given)
   if sheet_of(design, given) returns sheet { prove sheet == rules.sheet(given) }
 }
