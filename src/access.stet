@@ -40,9 +40,19 @@ pub fn read_review(caller: http.SignedIn<Text>, stored: Private<Review>) -> read
   stored.read(private_rows.read_as(reader))
 }
 
-pub fn may_review(tx: Tx, agent: Str) -> Bool { tx.role >= rank(:lead) and agent != tx.user_id }
+pub fn may_invite(tx: Tx) -> Bool { tx.role >= rank(:manager) }
+
+// The routes and `State.rules` share these two, so each has a claim of its own.
+pub fn may_review(tx: Tx, agent: Str) -> Bool {
+  claim if agent == tx.user_id or tx.role == rank(:agent) { not result }
+
+  tx.role >= rank(:lead) and agent != tx.user_id
+}
 
 pub fn may_withdraw(tx: Tx, agent: Str, reviewer: Str) -> Bool {
+  claim if agent == tx.user_id or tx.role == rank(:agent) { not result }
+  claim if reviewer != tx.user_id and tx.role == rank(:lead) { not result }
+
   may_review(tx, agent) and (reviewer == tx.user_id or tx.role >= rank(:manager))
 }
 

@@ -113,6 +113,9 @@ fn invite_again(manager: Manager, request: Request, id: Str) -> Response {
 }
 
 fn add_invitation(edit state: State, edit tx: Tx, name: Str, code: NewToken) -> Response {
+  // The routes have tested this too, but the proof of `State.rules` only sees the change.
+  if not access.may_invite(tx) { fail error.forbidden() }
+
   member = password_reset.invite_by_hand(edit tx, name, code, members.allowed_by_app(), database)
   state.inviters.put(member.id, tx.user_id)
   Created(Invitation { id: member.id, name: member.name }).respond()

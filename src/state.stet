@@ -73,16 +73,17 @@ pub State is saved_state.Stored {
     State { versions, drafts, reviews, inviters } = after
     is_lead = tx.role >= rank(:lead)
 
-    tx.guard_rule(
-      "an adopted version never changes",
-      versions.all_old_rows(before.versions, _ => false),
-    )
+    versions_are_fixed = versions.all_old_rows(before.versions, _ => false)
+    kept_versions_are_fixed = tx.keeps_rule("an adopted version never changes", versions_are_fixed)
+    proved require kept_versions_are_fixed
 
     adopted_in_order = versions.all_changes(before.versions, ((form, number), _, _) => {
       is_lead and number == before.versions.count_under(form) + 1
     })
 
-    tx.guard_rule("only a lead adopts a version, and it's the form's next", adopted_in_order)
+    kept_adopted_in_order =
+      tx.keeps_rule("only a lead adopts a version, and it's the form's next", adopted_in_order)
+    proved require kept_adopted_in_order
 
     own_invitations = inviters.all_new_values(
       before.inviters,
@@ -90,13 +91,17 @@ pub State is saved_state.Stored {
       id => { id == tx.user_id and tx.role >= rank(:manager) },
     )
 
-    tx.guard_rule("only a manager invites someone, in their own name", own_invitations)
+    kept_own_invitations =
+      tx.keeps_rule("only a manager invites someone, in their own name", own_invitations)
+    proved require kept_own_invitations
 
     drafts_are_fixed = drafts.all_changes(before.drafts, (_, old_row, new_row) => {
       is_lead and (old_row is none or new_row is none)
     })
 
-    tx.guard_rule("only a lead adds or removes a draft, and nobody edits one", drafts_are_fixed)
+    kept_drafts_are_fixed =
+      tx.keeps_rule("only a lead adds or removes a draft, and nobody edits one", drafts_are_fixed)
+    proved require kept_drafts_are_fixed
 
     reviews_are_fair = reviews.all_changes(before.reviews, (_, old_row, new_row) => {
       stored = new_row else old_row else panic("a change has a row")
@@ -110,9 +115,10 @@ pub State is saved_state.Stored {
       }
     })
 
-    tx.guard_rule(
+    kept_reviews_are_fair = tx.keeps_rule(
       "a review is added or withdrawn by someone who may, and never edited",
       reviews_are_fair,
     )
+    proved require kept_reviews_are_fair
   }
 }
