@@ -5,7 +5,7 @@ import json { Json }
 import server/http { Created, Reply, Request, Response }
 import server/verbs { Verbs }
 import ./access { Lead }
-import ./design { Design, Flaw }
+import ./design { Design }
 import ./forms
 import ./paging { Paging }
 import ./state { database, Draft }
@@ -25,10 +25,11 @@ fn response(id: Str, draft: Draft) -> DraftResponse {
 }
 
 fn create(caller: Lead, request: Request, form: Str, design: Design) -> Response {
-  design.check() catch Flaw(flaw) { fail forms.refusal(flaw) }
+  checked = forms.check(design)
   database.write(request, caller, (state, tx) => {
     id = tx.new_id()
-    draft = Draft { design, replaces: error.found(state.current_version(form)), created_at: tx.now }
+    replaces = error.found(state.current_version(form))
+    draft = Draft { design: checked.design, replaces, created_at: tx.now }
     state.drafts.insert((form, id), draft)
     Created(response(id, draft)).respond()
   })

@@ -6,6 +6,7 @@ import server/saved_state { Tx }
 import server/verbs { Verbs }
 import ./access { Lead }
 import ./design { Design, Flaw }
+import ./meaning
 import ./paging { Paging }
 import ./state { database, State, Version }
 
@@ -26,11 +27,21 @@ pub fn refusal(flaw: Flaw) -> error.Error {
   error.with_field(error.bad_request("{flaw.reason}"), flaw.field)
 }
 
-fn create(caller: Lead, request: Request, design: Design) -> Response {
+// This carries what the check found into a change, whose proof only knows the types of what it
+// uses.
+pub type Checked { pub readonly design: Design }
+  claim meaning.is_usable(@design)
+
+pub fn check(take design: Design) -> Checked {
   design.check() catch Flaw(flaw) { fail refusal(flaw) }
+  Checked { design }
+}
+
+fn create(caller: Lead, request: Request, design: Design) -> Response {
+  checked = check(design)
   database.write(request, caller, (state, tx) => {
     id = tx.new_id()
-    adopt(edit state, tx, id, design)
+    adopt(edit state, tx, id, checked.design)
   })
 }
 

@@ -4,6 +4,8 @@ import server/saved_state { Tx }
 import server/store
 import ./access { rank }
 import ./design { Design, Title }
+import ./grading
+import ./meaning { fills_in, is_card_for, is_usable }
 import ./rubric { Answers }
 import ./scoring { Scorecard }
 
@@ -65,6 +67,36 @@ pub fn State.design(self, form: Str, version: Int) -> Design {
   @versions.get((form, version))?.design else panic("an adopted version is never removed")
 }
 
+// What the scoring proofs need of the saved data. Every change is proved to keep it true.
+pub spec fn State.is_valid(self) -> Bool {
+  (every key: (Text, Int) {
+    if @versions.row(key) is some(version) { is_usable(version.design) }
+  })
+    and (every key: (Text, Text) {
+      if @drafts.row(key) is some(draft) { is_usable(draft.design) }
+    })
+    and every id: Text {
+      if @reviews.row(id) is some(stored) {
+        contents(stored) is some(review) and @vouches_for(review)
+      }
+    }
+}
+
+// Whether a review fills in its version of the form, and its scorecard's lines are for those
+// answers.
+pub spec fn State.vouches_for(self, review: Review) -> Bool {
+  version = @versions.row((review.form, review.version)) else return false
+  is_usable(version.design)
+    and fills_in(version.design, review.answers)
+    and is_card_for(review.card, version.design, review.answers)
+}
+
+pub spec fn contents(stored: Private<Review>) -> Review? {
+  stored.read(private_rows.read_as(stored.owner))
+}
+
+pub proof fn new_state_is_valid() { claim State {}.is_valid() }
+
 pub State is saved_state.Stored {
   keeps_members = true
 
@@ -120,5 +152,20 @@ pub State is saved_state.Stored {
       reviews_are_fair,
     )
     proved require kept_reviews_are_fair
+
+    cards_are_earned = reviews.all_changes(before.reviews, (_, _, new_row) => {
+      stored = new_row else return true
+      review = stored.read(private_rows.read_as(stored.owner)) else panic("its owner can read it")
+      versions.get((review.form, review.version)) is some(version)
+        and grading.grade(version.design, review.answers) == review.card
+    })
+
+    kept_cards_are_earned =
+      tx.keeps_rule("a review has the scorecard that its answers earn", cards_are_earned)
+    proved require kept_cards_are_earned
+
+    if not tx.skips_proof {
+      proved require if before.is_valid() { after.is_valid() }
+    }
   }
 }

@@ -61,6 +61,28 @@ test "a lead reviews someone else, in their own name and on the current version"
   expect not is_allowed("lee", :lead, state => state.reviews.put("2", review_of("ann", "lee", 2)))
 }
 
+// Lee's review of Ann, whose only miss is the solution, with a scorecard from elsewhere.
+fn review_scored_as(design: Design, answers: Answers) -> Private<Review> {
+  stored = review_of("ann", by: "lee")
+  review = stored.read(private_rows.read_as("ann")) else panic("it's hers")
+  Private("ann", Review { ..review, card: Rubric(design).sheet(answers).scorecard() })
+}
+
+test "a review has the scorecard that its answers earn, on its own version" {
+  answers: Answers = [List.filled(2, :level(1)), List.filled(3, :level(1))]
+  earned = review_scored_as(support_design(), answers)
+  expect is_allowed("lee", :lead, state => state.reviews.put("2", earned))
+
+  other_answers: Answers = [List.filled(2, :level(1)), [:level(1), :level(0), :level(0)]]
+  for_other_answers = review_scored_as(support_design(), other_answers)
+  expect not is_allowed("lee", :lead, state => state.reviews.put("2", for_other_answers))
+
+  var reweighted = support_design()
+  reweighted.sections[0].weight = 90
+  for_other_form = review_scored_as(reweighted, answers)
+  expect not is_allowed("lee", :lead, state => state.reviews.put("2", for_other_form))
+}
+
 test "a review is never edited" {
   expect not is_allowed("lee", :manager, state => state.reviews.put("1", review_of("bo", "lee")))
 }
