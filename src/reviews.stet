@@ -5,12 +5,14 @@ import json { Json }
 import server/http { Created, Reply, Request, Response, SignedIn }
 import server/members { Members }
 import server/private_rows { Private }
+import server/saved_state { Tx }
 import server/verbs { Verbs }
 import ./access { Lead }
 import ./answers
 import ./design { Flaw, Name, Title }
 import ./forms
 import ./grading
+import ./meaning
 import ./paging { PageSize }
 import ./people { Named }
 import ./state { Comment, database, Review, State }
@@ -58,6 +60,10 @@ fn response(
   agent: Str,
   review: Review,
 ) -> ReviewResponse {
+  claim state.versions.row((review.form, review.version)) is some(version)
+    and result.statement.value.shows(version.design, review.answers, review.card)
+  claim if state.vouches_for(review) { result.statement.value.is_fair() }
+
   design = state.design(review.form, review.version)
   ReviewResponse {
     heading: format.Flat(heading(everyone, id, agent, review)),
@@ -78,35 +84,44 @@ data NewReview is Json {
 fn submit(caller: Lead, request: Request, new: NewReview) -> Response {
   database.write(request, caller, (state, tx) => {
     _ = error.check_field("agent", tx.members.get(new.agent), "isn't anyone's id")
-    if not access.may_review(tx, new.agent) {
-      fail error.forbidden("You can't review your own call.", code: "own_call")
-    }
-
-    current = error.check_field("form", state.current_version(new.form), "isn't a form's id")
-    if new.version != current {
-      fail error.conflict("The form is at version {current}.", code: "other_version")
-    }
-
-    design = state.design(new.form, current)
-    given = answers.read(design, new.answers) catch Flaw(flaw) { fail forms.refusal(flaw) }
-    card = grading.grade(design, given)
-      else fail error.bad_request("Nothing that's scored applies.", code: "nothing_applies")
-
+    review = review_from(state, tx, new)
     id = tx.new_id()
-    review = Review {
-      form: new.form,
-      version: current,
-      reviewer: tx.user_id,
-      call: new.call,
-      comment: new.comment,
-      submitted_at: tx.now,
-      answers: given,
-      card,
-    }
-
     state.reviews.insert(id, Private(new.agent, review))
     Created(response(state, tx.members, id, new.agent, review)).respond()
   })
+}
+
+fn review_from(state: State, tx: Tx, new: NewReview) -> Review {
+  claim if succeeds {
+    result.form == new.form
+      and result.version == new.version
+      and state.versions.row((new.form, new.version)) is some(version)
+      and meaning.is_written_as(version.design, result.answers, new.answers)
+  }
+
+  if not access.may_review(tx, new.agent) {
+    fail error.forbidden("You can't review your own call.", code: "own_call")
+  }
+
+  current = error.check_field("form", state.current_version(new.form), "isn't a form's id")
+  if new.version != current {
+    fail error.conflict("The form is at version {current}.", code: "other_version")
+  }
+
+  design = state.design(new.form, current)
+  given = answers.read(design, new.answers) catch Flaw(flaw) { fail forms.refusal(flaw) }
+  card = grading.grade(design, given)
+    else fail error.bad_request("Nothing that's scored applies.", code: "nothing_applies")
+  Review {
+    form: new.form,
+    version: current,
+    reviewer: tx.user_id,
+    call: new.call,
+    comment: new.comment,
+    submitted_at: tx.now,
+    answers: given,
+    card,
+  }
 }
 
 // Another agent's review gets 404, as if it didn't exist.
