@@ -471,6 +471,7 @@ test "no sequence of requests breaks a rule" (seed: request_search.Seed) with sc
 }
 
 test "no other agent can tell that Ann has been reviewed" with scenarios {
+  set_time_limit(5m)
   two_worlds.run(with_server, worlds => {
     center = open_center()
     _ = center.review(center.bo, good_call)
@@ -478,6 +479,40 @@ test "no other agent can tell that Ann has been reviewed" with scenarios {
       owner: center.ann.client,
       outsiders: [center.bo.client, anonymous()],
       () => center.review(center.ann, failed_call),
+    )
+  })
+}
+
+// An id, a count or a page's cursor could give away a review that came before one's own.
+test "no other agent can tell from their later reviews either" with scenarios {
+  set_time_limit(5m)
+  two_worlds.run(with_server, worlds => {
+    center = open_center()
+    _ = worlds.secretly(
+      owner: center.ann.client,
+      outsiders: [center.bo.client, anonymous()],
+      () => center.review(center.ann, failed_call),
+    )
+
+    _ = center.review(center.bo, good_call)
+    _ = center.review(center.bo, mixed_call)
+    next = center.bo.client.get("/reviews?limit=1").text_at("next")
+    worlds.also_get(["/reviews?limit=1", "/reviews?limit=2", "/reviews?limit=1&from={next}"])
+  })
+}
+
+test "a lead who is an agent again can't tell how Ann has scored since" with scenarios {
+  set_time_limit(5m)
+  two_worlds.run(with_server, worlds => {
+    center = open_center()
+    _ = center.mia.patch("/people/{center.bo.id}", `{"role":"lead"}`)
+    _ = center.bo.client.post("/reviews", review_body(center.form, center.ann.id, good_call))
+    _ = center.mia.patch("/people/{center.bo.id}", `{"role":"agent"}`)
+    _ = worlds.secretly_either(
+      owner: center.ann.client,
+      outsiders: [center.bo.client],
+      () => center.review(center.ann, failed_call),
+      () => center.review(center.ann, good_call),
     )
   })
 }

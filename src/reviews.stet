@@ -124,12 +124,35 @@ fn review_from(state: State, tx: Tx, new: NewReview) -> Review {
   }
 }
 
-// Another agent's review gets 404, as if it didn't exist.
 fn show(caller: SignedIn<Text>, id: Str) -> ReviewResponse {
   state = database.state()
-  stored = error.found(state.reviews.get(id))
-  review = access.read_review(caller, stored) else fail error.not_found()
-  response(state, database.members(), id, stored.owner, review)
+  error.found(visible(state, database.members(), caller, id))
+}
+
+// Another agent's review is none, as if it didn't exist.
+fn visible(state: State, everyone: Members, caller: SignedIn<Text>, id: Str) -> ReviewResponse? {
+  stored = try state.reviews.get(id)
+  response(state, everyone, id, stored.owner, try access.read_review(caller, stored))
+}
+
+// Adding, replacing or removing another agent's review makes no difference to what `show` finds,
+// whichever id is asked for. Nothing calls this.
+pub fn another_agents_review_is_hidden(
+  edit state: State,
+  everyone: Members,
+  caller: SignedIn<Text>,
+  asked_for: Str,
+  id: Str,
+  replacement: Private<Review>?,
+) -> ProofOnly<Bool> fails nothing {
+  claim result
+
+  is_own = state.reviews.get(id)?.owner == caller.id or replacement?.owner == caller.id
+  if caller.role != access.rank(:agent) or is_own { return proof_only(true) }
+  before = visible(state, everyone, caller, asked_for)
+  if replacement is some(row) { state.reviews.put(id, row) } else { state.reviews.remove(id) }
+  after = visible(state, everyone, caller, asked_for)
+  proof_only(identical(before, after))
 }
 
 data Search is http.Query { agent: Name?, form: Name?, from: Text = "", limit: PageSize = 50 }
