@@ -5,7 +5,10 @@ import server/access_test { Customer }
 import server/request_search
 import server/scenarios { Reply, TestClient, anonymous, as_user, kill, start }
 import server/two_worlds
-import ./samples { support_form, support_form_with }
+import ./redesigns { Choice, Form }
+import ./rubric { Range }
+import ./samples { support_design, support_form, support_form_with }
+import ./design { Design }
 
 const first_manager: List<Text> = ["MANAGER_NAME=mia", "MANAGER_PASSWORD=mia password"]
 
@@ -417,6 +420,152 @@ test "a trial reads each review by its own version, and leaves out other forms" 
 
     next = lee.get("{draft}/trial/reviews?limit=1").text_at("next")
     expect column(lee.get("{draft}/trial/reviews?from={next}"), "reviews", "version") == "1"
+  })
+}
+
+// A version of the form, the answers of three reviews on it, and what happens after those.
+data Quarter { form: Form, calls: [[Choice; 4]; 3], withdraws_oldest: Bool, crashes: Bool }
+
+// A review that hasn't been withdrawn. `form` has its answers, and `shown` is the first reply.
+data Kept { agent: Person, form: Form, version: Int, shown: Reply }
+
+// Returns none if nothing in the review applies, which is the only reason to refuse it.
+fn Center.keep(self, agent: Person, in_use: Form, version: Int, choices: [Choice; 4]) -> Kept? {
+  var form = copy in_use
+  for at, choice in choices { form.items[at].answer = choice }
+  shown = @review(agent, form.written().map((id, name) => "{id}={name}").join(" "), version)
+  own_range = form.range_on(form.design()) else {
+    expect shown.text_at("error") == "nothing_applies"
+    return none
+  }
+
+  expect shown.status() == 201 and hundredths(shown, "score") == own_range.low
+  Kept { agent, form, version, shown }
+}
+
+fn hundredths(reply: Reply, path: Str) -> Int? { reply.json_at(path).replace(".", "").to_int() }
+
+fn range_at(reply: Reply, path: Str) -> Range? {
+  if reply.json_at(path) == "null" { return none }
+  Range { low: try hundredths(reply, "{path}.low"), high: try hundredths(reply, "{path}.high") }
+}
+
+fn Kept.score(self) -> Int { hundredths(@shown, "score") else panic("it has a score") }
+
+fn Kept.change_on(self, redesign: Design) -> Text {
+  Range { low, high } = @form.range_on(redesign) else return "unscored"
+  if low > @score() { return "rises" }
+  if high < @score() { return "falls" }
+  if low == high { "same" } else { "uncertain" }
+}
+
+fn mean(scores: [Int]) -> Int? {
+  if scores.is_empty() { none } else { (F64(scores.sum()) / F64(scores.size)).round().to_int() }
+}
+
+// `prefix` is the path to some totals in a trial's summary.
+fn expect_totals(summary: Reply, prefix: Str, reviews: [Kept], redesign: Design) {
+  expect summary.int_at("{prefix}reviews") == reviews.size
+  changes = reviews.map(each => each.change_on(redesign))
+  for change in ["rises", "falls", "same", "uncertain", "unscored"] {
+    expect summary.int_at("{prefix}{change}") == changes.count(each => each == change)
+  }
+
+  ranges = reviews.filter_map(each => each.form.range_on(redesign))
+  scored = reviews.filter(each => each.form.range_on(redesign) is not none)
+  after = range_at(summary, "{prefix}average_after")
+  expect hundredths(summary, "{prefix}average_before") == mean(scored.map(each => each.score()))
+  expect after?.low == mean(ranges.map(range => range.low))
+  expect after?.high == mean(ranges.map(range => range.high))
+}
+
+fn expect_trial(center: Center, draft: Str, query: Str, reviews: [Kept], redesign: Design) {
+  rows = center.lee.client.get("{draft}/trial/reviews{query}")
+  expect rows.int_at("reviews.size") == reviews.size
+  var unknown = Map<Text, Int>()
+  for at, kept in reviews.reversed() {
+    expect rows.text_at("reviews.{at}.id") == kept.shown.text_at("id")
+    expect hundredths(rows, "reviews.{at}.before") == kept.score()
+    expect range_at(rows, "reviews.{at}.after") == kept.form.range_on(redesign)
+    expect rows.json_at("reviews.{at}.change").replace("null", `"unscored"`)
+      == json.quote(kept.change_on(redesign))
+    expect rows.json_at("reviews.{at}.unknown") == json.encode(kept.form.unknown_on(redesign))
+    for id in kept.form.unknown_on(redesign) { unknown.increment(id) }
+  }
+
+  summary = center.lee.client.get("{draft}/trial{query}")
+  expect_totals(summary, "", reviews, redesign)
+  expect json.decode<Map<Text, Int>>(summary.json_at("unknown")) == unknown
+  by_agent = [center.ann, center.bo]
+    .map(agent => reviews.filter(each => each.agent.id == agent.id))
+    .filter(own => not own.is_empty())
+  expect summary.int_at("agents.size") == by_agent.size
+  for at, own in by_agent { expect_totals(summary, "agents.{at}.", own, redesign) }
+}
+
+test "through any history, a given score stands and a trial agrees with a plain list" (
+  quarters: [Quarter; 3],
+  tried: Form,
+) with scenarios {
+  set_time_limit(5m)
+  with_server(() => {
+    var center = open_center(), reviews = List<Kept>()
+    for at, quarter in quarters {
+      design = json.encode(quarter.form.design())
+      if at == 0 {
+        center.form = center.mia.post("/forms", design).text_at("id")
+      } else {
+        expect center.mia.post("{center.draft(design)}/adopt", "").int_at("version") == at + 1
+      }
+
+      for i, agent in [center.ann, center.bo, center.ann] {
+        if center.keep(agent, quarter.form, at + 1, quarter.calls[i]) is some(kept) {
+          reviews.push(kept)
+        }
+      }
+
+      if quarter.withdraws_oldest and not reviews.is_empty() {
+        id = reviews.remove(0).shown.text_at("id")
+        expect center.mia.delete("/reviews/{id}").status() == 204
+      }
+
+      if quarter.crashes {
+        kill()
+        start([])
+      }
+    }
+
+    redesign = tried.design()
+    draft = center.draft(json.encode(redesign))
+    on_second = reviews.filter(each => each.version == 2)
+    of_bo = reviews.filter(each => each.agent.id == center.bo.id)
+    expect_trial(center, draft, "", reviews, redesign)
+    expect_trial(center, draft, "?version=2", on_second, redesign)
+    expect_trial(center, draft, "?agent={center.bo.id}", of_bo, redesign)
+    for kept in reviews {
+      expect kept.agent.client.get("/reviews/{kept.shown.text_at("id")}").body == kept.shown.body
+    }
+  })
+}
+
+// Generated redesigns seldom leave a review unscored.
+test "a review that a redesign can't score is counted, and is in neither average" with scenarios {
+  with_server(() => {
+    center = open_center()
+    _ = center.review(center.ann, mixed_call)
+    _ = center.review(center.ann, failed_call)
+    var only_hold = support_design()
+    only_hold.sections.remove(0)
+    only_hold.sections[0].items.remove(0)
+    draft = center.draft(json.encode(only_hold))
+
+    each_review = center.mia.get("{draft}/trial/reviews")
+    expect column(each_review, "reviews", "after") == `{"low":100.00,"high":100.00} null`
+    expect column(each_review, "reviews", "change") == `"rises" null`
+    summary = center.mia.get("{draft}/trial")
+    expect ["reviews", "unscored", "rises", "falls"].map(name => summary.int_at(name))
+      == [2, 1, 1, 0]
+    expect summary.json_at("average_before") == "60.00"
   })
 }
 

@@ -1,7 +1,9 @@
 // Generated versions of a form, and a plain model of what an old answer could be on a new one. The
-// model works on names, as README.md does, and calls none of the code that it checks.
+// model works on names, as README.md does, and calls none of the code that rescores.
+import ./answers
 import ./design { Conversion, Design, Item, Scale, ScaleLevel, Section }
 import ./model { Kind }
+import ./rubric { Range, Rubric }
 
 // Some of these share a name, all their names in another order, or everything but their credits.
 pub table Ruler | names: Str       | middle_credit: Int {
@@ -14,7 +16,7 @@ pub table Ruler | names: Str       | middle_credit: Int {
 
 fn Ruler.level_names(self) -> List<Text> { @names.words().map(name => Text(name)) }
 
-type Choice = Int where 0 <= it <= 83
+pub type Choice = Int where 0 <= it <= 83
 
 pub data Asked {
   is_dropped: Bool,
@@ -96,7 +98,7 @@ fn Asked.item(self, id: Int) -> Item {
   }
 }
 
-pub fn items_of(design: Design) -> List<Item> { design.sections.flat_map(each => each.items) }
+fn items_of(design: Design) -> List<Item> { design.sections.flat_map(each => each.items) }
 
 // A review's answers on this form.
 pub fn Form.written(self) -> Map<Text, Text> {
@@ -126,7 +128,7 @@ fn is_from(conversion: Conversion, names: [Text]) -> Bool {
 }
 
 // Each answer that a lead could have given to an item of the redesign.
-pub fn possible_answers(
+fn possible_answers(
   original: Design,
   written: Map<Text, Text>,
   redesign: Design,
@@ -147,7 +149,7 @@ pub fn possible_answers(
 }
 
 // Each way that a lead could have filled in the whole redesign.
-pub fn possible_reviews(
+fn possible_reviews(
   original: Design,
   written: Map<Text, Text>,
   redesign: Design,
@@ -163,4 +165,21 @@ pub fn possible_reviews(
   }
 
   reviews
+}
+
+// Scores every way that the redesign could have been filled in, for this form's review.
+pub fn Form.range_on(self, redesign: Design) -> Range? {
+  rubric = Rubric(redesign)
+  sheets = possible_reviews(@design(), @written(), redesign)
+    .map(each => rubric.sheet(answers.read(redesign, each)))
+  low = try sheets.filter(sheet => sheet.applies()).map(sheet => sheet.score()).min()
+
+  // A call that could be unscored counts as having lost nothing (NOTES.md).
+  Range { low, high: try sheets.map(sheet => sheet.score()).max() }
+}
+
+pub fn Form.unknown_on(self, redesign: Design) -> List<Text> {
+  items_of(redesign)
+    .filter(item => possible_answers(@design(), @written(), redesign, item).size > 1)
+    .map(item => item.id)
 }

@@ -1,6 +1,6 @@
 import ./answers
 import ./grading
-import ./redesigns { Form, items_of, possible_answers, possible_reviews }
+import ./redesigns { Form }
 import ./state { Version }
 
 test "a change is uncertain if the range includes the old score and another" {
@@ -38,24 +38,6 @@ fn review_on(form: Form, version: Int) -> Review? {
   }
 }
 
-// Scores every way that the redesign could have been filled in.
-fn expected(form: Form, review: Review, redesign: Design) -> Rescored {
-  (original, written, rubric) = (form.design(), form.written(), Rubric(redesign))
-  sheets = possible_reviews(original, written, redesign)
-    .map(each => rubric.sheet(answers.read(redesign, each)))
-  low = sheets.filter(sheet => sheet.applies()).map(sheet => sheet.score()).min()
-
-  // A call that could be unscored counts as having lost nothing (NOTES.md).
-  high = sheets.map(sheet => sheet.score()).max() else panic("some answers are possible")
-  unknown =
-    items_of(redesign).filter(item => possible_answers(original, written, redesign, item).size > 1)
-  Rescored {
-    before: review.card.score,
-    after: low.map(score => Range { low: score, high }),
-    unknown: unknown.map(item => item.id),
-  }
-}
-
 test "any redesign gives the least and the most that the call could have scored" (
   versions: [Form; 3],
   draft: Form,
@@ -72,7 +54,11 @@ test "any redesign gives the least and the most that the call could have scored"
   var rescorer = Trial(state, "form", redesign)
   for at in [0, 1, 0, 2, 1] {  // A version that's met again comes from the trial's cache.
     review = review_on(versions[at], at + 1) else continue
-    expect rescorer.rescore(review) == expected(versions[at], review, redesign)
+    expect rescorer.rescore(review) == Rescored {
+      before: review.card.score,
+      after: versions[at].range_on(redesign),
+      unknown: versions[at].unknown_on(redesign),
+    }
   }
 }
 
