@@ -25,12 +25,7 @@ pub fn grade(design: Design, given: Answers) -> Scorecard? {
 fn sheet_of(design: Design, given: Answers) -> Sheet {
   claim if is_usable(design) and fills_in(design, given) { is_sheet_for(result, design, given) }
 
-  rules = Rubric(design)
-  proof if is_usable(design) and fills_in(design, given) {
-    rubric.marks_follow_the_form(rules, design, given)
-  }
-
-  rules.sheet(given)
+  Rubric(design).sheet(given)
 }
 
 pub proof fn better_answers_score_no_less(design: Design, before: Answers, after: Answers) {

@@ -83,7 +83,6 @@ pub proof fn no_range_means_no_score(rubric: Rubric, known: List<List<Evidence>>
     spec sheet = rubric.sheet(actual)
     prove every at in 0..actual.size { not sheet.sections[at].applies() } by {
       prove not lowest.sections[at].applies()
-      scoring.applies_if_an_item_does(lowest.sections[at])
       scoring.applies_if_an_item_does(sheet.sections[at])
     }
   }

@@ -1,6 +1,6 @@
 // A form reduced to the numbers that score it.
 import ./design { BonusPoints, Design, Item, Percent, Scale, ScaleLevel, Weight }
-import ./meaning { fills_in, is_usable, is_usable_item, is_usable_scale, levels_for }
+import ./meaning { is_usable, is_usable_item, is_usable_scale, levels_for }
 import ./scoring { Mark, MarkedSection, Sheet }
 
 part ranges
@@ -76,12 +76,6 @@ pub spec fn Rule.is_for(self, item: Item, levels: [ScaleLevel]) -> Bool {
     and every at, level in levels {
       @credits[at] == level.credit and (at < @pass_level) == meaning.is_below_pass(item, levels, at)
     }
-}
-
-pub proof fn marks_follow_the_form(rubric: Rubric, design: Design, given: Answers) {
-  require rubric.is_for(design) and fills_in(design, given)
-  claim rubric.fits(given)
-  claim meaning.is_sheet_for(rubric.sheet(given), design, given)
 }
 
 // Whether there's one answer for each item, and it's on that item's scale.

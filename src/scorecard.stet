@@ -72,6 +72,9 @@ pub fn Sheet.scorecard(self) -> Scorecard {
     lost_before += section.weighted_loss()
   }
 
+  // The running totals have reached the ones that the score is made of.
+  prove lost_before == @lost()
+  prove cards.sum(each => each.bonuses()) == @sections.sum(each => each.bonus())
   Scorecard { score: @score(), sections: cards }
 }
 

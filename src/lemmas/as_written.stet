@@ -6,15 +6,7 @@ proof fn same_outcomes(sheet: Sheet, design: Design, given: Answers) {
   claim every at, section in design.sections {
     sheet.sections[at].is_failed() == meaning.is_failed(design, section, given[at])
       and sheet.sections[at].applies() == meaning.counts(design, section, given[at])
-  } by {
-    same_outcome(sheet.sections[at], design, section, given[at])
   }
-}
-
-proof fn same_outcome(marked: MarkedSection, design: Design, section: Section, given: [Answer]) {
-  require meaning.are_marks_for(marked, design, section, given)
-  claim marked.is_failed() == meaning.is_failed(design, section, given)
-  claim marked.applies() == meaning.counts(design, section, given)
 }
 
 proof fn same_cost(sheet: Sheet, design: Design, given: Answers, at: Int, deducted: Int) {
@@ -41,7 +33,6 @@ pub proof fn grades_as_its_rubric_does(rules: Rubric, design: Design, given: Ans
     rules.sheet(given).applies() and card.score == rules.sheet(given).score()
   }
 
-  rubric.marks_follow_the_form(rules, design, given)
   same_outcomes(rules.sheet(given), design, given)
   if sheet_of(design, given) returns sheet { prove sheet == rules.sheet(given) }
 }

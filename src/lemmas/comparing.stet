@@ -73,11 +73,9 @@ proof fn better_section(a: MarkedSection, b: MarkedSection) {
   claim kept(a) <= kept(b)
   claim a.bonus() <= b.bonus()
 
-  sums_compare(a.marks, b.marks, mark => mark.earned)
-  sums_compare(a.marks, b.marks, mark => mark.bonus)
   prove if b.is_failed() { a.is_failed() }
+
   smaller_share(a.lost(), a.earned() + a.lost(), b.lost(), b.earned() + b.lost())
-  prove a.loss() >= b.loss()
 }
 
 proof fn sums_compare<T: Exact>(a: [T], b: [T], f: fn(T) -> Int) {

@@ -52,24 +52,6 @@ proof fn near_the_exact_share(
   require share == whole_section * lost / total
   require is_rounded(points, weight * share, whole * whole_section)
   claim is_near(points, weight * lost, whole * total)
-
-  prove share * total <= whole_section * lost < (share + 1) * total
-
-  mul_monotonic(share * total, whole_section * lost, weight)
-  mul_monotonic(whole_section * lost + 1, (share + 1) * total, weight)
-  mul_monotonic((points - 1) * whole * whole_section + 1, full_score * weight * share, total)
-  mul_monotonic(full_score * weight * share + 1, (points + 1) * whole * whole_section, total)
-  mul_monotonic(weight, whole, total)
-}
-
-// Two running totals that are rounded alike differ by what's between them, rounded up or down.
-proof fn step_is_rounded(before: Stake, step: Stake, at_stake: Stake) {
-  require before + step <= at_stake and at_stake > 0
-  claim is_rounded(
-    points_lost(before + step, at_stake) - points_lost(before, at_stake),
-    step,
-    at_stake,
-  )
 }
 
 // Failing one section adds to no other's deductions, apart from a hundredth that rounding may move.
@@ -90,23 +72,6 @@ pub proof fn failing_spares_the_others(
   claim now <= was + 1
 
   prove before.at_stake() <= after.at_stake()
-  prove before.sections[at].at_stake() <= before.at_stake()
-
-  if before.sections[at].applies() {
-    smaller_once_rounded(
-      was,
-      now,
-      before.sections[at].weighted_loss(),
-      before.at_stake(),
-      after.at_stake(),
-    )
-  }
-}
-
-proof fn smaller_once_rounded(was: Int, now: Int, part: Int, whole: Int, larger: Int) {
-  require part >= 0 and 0 < whole <= larger
-  require is_rounded(was, part, whole) and is_rounded(now, part, larger)
-  claim now <= was + 1
 }
 
 proof fn step_is_charged(sheet: Sheet, at: Int, deducted: Int) {
@@ -120,20 +85,7 @@ proof fn step_is_charged(sheet: Sheet, at: Int, deducted: Int) {
 
   claim sheet.charges(sheet.sections[at], deducted)
 
-  stake_is_lost_or_kept(sheet)
-  prove before + step == sheet.sections[..at + 1].sum(each => each.weighted_loss())
-  first_losses_fit(sheet.sections, at + 1)
   prove sheet.sections[at].at_stake() <= sheet.at_stake()
-  if sheet.sections[at].applies() { step_is_rounded(before, step, sheet.at_stake()) }
-}
-
-proof fn first_losses_fit(sections: [MarkedSection], count: Int) {
-  require 0 <= count <= sections.size
-  claim sections[..count].sum(each => each.weighted_loss())
-    <= sections.sum(each => each.weighted_loss())
-
-  prove sections == sections[..count] + sections[count..]
-  prove sections[count..].sum(each => each.weighted_loss()) >= 0
 }
 
 pub proof fn applies_if_an_item_does(section: MarkedSection) {
