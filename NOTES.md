@@ -26,7 +26,10 @@
 
 ## Other rules
 - Scores have two decimal places, and a tie rounds up. Equal misses may differ by 0.01, so that the
-  deductions add up.
+  deductions add up. For the same reason, a miss in one section can move another's deductions by
+  0.01.
+- A critical item with no weight only makes its section count by failing it. If nothing else there
+  applies, passing it leaves the section out.
 - In a failed section, each miss has its usual cost, and the critical items that failed it share the
   rest equally.
 - A bonus that isn't earned is never a miss, and a bonus item takes no weight from an "n/a".
@@ -47,5 +50,5 @@
 - Anyone with an account can be reviewed, even a lead, and even before they've joined.
 - An invitation works once, for seven days, and only while its giver is still a manager. Nobody is
   promoted until they've joined, and a second invitation makes them an agent again.
-- Managers can't demote, disable or reinvite themselves. Accounts are disabled and never removed, and
-  their reviews stay.
+- Managers can't demote, disable or reinvite themselves. Accounts are disabled and never removed,
+  and their reviews stay.
