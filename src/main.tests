@@ -229,6 +229,18 @@ test "a call where nothing applies gets no score" with scenarios {
   })
 }
 
+test "a newcomer isn't given the account of a namesake who is waiting to join" with scenarios {
+  with_server(() => {
+    center = open_center()
+    _ = center.review(center.ann, failed_call)
+    code = center.mia.post("/people/{center.ann.id}/invitation", "").text_at("code")
+
+    namesake = center.mia.post("/people", `{"name":"Ann"}`)
+    expect namesake.status() == 409 and namesake.text_at("error") == "taken"
+    expect join(code, "ann password") == 204 and scores(log_in("ann")) == "60.00"
+  })
+}
+
 // The values of one field in a reply's list, with spaces between them.
 fn column(reply: Reply, list: Str, field: Str) -> Text {
   List.filled_by(reply.int_at("{list}.size"), at => reply.json_at("{list}.{at}.{field}")).join(" ")
