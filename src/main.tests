@@ -250,6 +250,79 @@ fn scores(client: TestClient, query: Str = "") -> Text {
   column(client.get("/reviews{query}"), "reviews", "score")
 }
 
+// Both of someone's spellings are the same name. The second José has a combining accent.
+table Newcomer | spelling: Str     | other_spelling: Str {
+  cy           | "cy"              | "CY"
+  jose         | "José"            | "jose\u{301}"
+  dee          | "dee@example.com" | "Dee@Example.com"
+}
+
+type AccountStep = invite | invite_respelled | invite_again | join | review | disable | enable
+
+// `code` is the last one that was given for the account.
+data Account {
+  id: Text,
+  code: Text,
+  code_works: Bool = true,
+  disabled: Bool = false,
+  reviews: List<Text> = [],
+}
+
+fn Center.invite(self, name: Str) -> Reply {
+  @mia.post("/people", json.object().put("name", name).finish())
+}
+
+fn Center.take_step(self, edit account: Account, who: Newcomer, step: AccountStep) {
+  path = "/people/{account.id}"
+  match step {
+    :invite => expect @invite(who.spelling).status() == 409
+    :invite_respelled => expect @invite(who.other_spelling).status() == 409
+    :invite_again => {
+      reply = @mia.post("{path}/invitation", "")
+      expect reply.status() == if account.disabled { 409 } else { 201 }
+      if account.disabled { return }
+      expect reply.text_at("id") == account.id
+      account.code = reply.text_at("code")
+      account.code_works = true
+    }
+    :join => {
+      expect join(account.code, "their password") == if account.code_works { 204 } else { 403 }
+      if not account.code_works { return }
+      account.code_works = false
+      login = json.object().put("name", who.spelling).put("password", "their password").finish()
+      seen = as_user(who.name).with_login(anonymous().post("/login", login)).get("/reviews")
+      expect column(seen, "reviews", "id") == account.reviews.reversed().join(" ")
+    }
+    :review => {
+      review = @mia.post("/reviews", review_body(@form, account.id, good_call))
+      account.reviews.push(review.json_at("id"))
+    }
+    :disable | :enable => {
+      account.disabled = step is :disable
+      if account.disabled { account.code_works = false }
+      changes = json.object().put("disabled", account.disabled).finish()
+      expect @mia.patch(path, changes).status() == 200
+    }
+  }
+}
+
+test "through any history, a code only opens the account of the person it was asked for" (
+  steps: [(Newcomer, AccountStep); 24],
+) with scenarios {
+  set_time_limit(5m)
+  with_server(() => {
+    center = open_center()
+    var accounts = Map<Newcomer, Account>()
+    for who in Newcomer.all {
+      invitation = center.invite(who.spelling)
+      expect accounts.all((_, account) => account.id != invitation.text_at("id"))
+      accounts[who] = Account { id: invitation.text_at("id"), code: invitation.text_at("code") }
+    }
+
+    for (who, step) in steps { center.take_step(edit accounts[who], who, step) }
+  })
+}
+
 test "a lead lists everyone's reviews, and an agent only their own" with scenarios {
   with_server(() => {
     center = open_center()
