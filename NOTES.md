@@ -48,6 +48,8 @@
 - A conversion is used for an old scale that has exactly the levels that it names, unless the new
   scale has the same names in the same order.
 - Anyone with an account can be reviewed, even a lead, and even before they've joined.
+- A name belongs to one account, whatever its case, even before its owner has joined. A new code for
+  that account has to be asked for by its id.
 - An invitation works once, for seven days, and only while its giver is still a manager. Nobody is
   promoted until they've joined, and a second invitation makes them an agent again.
 - Managers can't demote, disable or reinvite themselves. Accounts are disabled and never removed,

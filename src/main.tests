@@ -241,6 +241,18 @@ test "a newcomer isn't given the account of a namesake who is waiting to join" w
   })
 }
 
+// The library looks up an address differently until it's confirmed, and this one starts
+// unconfirmed.
+test "nor that of a first manager whose name is an address" with scenarios {
+  settings: List<Text> = ["MANAGER_NAME=mia@example.com", "MANAGER_PASSWORD=mia password"]
+  scenarios.run(main, settings: settings, () => {
+    login = anonymous().post("/login", `{"name":"mia@example.com","password":"mia password"}`)
+    max = hire(as_user("mia").with_login(login), "max", "manager").client
+    expect max.post("/people/{login.text_at("id")}/invitation", "").status() == 201
+    expect max.post("/people", `{"name":"mia@example.com"}`).status() == 409
+  })
+}
+
 // The values of one field in a reply's list, with spaces between them.
 fn column(reply: Reply, list: Str, field: Str) -> Text {
   List.filled_by(reply.int_at("{list}.size"), at => reply.json_at("{list}.{at}.{field}")).join(" ")

@@ -92,6 +92,12 @@ data Invitation is Json { id: Text, name: Text }
 fn invite(manager: Manager, request: Request, invitee: Invitee) -> Response {
   code = auth.new_token()
   response = database.write(request, manager.caller, (state, tx) => {
+    // The library would take this for a second invitation to someone who is waiting to join, and
+    // so give their account and their reviews to a namesake.
+    if tx.members.by_name(invitee.name) is not none {
+      fail error.conflict("Someone already has that name.", code: "taken")
+    }
+
     add_invitation(edit state, edit tx, invitee.name, code)
   })
 
