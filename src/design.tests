@@ -59,3 +59,10 @@ test "a conversion leads to the scale's own levels, and is the only one from its
   expect conversion_flaw(`{"no": ["bad"], "yes": ["good"]}`) == "scales[1].converts[0].no"
   expect conversion_flaw(usable + `, {"yes": ["good"], "no": ["poor"]}`) == "scales[1].converts[1]"
 }
+
+// A trial goes through the list for every item, so a draft with this one took most of a minute.
+test "a conversion can't be padded with repeats" {
+  padded = `"poor", `.repeat(400_000) + `"poor"`
+  expect conversion_flaw(`{"no": [` + padded + `], "yes": ["good"]}`) == "scales[1].converts[0].no"
+  expect conversion_flaw(`{"no": ["poor", "fair", "good"], "yes": ["good"]}`) is none
+}
