@@ -74,6 +74,9 @@ pub fn Design.scale_of(self, item: Item) -> read Scale {
 // Fails with the first flaw that the types above can't rule out.
 pub fn Design.check(self) {
   claim if succeeds { meaning.is_usable(self) }
+  claim if succeeds {
+    every scale in @scales { meaning.has_short_conversions(scale) }
+  }
 
   var scale_ids = Set<Text>(), item_ids = Set<Text>()
   for at, scale in @scales {
@@ -134,6 +137,8 @@ fn Scale.check(self, path: Str) {
 }
 
 fn Scale.check_conversions(self, path: Str) {
+  claim if succeeds { meaning.has_short_conversions(self) }
+
   for at, conversion in @converts {
     field = "{path}.converts[{at}]"
     demand(2 <= conversion.size <= 21, field, "must name each level of an older scale")

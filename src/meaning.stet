@@ -1,6 +1,6 @@
 // What a form and its answers mean, going by what people wrote. Only claims use this, and it
 // mustn't call the code that they're about.
-import ./design { Conversion, Design, Item, ScaleLevel, Section, not_applicable }
+import ./design { Conversion, Design, Item, Scale, ScaleLevel, Section, not_applicable }
 import ./rubric { Answer, Answers }
 import ./scoring { Line, Mark, MarkedSection, Scorecard, SectionCard, Sheet }
 
@@ -49,6 +49,13 @@ pub spec fn is_usable_scale(levels: [ScaleLevel]) -> Bool {
     and every at in 0..levels.size {
       levels[at].name != not_applicable and every i in 0..at { levels[i].name != levels[at].name }
     }
+}
+
+// A form's other lists are limited by their types, so this bounds a trial's work on each item.
+pub spec fn has_short_conversions(scale: Scale) -> Bool {
+  every conversion in scale.converts {
+    conversion.size <= 21 and every _, names in conversion { names.size <= scale.levels.size }
+  }
 }
 
 pub spec fn is_usable_item(item: Item, levels: [ScaleLevel]) -> Bool {
