@@ -46,7 +46,7 @@
 - If all that could have applied is an unknown critical item with no weight, passing it would leave
   nothing to score. The top of the range then counts the call as having lost nothing.
 - A conversion is used for an old scale that has exactly the levels that it names, unless the new
-  scale has the same names in the same order.
+  scale has the same names in the same order. None of its lists may be longer than the new scale.
 - Anyone with an account can be reviewed, even a lead, and even before they've joined.
 - A name belongs to one account, whatever its case, even before its owner has joined. A new code for
   that account has to be asked for by its id.

@@ -147,6 +147,7 @@ fn Scale.check_conversions(self, path: Str) {
     for old_name, names in conversion {
       is_on_scale = not names.is_empty() and names.all(name => @find_level(name) is not none)
       demand(is_on_scale, "{field}.{old_name}", "must list one or more levels of this scale")
+      demand(names.size <= @levels.size, "{field}.{old_name}", "lists more levels than there are")
     }
   }
 }
