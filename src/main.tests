@@ -93,6 +93,19 @@ test "a second invitation replaces a forgotten password, and ends the role" with
   })
 }
 
+test "a disabled account has to be enabled before it gets a second invitation" with scenarios {
+  with_server(() => {
+    mia = log_in("mia")
+    path = "/people/{hire(mia, "lee", "lead").id}"
+    _ = mia.patch(path, `{"disabled":true}`)
+    refusal = mia.post("{path}/invitation", "")
+    expect refusal.status() == 409 and refusal.text_at("error") == "disabled"
+
+    expect mia.patch(path, `{"disabled":false}`).text_at("role") == "lead"
+    expect join(mia.post("{path}/invitation", "").text_at("code"), "lee password") == 204
+  })
+}
+
 test "an invitation doesn't outlast the manager who gave it" with scenarios {
   with_server(() => {
     mia = log_in("mia")
