@@ -297,16 +297,23 @@ fn Center.invite(self, name: Str) -> Reply {
   @mia.post("/people", json.object().put("name", name).finish())
 }
 
+fn is_conflict(reply: Reply, code: Str) -> Bool {
+  reply.status() == 409 and reply.text_at("error") == code
+}
+
 fn Center.take_step(self, edit account: Account, who: Newcomer, step: AccountStep) {
   path = "/people/{account.id}"
   match step {
-    :invite => expect @invite(who.spelling).status() == 409
-    :invite_respelled => expect @invite(who.other_spelling).status() == 409
+    :invite => expect is_conflict(@invite(who.spelling), "taken")
+    :invite_respelled => expect is_conflict(@invite(who.other_spelling), "taken")
     :invite_again => {
       reply = @mia.post("{path}/invitation", "")
-      expect reply.status() == if account.disabled { 409 } else { 201 }
-      if account.disabled { return }
-      expect reply.text_at("id") == account.id
+      if account.disabled {
+        expect is_conflict(reply, "disabled")
+        return
+      }
+
+      expect reply.status() == 201 and reply.text_at("id") == account.id
       account.code = reply.text_at("code")
       account.code_works = true
     }
