@@ -53,4 +53,4 @@
 - An invitation works once, for seven days, and only while its giver is still a manager. Nobody is
   promoted until they've joined, and a second invitation makes them an agent again.
 - Managers can't demote, disable or reinvite themselves. Accounts are disabled and never removed,
-  and their reviews stay.
+  and their reviews stay. Disabling one ends its code, and it gets no other until it's enabled.

@@ -110,6 +110,10 @@ fn invite_again(manager: Manager, request: Request, id: Str) -> Response {
   code = auth.new_token()
   response = database.write(request, manager.caller, (state, tx) => {
     member = someone_else(tx, id)
+    if member.disabled {
+      fail error.conflict("Enable their account first.", code: "disabled")
+    }
+
     members.set_role(edit tx, id, rank(:agent), members.allowed_by_app(), database)
     members.set_password(edit tx, id, members.no_password(), members.allowed_by_app(), database)
     add_invitation(edit state, edit tx, member.name, code)
