@@ -266,6 +266,22 @@ test "nor that of a first manager whose name is an address" with scenarios {
   })
 }
 
+test "an invitation ends after seven days, and its account and reviews stay" with scenarios {
+  with_server(() => {
+    center = open_center()
+    (cy, dee) = (center.invite("cy"), center.invite("dee"))
+    _ = center.mia.post("/reviews", review_body(center.form, dee.text_at("id"), failed_call))
+    scenarios.wait(167h)
+    expect join(cy.text_at("code"), "cy password") == 204
+    scenarios.wait(2h)
+    expect join(dee.text_at("code"), "dee password") == 403
+
+    scenarios.wait(24h * 30)
+    code = log_in("mia").post("/people/{dee.text_at("id")}/invitation", "").text_at("code")
+    expect join(code, "dee password") == 204 and scores(log_in("dee")) == "60.00"
+  })
+}
+
 // The values of one field in a reply's list, with spaces between them.
 fn column(reply: Reply, list: Str, field: Str) -> Text {
   List.filled_by(reply.int_at("{list}.size"), at => reply.json_at("{list}.{at}.{field}")).join(" ")
