@@ -13,6 +13,22 @@
   it's worded. A question whose meaning changes needs a new id.
 - **What if a redesign lets an item not apply, where the old form didn't?** The recorded answer
   stands, since the old form said that the item applied to every call.
+- **What should a trial say of a call that might have nothing to score?** That happens if every
+  scored item that could have applied is unknown. The call gets a range, and is in both averages.
+  So a call at 110 and such a call at 0 to 100 average at most 105, though the average is 110 if the
+  second goes unscored. And if its only unknown item is critical and has no weight, its range is
+  0 to 100, though it could only score 0 or go unscored. The alternative is to count these calls
+  apart, which leaves no average for a redesign whose items are all new and optional.
+- **Can a redesign make a scale stricter, and keep its level names?** The old answers then stand,
+  even if the draft has a conversion for those names, so the trial says "same". The designer has to
+  rename a level. The alternative is to obey the conversion, but a later draft that copied it would
+  then get ranges for answers that were recorded.
+- **Are managers trusted?** Yes. The rules are about accounts, and a manager can take over any, or
+  make a second one and use it to withdraw a review of their own call. Stopping that would take
+  codes that go straight to their owners, and a second manager's approval of each promotion.
+- **Does a score have to be rounded exactly?** One that's less than 0.00000001 below a tie may round
+  up, as 82.994999996 does to 83.00. Its lines still add up. The alternative is fractions of any
+  size, in the scoring and in its proofs.
 
 ## Rules that must always hold
 1. An item that doesn't apply never counts against me. Its weight goes to the others in its section.

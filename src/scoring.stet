@@ -8,7 +8,8 @@ part scorecard, lemmas/itemizing, lemmas/comparing, lemmas/sections
 
 pub const full_score = 10_000
 
-// A section's loss is counted in this many parts, so that the only rounding that shows is the last.
+// A section's loss is counted in this many parts. What that cuts off only shows in a score that's
+// less than a millionth of a hundredth below a tie.
 const whole_section = 10_000_000_000
 
 type Share = Int where 0 <= it <= whole_section
