@@ -556,6 +556,53 @@ test "a trial reads each review by its own version, and leaves out other forms" 
   })
 }
 
+// What a trial says of each review, oldest first: its range, its change and its unknown items.
+fn Center.tried(self, draft: Str) -> List<Text> {
+  rows = @lee.client.get("{draft}/trial/reviews")
+  List
+    .filled_by(rows.int_at("reviews.size"), at => {
+      row = "reviews.{at}"
+      range = "{rows.json_at("{row}.after.low")} to {rows.json_at("{row}.after.high")}"
+      unknown = json.decode<List<Text>>(rows.json_at("{row}.unknown"))
+      "{range} {rows.text_at("{row}.change")} [{unknown.join(" ")}]"
+    })
+    .reversed()
+}
+
+fn Center.averages(self, draft: Str) -> Text {
+  summary = @lee.client.get("{draft}/trial")
+  after = "{summary.json_at("average_after.low")} to {summary.json_at("average_after.high")}"
+  "{summary.json_at("average_before")}, then {after}"
+}
+
+const clean_call = "greeting=yes identity=yes solution=good hold=n/a extra=no"
+
+// The sample form, where an old "good" could now be any of these levels.
+fn stricter_form(levels: Str) -> Text {
+  converts = `"converts": [{"poor": ["poor"], "fair": ["fair"], "good": ` + levels + "}]"
+  support_form_with(`"id": "quality"`, `"id": "quality", ` + converts)
+}
+
+test "a scale can get stricter and keep its names, and a copy of it isn't stricter again"
+    with scenarios {
+  with_server(() => {
+    center = open_center()
+    _ = center.review(center.ann, clean_call)
+    stricter = center.draft(stricter_form(`["fair", "good"]`))
+    expect center.tried(stricter) == ["70.00 to 100.00 uncertain [solution]"]
+
+    _ = center.lee.client.post("{stricter}/adopt", "")
+    _ = center.review(center.ann, clean_call, version: 2)
+    copied = center.draft(stricter_form(`["good", "fair"]`))
+    expect center.tried(copied)
+      == ["70.00 to 100.00 uncertain [solution]", "100.00 to 100.00 same []"]
+    expect center.averages(copied) == "100.00, then 85.00 to 100.00"
+
+    expect center.tried(center.draft(stricter_form(`["fair"]`)))
+      == ["70.00 to 70.00 falls []", "70.00 to 70.00 falls []"]
+  })
+}
+
 // A version of the form, the answers of three reviews on it, and what happens after those.
 data Quarter { form: Form, calls: [[Choice; 4]; 3], withdraws_oldest: Bool, crashes: Bool }
 
