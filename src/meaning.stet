@@ -302,19 +302,42 @@ pub spec fn is_conversion_from(conversion: Conversion, levels: [ScaleLevel]) -> 
   conversion.size == levels.size and every level in levels { conversion.has(level.name) }
 }
 
-// Whether a call that was at `old_level` of one scale could be at `level` of another. It could be
-// at any, unless the scales have the same names or the new one has a conversion from the old.
+pub spec fn leads_to(conversion: Conversion, from: ScaleLevel, to: ScaleLevel) -> Bool {
+  conversion.get(from.name) is some(names) and names.has(to.name)
+}
+
+// Whether a scale has a conversion from its own levels, which gives each the same ones as `other`.
+pub spec fn already_converts(
+  levels: [ScaleLevel],
+  conversions: [Conversion],
+  other: Conversion,
+) -> Bool {
+  at = conversions.find_where(each => is_conversion_from(each, levels)) else return false
+  every from in levels {
+    every to in levels { leads_to(conversions[at], from, to) == leads_to(other, from, to) }
+  }
+}
+
+// Whether a call that was at `old_level` of one scale could be at `level` of another. The new
+// scale's conversion says, unless the old scale had the same names and that conversion too. Without
+// one, it stays where it was if the names are the same, and could be anywhere if they aren't.
 pub spec fn could_convert(
   old_levels: [ScaleLevel],
+  old_conversions: [Conversion],
   old_level: Int,
   levels: [ScaleLevel],
   conversions: [Conversion],
   level: Int,
 ) -> Bool {
   if not (0 <= old_level < old_levels.size and 0 <= level < levels.size) { return false }
-  if have_same_names(old_levels, levels) { return level == old_level }
-  at = conversions.find_where(each => is_conversion_from(each, old_levels)) else return true
-  conversions[at].get(old_levels[old_level].name) is some(names) and names.has(levels[level].name)
+  keeps_names = have_same_names(old_levels, levels)
+  at = conversions.find_where(each => is_conversion_from(each, old_levels))
+    else return not keeps_names or level == old_level
+  if keeps_names and already_converts(old_levels, old_conversions, conversions[at]) {
+    return level == old_level
+  }
+
+  leads_to(conversions[at], old_levels[old_level], levels[level])
 }
 
 // Whether a call that got `recorded` for an old item could get `answer` for the same item of a
@@ -333,6 +356,7 @@ pub spec fn could_become(
     :level(old_level) => answer is :level(level)
       and could_convert(
         levels_for(original, old_item),
+        conversions_for(original, old_item),
         old_level,
         levels_for(redesign, item),
         conversions_for(redesign, item),

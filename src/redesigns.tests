@@ -40,6 +40,27 @@ pub data Form {
   is_reversed: Bool,
 }
 
+pub type ItemId = Int where 0 <= it <= 3
+
+// Leads make a draft by copying the form in use, and changing a little of it.
+pub type Edit =
+  | reorder
+  | convert(ItemId, [Choice; 3])  // from the item's scale to itself
+  | drop_conversions
+  | change_scale(ItemId, Ruler)
+
+pub fn Form.apply(edit self, change: Edit) {
+  match change {
+    :reorder => @is_reversed = not @is_reversed
+    :convert(id, choices) => {
+      ruler = @items[id].ruler
+      @conversions = [Converted { from: ruler, to: ruler, choices }] + @conversions.first_items(11)
+    }
+    :drop_conversions => @conversions = []
+    :change_scale(id, ruler) => @items[id].ruler = ruler
+  }
+}
+
 pub fn Form.design(self) -> Design {
   var sections = List<Section>()
   for at in 0..3 {
@@ -69,7 +90,11 @@ fn Form.scale(self, ruler: Ruler) -> Scale {
     old_names = converted.from.level_names()
     if converted.to != ruler or converts.any(each => is_from(each, old_names)) { continue }
     var conversion = Map<Text, List<Text>>()
-    for at, name in reverse old_names { conversion[name] = some_of(names, converted.choices[at]) }
+    for at, name in reverse old_names {
+      chosen = some_of(names, converted.choices[at])
+      conversion[name] = if @is_reversed { chosen.reversed() } else { chosen }
+    }
+
     converts.push(conversion)
   }
 
@@ -127,6 +152,11 @@ fn is_from(conversion: Conversion, names: [Text]) -> Bool {
   conversion.keys().sorted() == names.sorted()
 }
 
+fn conversion_from(scale: Scale, names: [Text]) -> Map<Text, Set<Text>>? {
+  conversion = try scale.converts.first_where(each => is_from(each, names))
+  Map.of(names, name => (name, Set.of(conversion[name])))
+}
+
 // Each answer that a lead could have given to an item of the redesign.
 fn possible_answers(
   original: Design,
@@ -141,11 +171,13 @@ fn possible_answers(
     return if item.may_not_apply { [name] } else { offered(redesign, item) }
   }
 
-  if old_names == names_for(redesign, item) { return [name] }
-  match scale_for(redesign, item).converts.first_where(each => is_from(each, old_names)) {
-    some(conversion) => conversion[name]
-    none => names_for(redesign, item)
+  keeps_names = old_names == names_for(redesign, item)
+  conversion = conversion_from(scale_for(redesign, item), old_names) else {
+    return if keeps_names { [name] } else { names_for(redesign, item) }
   }
+
+  was_in_use = conversion_from(scale_for(original, old_item), old_names) == conversion
+  if keeps_names and was_in_use { [name] } else { conversion[name].keys() }
 }
 
 // Each way that a lead could have filled in the whole redesign.

@@ -35,6 +35,7 @@ spec fn Source.is_for(self, from: Design, to: Design, item: Item) -> Bool {
     and cover(
       @by_level,
       levels_for(from, old_item),
+      conversions_for(from, old_item),
       levels_for(to, item),
       conversions_for(to, item),
     )
@@ -45,15 +46,16 @@ spec fn Source.is_for(self, from: Design, to: Design, item: Item) -> Bool {
 spec fn cover(
   by_level: [Evidence],
   old_levels: [ScaleLevel],
+  old_conversions: [Conversion],
   levels: [ScaleLevel],
   conversions: [Conversion],
 ) -> Bool {
   by_level.size == old_levels.size and every old_level, known in by_level {
     known is :between(low, high)
-      and could_convert(old_levels, old_level, levels, conversions, low)
-      and could_convert(old_levels, old_level, levels, conversions, high)
+      and could_convert(old_levels, old_conversions, old_level, levels, conversions, low)
+      and could_convert(old_levels, old_conversions, old_level, levels, conversions, high)
       and every level in 0..levels.size {
-        if could_convert(old_levels, old_level, levels, conversions, level) { low <= level <= high }
+        if could_convert(old_levels, old_conversions, old_level, levels, conversions, level) { low <= level <= high }
       }
   }
 }
@@ -100,7 +102,7 @@ fn places_in(design: Design) -> Map<Text, (Int, Int)> {
 
 // A name alone doesn't carry over, since a 3 out of 5 isn't a 3 out of 3.
 fn meanings(from: Scale, to: Scale) -> List<Evidence> {
-  claim if is_usable_scale(to.levels) { cover(result, from.levels, to.levels, to.converts) }
+  claim if is_usable_scale(to.levels) { cover(result, from.levels, from.converts, to.levels, to.converts) }
 
   if from.names() == to.names() {
     return List.filled_by(to.levels.size, at => :between(at, at))

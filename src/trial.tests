@@ -1,6 +1,6 @@
 import ./answers
 import ./grading
-import ./redesigns { Form }
+import ./redesigns { Edit, Form }
 import ./state { Version }
 
 test "a change is uncertain if the range includes the old score and another" {
@@ -38,10 +38,8 @@ fn review_on(form: Form, version: Int) -> Review? {
   }
 }
 
-test "any redesign gives the least and the most that the call could have scored" (
-  versions: [Form; 3],
-  draft: Form,
-) {
+// Tries the draft on one review from each version, and compares the results with the model's.
+fn expect_as_modeled(versions: [Form; 3], draft: Form) {
   var state = State {}
   for at, form in versions {
     form.design().check()
@@ -60,6 +58,24 @@ test "any redesign gives the least and the most that the call could have scored"
       unknown: versions[at].unknown_on(redesign),
     }
   }
+}
+
+test "any redesign gives the least and the most that the call could have scored" (
+  versions: [Form; 3],
+  draft: Form,
+) {
+  expect_as_modeled(versions, draft)
+}
+
+test "so does one that's an edited copy of the form in use" (first: Form, edits: [[Edit; 2]; 3]) {
+  var forms: List<Form> = [first]
+  for changes in edits {
+    var form = forms[forms.size - 1]
+    for change in changes { form.apply(change) }
+    forms.push(form)
+  }
+
+  expect_as_modeled([forms[0], forms[1], forms[2]], forms[3])
 }
 
 test "a redesign that changes nothing changes no score" (form: Form) {
