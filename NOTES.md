@@ -19,10 +19,6 @@
   second goes unscored. And if its only unknown item is critical and has no weight, its range is
   0 to 100, though it could only score 0 or go unscored. The alternative is to count these calls
   apart, which leaves no average for a redesign whose items are all new and optional.
-- **Can a redesign make a scale stricter, and keep its level names?** The old answers then stand,
-  even if the draft has a conversion for those names, so the trial says "same". The designer has to
-  rename a level. The alternative is to obey the conversion, but a later draft that copied it would
-  then get ranges for answers that were recorded.
 - **Are managers trusted?** Yes. The rules are about accounts, and a manager can take over any, or
   make a second one and use it to withdraw a review of their own call. Stopping that would take
   codes that go straight to their owners, and a second manager's approval of each promotion.
@@ -39,6 +35,8 @@
 5. A trial never guesses. Whatever the unrecorded answers were, the score would be in its range.
 6. Trying or adopting a redesign never changes a score that I've already been given.
 7. No other agent sees my reviews, and nobody submits or withdraws a review of their own call.
+8. Trying an exact copy of the form in use says "same" for every review that was made on that
+   version, with nothing unknown.
 
 ## Other rules
 - Scores have two decimal places, and a tie rounds up. Equal misses may differ by 0.01, so that the
@@ -61,8 +59,8 @@
   in neither average.
 - If all that could have applied is an unknown critical item with no weight, passing it would leave
   nothing to score. The top of the range then counts the call as having lost nothing.
-- A conversion is used for an old scale that has exactly the levels that it names, unless the new
-  scale has the same names in the same order. None of its lists may be longer than the new scale.
+- A conversion is for an old scale that has exactly the levels that it names. None of its lists may
+  be longer than the new scale.
 - Anyone with an account can be reviewed, even a lead, and even before they've joined.
 - A name belongs to one account, whatever its case, even before its owner has joined. A new code for
   that account has to be asked for by its id.

@@ -314,13 +314,27 @@ pub spec fn already_converts(
 ) -> Bool {
   at = conversions.find_where(each => is_conversion_from(each, levels)) else return false
   every from in levels {
-    every to in levels { leads_to(conversions[at], from, to) == leads_to(other, from, to) }
+    every to in levels {
+      leads_to(conversions[at], from, to) == leads_to(other, from, to)
+    }
   }
 }
 
-// Whether a call that was at `old_level` of one scale could be at `level` of another. The new
-// scale's conversion says, unless the old scale had the same names and that conversion too. Without
-// one, it stays where it was if the names are the same, and could be anywhere if they aren't.
+// Whether an answer on one scale stands on another. That takes the same names, and no conversion
+// for them that the old scale didn't have.
+pub spec fn answer_stands(
+  old_levels: [ScaleLevel],
+  old_conversions: [Conversion],
+  levels: [ScaleLevel],
+  conversions: [Conversion],
+) -> Bool {
+  if not have_same_names(old_levels, levels) { return false }
+  at = conversions.find_where(each => is_conversion_from(each, old_levels)) else return true
+  already_converts(old_levels, old_conversions, conversions[at])
+}
+
+// Whether a call that was at `old_level` of one scale could be at `level` of another. It could be
+// at any, unless its answer stands or the new scale has a conversion from the old.
 pub spec fn could_convert(
   old_levels: [ScaleLevel],
   old_conversions: [Conversion],
@@ -330,13 +344,8 @@ pub spec fn could_convert(
   level: Int,
 ) -> Bool {
   if not (0 <= old_level < old_levels.size and 0 <= level < levels.size) { return false }
-  keeps_names = have_same_names(old_levels, levels)
-  at = conversions.find_where(each => is_conversion_from(each, old_levels))
-    else return not keeps_names or level == old_level
-  if keeps_names and already_converts(old_levels, old_conversions, conversions[at]) {
-    return level == old_level
-  }
-
+  if answer_stands(old_levels, old_conversions, levels, conversions) { return level == old_level }
+  at = conversions.find_where(each => is_conversion_from(each, old_levels)) else return true
   leads_to(conversions[at], old_levels[old_level], levels[level])
 }
 

@@ -55,7 +55,9 @@ spec fn cover(
       and could_convert(old_levels, old_conversions, old_level, levels, conversions, low)
       and could_convert(old_levels, old_conversions, old_level, levels, conversions, high)
       and every level in 0..levels.size {
-        if could_convert(old_levels, old_conversions, old_level, levels, conversions, level) { low <= level <= high }
+        if could_convert(old_levels, old_conversions, old_level, levels, conversions, level) {
+          low <= level <= high
+        }
       }
   }
 }
@@ -102,15 +104,33 @@ fn places_in(design: Design) -> Map<Text, (Int, Int)> {
 
 // A name alone doesn't carry over, since a 3 out of 5 isn't a 3 out of 3.
 fn meanings(from: Scale, to: Scale) -> List<Evidence> {
-  claim if is_usable_scale(to.levels) { cover(result, from.levels, from.converts, to.levels, to.converts) }
+  claim if is_usable_scale(to.levels) {
+    cover(result, from.levels, from.converts, to.levels, to.converts)
+  }
 
-  if from.names() == to.names() {
+  if keeps_its_meaning(from, to) {
     return List.filled_by(to.levels.size, at => :between(at, at))
   }
 
   found = to.find_conversion(from.names())
     else return List.filled(from.levels.size, :between(0, to.levels.size - 1))
   from.levels.map(level => span(to, to.converts[found][level.name]))
+}
+
+// A draft starts as a copy of the form in use, so a conversion that the old scale already had
+// isn't news about its answers.
+fn keeps_its_meaning(from: Scale, to: Scale) -> Bool {
+  claim result == meaning.answer_stands(from.levels, from.converts, to.levels, to.converts)
+
+  names = from.names()
+  if names != to.names() { return false }
+  now = to.find_conversion(names) else return true
+  was = from.find_conversion(names) else return false
+  names.all(name => {
+    old_list = from.converts[was][name]
+    new_list = to.converts[now][name]
+    names.all(level => old_list.has(level) == new_list.has(level))
+  })
 }
 
 fn span(scale: Scale, names: [Text]) -> Evidence {

@@ -91,9 +91,25 @@ test "a conversion is only for a scale with exactly its levels" {
   ) == (26_67, 86_67)
 }
 
-test "a conversion doesn't touch an answer that's already on the new scale" {
+test "a conversion is obeyed even if the scale keeps its names" {
   swapped = `"id": "yes_no", "converts": [{"no": ["yes"], "yes": ["no"]}]`
-  expect rescored_with(`"id": "yes_no"`, swapped) == (56_67, 56_67)
+  expect rescored_with(`"id": "yes_no"`, swapped) == (35_00, 35_00)
+}
+
+// What each level of the sample's quality scale means, where a "good" converts to these lists.
+fn quality_meanings(old_list: List<Text>, new_list: List<Text>) -> List<Evidence> {
+  scales = [old_list, new_list].map(good => {
+    conversion: Conversion = Map.of_pairs([("poor", ["poor"]), ("fair", ["fair"]), ("good", good)])
+    Scale { ..support_design().scales[1], converts: [conversion] }
+  })
+
+  meanings(scales[0], scales[1])
+}
+
+test "two conversions are the same if they give the same levels, in any order or with repeats" {
+  expect quality_meanings(["fair", "good"], ["good", "fair", "good"])[2] is :between(2, 2)
+  expect quality_meanings(["poor", "good"], ["poor", "fair", "good"])[2] is :between(0, 2)
+  expect quality_meanings(["poor", "fair", "good"], ["poor", "good"])[2] is :between(0, 2)
 }
 
 test "a call that could only fail or go unscored has a range up to full marks" {
