@@ -8,7 +8,7 @@ import server/two_worlds
 import ./redesigns { Choice, Form }
 import ./rubric { Range }
 import ./samples { support_design, support_form, support_form_with }
-import ./design { Design }
+import ./design { Design, Item, Section }
 
 const first_manager: List<Text> = ["MANAGER_NAME=mia", "MANAGER_PASSWORD=mia password"]
 
@@ -600,6 +600,50 @@ test "a scale can get stricter and keep its names, and a copy of it isn't strict
 
     expect center.tried(center.draft(stricter_form(`["fair"]`)))
       == ["70.00 to 70.00 falls []", "70.00 to 70.00 falls []"]
+  })
+}
+
+// One section of yes/no items: `a`, which may not apply, then these, and a bonus called `x`.
+fn short_form(items: List<Item>) -> Text {
+  a = Item { id: "a", text: "?", scale: "yes_no", weight: 1, may_not_apply: true }
+  x = Item { id: "x", text: "?", scale: "yes_no", bonus: 10 }
+  section = Section { title: "s", weight: 1, items: [a] + items + [x] }
+  json.encode(Design { ..support_design(), sections: [section] })
+}
+
+// The number of reviews, and then each of the counts that they're split into.
+fn counts(summary: Reply, prefix: Str = "") -> List<Int> {
+  ["reviews", "rises", "falls", "same", "uncertain", "maybe_unscored", "unscored"].map(
+    name => summary.int_at("{prefix}{name}")
+  )
+}
+
+test "a call that might have nothing to score is counted apart, and is in neither average"
+    with scenarios {
+  with_server(() => {
+    var center = open_center()
+    lee = center.lee.client
+    b = Item { id: "b", text: "?", scale: "yes_no", weight: 1 }
+    center.form = lee.post("/forms", short_form([b])).text_at("id")
+    _ = center.review(center.ann, "a=yes b=yes x=yes")
+    _ = center.review(center.bo, "a=n/a b=yes x=no")
+
+    optional = center.draft(short_form([Item { ..b, id: "c", may_not_apply: true }]))
+    expect center.averages(optional) == "110.00, then 60.00 to 110.00"
+    expect center.tried(optional)
+      == ["60.00 to 110.00 uncertain [c]", "0.00 to 100.00 maybe_unscored [c]"]
+    summary = lee.get("{optional}/trial")
+    expect counts(summary) == [2, 0, 0, 0, 1, 1, 0] and summary.json_at("unknown") == `{"c":2}`
+    expect counts(summary, "agents.1.") == [1, 0, 0, 0, 0, 1, 0]
+    expect summary.json_at("agents.1.average_before") == "null"
+    expect summary.json_at("agents.1.average_after") == "null"
+
+    gated = center.draft(short_form([Item { ..b, id: "c", weight: 0, critical: true }]))
+    expect center.averages(gated) == "110.00, then 0.00 to 110.00"
+    expect center.tried(gated)
+      == ["0.00 to 110.00 uncertain [c]", "0.00 to 100.00 maybe_unscored [c]"]
+
+    expect counts(lee.get("{center.draft(short_form([]))}/trial")) == [2, 0, 0, 1, 0, 0, 1]
   })
 }
 
