@@ -403,3 +403,9 @@ pub spec fn could_have_given(
     }
   }
 }
+
+pub spec fn could_go_unscored(original: Design, recorded: Answers, redesign: Design) -> Bool {
+  any actual: Answers {
+    could_have_given(original, recorded, redesign, actual) and not is_scored(redesign, actual)
+  }
+}

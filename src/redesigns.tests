@@ -2,6 +2,7 @@
 // model works on names, as README.md does, and calls none of the code that rescores.
 import ./answers
 import ./design { Conversion, Design, Item, Scale, ScaleLevel, Section }
+import ./grading
 import ./model { Kind }
 import ./rubric { Range, Rubric }
 
@@ -208,6 +209,12 @@ pub fn Form.range_on(self, redesign: Design) -> Range? {
 
   // A call that could be unscored counts as having lost nothing (NOTES.md).
   Range { low, high: try sheets.map(sheet => sheet.score()).max() }
+}
+
+// What each of those ways would really get, which is none if it leaves nothing to score.
+pub fn Form.scores_on(self, redesign: Design) -> List<Int?> {
+  possible_reviews(@design(), @written(), redesign)
+    .map(each => grading.grade(redesign, answers.read(redesign, each))?.score)
 }
 
 pub fn Form.unknown_on(self, redesign: Design) -> List<Text> {

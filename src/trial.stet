@@ -1,7 +1,7 @@
 // Rescoring past reviews with a redesign, and adding up how they'd change.
 import ./design { Design }
 import ./grading
-import ./meaning { could_have_given, fills_in, is_usable }
+import ./meaning { could_go_unscored, could_have_given, fills_in, is_usable }
 import ./rescoring { Translation }
 import ./rubric { Answers, Evidence, Range, Rubric }
 import ./state { Review, State }
@@ -58,6 +58,12 @@ pub fn Trial.rescore(edit self, review: Review) -> Rescored {
   claim if is_usable(@redesign) {
     @state.versions.row((@form, review.version)) is some(version)
       and holds_every_score(result.after, version.design, review.answers, @redesign)
+  }
+
+  // A call that's averaged would get a score.
+  claim if is_usable(@redesign) and result.after is not none {
+    @state.versions.row((@form, review.version)) is some(version)
+      and not could_go_unscored(version.design, review.answers, @redesign)
   }
 
   claim if is_usable(@redesign)

@@ -38,8 +38,7 @@ fn review_on(form: Form, version: Int) -> Review? {
   }
 }
 
-// Tries the draft on one review from each version, and compares the results with the model's.
-fn expect_as_modeled(versions: [Form; 3], draft: Form) {
+fn state_with(versions: [Form]) -> State {
   var state = State {}
   for at, form in versions {
     form.design().check()
@@ -47,6 +46,12 @@ fn expect_as_modeled(versions: [Form; 3], draft: Form) {
     state.versions.insert(("form", at + 1), version)
   }
 
+  state
+}
+
+// Tries the draft on one review from each version, and compares the results with the model's.
+fn expect_as_modeled(versions: [Form; 3], draft: Form) {
+  state = state_with(versions)
   redesign = draft.design()
   redesign.check()
   var rescorer = Trial(state, "form", redesign)
@@ -78,10 +83,31 @@ test "so does one that's an edited copy of the form in use" (first: Form, edits:
   expect_as_modeled([forms[0], forms[1], forms[2]], forms[3])
 }
 
+test "whatever wasn't recorded, the averaged calls get scores, and their average is in range" (
+  versions: [Form; 3],
+  draft: Form,
+) {
+  state = state_with(versions)
+  var rescorer = Trial(state, "form", draft.design()), tally = Tally(), totals = Set.of([0])
+  for at, form in versions {
+    review = review_on(form, at + 1) else continue
+    averaged = tally.scored
+    tally.add(rescorer.rescore(review))
+    if tally.scored == averaged { continue }
+    scores = form.scores_on(draft.design())
+    expect not scores.has(none)
+    totals =
+      Set.of(scores.filter_map(score => score).flat_map(score => totals.map(sum => sum + score)))
+  }
+
+  range = tally.average_after() else return
+  for total in totals {
+    expect F64(range.low) <= (F64(total) / F64(tally.scored)).round() <= F64(range.high)
+  }
+}
+
 test "a redesign that changes nothing changes no score" (form: Form) {
-  var state = State {}
-  version = Version { design: form.design(), adopted_by: "lee", adopted_at: Moment.epoch() }
-  state.versions.insert(("form", 1), version)
+  state = state_with([form])
   review = review_on(form, 1) else return
   score = review.card.score
   var rescorer = Trial(state, "form", form.design())
