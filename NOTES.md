@@ -13,12 +13,6 @@
   it's worded. A question whose meaning changes needs a new id.
 - **What if a redesign lets an item not apply, where the old form didn't?** The recorded answer
   stands, since the old form said that the item applied to every call.
-- **What should a trial say of a call that might have nothing to score?** That happens if every
-  scored item that could have applied is unknown. The call gets a range, and is in both averages.
-  So a call at 110 and such a call at 0 to 100 average at most 105, though the average is 110 if the
-  second goes unscored. And if its only unknown item is critical and has no weight, its range is
-  0 to 100, though it could only score 0 or go unscored. The alternative is to count these calls
-  apart, which leaves no average for a redesign whose items are all new and optional.
 - **Are managers trusted?** Yes. The rules are about accounts, and a manager can take over any, or
   make a second one and use it to withdraw a review of their own call. Stopping that would take
   codes that go straight to their owners, and a second manager's approval of each promotion.
@@ -37,6 +31,8 @@
 7. No other agent sees my reviews, and nobody submits or withdraws a review of their own call.
 8. Trying an exact copy of the form in use says "same" for every review that was made on that
    version, with nothing unknown.
+9. Whatever the unrecorded answers were, every call in a trial's averages would get a score, and
+   their real average, rounded as usual, would be in the range shown.
 
 ## Other rules
 - Scores have two decimal places, and a tie rounds up. Equal misses may differ by 0.01, so that the
@@ -55,10 +51,9 @@
   is deleted, and leaves the trials too.
 - A draft can't be adopted once another has been adopted since it was made. It can still be tried.
 - A trial covers the reviews on all of its form's versions, and compares with the scores that they
-  were given. If nothing that the draft scores applied to a call, the review is `unscored`, and is
-  in neither average.
-- If all that could have applied is an unknown critical item with no weight, passing it would leave
-  nothing to score. The top of the range then counts the call as having lost nothing.
+  were given.
+- The range of a `maybe_unscored` call counts answers that leave nothing to score as having lost
+  nothing. So it can reach 100 where the call could only score 0 or go unscored.
 - A conversion is for an old scale that has exactly the levels that it names. None of its lists may
   be longer than the new scale.
 - Anyone with an account can be reviewed, even a lead, and even before they've joined.

@@ -658,7 +658,7 @@ fn Center.keep(self, agent: Person, in_use: Form, version: Int, choices: [Choice
   var form = copy in_use
   for at, choice in choices { form.items[at].answer = choice }
   shown = @review(agent, form.written().map((id, name) => "{id}={name}").join(" "), version)
-  own_range = form.range_on(form.design()) else {
+  :scored(own_range) = form.outlook_on(form.design()) else {
     expect shown.text_at("error") == "nothing_applies"
     return none
   }
@@ -677,7 +677,9 @@ fn range_at(reply: Reply, path: Str) -> Range? {
 fn Kept.score(self) -> Int { hundredths(@shown, "score") else panic("it has a score") }
 
 fn Kept.change_on(self, redesign: Design) -> Text {
-  Range { low, high } = @form.range_on(redesign) else return "unscored"
+  outlook = @form.outlook_on(redesign)
+  if outlook is :maybe_unscored(_) { return "maybe_unscored" }
+  :scored(Range { low, high }) = outlook else return "unscored"
   if low > @score() { return "rises" }
   if high < @score() { return "falls" }
   if low == high { "same" } else { "uncertain" }
@@ -691,12 +693,12 @@ fn mean(scores: [Int]) -> Int? {
 fn expect_totals(summary: Reply, prefix: Str, reviews: [Kept], redesign: Design) {
   expect summary.int_at("{prefix}reviews") == reviews.size
   changes = reviews.map(each => each.change_on(redesign))
-  for change in ["rises", "falls", "same", "uncertain", "unscored"] {
+  for change in ["rises", "falls", "same", "uncertain", "maybe_unscored", "unscored"] {
     expect summary.int_at("{prefix}{change}") == changes.count(each => each == change)
   }
 
-  ranges = reviews.filter_map(each => each.form.range_on(redesign))
-  scored = reviews.filter(each => each.form.range_on(redesign) is not none)
+  scored = reviews.filter(each => each.form.outlook_on(redesign) is :scored(_))
+  ranges = scored.filter_map(each => each.form.outlook_on(redesign).range())
   after = range_at(summary, "{prefix}average_after")
   expect hundredths(summary, "{prefix}average_before") == mean(scored.map(each => each.score()))
   expect after?.low == mean(ranges.map(range => range.low))
@@ -710,7 +712,7 @@ fn expect_trial(center: Center, draft: Str, query: Str, reviews: [Kept], redesig
   for at, kept in reviews.reversed() {
     expect rows.text_at("reviews.{at}.id") == kept.shown.text_at("id")
     expect hundredths(rows, "reviews.{at}.before") == kept.score()
-    expect range_at(rows, "reviews.{at}.after") == kept.form.range_on(redesign)
+    expect range_at(rows, "reviews.{at}.after") == kept.form.outlook_on(redesign).range()
     expect rows.json_at("reviews.{at}.change").replace("null", `"unscored"`)
       == json.quote(kept.change_on(redesign))
     expect rows.json_at("reviews.{at}.unknown") == json.encode(kept.form.unknown_on(redesign))

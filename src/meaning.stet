@@ -177,6 +177,11 @@ pub spec fn is_scored(design: Design, given: Answers) -> Bool {
   }
 }
 
+// In hundredths: 100 points, and every bonus.
+pub spec fn perfect_score(design: Design) -> Int {
+  100_00 + design.sections.sum(section => section.items.sum(item => 100 * item.bonus))
+}
+
 pub spec fn is_mark_for(mark: Mark, design: Design, item: Item, answer: Answer) -> Bool {
   credit = credit_for(design, item, answer)
   mark.earned == weight_for(item, answer) * credit
@@ -401,6 +406,12 @@ pub spec fn could_have_given(
     every i, item in section.items {
       agrees_with(original, recorded, redesign, item, actual[at][i])
     }
+  }
+}
+
+pub spec fn could_be_scored(original: Design, recorded: Answers, redesign: Design) -> Bool {
+  any actual: Answers {
+    could_have_given(original, recorded, redesign, actual) and is_scored(redesign, actual)
   }
 }
 

@@ -4,7 +4,7 @@ import ./answers
 import ./design { Conversion, Design, Item, Scale, ScaleLevel, Section }
 import ./grading
 import ./model { Kind }
-import ./rubric { Range, Rubric }
+import ./rubric { Outlook, Range, Rubric }
 
 // Some of these share a name, all their names in another order, or everything but their credits.
 pub table Ruler | names: Str       | middle_credit: Int {
@@ -201,14 +201,16 @@ fn possible_reviews(
 }
 
 // Scores every way that the redesign could have been filled in, for this form's review.
-pub fn Form.range_on(self, redesign: Design) -> Range? {
+pub fn Form.outlook_on(self, redesign: Design) -> Outlook {
   rubric = Rubric(redesign)
   sheets = possible_reviews(@design(), @written(), redesign)
     .map(each => rubric.sheet(answers.read(redesign, each)))
-  low = try sheets.filter(sheet => sheet.applies()).map(sheet => sheet.score()).min()
+  low = sheets.filter(sheet => sheet.applies()).map(sheet => sheet.score()).min()
+    else return :unscored
 
   // A call that could be unscored counts as having lost nothing (NOTES.md).
-  Range { low, high: try sheets.map(sheet => sheet.score()).max() }
+  range = Range { low, high: sheets.map(sheet => sheet.score()).max() else panic("there's a way") }
+  if sheets.all(sheet => sheet.applies()) { :scored(range) } else { :maybe_unscored(range) }
 }
 
 // What each of those ways would really get, which is none if it leaves nothing to score.

@@ -7,30 +7,32 @@ import ./meaning {
 import ./rubric { Answers, Evidence, allows_all, is_an_end }
 
 // Where an old review has an item's answer, and what each answer means in the redesign.
-data Source { section: Int, position: Int, by_level: List<Evidence>, if_not_applicable: Evidence }
+data Asked { section: Int, position: Int, by_level: List<Evidence>, if_not_applicable: Evidence }
 
-// For each item of the redesign, or none if the old form didn't ask it.
-pub type Translation { sources: List<List<Source?>> }
+type Source = asked(Asked) | new(Evidence)
+
+// A source for each item of the redesign.
+pub type Translation { sources: List<List<Source>> }
 
 pub spec fn Translation.is_between(self, from: Design, to: Design) -> Bool {
   @sources.size == to.sections.size and every at, section in to.sections {
     @sources[at].size == section.items.size and every i, item in section.items {
       match @sources[at][i] {
-        some(source) => source.is_for(from, to, item)
-        none => not has_item(from, item.id)
+        :asked(asked) => asked.is_for(from, to, item)
+        :new(known) => not has_item(from, item.id) and is_any_answer(known, to, item)
       }
     }
   }
 }
 
-spec fn Source.is_for(self, from: Design, to: Design, item: Item) -> Bool {
+spec fn Asked.is_for(self, from: Design, to: Design, item: Item) -> Bool {
   section = from.sections.get(@section) else return false
   old_item = section.items.get(@position) else return false
   old_item.id == item.id
     and (if item.may_not_apply {
       @if_not_applicable is :did_not_apply
     } else {
-      @if_not_applicable is :unrecorded
+      is_any_answer(@if_not_applicable, to, item)
     })
     and cover(
       @by_level,
@@ -39,6 +41,12 @@ spec fn Source.is_for(self, from: Design, to: Design, item: Item) -> Bool {
       levels_for(to, item),
       conversions_for(to, item),
     )
+}
+
+// Whether the evidence allows just the answers that the form offers.
+spec fn is_any_answer(known: Evidence, design: Design, item: Item) -> Bool {
+  if item.may_not_apply { return known is :unrecorded }
+  known is :between(0, high) and high == levels_for(design, item).size - 1
 }
 
 // Whether the evidence for each old level runs from the lowest that it could stand for to the
@@ -68,13 +76,17 @@ pub fn Translation.new(from: Design, to: Design) -> Translation {
 
   places = places_in(from)
   sources = to.sections.map(each => each.items.map(item => {
-    (section, position) = try places.get(item.id)
+    scale = to.scale_of(item)
+    any_level = Evidence.between(0, scale.levels.size - 1)
+    (section, position) = places.get(item.id)
+      else return Source.new(if item.may_not_apply { :unrecorded } else { any_level })
+
     old_scale = from.scale_of(from.sections[section].items[position])
-    some(Source {
+    Source.asked(Asked {
       section,
       position,
-      by_level: meanings(old_scale, to.scale_of(item)),
-      if_not_applicable: if item.may_not_apply { :did_not_apply } else { :unrecorded },
+      by_level: meanings(old_scale, scale),
+      if_not_applicable: if item.may_not_apply { :did_not_apply } else { any_level },
     })
   }))
 
@@ -152,11 +164,11 @@ fn span(scale: Scale, names: [Text]) -> Evidence {
 
 // `answers` has to be from a review on the old form.
 pub fn Translation.evidence(self, answers: Answers) -> List<List<Evidence>> {
-  @sources.map(section => section.map(found => {
-    source = found else return Evidence.unrecorded
-    match answers[source.section][source.position] {
-      :level(level) => source.by_level[level]
-      :not_applicable => source.if_not_applicable
+  @sources.map(section => section.map(source => match source {
+    :new(known) => known
+    :asked(asked) => match answers[asked.section][asked.position] {
+      :level(level) => asked.by_level[level]
+      :not_applicable => asked.if_not_applicable
     }
   }))
 }

@@ -10,7 +10,7 @@ const recorded: Answers = [[:level(0), :level(1)], [:level(1), :not_applicable, 
 fn rescored(redesign: Design) -> (Int, Int) {
   redesign.check() catch _ { panic("the redesign is flawed") }
   known = Translation(support_design(), redesign).evidence(recorded)
-  range = Rubric(redesign).range(known) else panic("something applies")
+  range = Rubric(redesign).outlook(known).range() else panic("something applies")
   (range.low, range.high)
 }
 
@@ -59,9 +59,9 @@ test "a redesign that only reorders the form changes no score" (call: Call) {
   for edit section in redesign.sections { section.items.reverse() }
 
   sheet = Rubric(call.design()).sheet(call.answers())
-  range = Rubric(redesign).range(Translation(call.design(), redesign).evidence(call.answers()))
+  known = Translation(call.design(), redesign).evidence(call.answers())
   same = Range { low: sheet.score(), high: sheet.score() }
-  expect range == if sheet.applies() { some(same) } else { none }
+  expect Rubric(redesign).outlook(known) == if sheet.applies() { :scored(same) } else { :unscored }
 }
 
 fn rescored_on_pass_fail(conversion: Str) -> (Int, Int) {

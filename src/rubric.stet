@@ -147,3 +147,17 @@ pub proof fn improving_never_lowers_a_score(rubric: Rubric, before: Answers, aft
 
   scoring.better_marks_score_no_less(rubric.sheet(before), rubric.sheet(after))
 }
+
+pub proof fn no_score_is_above_perfect(rubric: Rubric, design: Design, answers: Answers) {
+  require rubric.is_for(design) and rubric.fits(answers)
+  claim 0 <= rubric.sheet(answers).score() <= meaning.perfect_score(design)
+
+  spec sheet = rubric.sheet(answers)
+  prove every at, section in design.sections {
+    sheet.sections[at].marks.sum(mark => mark.bonus) <= section.items.sum(item => 100 * item.bonus)
+  } by {
+    prove every i, item in section.items { sheet.sections[at].marks[i].bonus <= 100 * item.bonus }
+  }
+
+  scoring.only_bonuses_add(sheet)
+}

@@ -114,13 +114,15 @@ test "an unrecorded answer gives a range, and a critical one puts its section at
   rubric = Rubric(support_design())
   yes = Evidence.between(1, 1)
   handling: List<Evidence> = [:between(2, 2), :did_not_apply, :between(0, 0)]
-  expect rubric.range([[yes, yes], handling]) == Range { low: 100_00, high: 100_00 }
-  expect rubric.range([[:unrecorded, yes], handling]) == Range { low: 86_67, high: 100_00 }
-  expect rubric.range([[yes, :unrecorded], handling]) == Range { low: 60_00, high: 100_00 }
-  expect rubric.range([[yes, yes], [:between(0, 1), :did_not_apply, :unrecorded]])
-    == Range { low: 40_00, high: 75_00 }
-  expect rubric.range([List.filled(2, :did_not_apply), [:did_not_apply, :did_not_apply, yes]])
-    is none
+  expect rubric.outlook([[yes, yes], handling]) == :scored(Range { low: 100_00, high: 100_00 })
+  expect rubric.outlook([[:unrecorded, yes], handling])
+    == :scored(Range { low: 86_67, high: 100_00 })
+  expect rubric.outlook([[yes, :unrecorded], handling])
+    == :scored(Range { low: 60_00, high: 100_00 })
+  expect rubric.outlook([[yes, yes], [:between(0, 1), :did_not_apply, :unrecorded]])
+    == :scored(Range { low: 40_00, high: 75_00 })
+  expect rubric.outlook([List.filled(2, :did_not_apply), [:did_not_apply, :did_not_apply, yes]])
+    is :unscored
 }
 
 test "a range is the least and the most that the missing answers could give" (
@@ -142,19 +144,25 @@ test "a range is the least and the most that the missing answers could give" (
   known[b.0][b.1] = :unrecorded
 
   choices: List<Answer> = [:level(0), :level(1), :level(2), :level(3), :not_applicable]
-  var scores = List<Int>(), can_apply = false
+  var scores = List<Int>(), applies = Set<Bool>()
   for one in choices {
     for other in choices {
       var answers = call.answers()
       answers[a.0][a.1] = one
       answers[b.0][b.1] = other
       scores.push(rubric.sheet(answers).score())
-      if rubric.sheet(answers).applies() { can_apply = true }
+      applies.add(rubric.sheet(answers).applies())
     }
   }
 
-  match rubric.range(known) {
-    some(range) => expect can_apply and range.low == scores.min() and range.high == scores.max()
-    none => expect not can_apply
+  outlook = rubric.outlook(known)
+  expect applies == match outlook {
+    :scored(_) => Set.of([true])
+    :maybe_unscored(_) => Set.of([true, false])
+    :unscored => Set.of([false])
+  }
+
+  if outlook.range() is some(range) {
+    expect range.low == scores.min() and range.high == scores.max()
   }
 }

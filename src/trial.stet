@@ -1,14 +1,14 @@
 // Rescoring past reviews with a redesign, and adding up how they'd change.
 import ./design { Design }
 import ./grading
-import ./meaning { could_go_unscored, could_have_given, fills_in, is_usable }
+import ./meaning { could_be_scored, could_go_unscored, could_have_given, fills_in, is_usable }
 import ./rescoring { Translation }
-import ./rubric { Answers, Evidence, Range, Rubric }
+import ./rubric { Answers, Evidence, Outlook, Range, Rubric }
 import ./state { Review, State }
 
 part lemmas/trying
 
-pub type Change = rises | falls | same | uncertain
+pub type Change = rises | falls | same | uncertain | maybe_unscored
 
 // A direction is only given if every score in the range agrees on it.
 pub fn change_of(before: Int, after: Range) -> Change {
@@ -18,6 +18,7 @@ pub fn change_of(before: Int, after: Range) -> Change {
       :falls => score < before
       :same => score == before
       :uncertain => after.low < after.high and after.low <= before <= after.high
+      :maybe_unscored => false
     }
   }
 
@@ -28,8 +29,17 @@ pub fn change_of(before: Int, after: Range) -> Change {
 
 pub data Rescored {
   before: Int,
-  after: Range?,        // None if nothing that the redesign scores applied to the call.
+  after: Outlook,
   unknown: List<Text>,  // The items whose answers the review doesn't settle.
+}
+
+// Returns none if nothing that the redesign scores applied to the call.
+pub fn Rescored.change(self) -> Change? {
+  match @after {
+    :scored(range) => change_of(@before, range)
+    :maybe_unscored(_) => :maybe_unscored
+    :unscored => none
+  }
 }
 
 // A redesign of one form, as the data stood at one moment.
@@ -60,18 +70,11 @@ pub fn Trial.rescore(edit self, review: Review) -> Rescored {
       and holds_every_score(result.after, version.design, review.answers, @redesign)
   }
 
-  // A call that's averaged would get a score.
-  claim if is_usable(@redesign) and result.after is not none {
-    @state.versions.row((@form, review.version)) is some(version)
-      and not could_go_unscored(version.design, review.answers, @redesign)
-  }
-
   claim if is_usable(@redesign)
       and @state.versions.row((@form, review.version)) is some(version)
       and is_usable(version.design)
-      and fills_in(version.design, review.answers)
-      and result.after is some(range) {
-    is_tight(range, version.design, review.answers, @redesign)
+      and fills_in(version.design, review.answers) {
+    is_tight(result.after, version.design, review.answers, @redesign)
   }
 
   if not @translations.has(review.version) {
@@ -86,7 +89,7 @@ pub fn Trial.rescore(edit self, review: Review) -> Rescored {
     }
   }
 
-  after = @rubric.range(known)
+  after = @rubric.outlook(known)
   proof if is_usable(@redesign) and @state.versions.row((@form, review.version)) is some(version) {
     rescoring_holds_every_score(
       @rubric,
@@ -110,33 +113,46 @@ pub fn Trial.rescore(edit self, review: Review) -> Rescored {
 }
 
 // Whatever a lead could have answered on the redesign, if that would be scored, there's a range and
-// the score is in it.
+// the score is in it. If it wouldn't, the call isn't one that's averaged.
 pub spec fn holds_every_score(
-  after: Range?,
+  after: Outlook,
   original: Design,
   recorded: Answers,
   redesign: Design,
 ) -> Bool {
-  every actual: Answers {
-    if could_have_given(original, recorded, redesign, actual)
-        and grading.grade(redesign, actual) returns some(card) {
-      after is some(range) and range.low <= card.score <= range.high
+  (if after is :scored(_) { not could_go_unscored(original, recorded, redesign) })
+    and every actual: Answers {
+      if could_have_given(original, recorded, redesign, actual)
+          and grading.grade(redesign, actual) returns some(card) {
+        after.range() is some(range) and range.low <= card.score <= range.high
+      }
     }
+}
+
+// A call is only counted apart if it could really go either way. Any other's range ends at scores
+// that it could get.
+pub spec fn is_tight(
+  after: Outlook,
+  original: Design,
+  recorded: Answers,
+  redesign: Design,
+) -> Bool {
+  match after {
+    :scored(range) => could_score(range.low, original, recorded, redesign)
+      and could_score(range.high, original, recorded, redesign)
+    :maybe_unscored(range) => could_be_scored(original, recorded, redesign)
+      and could_go_unscored(original, recorded, redesign)
+      and 0 <= range.low <= range.high <= meaning.perfect_score(redesign)
+    :unscored => not could_be_scored(original, recorded, redesign)
   }
 }
 
-// Each end of the range is the score of answers that a lead could have given. The best of those may
-// leave nothing to score, though (NOTES.md).
-pub spec fn is_tight(range: Range, original: Design, recorded: Answers, redesign: Design) -> Bool {
-  (any worst: Answers {
-    could_have_given(original, recorded, redesign, worst)
-      and meaning.is_scored(redesign, worst)
-      and if grading.grade(redesign, worst) returns some(card) { card.score == range.low }
-  })
-    and any best: Answers {
-      could_have_given(original, recorded, redesign, best)
-        and if grading.grade(redesign, best) returns some(card) { card.score == range.high }
-    }
+pub spec fn could_score(score: Int, original: Design, recorded: Answers, redesign: Design) -> Bool {
+  any given: Answers {
+    could_have_given(original, recorded, redesign, given)
+      and meaning.is_scored(redesign, given)
+      and if grading.grade(redesign, given) returns some(card) { card.score == score }
+  }
 }
 
 fn is_settled(evidence: Evidence) -> Bool {
@@ -147,9 +163,10 @@ fn is_settled(evidence: Evidence) -> Bool {
   }
 }
 
-// Totals over some reviews. One that the redesign can't score is left out of the old average as
+// Totals over some reviews. One that the redesign might not score is left out of the old average as
 // well as the new, so that they're of the same calls.
 pub type Tally {
+  pub readonly reviews: Int = 0,
   pub readonly scored: Int = 0,
   pub readonly unscored: Int = 0,
   changes: Map<Change, Int> = Map(),
@@ -161,13 +178,14 @@ pub type Tally {
 pub fn Tally.new() -> Tally { Tally {} }
 
 pub fn Tally.add(edit self, rescored: Rescored) {
-  after = rescored.after else {
-    @unscored += 1
-    return
+  @reviews += 1
+  match rescored.change() {
+    some(change) => @changes.increment(change)
+    none => @unscored += 1
   }
 
+  :scored(after) = rescored.after else return
   @scored += 1
-  @changes.increment(change_of(rescored.before, after))
   @before += rescored.before
   @low += after.low
   @high += after.high

@@ -10,17 +10,28 @@ test "a change is uncertain if the range includes the old score and another" {
   expect change_of(50, Range { low: 50, high: 60 }) is :uncertain
 }
 
-test "averages leave out a review that the redesign can't score" {
+test "averages leave out a review that the redesign might not score" {
   var tally = Tally()
-  tally.add(Rescored { before: 0, after: none, unknown: [] })
+  tally.add(Rescored { before: 0, after: :unscored, unknown: [] })
+  tally.add(Rescored { before: 0, after: :maybe_unscored(Range { low: 1, high: 2 }), unknown: [] })
   expect tally.average_before() is none and tally.average_after() is none
 
-  tally.add(Rescored { before: 50_00, after: Range { low: 40_00, high: 60_00 }, unknown: [] })
-  tally.add(Rescored { before: 70_01, after: Range { low: 80_00, high: 80_01 }, unknown: [] })
-  expect tally.scored == 2 and tally.unscored == 1
+  tally.add(Rescored {
+    before: 50_00,
+    after: :scored(Range { low: 40_00, high: 60_00 }),
+    unknown: [],
+  })
+
+  tally.add(Rescored {
+    before: 70_01,
+    after: :scored(Range { low: 80_00, high: 80_01 }),
+    unknown: [],
+  })
+
+  expect tally.reviews == 4 and tally.scored == 2 and tally.unscored == 1
   expect tally.average_before() == 60_01
   expect tally.average_after() == Range { low: 60_00, high: 70_01 }
-  expect Change.all.map(change => tally.count(change)) == [1, 0, 0, 1]
+  expect Change.all.map(change => tally.count(change)) == [1, 0, 0, 1, 1]
 }
 
 // Returns none if the server would refuse the review, because nothing in it applies.
@@ -59,7 +70,7 @@ fn expect_as_modeled(versions: [Form; 3], draft: Form) {
     review = review_on(versions[at], at + 1) else continue
     expect rescorer.rescore(review) == Rescored {
       before: review.card.score,
-      after: versions[at].range_on(redesign),
+      after: versions[at].outlook_on(redesign),
       unknown: versions[at].unknown_on(redesign),
     }
   }
@@ -112,5 +123,5 @@ test "a redesign that changes nothing changes no score" (form: Form) {
   score = review.card.score
   var rescorer = Trial(state, "form", form.design())
   expect rescorer.rescore(review)
-    == Rescored { before: score, after: Range { low: score, high: score }, unknown: [] }
+    == Rescored { before: score, after: :scored(Range { low: score, high: score }), unknown: [] }
 }

@@ -43,6 +43,7 @@ data Totals {
   falls: Int,
   same: Int,
   uncertain: Int,
+  maybe_unscored: Int,
   unscored: Int,
 }
 
@@ -50,13 +51,14 @@ Totals is Json { writes_null = true }
 
 fn totals(tally: Tally) -> format.Flat<Totals> {
   format.Flat(Totals {
-    reviews: tally.scored + tally.unscored,
+    reviews: tally.reviews,
     average_before: tally.average_before().map(score => Points.units(score)),
     average_after: tally.average_after().map(in_points),
     rises: tally.count(:rises),
     falls: tally.count(:falls),
     same: tally.count(:same),
     uncertain: tally.count(:uncertain),
+    maybe_unscored: tally.count(:maybe_unscored),
     unscored: tally.unscored,
   })
 }
@@ -133,8 +135,8 @@ fn list(
         agent: stored.owner,
         call: review.call,
         before: Points.units(rescored.before),
-        after: rescored.after.map(in_points),
-        change: rescored.after.map(after => trial.change_of(rescored.before, after)),
+        after: rescored.after.range().map(in_points),
+        change: rescored.change(),
         unknown: rescored.unknown,
       })
     })

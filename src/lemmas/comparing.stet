@@ -53,6 +53,14 @@ pub proof fn empty_mark_changes_nothing(listed: Sheet, omitted: Sheet, at: Int, 
   prove listed.at_stake() == omitted.at_stake()
 }
 
+pub proof fn only_bonuses_add(sheet: Sheet) {
+  claim 0
+    <= sheet.score()
+    <= full_score + sheet.sections.sum(section => section.marks.sum(mark => mark.bonus))
+
+  stake_is_lost_or_kept(sheet)
+}
+
 proof fn same_section(a: MarkedSection, b: MarkedSection, position: Int) {
   require 0 <= position < a.marks.size and a.marks[position] == Mark {}
   require a.weight == b.weight and b.marks == a.marks.without(position)

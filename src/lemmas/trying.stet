@@ -11,15 +11,17 @@ proof fn rescoring_holds_every_score(
   require is_usable(redesign)
     and rules.is_for(redesign)
     and translation.is_between(original, redesign)
-  claim if translation.evidence(recorded) returns known and rules.range(known) returns after {
+  claim if translation.evidence(recorded) returns known and rules.outlook(known) returns after {
     holds_every_score(after, original, recorded, redesign)
   }
 
-  if translation.evidence(recorded) returns known and rules.range(known) returns after {
+  if translation.evidence(recorded) returns known and rules.outlook(known) returns after {
     prove every actual: Answers {
-      if could_have_given(original, recorded, redesign, actual)
-          and grading.grade(redesign, actual) returns some(card) {
-        after is some(range) and range.low <= card.score <= range.high
+      if could_have_given(original, recorded, redesign, actual) {
+        (if after is :scored(_) { meaning.is_scored(redesign, actual) })
+          and if grading.grade(redesign, actual) returns some(card) {
+            after.range() is some(range) and range.low <= card.score <= range.high
+          }
       }
     } by {
       rescoring.evidence_allows_what_could_have_been(
@@ -27,7 +29,7 @@ proof fn rescoring_holds_every_score(
       )
       grading.grades_as_its_rubric_does(rules, redesign, actual)
       rubric.range_holds_every_possible_score(rules, known, actual)
-      rubric.no_range_means_no_score(rules, known, actual)
+      rubric.outlook_is_sure(rules, known, actual)
     }
   }
 }
@@ -43,24 +45,41 @@ proof fn rescoring_is_tight(
     and rules.is_for(redesign)
     and translation.is_between(original, redesign)
   require is_usable(original) and fills_in(original, recorded)
-  claim if translation.evidence(recorded) returns known and rules.range(known) returns some(range) {
-    is_tight(range, original, recorded, redesign)
+  claim if translation.evidence(recorded) returns known and rules.outlook(known) returns after {
+    is_tight(after, original, recorded, redesign)
   }
 
-  if translation.evidence(recorded) returns known and rules.range(known) returns some(_) {
+  if translation.evidence(recorded) returns known and rules.outlook(known) returns after {
     rubric.range_ends_at_scores(rules, redesign, known)
+    rubric.maybe_unscored_goes_either_way(rules, redesign, known)
     prove every end: Answers {
       if rubric.is_an_end(redesign, known, end) {
         could_have_given(original, recorded, redesign, end)
-          and rules.fits(end)
-          and rules.sheet(end).applies() == meaning.is_scored(redesign, end)
-          and if grading.grade(redesign, end) returns some(card) {
-            card.score == rules.sheet(end).score()
-          }
       }
     } by {
       rescoring.ends_could_have_been(translation, original, recorded, redesign, end)
-      grading.grades_as_its_rubric_does(rules, redesign, end)
+    }
+
+    prove every given: Answers {
+      if could_have_given(original, recorded, redesign, given) {
+        rules.fits(given)
+          and rules.sheet(given).applies() == meaning.is_scored(redesign, given)
+          and (if after is :scored(_) { meaning.is_scored(redesign, given) })
+          and (if after is :unscored { not meaning.is_scored(redesign, given) })
+          and (if after.range() is some(range) { range.low <= range.high })
+          and 0 <= rules.sheet(given).score() <= meaning.perfect_score(redesign)
+          and if grading.grade(redesign, given) returns some(card) {
+            card.score == rules.sheet(given).score()
+          }
+      }
+    } by {
+      rescoring.evidence_allows_what_could_have_been(
+        translation, original, recorded, redesign, given,
+      )
+      grading.grades_as_its_rubric_does(rules, redesign, given)
+      rubric.range_holds_every_possible_score(rules, known, given)
+      rubric.outlook_is_sure(rules, known, given)
+      rubric.no_score_is_above_perfect(rules, redesign, given)
     }
   }
 }
