@@ -603,6 +603,51 @@ test "a scale can get stricter and keep its names, and a copy of it isn't strict
   })
 }
 
+// The sample form, where this item may not apply.
+fn form_allowing_not_applicable(id: Str) -> Text {
+  support_form_with(`"id": "` + id + `"`, `"id": "` + id + `", "may_not_apply": true`)
+}
+
+test "an item that's newly allowed not to apply is unknown, until that's been recorded"
+    with scenarios {
+  with_server(() => {
+    center = open_center()
+    ungreeted = clean_call.replace("greeting=yes", "greeting=no")
+    _ = center.review(center.ann, clean_call)
+    _ = center.review(center.ann, ungreeted)
+    redesign = form_allowing_not_applicable("greeting")
+    draft = center.draft(redesign)
+    on_first: List<Text> = [
+      "100.00 to 100.00 same [greeting]",
+      "86.67 to 100.00 uncertain [greeting]",
+    ]
+    expect center.tried(draft) == on_first
+
+    _ = center.lee.client.post("{draft}/adopt", "")
+    _ = center.review(center.ann, ungreeted, version: 2)
+    expect center.tried(center.draft(redesign)) == on_first + ["86.67 to 86.67 same []"]
+  })
+}
+
+test "an item that may not have applied can lower a score, or spare its section" with scenarios {
+  with_server(() => {
+    center = open_center()
+    _ = center.review(center.ann, clean_call.replace("greeting=yes", "greeting=no"))
+    _ = center.review(center.ann, clean_call.replace("identity=yes", "identity=no"))
+    expect center.tried(center.draft(form_allowing_not_applicable("identity")))
+      == ["60.00 to 86.67 uncertain [identity]", "60.00 to 100.00 uncertain [identity]"]
+  })
+}
+
+test "one with a middle level gets the range of a new item" with scenarios {
+  with_server(() => {
+    center = open_center()
+    _ = center.review(center.ann, good_call.replace("solution=good", "solution=fair"))
+    expect center.tried(center.draft(form_allowing_not_applicable("solution")))
+      == ["55.00 to 100.00 uncertain [solution]"]
+  })
+}
+
 // One section of yes/no items: `a`, which may not apply, then these, and a bonus called `x`.
 fn short_form(items: List<Item>) -> Text {
   a = Item { id: "a", text: "?", scale: "yes_no", weight: 1, may_not_apply: true }
