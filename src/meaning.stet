@@ -355,8 +355,8 @@ pub spec fn could_convert(
 }
 
 // Whether a call that got `recorded` for an old item could get `answer` for the same item of a
-// redesign. One that applied still does, and one that didn't still doesn't, if that's still
-// allowed.
+// redesign. One that didn't apply still doesn't, if that's still allowed. One that got a level is
+// only known to have applied if the old form would have taken "n/a".
 pub spec fn could_become(
   original: Design,
   old_item: Item,
@@ -365,17 +365,17 @@ pub spec fn could_become(
   item: Item,
   answer: Answer,
 ) -> Bool {
-  match recorded {
-    :not_applicable => answer is :not_applicable or not item.may_not_apply
-    :level(old_level) => answer is :level(level)
-      and could_convert(
-        levels_for(original, old_item),
-        conversions_for(original, old_item),
-        old_level,
-        levels_for(redesign, item),
-        conversions_for(redesign, item),
-        level,
-      )
+  match (recorded, answer) {
+    (:not_applicable, _) => answer is :not_applicable or not item.may_not_apply
+    (:level(_), :not_applicable) => item.may_not_apply and not old_item.may_not_apply
+    (:level(old_level), :level(level)) => could_convert(
+      levels_for(original, old_item),
+      conversions_for(original, old_item),
+      old_level,
+      levels_for(redesign, item),
+      conversions_for(redesign, item),
+      level,
+    )
   }
 }
 

@@ -49,6 +49,7 @@ pub type Edit =
   | convert(ItemId, [Choice; 3])  // from the item's scale to itself
   | drop_conversions
   | change_scale(ItemId, Ruler)
+  | toggle_may_not_apply(ItemId)
 
 pub fn Form.apply(edit self, change: Edit) {
   match change {
@@ -59,6 +60,7 @@ pub fn Form.apply(edit self, change: Edit) {
     }
     :drop_conversions => @conversions = []
     :change_scale(id, ruler) => @items[id].ruler = ruler
+    :toggle_may_not_apply(id) => @items[id].may_not_apply = not @items[id].may_not_apply
   }
 }
 
@@ -139,12 +141,10 @@ fn scale_for(design: Design, item: Item) -> Scale {
   design.scales.first_where(scale => scale.id == item.scale) else panic("the form has its scales")
 }
 
-fn names_for(design: Design, item: Item) -> List<Text> {
-  scale_for(design, item).levels.map(level => level.name)
-}
+fn names_in(scale: Scale) -> List<Text> { scale.levels.map(level => level.name) }
 
 fn offered(design: Design, item: Item) -> List<Text> {
-  var names = names_for(design, item)
+  var names = names_in(scale_for(design, item))
   if item.may_not_apply { names.push("n/a") }
   names
 }
@@ -158,6 +158,17 @@ fn conversion_from(scale: Scale, names: [Text]) -> Map<Text, Set<Text>>? {
   Map.of(names, name => (name, Set.of(conversion[name])))
 }
 
+// The levels of one scale that a name on an older one could stand for.
+fn levels_meant(name: Text, from: Scale, to: Scale) -> List<Text> {
+  keeps_names = names_in(from) == names_in(to)
+  conversion = conversion_from(to, names_in(from)) else {
+    return if keeps_names { [name] } else { names_in(to) }
+  }
+
+  was_in_use = conversion_from(from, names_in(from)) == conversion
+  if keeps_names and was_in_use { [name] } else { conversion[name].keys() }
+}
+
 // Each answer that a lead could have given to an item of the redesign.
 fn possible_answers(
   original: Design,
@@ -167,18 +178,14 @@ fn possible_answers(
 ) -> List<Text> {
   old_item =
     items_of(original).first_where(each => each.id == item.id) else return offered(redesign, item)
-  (name, old_names) = (written[item.id], names_for(original, old_item))
+  name = written[item.id]
   if name == "n/a" {
     return if item.may_not_apply { [name] } else { offered(redesign, item) }
   }
 
-  keeps_names = old_names == names_for(redesign, item)
-  conversion = conversion_from(scale_for(redesign, item), old_names) else {
-    return if keeps_names { [name] } else { names_for(redesign, item) }
-  }
-
-  was_in_use = conversion_from(scale_for(original, old_item), old_names) == conversion
-  if keeps_names and was_in_use { [name] } else { conversion[name].keys() }
+  var names = levels_meant(name, scale_for(original, old_item), scale_for(redesign, item))
+  if item.may_not_apply and not old_item.may_not_apply { names.push("n/a") }
+  names
 }
 
 // Each way that a lead could have filled in the whole redesign.
