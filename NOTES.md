@@ -11,8 +11,6 @@
 - **Does a failed section keep its bonuses?** No. "Outright" is taken to include them.
 - **When is a redesign's item the same question as an old one?** When it has the same id, however
   it's worded. A question whose meaning changes needs a new id.
-- **What if a redesign lets an item not apply, where the old form didn't?** The recorded answer
-  stands, since the old form said that the item applied to every call.
 - **Are managers trusted?** Yes. The rules are about accounts, and a manager can take over any, or
   make a second one and use it to withdraw a review of their own call. Stopping that would take
   codes that go straight to their owners, and a second manager's approval of each promotion.
@@ -26,7 +24,8 @@
 3. 100, less the deductions that I'm shown, plus the bonuses that I'm shown, is exactly the score
    that I'm shown.
 4. Missing a critical item costs me that whole section, and no other.
-5. A trial never guesses. Whatever the unrecorded answers were, the score would be in its range.
+5. A trial never guesses. Whatever the unrecorded answers were, including whether an item applied,
+   a call's score would be in its range.
 6. Trying or adopting a redesign never changes a score that I've already been given.
 7. No other agent sees my reviews, and nobody submits or withdraws a review of their own call.
 8. Trying an exact copy of the form in use says "same" for every review that was made on that

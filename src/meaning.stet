@@ -1,7 +1,7 @@
 // What a form and its answers mean, going by what people wrote. Only claims use this, and it
 // mustn't call the code that they're about.
 import ./design { Conversion, Design, Item, Scale, ScaleLevel, Section, not_applicable }
-import ./rubric { Answer, Answers }
+import ./rubric { Answer, Answers, Level }
 import ./scoring { Line, Mark, MarkedSection, Scorecard, SectionCard, Sheet }
 
 // The levels of an item's scale, which are empty if the form lacks that scale.
@@ -405,6 +405,36 @@ pub spec fn could_have_given(
   fills_in(redesign, actual) and every at, section in redesign.sections {
     every i, item in section.items {
       agrees_with(original, recorded, redesign, item, actual[at][i])
+    }
+  }
+}
+
+// Whether an item could be "n/a", and could also be at a middle level. A range may treat it as new.
+pub spec fn may_count_as_new(
+  original: Design,
+  recorded: Answers,
+  redesign: Design,
+  item: Item,
+) -> Bool {
+  item.may_not_apply
+    and agrees_with(original, recorded, redesign, item, :not_applicable)
+    and any level: Level {
+      0 < level < levels_for(redesign, item).size - 1
+        and agrees_with(original, recorded, redesign, item, :level(level))
+    }
+}
+
+// The same as `could_have_given`, but those items may have any answer.
+pub spec fn could_roughly_have_given(
+  original: Design,
+  recorded: Answers,
+  redesign: Design,
+  actual: Answers,
+) -> Bool {
+  fills_in(redesign, actual) and every at, section in redesign.sections {
+    every i, item in section.items {
+      agrees_with(original, recorded, redesign, item, actual[at][i])
+        or may_count_as_new(original, recorded, redesign, item)
     }
   }
 }

@@ -4,8 +4,13 @@
 // item its worst possible answer, and then its best.
 part of rubric
 
-// What's known of an answer. An unrecorded one may be any level, or may not have applied.
-pub type Evidence = between(Level, Level) | did_not_apply | unrecorded
+// What's known of an answer: the lowest and highest levels that it could be, and whether it
+// applied.
+pub type Evidence = between(Level, Level) | between_or_not_applicable(Level, Level) | did_not_apply
+
+pub fn Evidence.or_not_applicable(self) -> Evidence {
+  if self is :between(low, high) { :between_or_not_applicable(low, high) } else { self }
+}
 
 pub data Range { low: Int, high: Int }
 
@@ -22,8 +27,8 @@ pub fn Outlook.range(self) -> Range? {
 pub spec fn Evidence.allows(self, answer: Answer) -> Bool {
   match self {
     :between(low, high) => answer is :level(level) and low <= level <= high
+    :between_or_not_applicable(low, high) => if answer is :level(level) { low <= level <= high }
     :did_not_apply => answer is :not_applicable
-    :unrecorded => true
   }
 }
 
@@ -35,7 +40,7 @@ pub spec fn allows_all(known: List<List<Evidence>>, answers: Answers) -> Bool {
 }
 
 pub fn Rubric.outlook(self, known: List<List<Evidence>>) -> Outlook {
-  if not @applies(known, :worst) { return :unscored }
+  if not @applies(known, :fullest) { return :unscored }
   range = Range {
     low: @sheet(@extreme(known, :worst)).score(),
     high: @sheet(@extreme(known, :best)).score(),
@@ -44,9 +49,9 @@ pub fn Rubric.outlook(self, known: List<List<Evidence>>) -> Outlook {
   if @applies(known, :emptiest) { :scored(range) } else { :maybe_unscored(range) }
 }
 
-// The emptiest answers leave the least to score: "n/a" where it's possible, and otherwise the best
-// level, since a critical item with no weight only counts by failing.
-type End = worst | best | emptiest
+// The fullest answers leave the most to score, and the emptiest the least. Their levels differ too,
+// since a critical item with no weight only counts by failing.
+type End = worst | best | fullest | emptiest
 
 // Whether the answers at that end leave anything to score. This seldom has to look far.
 fn Rubric.applies(self, known: List<List<Evidence>>, end: End) -> Bool {
@@ -79,12 +84,23 @@ fn RubricSection.extreme(self, known: [Evidence], end: End) -> List<Answer> {
 }
 
 fn Rule.extreme(self, known: Evidence, end: End) -> Answer {
-  match (known, end) {
-    (:between(low, _), :worst) => :level(low)
-    (:between(_, high), :best | :emptiest) => :level(high)
-    (:unrecorded, :worst) => :level(0)
-    (:unrecorded, :best) => :level(@credits.size - 1)
-    (:unrecorded, :emptiest) | (:did_not_apply, _) => :not_applicable
+  top = @credits.size - 1
+  match known {
+    :between(low, high) => match end {
+      :worst | :fullest => :level(low)
+      :best | :emptiest => :level(high)
+    }
+
+    // "n/a" is worse than the top level and better than the bottom one. How it compares with a
+    // middle level depends on the other answers, so the range then takes in the whole scale.
+    :between_or_not_applicable(low, high) => match end {
+      :worst => if low == top { :not_applicable } else { :level(0) }
+      :best => if high == 0 { :not_applicable } else { :level(top) }
+      :fullest => :level(low)
+      :emptiest => :not_applicable
+    }
+
+    :did_not_apply => :not_applicable
   }
 }
 
@@ -127,15 +143,51 @@ proof fn applies_if_an_answer_counts(rubric: Rubric, answers: Answers) {
   }
 }
 
+// Whether there's evidence for each item, and its levels are in order on that item's scale.
+pub spec fn is_about(design: Design, known: List<List<Evidence>>) -> Bool {
+  known.size == design.sections.size and every at, section in design.sections {
+    known[at].size == section.items.size and every i, item in section.items {
+      match known[at][i] {
+        :between(low, high) | :between_or_not_applicable(low, high) =>
+          low <= high < levels_for(design, item).size
+        :did_not_apply => true
+      }
+    }
+  }
+}
+
+pub spec fn Evidence.ends_at(self, answer: Answer) -> Bool {
+  match self {
+    :between(low, high) => answer is :level(level) and (level == low or level == high)
+    :between_or_not_applicable(low, high) => if answer is :level(level) {
+      level == low or level == high
+    }
+    :did_not_apply => answer is :not_applicable
+  }
+}
+
+pub spec fn Evidence.is_widened(self, levels: [ScaleLevel]) -> Bool {
+  self is :between_or_not_applicable(low, high)
+    and (0 < low < levels.size - 1 or 0 < high < levels.size - 1)
+}
+
 // Whether each answer is at one end of what's known of it.
 pub spec fn is_an_end(design: Design, known: List<List<Evidence>>, answers: Answers) -> Bool {
   answers.size == known.size == design.sections.size and every at, section in design.sections {
+    answers[at].size == known[at].size == section.items.size
+      and every i in 0..section.items.size { known[at][i].ends_at(answers[at][i]) }
+  }
+}
+
+// The same, but an item whose range takes in its whole scale may be at any level.
+pub spec fn is_a_wide_end(design: Design, known: List<List<Evidence>>, answers: Answers) -> Bool {
+  answers.size == known.size == design.sections.size and every at, section in design.sections {
     answers[at].size == known[at].size == section.items.size and every i, item in section.items {
-      match known[at][i] {
-        :between(low, high) => answers[at][i] is :level(level) and (level == low or level == high)
-        :did_not_apply => answers[at][i] is :not_applicable
-        :unrecorded => if answers[at][i] is :level(level) { level < levels_for(design, item).size }
-      }
+      levels = levels_for(design, item)
+      known[at][i].ends_at(answers[at][i])
+        or (known[at][i].is_widened(levels)
+          and answers[at][i] is :level(level)
+          and level < levels.size)
     }
   }
 }
@@ -143,20 +195,38 @@ pub spec fn is_an_end(design: Design, known: List<List<Evidence>>, answers: Answ
 // Whether some answers at the ends of what's known get this score.
 pub spec fn Rubric.ends_at(self, score: Int, design: Design, known: List<List<Evidence>>) -> Bool {
   any end: Answers {
-    is_an_end(design, known, end) and @fits(end) and @sheet(end).score() == score
+    is_a_wide_end(design, known, end)
+      and @fits(end)
+      and @sheet(end).applies()
+      and @sheet(end).score() == score
   }
 }
 
 pub proof fn range_ends_at_scores(rubric: Rubric, design: Design, known: List<List<Evidence>>) {
-  require rubric.is_for(design) and known.size == design.sections.size
-  require every at, section in design.sections { known[at].size == section.items.size }
-  claim if rubric.outlook(known) returns outlook and outlook.range() is some(range) {
+  require rubric.is_for(design) and is_about(design, known)
+  claim if rubric.outlook(known) returns :scored(range) {
     rubric.ends_at(range.low, design, known) and rubric.ends_at(range.high, design, known)
   }
 
-  if rubric.outlook(known) returns outlook and outlook is not :unscored {
-    prove is_an_end(design, known, rubric.extreme(known, :worst))
-    prove is_an_end(design, known, rubric.extreme(known, :best))
+  if rubric.outlook(known) returns :scored(_) {
+    spec worst = rubric.extreme(known, :worst)
+    spec best = rubric.extreme(known, :best)
+    prove is_a_wide_end(design, known, worst)
+    prove is_a_wide_end(design, known, best)
+    applies_if_an_answer_counts(rubric, worst)
+    applies_if_an_answer_counts(rubric, best)
+  }
+}
+
+pub proof fn range_is_within_limits(rubric: Rubric, design: Design, known: List<List<Evidence>>) {
+  require rubric.is_for(design)
+  claim if rubric.outlook(known) returns :maybe_unscored(range) {
+    0 <= range.low and range.high <= meaning.perfect_score(design)
+  }
+
+  if rubric.outlook(known) returns :maybe_unscored(_) {
+    no_score_is_above_perfect(rubric, design, rubric.extreme(known, :worst))
+    no_score_is_above_perfect(rubric, design, rubric.extreme(known, :best))
   }
 }
 
@@ -165,8 +235,7 @@ pub proof fn maybe_unscored_goes_either_way(
   design: Design,
   known: List<List<Evidence>>,
 ) {
-  require rubric.is_for(design) and known.size == design.sections.size
-  require every at, section in design.sections { known[at].size == section.items.size }
+  require rubric.is_for(design) and is_about(design, known)
   claim if rubric.outlook(known) returns :maybe_unscored(_) {
     (any full: Answers {
       is_an_end(design, known, full) and if rubric.fits(full) { rubric.sheet(full).applies() }
@@ -178,7 +247,7 @@ pub proof fn maybe_unscored_goes_either_way(
   }
 
   if rubric.outlook(known) returns :maybe_unscored(_) {
-    spec full = rubric.extreme(known, :worst)
+    spec full = rubric.extreme(known, :fullest)
     spec empty = rubric.extreme(known, :emptiest)
     prove is_an_end(design, known, full)
     prove is_an_end(design, known, empty)

@@ -4,7 +4,7 @@ import ./answers
 import ./design { Conversion, Design, Item, Scale, ScaleLevel, Section }
 import ./grading
 import ./model { Kind }
-import ./rubric { Outlook, Range, Rubric }
+import ./rubric { Answers, Outlook, Range, Rubric }
 
 // Some of these share a name, all their names in another order, or everything but their credits.
 pub table Ruler | names: Str       | middle_credit: Int {
@@ -188,15 +188,24 @@ fn possible_answers(
   names
 }
 
-// Each way that a lead could have filled in the whole redesign.
-fn possible_reviews(
+// The answers that an item's range covers. One that could be "n/a" or a middle level counts as new.
+fn covered_answers(
   original: Design,
   written: Map<Text, Text>,
   redesign: Design,
-) -> List<Map<Text, Text>> {
+  item: Item,
+) -> List<Text> {
+  names = possible_answers(original, written, redesign, item)
+  levels = names_in(scale_for(redesign, item))
+  could_be_middle = levels[1..levels.size - 1].any(level => names.has(level))
+  if names.has("n/a") and could_be_middle { offered(redesign, item) } else { names }
+}
+
+// Each way to fill in a whole form, given the choices for each item.
+fn ways_to_fill_in(design: Design, choices: fn(Item) -> List<Text>) -> List<Answers> {
   var reviews: List<Map<Text, Text>> = [Map()]
-  for item in items_of(redesign) {
-    names = possible_answers(original, written, redesign, item)
+  for item in items_of(design) {
+    names = choices(item)
     reviews = reviews.flat_map(so_far => names.map(name => {
       var longer = copy so_far
       longer[item.id] = name
@@ -204,26 +213,30 @@ fn possible_reviews(
     }))
   }
 
-  reviews
+  reviews.map(each => answers.read(design, each))
 }
 
 // Scores every way that the redesign could have been filled in, for this form's review.
 pub fn Form.outlook_on(self, redesign: Design) -> Outlook {
-  rubric = Rubric(redesign)
-  sheets = possible_reviews(@design(), @written(), redesign)
-    .map(each => rubric.sheet(answers.read(redesign, each)))
-  low = sheets.filter(sheet => sheet.applies()).map(sheet => sheet.score()).min()
-    else return :unscored
+  scores = @scores_on(redesign)
+  if scores.all(score => score is none) { return :unscored }
 
-  // A call that could be unscored counts as having lost nothing (NOTES.md).
-  range = Range { low, high: sheets.map(sheet => sheet.score()).max() else panic("there's a way") }
-  if sheets.all(sheet => sheet.applies()) { :scored(range) } else { :maybe_unscored(range) }
+  // Answers that leave nothing to score count as having lost nothing (NOTES.md).
+  rubric = Rubric(redesign)
+  covered = ways_to_fill_in(
+    redesign,
+    item => covered_answers(@design(), @written(), redesign, item),
+  )
+    .map(each => rubric.sheet(each).score())
+    .sorted()
+  range = Range { low: covered[0], high: covered[covered.size - 1] }
+  if scores.has(none) { :maybe_unscored(range) } else { :scored(range) }
 }
 
 // What each of those ways would really get, which is none if it leaves nothing to score.
 pub fn Form.scores_on(self, redesign: Design) -> List<Int?> {
-  possible_reviews(@design(), @written(), redesign)
-    .map(each => grading.grade(redesign, answers.read(redesign, each))?.score)
+  ways_to_fill_in(redesign, item => possible_answers(@design(), @written(), redesign, item))
+    .map(each => grading.grade(redesign, each)?.score)
 }
 
 pub fn Form.unknown_on(self, redesign: Design) -> List<Text> {

@@ -1,13 +1,19 @@
 // What an old review's answers say about a redesign's items.
 import ./design { Conversion, Design, Item, Scale, ScaleLevel }
 import ./meaning {
-  conversions_for, could_convert, could_have_given, fills_in, has_item, is_at, is_usable,
-  is_usable_scale, levels_for,
+  conversions_for, could_convert, could_have_given, could_roughly_have_given, fills_in, has_item,
+  is_at, is_usable, is_usable_scale, levels_for,
 }
-import ./rubric { Answers, Evidence, allows_all, is_an_end }
+import ./rubric { Answers, Evidence, allows_all, is_a_wide_end, is_about, is_an_end }
 
 // Where an old review has an item's answer, and what each answer means in the redesign.
-data Asked { section: Int, position: Int, by_level: List<Evidence>, if_not_applicable: Evidence }
+data Asked {
+  section: Int,
+  position: Int,
+  by_level: List<Evidence>,
+  if_not_applicable: Evidence,
+  may_not_have_applied: Bool,  // The redesign takes "n/a", and the old form had no way to say so.
+}
 
 type Source = asked(Asked) | new(Evidence)
 
@@ -16,12 +22,15 @@ pub type Translation { sources: List<List<Source>> }
 
 pub spec fn Translation.is_between(self, from: Design, to: Design) -> Bool {
   @sources.size == to.sections.size and every at, section in to.sections {
-    @sources[at].size == section.items.size and every i, item in section.items {
-      match @sources[at][i] {
-        :asked(asked) => asked.is_for(from, to, item)
-        :new(known) => not has_item(from, item.id) and is_any_answer(known, to, item)
-      }
-    }
+    @sources[at].size == section.items.size
+      and every i, item in section.items { @sources[at][i].is_for(from, to, item) }
+  }
+}
+
+spec fn Source.is_for(self, from: Design, to: Design, item: Item) -> Bool {
+  match self {
+    :asked(asked) => asked.is_for(from, to, item)
+    :new(known) => not has_item(from, item.id) and is_any_answer(known, to, item)
   }
 }
 
@@ -29,6 +38,7 @@ spec fn Asked.is_for(self, from: Design, to: Design, item: Item) -> Bool {
   section = from.sections.get(@section) else return false
   old_item = section.items.get(@position) else return false
   old_item.id == item.id
+    and @may_not_have_applied == (item.may_not_apply and not old_item.may_not_apply)
     and (if item.may_not_apply {
       @if_not_applicable is :did_not_apply
     } else {
@@ -45,8 +55,12 @@ spec fn Asked.is_for(self, from: Design, to: Design, item: Item) -> Bool {
 
 // Whether the evidence allows just the answers that the form offers.
 spec fn is_any_answer(known: Evidence, design: Design, item: Item) -> Bool {
-  if item.may_not_apply { return known is :unrecorded }
-  known is :between(0, high) and high == levels_for(design, item).size - 1
+  top = levels_for(design, item).size - 1
+  if item.may_not_apply {
+    known is :between_or_not_applicable(0, high) and high == top
+  } else {
+    known is :between(0, high) and high == top
+  }
 }
 
 // Whether the evidence for each old level runs from the lowest that it could stand for to the
@@ -78,15 +92,17 @@ pub fn Translation.new(from: Design, to: Design) -> Translation {
   sources = to.sections.map(each => each.items.map(item => {
     scale = to.scale_of(item)
     any_level = Evidence.between(0, scale.levels.size - 1)
-    (section, position) = places.get(item.id)
-      else return Source.new(if item.may_not_apply { :unrecorded } else { any_level })
+    (section, position) = places.get(item.id) else return Source.new(
+      if item.may_not_apply { any_level.or_not_applicable() } else { any_level }
+    )
 
-    old_scale = from.scale_of(from.sections[section].items[position])
+    old_item = from.sections[section].items[position]
     Source.asked(Asked {
       section,
       position,
-      by_level: meanings(old_scale, scale),
+      by_level: meanings(from.scale_of(old_item), scale),
       if_not_applicable: if item.may_not_apply { :did_not_apply } else { any_level },
+      may_not_have_applied: item.may_not_apply and not old_item.may_not_apply,
     })
   }))
 
@@ -164,13 +180,18 @@ fn span(scale: Scale, names: [Text]) -> Evidence {
 
 // `answers` has to be from a review on the old form.
 pub fn Translation.evidence(self, answers: Answers) -> List<List<Evidence>> {
-  @sources.map(section => section.map(source => match source {
+  @sources.map(section => section.map(source => source.evidence(answers)))
+}
+
+fn Source.evidence(self, answers: Answers) -> Evidence {
+  match self {
     :new(known) => known
     :asked(asked) => match answers[asked.section][asked.position] {
+      :level(level) if asked.may_not_have_applied => asked.by_level[level].or_not_applicable()
       :level(level) => asked.by_level[level]
       :not_applicable => asked.if_not_applicable
     }
-  }))
+  }
 }
 
 pub proof fn evidence_allows_what_could_have_been(
@@ -184,6 +205,16 @@ pub proof fn evidence_allows_what_could_have_been(
   claim if translation.evidence(recorded) returns known { allows_all(known, actual) }
 }
 
+pub proof fn evidence_is_about_the_redesign(
+  translation: Translation,
+  from: Design,
+  recorded: Answers,
+  to: Design,
+) {
+  require translation.is_between(from, to)
+  claim if translation.evidence(recorded) returns known { is_about(to, known) }
+}
+
 pub proof fn ends_could_have_been(
   translation: Translation,
   from: Design,
@@ -195,5 +226,39 @@ pub proof fn ends_could_have_been(
   require is_usable(to) and translation.is_between(from, to)
   claim if translation.evidence(recorded) returns known and is_an_end(to, known, end) {
     could_have_given(from, recorded, to, end)
+  }
+
+  claim if translation.evidence(recorded) returns known and is_a_wide_end(to, known, end) {
+    could_roughly_have_given(from, recorded, to, end)
+  }
+
+  if translation.evidence(recorded) returns known {
+    prove every at, section in to.sections {
+      every i, item in section.items {
+        if known[at][i].is_widened(levels_for(to, item)) {
+          meaning.may_count_as_new(from, recorded, to, item)
+        }
+      }
+    } by {
+      only_middle_levels_are_widened(translation.sources[at][i], from, recorded, to, item)
+    }
+  }
+}
+
+proof fn only_middle_levels_are_widened(
+  source: Source,
+  from: Design,
+  recorded: Answers,
+  to: Design,
+  item: Item,
+) {
+  require is_usable(from) and fills_in(from, recorded) and source.is_for(from, to, item)
+  claim if source.evidence(recorded) returns known and known.is_widened(levels_for(to, item)) {
+    meaning.may_count_as_new(from, recorded, to, item)
+  }
+
+  if source.evidence(recorded) returns :between_or_not_applicable(low, high) {
+    prove meaning.agrees_with(from, recorded, to, item, :level(low))
+    prove meaning.agrees_with(from, recorded, to, item, :level(high))
   }
 }

@@ -119,3 +119,12 @@ test "a call that could only fail or go unscored has a range up to full marks" {
   design.sections[0].items[0] = Item { id: "consent", text: "?", scale: "yes_no", critical: true }
   expect rescored(design) == (0, 100_00)
 }
+
+test "a call whose only item may not have applied could still be scored" {
+  var design = support_design()
+  design.sections.truncate(1)
+  design.sections[0].items.remove(0)
+  design.sections[0].items[0].may_not_apply = true
+  known = Translation(support_design(), design).evidence(recorded)
+  expect Rubric(design).outlook(known) == :maybe_unscored(Range { low: 100_00, high: 100_00 })
+}

@@ -148,7 +148,7 @@ pub proof fn improving_never_lowers_a_score(rubric: Rubric, before: Answers, aft
   scoring.better_marks_score_no_less(rubric.sheet(before), rubric.sheet(after))
 }
 
-pub proof fn no_score_is_above_perfect(rubric: Rubric, design: Design, answers: Answers) {
+proof fn no_score_is_above_perfect(rubric: Rubric, design: Design, answers: Answers) {
   require rubric.is_for(design) and rubric.fits(answers)
   claim 0 <= rubric.sheet(answers).score() <= meaning.perfect_score(design)
 

@@ -113,13 +113,14 @@ test "each deduction is within a hundredth of the model's, and they add up" (cal
 test "an unrecorded answer gives a range, and a critical one puts its section at stake" {
   rubric = Rubric(support_design())
   yes = Evidence.between(1, 1)
+  unrecorded = Evidence.between_or_not_applicable(0, 1)
   handling: List<Evidence> = [:between(2, 2), :did_not_apply, :between(0, 0)]
   expect rubric.outlook([[yes, yes], handling]) == :scored(Range { low: 100_00, high: 100_00 })
-  expect rubric.outlook([[:unrecorded, yes], handling])
+  expect rubric.outlook([[unrecorded, yes], handling])
     == :scored(Range { low: 86_67, high: 100_00 })
-  expect rubric.outlook([[yes, :unrecorded], handling])
+  expect rubric.outlook([[yes, unrecorded], handling])
     == :scored(Range { low: 60_00, high: 100_00 })
-  expect rubric.outlook([[yes, yes], [:between(0, 1), :did_not_apply, :unrecorded]])
+  expect rubric.outlook([[yes, yes], [:between(0, 1), :did_not_apply, unrecorded]])
     == :scored(Range { low: 40_00, high: 75_00 })
   expect rubric.outlook([List.filled(2, :did_not_apply), [:did_not_apply, :did_not_apply, yes]])
     is :unscored
@@ -140,8 +141,8 @@ test "a range is the least and the most that the missing answers could give" (
     :not_applicable => Evidence.did_not_apply
   }))
 
-  known[a.0][a.1] = :unrecorded
-  known[b.0][b.1] = :unrecorded
+  known[a.0][a.1] = :between_or_not_applicable(0, 3)
+  known[b.0][b.1] = :between_or_not_applicable(0, 3)
 
   choices: List<Answer> = [:level(0), :level(1), :level(2), :level(3), :not_applicable]
   var scores = List<Int>(), applies = Set<Bool>()

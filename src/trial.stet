@@ -1,7 +1,10 @@
 // Rescoring past reviews with a redesign, and adding up how they'd change.
 import ./design { Design }
 import ./grading
-import ./meaning { could_be_scored, could_go_unscored, could_have_given, fills_in, is_usable }
+import ./meaning {
+  could_be_scored, could_go_unscored, could_have_given, could_roughly_have_given, fills_in,
+  is_usable,
+}
 import ./rescoring { Translation }
 import ./rubric { Answers, Evidence, Outlook, Range, Rubric }
 import ./state { Review, State }
@@ -130,7 +133,7 @@ pub spec fn holds_every_score(
 }
 
 // A call is only counted apart if it could really go either way. Any other's range ends at scores
-// that it could get.
+// that it could get, allowing for the items that may count as new.
 pub spec fn is_tight(
   after: Outlook,
   original: Design,
@@ -149,7 +152,7 @@ pub spec fn is_tight(
 
 pub spec fn could_score(score: Int, original: Design, recorded: Answers, redesign: Design) -> Bool {
   any given: Answers {
-    could_have_given(original, recorded, redesign, given)
+    could_roughly_have_given(original, recorded, redesign, given)
       and meaning.is_scored(redesign, given)
       and if grading.grade(redesign, given) returns some(card) { card.score == score }
   }
@@ -159,7 +162,7 @@ fn is_settled(evidence: Evidence) -> Bool {
   match evidence {
     :between(low, high) => low == high
     :did_not_apply => true
-    :unrecorded => false
+    :between_or_not_applicable(_, _) => false
   }
 }
 

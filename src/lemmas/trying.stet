@@ -50,27 +50,39 @@ proof fn rescoring_is_tight(
   }
 
   if translation.evidence(recorded) returns known and rules.outlook(known) returns after {
+    rescoring.evidence_is_about_the_redesign(translation, original, recorded, redesign)
     rubric.range_ends_at_scores(rules, redesign, known)
+    rubric.range_is_within_limits(rules, redesign, known)
     rubric.maybe_unscored_goes_either_way(rules, redesign, known)
     prove every end: Answers {
-      if rubric.is_an_end(redesign, known, end) {
+      (if rubric.is_an_end(redesign, known, end) {
         could_have_given(original, recorded, redesign, end)
-      }
+      })
+        and if rubric.is_a_wide_end(redesign, known, end) {
+          could_roughly_have_given(original, recorded, redesign, end)
+        }
     } by {
       rescoring.ends_could_have_been(translation, original, recorded, redesign, end)
     }
 
     prove every given: Answers {
-      if could_have_given(original, recorded, redesign, given) {
+      if fills_in(redesign, given) {
         rules.fits(given)
           and rules.sheet(given).applies() == meaning.is_scored(redesign, given)
-          and (if after is :scored(_) { meaning.is_scored(redesign, given) })
-          and (if after is :unscored { not meaning.is_scored(redesign, given) })
-          and (if after.range() is some(range) { range.low <= range.high })
-          and 0 <= rules.sheet(given).score() <= meaning.perfect_score(redesign)
           and if grading.grade(redesign, given) returns some(card) {
             card.score == rules.sheet(given).score()
           }
+      }
+    } by {
+      grading.grades_as_its_rubric_does(rules, redesign, given)
+    }
+
+    prove every given: Answers {
+      if could_have_given(original, recorded, redesign, given) {
+        match after.range() {
+          some(range) => range.low <= range.high
+          none => not meaning.is_scored(redesign, given)
+        }
       }
     } by {
       rescoring.evidence_allows_what_could_have_been(
@@ -79,7 +91,6 @@ proof fn rescoring_is_tight(
       grading.grades_as_its_rubric_does(rules, redesign, given)
       rubric.range_holds_every_possible_score(rules, known, given)
       rubric.outlook_is_sure(rules, known, given)
-      rubric.no_score_is_above_perfect(rules, redesign, given)
     }
   }
 }
