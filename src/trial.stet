@@ -176,11 +176,17 @@ pub type Tally {
   before: Int = 0,
   low: Int = 0,
   high: Int = 0,
+  averaged: ProofOnly<List<Range>> = proof_only([]),
 }
+  claim @scored == @averaged.size
+  claim @low == @averaged.sum(range => range.low) and @high == @averaged.sum(range => range.high)
 
 pub fn Tally.new() -> Tally { Tally {} }
 
 pub fn Tally.add(edit self, rescored: Rescored) {
+  claim @averaged
+    == if rescored.after is :scored(range) { old @averaged + [range] } else { old @averaged }
+
   @reviews += 1
   match rescored.change() {
     some(change) => @changes.increment(change)
@@ -192,6 +198,7 @@ pub fn Tally.add(edit self, rescored: Rescored) {
   @before += rescored.before
   @low += after.low
   @high += after.high
+  @averaged = proof_only(@averaged + [after])
 }
 
 pub fn Tally.count(self, change: Change) -> Int { @changes.get(change) else 0 }
@@ -199,10 +206,28 @@ pub fn Tally.count(self, change: Change) -> Int { @changes.get(change) else 0 }
 pub fn Tally.average_before(self) -> Int? { @average(@before) }
 
 pub fn Tally.average_after(self) -> Range? {
+  claim (result is none) == (@averaged.size == 0)
+
   Range { low: try @average(@low), high: try @average(@high) }
 }
 
 // A tie rounds up, as it does for a score.
 fn Tally.average(self, total: Int) -> Int? {
   if @scored == 0 { none } else { (2 * total + @scored) / (2 * @scored) }
+}
+
+// Whatever the averaged calls really score within their ranges, their average is in the tally's,
+// once it's rounded to the nearest hundredth with a tie going up.
+pub proof fn real_average_is_in_range(tally: Tally, scores: [Int], average: Int) {
+  require scores.size == tally.averaged.size
+  require every at, range in tally.averaged { range.low <= scores[at] <= range.high }
+  require every score in scores { score >= 0 }
+  require (2 * average - 1) * scores.size <= 2 * scores.sum() < (2 * average + 1) * scores.size
+  claim if tally.average_after() returns after {
+    after is some(range) and range.low <= average <= range.high
+  }
+
+  prove tally.low <= scores.sum() <= tally.high
+
+  rounding_keeps_order(tally.low, scores.sum(), tally.high, scores.size, average)
 }

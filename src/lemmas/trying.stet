@@ -94,3 +94,9 @@ proof fn rescoring_is_tight(
     }
   }
 }
+
+proof fn rounding_keeps_order(low: Int, total: Int, high: Int, count: Int, average: Int) {
+  require low <= total <= high and total >= 0 and count > 0
+  require (2 * average - 1) * count <= 2 * total < (2 * average + 1) * count
+  claim (2 * low + count) / (2 * count) <= average <= (2 * high + count) / (2 * count)
+}
