@@ -129,6 +129,33 @@ pub proof fn outlook_is_sure(rubric: Rubric, known: List<List<Evidence>>, actual
   applies_if_an_answer_counts(rubric, actual)
 }
 
+// Whether the evidence allows these answers and no others.
+pub spec fn pins_down(known: List<List<Evidence>>, answers: Answers) -> Bool {
+  known.size == answers.size and every at in 0..known.size {
+    known[at].size == answers[at].size and every i in 0..known[at].size {
+      match answers[at][i] {
+        :level(level) => known[at][i] is :between(low, high) and low == level == high
+        :not_applicable => known[at][i] is :did_not_apply
+      }
+    }
+  }
+}
+
+pub proof fn known_answers_give_one_score(
+  rubric: Rubric,
+  known: List<List<Evidence>>,
+  answers: Answers,
+) {
+  require rubric.fits(answers) and pins_down(known, answers)
+  claim if rubric.sheet(answers).applies() and rubric.outlook(known) returns outlook {
+    outlook is :scored(range) and range.low == rubric.sheet(answers).score() == range.high
+  }
+
+  applies_if_an_answer_counts(rubric, answers)
+  prove rubric.extreme(known, :worst) == answers
+  prove rubric.extreme(known, :best) == answers
+}
+
 proof fn applies_if_an_answer_counts(rubric: Rubric, answers: Answers) {
   require rubric.fits(answers)
   claim rubric.sheet(answers).applies() == any at, section in rubric.sections {

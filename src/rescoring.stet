@@ -205,6 +205,17 @@ pub proof fn evidence_allows_what_could_have_been(
   claim if translation.evidence(recorded) returns known { allows_all(known, actual) }
 }
 
+pub proof fn a_copy_knows_every_answer(
+  translation: Translation,
+  design: Design,
+  recorded: Answers,
+) {
+  require is_usable(design)
+    and fills_in(design, recorded)
+    and translation.is_between(design, design)
+  claim if translation.evidence(recorded) returns known { rubric.pins_down(known, recorded) }
+}
+
 pub proof fn evidence_is_about_the_redesign(
   translation: Translation,
   from: Design,

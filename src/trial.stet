@@ -80,18 +80,23 @@ pub fn Trial.rescore(edit self, review: Review) -> Rescored {
     is_tight(result.after, version.design, review.answers, @redesign)
   }
 
+  // An exact copy of the review's own version leaves its score as it is, with nothing unknown.
+  claim if is_usable(@redesign)
+      and @state.versions.row((@form, review.version)) is some(version)
+      and identical(version.design, @redesign)
+      and fills_in(@redesign, review.answers)
+      and grading.grade(@redesign, review.answers) returns some(card) {
+    result.after is :scored(range)
+      and range.low == card.score == range.high
+      and result.unknown.is_empty()
+  }
+
   if not @translations.has(review.version) {
     @translations[review.version] = Translation(@state.design(@form, review.version), @redesign)
   }
 
   known = @translations[review.version].evidence(review.answers)
-  var unknown = List<Text>()
-  for at, section in @redesign.sections {
-    for position, item in section.items {
-      if not is_settled(known[at][position]) { unknown.push(item.id) }
-    }
-  }
-
+  unknown = unsettled_items(@redesign, known)
   after = @rubric.outlook(known)
   proof if is_usable(@redesign) and @state.versions.row((@form, review.version)) is some(version) {
     rescoring_holds_every_score(
@@ -109,6 +114,9 @@ pub fn Trial.rescore(edit self, review: Review) -> Rescored {
         review.answers,
         @redesign,
       )
+      if identical(version.design, @redesign) {
+        copying_changes_nothing(@rubric, @translations[review.version], @redesign, review.answers)
+      }
     }
   }
 
@@ -155,6 +163,25 @@ pub spec fn could_score(score: Int, original: Design, recorded: Answers, redesig
     could_roughly_have_given(original, recorded, redesign, given)
       and meaning.is_scored(redesign, given)
       and if grading.grade(redesign, given) returns some(card) { card.score == score }
+  }
+}
+
+fn unsettled_items(design: Design, known: List<List<Evidence>>) -> List<Text> {
+  claim if is_all_settled(known) { result.is_empty() }
+
+  var ids = List<Text>()
+  for at, section in design.sections {
+    for position, item in section.items {
+      if not is_settled(known[at][position]) { ids.push(item.id) }
+    }
+  }
+
+  ids
+}
+
+spec fn is_all_settled(known: List<List<Evidence>>) -> Bool {
+  every section in known {
+    every evidence in section { is_settled(evidence) }
   }
 }
 

@@ -95,6 +95,28 @@ proof fn rescoring_is_tight(
   }
 }
 
+proof fn copying_changes_nothing(
+  rules: Rubric,
+  translation: Translation,
+  design: Design,
+  recorded: Answers,
+) {
+  require is_usable(design) and fills_in(design, recorded)
+  require rules.is_for(design) and translation.is_between(design, design)
+  claim if translation.evidence(recorded) returns known { is_all_settled(known) }
+  claim if translation.evidence(recorded) returns known
+      and rules.outlook(known) returns after
+      and grading.grade(design, recorded) returns some(card) {
+    after is :scored(range) and range.low == card.score == range.high
+  }
+
+  rescoring.a_copy_knows_every_answer(translation, design, recorded)
+  grading.grades_as_its_rubric_does(rules, design, recorded)
+  if translation.evidence(recorded) returns known {
+    rubric.known_answers_give_one_score(rules, known, recorded)
+  }
+}
+
 proof fn rounding_keeps_order(low: Int, total: Int, high: Int, count: Int, average: Int) {
   require low <= total <= high and total >= 0 and count > 0
   require (2 * average - 1) * count <= 2 * total < (2 * average + 1) * count
