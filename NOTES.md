@@ -1,22 +1,7 @@
 # Notes
 
 ## Open questions
-- **Who designs a form?** The spec's first line has shift leads design and adopt forms, and its
-  second paragraph has a manager define them. Both may. Only managers look after accounts.
-- **What if nothing in a section applies?** There are no others in the section to take the weight,
-  so it passes to the other sections. The alternative, full marks for the section, would reward a
-  call for what never came up.
-- **Can bonuses take a score over 100?** They can. A cap would make some bonuses worth less than
-  the scorecard says.
-- **Does a failed section keep its bonuses?** No. "Outright" is taken to include them.
-- **When is a redesign's item the same question as an old one?** When it has the same id, however
-  it's worded. A question whose meaning changes needs a new id.
-- **Are managers trusted?** Yes. The rules are about accounts, and a manager can take over any, or
-  make a second one and use it to withdraw a review of their own call. Stopping that would take
-  codes that go straight to their owners, and a second manager's approval of each promotion.
-- **Does a score have to be rounded exactly?** One that's less than 0.00000001 below a tie may round
-  up, as 82.994999996 does to 83.00. Its lines still add up. The alternative is fractions of any
-  size, in the scoring and in its proofs.
+None.
 
 ## Rules that must always hold
 1. An item that doesn't apply never counts against me. Its weight goes to the others in its section.
@@ -34,9 +19,18 @@
    their real average, rounded as usual, would be in the range shown.
 
 ## Other rules
+- Leads and managers both design and adopt forms. Only managers look after accounts.
+- Managers are trusted. The rules are about accounts, and a manager can take over any, or make a
+  second one and use it to withdraw a review of their own call.
+- If nothing in a section applies, its weight passes to the other sections.
+- Bonuses can take a score over 100. A failed section loses its bonuses.
+- A redesign's item is the same question as an old one if it has the same id, however it's worded.
+  A question whose meaning changes needs a new id.
 - Scores have two decimal places, and a tie rounds up. Equal misses may differ by 0.01, so that the
   deductions add up. For the same reason, a miss in one section can move another's deductions by
   0.01.
+- A score that's less than 0.00000001 below a tie may round up, as 82.994999996 does to 83.00. Its
+  lines still add up.
 - A critical item with no weight only makes its section count by failing it. If nothing else there
   applies, passing it leaves the section out.
 - In a failed section, each miss has its usual cost, and the critical items that failed it share the
