@@ -161,13 +161,6 @@ proof fn applies_if_an_answer_counts(rubric: Rubric, answers: Answers) {
   claim rubric.sheet(answers).applies() == any at, section in rubric.sections {
     any i, rule in section.rules { rule.counts(answers[at][i]) }
   }
-
-  spec sheet = rubric.sheet(answers)
-  prove every at, section in rubric.sections {
-    sheet.sections[at].applies() == any i, rule in section.rules { rule.counts(answers[at][i]) }
-  } by {
-    scoring.applies_if_an_item_does(sheet.sections[at])
-  }
 }
 
 // Whether there's evidence for each item, and its levels are in order on that item's scale.
@@ -252,6 +245,7 @@ pub proof fn range_is_within_limits(rubric: Rubric, design: Design, known: List<
   }
 
   if rubric.outlook(known) returns :maybe_unscored(_) {
+    // Each end of the range is the score of one of these.
     no_score_is_above_perfect(rubric, design, rubric.extreme(known, :worst))
     no_score_is_above_perfect(rubric, design, rubric.extreme(known, :best))
   }

@@ -118,13 +118,7 @@ fn places_in(design: Design) -> Map<Text, (Int, Int)> {
 
   var places = Map<Text, (Int, Int)>()
   for section, each in design.sections {
-    invariant every id, place in places { is_at(design, id, place.0, place.1) }
-
-    for position, item in each.items {
-      invariant every id, place in places { is_at(design, id, place.0, place.1) }
-
-      places[item.id] = (section, position)
-    }
+    for position, item in each.items { places[item.id] = (section, position) }
   }
 
   places
@@ -266,10 +260,5 @@ proof fn only_middle_levels_are_widened(
   require is_usable(from) and fills_in(from, recorded) and source.is_for(from, to, item)
   claim if source.evidence(recorded) returns known and known.is_widened(levels_for(to, item)) {
     meaning.may_count_as_new(from, recorded, to, item)
-  }
-
-  if source.evidence(recorded) returns :between_or_not_applicable(low, high) {
-    prove meaning.agrees_with(from, recorded, to, item, :level(low))
-    prove meaning.agrees_with(from, recorded, to, item, :level(high))
   }
 }

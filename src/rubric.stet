@@ -155,8 +155,6 @@ proof fn no_score_is_above_perfect(rubric: Rubric, design: Design, answers: Answ
   spec sheet = rubric.sheet(answers)
   prove every at, section in design.sections {
     sheet.sections[at].marks.sum(mark => mark.bonus) <= section.items.sum(item => 100 * item.bonus)
-  } by {
-    prove every i, item in section.items { sheet.sections[at].marks[i].bonus <= 100 * item.bonus }
   }
 
   scoring.only_bonuses_add(sheet)

@@ -255,6 +255,4 @@ pub proof fn real_average_is_in_range(tally: Tally, scores: [Int], average: Int)
   }
 
   prove tally.low <= scores.sum() <= tally.high
-
-  rounding_keeps_order(tally.low, scores.sum(), tally.high, scores.size, average)
 }

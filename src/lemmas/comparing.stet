@@ -81,8 +81,6 @@ proof fn better_section(a: MarkedSection, b: MarkedSection) {
   claim kept(a) <= kept(b)
   claim a.bonus() <= b.bonus()
 
-  prove if b.is_failed() { a.is_failed() }
-
   smaller_share(a.lost(), a.earned() + a.lost(), b.lost(), b.earned() + b.lost())
 }
 

@@ -87,8 +87,3 @@ proof fn step_is_charged(sheet: Sheet, at: Int, deducted: Int) {
 
   prove sheet.sections[at].at_stake() <= sheet.at_stake()
 }
-
-pub proof fn applies_if_an_item_does(section: MarkedSection) {
-  claim section.applies()
-    == any mark in section.marks { mark.fails_section or mark.earned + mark.lost > 0 }
-}

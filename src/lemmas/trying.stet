@@ -88,7 +88,6 @@ proof fn rescoring_is_tight(
       rescoring.evidence_allows_what_could_have_been(
         translation, original, recorded, redesign, given,
       )
-      grading.grades_as_its_rubric_does(rules, redesign, given)
       rubric.range_holds_every_possible_score(rules, known, given)
       rubric.outlook_is_sure(rules, known, given)
     }
@@ -115,10 +114,4 @@ proof fn copying_changes_nothing(
   if translation.evidence(recorded) returns known {
     rubric.known_answers_give_one_score(rules, known, recorded)
   }
-}
-
-proof fn rounding_keeps_order(low: Int, total: Int, high: Int, count: Int, average: Int) {
-  require low <= total <= high and total >= 0 and count > 0
-  require (2 * average - 1) * count <= 2 * total < (2 * average + 1) * count
-  claim (2 * low + count) / (2 * count) <= average <= (2 * high + count) / (2 * count)
 }
