@@ -110,6 +110,20 @@ def check():
             assert row["after"][end] * 100 == exact_score(design, filled)
     assert call(f"{draft}/adopt", {})["version"] == 2
 
+    # On a stricter form, any answer could be a level lower. A review on that form keeps its score.
+    lower = {level: choices[max(at - 1, 1)] for at, level in enumerate(choices) if at > 0}
+    for scale in design["scales"]:
+        scale["converts"] = [{level: [level, below] for level, below in lower.items()}]
+    answers = {item["id"]: rng.choice(choices[3:]) for section in sections for item in section["items"]}
+    lowered = {id: lower[level] for id, level in answers.items()}
+    for version, worst in [(2, lowered), (3, answers)]:
+        call("/reviews", {"form": form, "version": version, "agent": agent, "call": "c", "answers": answers})
+        draft = f"/forms/{form}/drafts/" + call(f"/forms/{form}/drafts", design)["id"]
+        after = call(f"{draft}/trial?version={version}")["average_after"]
+        assert after["low"] * 100 == exact_score(design, worst)
+        assert after["high"] * 100 == exact_score(design, answers)
+        call(f"{draft}/adopt", {})
+
     server.terminate()
     assert server.wait(10) == 0, "the server didn't stop cleanly"
 
