@@ -17,11 +17,16 @@ None.
    version, with nothing unknown.
 9. Whatever the unrecorded answers were, every call in a trial's averages would get a score, and
    their real average, rounded as usual, would be in the range shown.
+10. A follow-up only narrows. In every draft's trial, any range that a call still has lies within
+    its range without that follow-up. Once nothing is unknown, both ends are the score that those
+    answers earn on the draft, or the call is unscored.
+11. A follow-up never changes a score that I've been given, or anything that I'm shown of a review.
+12. Nobody gives or withdraws a follow-up on their own call.
 
 ## Other rules
 - Leads and managers both design and adopt forms. Only managers look after accounts.
 - Managers are trusted. The rules are about accounts, and a manager can take over any, or make a
-  second one and use it to withdraw a review of their own call.
+  second one and use it to follow up or withdraw a review of their own call.
 - If nothing in a section applies, its weight passes to the other sections.
 - Bonuses can take a score over 100. A failed section loses its bonuses.
 - A redesign's item is the same question as an old one if it has the same id, however it's worded.
@@ -49,6 +54,17 @@ None.
   nothing. So it can reach 100 where the call could only score 0 or go unscored.
 - A conversion is for an old scale that has exactly the levels that it names. None of its lists may
   be longer than the new scale.
+- A follow-up is of one review. It says nothing about a second review of the same call.
+- A follow-up's answer counts wherever its item is asked the same way. That compares all of the
+  scale's conversions, even one that no review needs. A level that's listed twice counts once.
+- An item's choices are just the answers that it could have had, even where its range is wider. A
+  level that a conversion skips isn't one.
+- A follow-up with several faults is refused for the first of these: the draft, the review, its
+  being your own call, and then each answer in the order that they were sent.
+- Withdrawing a review withdraws its follow-ups, whoever gave them. A withdrawn follow-up is deleted.
+- A sample is chosen afresh for each request. So with `only=open` and `per_agent`, settling a call
+  brings in that agent's next one, even between two pages.
+- An empty `only` or `per_agent` is 400, though an empty `agent` or `version` filters nothing.
 - Anyone with an account can be reviewed, even a lead, and even before they've joined.
 - A name belongs to one account, whatever its case, even before its owner has joined. A new code for
   that account has to be asked for by its id.
