@@ -71,6 +71,25 @@ pub fn Design.scale_of(self, item: Item) -> read Scale {
     else panic("a checked design has its items' scales")
 }
 
+// An item's section, and its position there.
+pub fn Design.find_place(self, id: Str) -> (Int, Int)? {
+  claim match result {
+    some((at, position)) => meaning.is_at(self, id, at, position)
+    none => not meaning.has_item(self, id)
+  }
+
+  for at, section in @sections {
+    if section.items.find_where(item => item.id == id) is some(position) { return (at, position) }
+  }
+
+  none
+}
+
+pub fn Design.find_item(self, id: Str) -> read Item? {
+  (at, position) = try @find_place(id)
+  @sections[at].items[position]
+}
+
 // Fails with the first flaw that the types above can't rule out.
 pub fn Design.check(self) {
   claim if succeeds { meaning.is_usable(self) }

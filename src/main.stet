@@ -2,6 +2,7 @@
 // reviews. NOTES.md lists the rules that must always hold.
 
 import cores
+import net
 import settings
 import system
 import server/auth
@@ -22,6 +23,12 @@ import ./trial_routes
 claim never uses private_rows.read_as except [access.read_review, state.State.rules]
 
 fn add_routes(edit router: http.Router<Text>) {
+  add_short_routes(edit router)
+  trial_routes.add_row_route(edit router)
+}
+
+// The routes with up to two ids in their paths, which are all that some tests can search.
+fn add_short_routes(edit router: http.Router<Text>) {
   people.add_routes(edit router)
 
   // The largest form is about 1 MB.
@@ -41,30 +48,31 @@ fn sign_in(request: http.SignInRequest) -> auth.SignIn<Text> {
   members.identify_caller(request, database.members())
 }
 
+fn http_config() -> http.Config {
+  http.Config { max_body: 65_536, staff_role: rank(:lead), logged_params: ["form", "id"] }
+}
+
+fn serve(host: net.Host, port: net.Port, routes: readonly fn(edit http.Router<Text>)) {
+  members.add_admin_from_env("MANAGER_NAME", "MANAGER_PASSWORD", database, rank(:manager))
+  cores.each(config.core_count(port), _ => {
+    http.serve(
+      host,
+      port,
+      http_config(),
+      sign_in,
+      http.coded_errors,
+      routes,
+      store: database.upkeep(),
+    )
+  })
+}
+
 fn main() {
   system.private_file_modes()  // so that this machine's other users can't read what it saves
   host = settings.host("HOST") else "127.0.0.1"
   port = settings.port("PORT") else 8080
-  http_config = http.Config {
-    max_body: 65_536,
-    staff_role: rank(:lead),
-    logged_params: ["form", "id"],
-  }
 
   // Check the settings first, since opening the data may upgrade it, and that can't be undone.
-  http_config.validate(host)
-  with saved_state.Store = database.open() {
-    members.add_admin_from_env("MANAGER_NAME", "MANAGER_PASSWORD", database, rank(:manager))
-    cores.each(config.core_count(port), _ => {
-      http.serve(
-        host,
-        port,
-        http_config,
-        sign_in,
-        http.coded_errors,
-        add_routes,
-        store: database.upkeep(),
-      )
-    })
-  }
+  http_config().validate(host)
+  with saved_state.Store = database.open() { serve(host, port, add_routes) }
 }

@@ -239,6 +239,14 @@ pub fn Form.scores_on(self, redesign: Design) -> List<Int?> {
     .map(each => grading.grade(redesign, each)?.score)
 }
 
+// For each item of the redesign, what a lead could have answered, in the order that it offers them.
+pub fn Form.choices_on(self, redesign: Design) -> Map<Text, List<Text>> {
+  Map.of(items_of(redesign), item => {
+    possible = possible_answers(@design(), @written(), redesign, item)
+    (item.id, offered(redesign, item).filter(name => possible.has(name)))
+  })
+}
+
 pub fn Form.unknown_on(self, redesign: Design) -> List<Text> {
   items_of(redesign)
     .filter(item => possible_answers(@design(), @written(), redesign, item).size > 1)

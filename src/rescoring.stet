@@ -4,7 +4,9 @@ import ./meaning {
   conversions_for, could_convert, could_have_given, could_roughly_have_given, fills_in, has_item,
   is_at, is_usable, is_usable_scale, levels_for,
 }
-import ./rubric { Answers, Evidence, allows_all, is_a_wide_end, is_about, is_an_end }
+import ./rubric { Answer, Answers, Evidence, Level, allows_all, is_a_wide_end, is_about, is_an_end }
+
+part choices
 
 // Where an old review has an item's answer, and what each answer means in the redesign.
 data Asked {

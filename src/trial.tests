@@ -73,6 +73,12 @@ fn expect_as_modeled(versions: [Form; 3], draft: Form) {
       after: versions[at].outlook_on(redesign),
       unknown: versions[at].unknown_on(redesign),
     }
+
+    for id, names in versions[at].choices_on(redesign) {
+      item = redesign.find_item(id) else panic("it's on the draft")
+      choices = rescoring.choices(versions[at].design(), review.answers, redesign, item)
+      expect choices.map(answer => answers.name_of(redesign, item, answer)) == names
+    }
   }
 }
 

@@ -5,19 +5,27 @@ import json { Json }
 import server/http { Request }
 import server/verbs { Verbs }
 import ./access { Lead }
+import ./answers
 import ./design { Name }
 import ./paging { Paging }
 import ./people { Named }
+import ./rescoring
 import ./rubric { Range }
 import ./state { database, Review, State }
 import ./statement { Points }
-import ./trial { Change, Tally, Trial }
+import ./trial { Change, Rescored, Tally, Trial }
 
 pub fn add_routes(edit router: http.Router<Text>) {
   claim before http.Router.adds(_, route, _) { route.entry is :staff and not route.writes }
 
   router.read("GET /forms/:form/drafts/:id/trial", summarize)
   router.read("GET /forms/:form/drafts/:id/trial/reviews", list)
+}
+
+pub fn add_row_route(edit router: http.Router<Text>) {
+  claim before http.Router.adds(_, route, _) { route.entry is :staff and not route.writes }
+
+  router.read("GET /forms/:form/drafts/:id/trial/reviews/:review_id", show)
 }
 
 // Which of the form's reviews to rescore. By default, it's all of them.
@@ -110,6 +118,19 @@ data Listed {
 
 Listed is Json { writes_null = true }
 
+fn listed(id: Str, agent: Str, review: Review, take rescored: Rescored) -> Listed {
+  Listed {
+    id,
+    version: review.version,
+    agent,
+    call: review.call,
+    before: Points.units(rescored.before),
+    after: rescored.after.range().map(in_points),
+    change: rescored.change(),
+    unknown: rescored.unknown,
+  }
+}
+
 data Reviews is Json { reviews: List<Listed>, next: Text? }
 
 // The newest come first.
@@ -128,19 +149,30 @@ fn list(
     page = rows.page(paging.from, paging.limit, (review_id, stored) => {
       review = access.read_review(lead, stored) else panic("a lead may see every review")
       if not sample.includes(review) { return none }
-      rescored = rescorer.rescore(review)
-      some(Listed {
-        id: review_id,
-        version: review.version,
-        agent: stored.owner,
-        call: review.call,
-        before: Points.units(rescored.before),
-        after: rescored.after.range().map(in_points),
-        change: rescored.change(),
-        unknown: rescored.unknown,
-      })
+      some(listed(review_id, stored.owner, review, rescorer.rescore(review)))
     })
 
     Reviews { reviews: page.items, next: page.next }
+  })
+}
+
+data Shown is Json { row: format.Flat<Listed>, choices: Map<Text, List<Text>> }
+
+fn show(caller: Lead, request: Request, form: Str, id: Str, review_id: Str) -> Shown {
+  lead = http.caller_of_staff(caller)
+  database.read(request, state => {
+    var rescorer = trial_of(state, form, id)
+    stored = error.found(state.reviews.get(review_id))
+    review = access.read_review(lead, stored) else panic("a lead may see every review")
+    if review.form != form { fail error.not_found() }
+    row = listed(review_id, stored.owner, review, rescorer.rescore(review))
+    original = state.design(form, review.version)
+    choices = Map.of(row.unknown, unknown => {
+      item = rescorer.redesign.find_item(unknown) else panic("an unknown item is on the draft")
+      possible = rescoring.choices(original, review.answers, rescorer.redesign, item)
+      (unknown, possible.map(answer => answers.name_of(rescorer.redesign, item, answer)))
+    })
+
+    Shown { row: format.Flat(row), choices }
   })
 }

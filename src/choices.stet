@@ -1,0 +1,41 @@
+// The answers that a call could have had on a redesign. A range only needs the lowest and the
+// highest of them, but a conversion may skip the levels between.
+part of rescoring
+
+// The levels come first, from worst to best, and then "n/a". There's just one if the review settles
+// the item.
+pub fn choices(from: Design, recorded: Answers, to: Design, item: Item) -> List<Answer> {
+  claim if is_usable(from) and fills_in(from, recorded) {
+    every answer: Answer {
+      result.has(answer)
+        == (meaning.is_offered(to, item, answer)
+          and meaning.agrees_with(from, recorded, to, item, answer))
+    }
+  }
+
+  scale = to.scale_of(item)
+  (section, position) = from.find_place(item.id) else return offered(scale, item)
+  old_item = from.sections[section].items[position]
+  :level(old_level) = recorded[section][position] else {
+    return if item.may_not_apply { [:not_applicable] } else { offered(scale, item) }
+  }
+
+  var possible = converted(from.scale_of(old_item), old_level, scale)
+  if item.may_not_apply and not old_item.may_not_apply { possible.push(:not_applicable) }
+  possible
+}
+
+fn offered(scale: Scale, item: Item) -> List<Answer> {
+  var answers = every_level(scale)
+  if item.may_not_apply { answers.push(:not_applicable) }
+  answers
+}
+
+fn every_level(scale: Scale) -> List<Answer> { List.filled_by(scale.levels.size, at => :level(at)) }
+
+fn converted(from: Scale, old_level: Level, to: Scale) -> List<Answer> {
+  if keeps_its_meaning(from, to) { return [:level(old_level)] }
+  found = to.find_conversion(from.names()) else return every_level(to)
+  names = to.converts[found][from.levels[old_level].name]
+  every_level(to).filter(answer => answer is :level(at) and names.has(to.levels[at].name))
+}
