@@ -1,7 +1,7 @@
 // What a form and its answers mean, going by what people wrote. Only claims use this, and it
 // mustn't call the code that they're about.
 import ./design { Conversion, Design, Item, Scale, ScaleLevel, Section, not_applicable }
-import ./rubric { Answer, Answers, Level }
+import ./rubric { Answer, Answers, Heard, Level }
 import ./scoring { Line, Mark, MarkedSection, Scorecard, SectionCard, Sheet }
 
 // The levels of an item's scale, which are empty if the form lacks that scale.
@@ -395,16 +395,21 @@ pub spec fn agrees_with(
   }
 }
 
-// Whether a lead who gave `recorded` on one form could have given `actual` on its redesign.
+// Whether a lead who gave `recorded` on one form could have given `actual` on its redesign. What a
+// follow-up heard is taken exactly as it was given.
 pub spec fn could_have_given(
   original: Design,
   recorded: Answers,
+  heard: Heard,
   redesign: Design,
   actual: Answers,
 ) -> Bool {
   fills_in(redesign, actual) and every at, section in redesign.sections {
     every i, item in section.items {
-      agrees_with(original, recorded, redesign, item, actual[at][i])
+      match heard.get(item.id) {
+        some(answer) => actual[at][i] == answer
+        none => agrees_with(original, recorded, redesign, item, actual[at][i])
+      }
     }
   }
 }
@@ -424,29 +429,44 @@ pub spec fn may_count_as_new(
     }
 }
 
-// The same as `could_have_given`, but those items may have any answer.
+// The same as `could_have_given`, but those items may have any answer until they're heard.
 pub spec fn could_roughly_have_given(
   original: Design,
   recorded: Answers,
+  heard: Heard,
   redesign: Design,
   actual: Answers,
 ) -> Bool {
   fills_in(redesign, actual) and every at, section in redesign.sections {
     every i, item in section.items {
-      agrees_with(original, recorded, redesign, item, actual[at][i])
-        or may_count_as_new(original, recorded, redesign, item)
+      match heard.get(item.id) {
+        some(answer) => actual[at][i] == answer
+        none => agrees_with(original, recorded, redesign, item, actual[at][i])
+          or may_count_as_new(original, recorded, redesign, item)
+      }
     }
   }
 }
 
-pub spec fn could_be_scored(original: Design, recorded: Answers, redesign: Design) -> Bool {
+pub spec fn could_be_scored(
+  original: Design,
+  recorded: Answers,
+  heard: Heard,
+  redesign: Design,
+) -> Bool {
   any actual: Answers {
-    could_have_given(original, recorded, redesign, actual) and is_scored(redesign, actual)
+    could_have_given(original, recorded, heard, redesign, actual) and is_scored(redesign, actual)
   }
 }
 
-pub spec fn could_go_unscored(original: Design, recorded: Answers, redesign: Design) -> Bool {
+pub spec fn could_go_unscored(
+  original: Design,
+  recorded: Answers,
+  heard: Heard,
+  redesign: Design,
+) -> Bool {
   any actual: Answers {
-    could_have_given(original, recorded, redesign, actual) and not is_scored(redesign, actual)
+    could_have_given(original, recorded, heard, redesign, actual)
+      and not is_scored(redesign, actual)
   }
 }

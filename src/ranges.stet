@@ -12,6 +12,18 @@ pub fn Evidence.or_not_applicable(self) -> Evidence {
   if self is :between(low, high) { :between_or_not_applicable(low, high) } else { self }
 }
 
+// What's known once a follow-up has given the answer.
+pub fn Evidence.narrowed_to(self, answer: Answer) -> Evidence {
+  claim @allows(answer) and result.is_just(answer)
+
+  match (self, answer) {
+    (:between(low, high) | :between_or_not_applicable(low, high), :level(level))
+      if low <= level <= high => :between(level, level)
+    (:between_or_not_applicable(_, _) | :did_not_apply, :not_applicable) => :did_not_apply
+    else => panic("a follow-up only has answers that its call could have had")
+  }
+}
+
 pub data Range { low: Int, high: Int }
 
 // Whether all of the answers that a call could have had would get a score, or some, or none.
@@ -132,12 +144,15 @@ pub proof fn outlook_is_sure(rubric: Rubric, known: List<List<Evidence>>, actual
 // Whether the evidence allows these answers and no others.
 pub spec fn pins_down(known: List<List<Evidence>>, answers: Answers) -> Bool {
   known.size == answers.size and every at in 0..known.size {
-    known[at].size == answers[at].size and every i in 0..known[at].size {
-      match answers[at][i] {
-        :level(level) => known[at][i] is :between(low, high) and low == level == high
-        :not_applicable => known[at][i] is :did_not_apply
-      }
-    }
+    known[at].size == answers[at].size
+      and every i in 0..known[at].size { known[at][i].is_just(answers[at][i]) }
+  }
+}
+
+pub spec fn Evidence.is_just(self, answer: Answer) -> Bool {
+  match answer {
+    :level(level) => self is :between(low, high) and low == level == high
+    :not_applicable => self is :did_not_apply
   }
 }
 

@@ -216,16 +216,23 @@ fn ways_to_fill_in(design: Design, choices: fn(Item) -> List<Text>) -> List<Answ
   reviews.map(each => answers.read(design, each))
 }
 
+// The name of each answer that follow-ups have given, by item id.
+pub type Said = Map<Text, Text>
+
+fn said_or(said: Said, item: Item, take otherwise: List<Text>) -> List<Text> {
+  if said.get(item.id) is some(name) { [name] } else { otherwise }
+}
+
 // Scores every way that the redesign could have been filled in, for this form's review.
-pub fn Form.outlook_on(self, redesign: Design) -> Outlook {
-  scores = @scores_on(redesign)
+pub fn Form.outlook_on(self, redesign: Design, said: Said = Map()) -> Outlook {
+  scores = @scores_on(redesign, said)
   if scores.all(score => score is none) { return :unscored }
 
   // Answers that leave nothing to score count as having lost nothing (NOTES.md).
   rubric = Rubric(redesign)
   covered = ways_to_fill_in(
     redesign,
-    item => covered_answers(@design(), @written(), redesign, item),
+    item => said_or(said, item, covered_answers(@design(), @written(), redesign, item)),
   )
     .map(each => rubric.sheet(each).score())
     .sorted()
@@ -234,9 +241,11 @@ pub fn Form.outlook_on(self, redesign: Design) -> Outlook {
 }
 
 // What each of those ways would really get, which is none if it leaves nothing to score.
-pub fn Form.scores_on(self, redesign: Design) -> List<Int?> {
-  ways_to_fill_in(redesign, item => possible_answers(@design(), @written(), redesign, item))
-    .map(each => grading.grade(redesign, each)?.score)
+pub fn Form.scores_on(self, redesign: Design, said: Said = Map()) -> List<Int?> {
+  ways_to_fill_in(
+    redesign,
+    item => said_or(said, item, possible_answers(@design(), @written(), redesign, item)),
+  ).map(each => grading.grade(redesign, each)?.score)
 }
 
 // For each item of the redesign, what a lead could have answered, in the order that it offers them.
@@ -247,8 +256,9 @@ pub fn Form.choices_on(self, redesign: Design) -> Map<Text, List<Text>> {
   })
 }
 
-pub fn Form.unknown_on(self, redesign: Design) -> List<Text> {
+pub fn Form.unknown_on(self, redesign: Design, said: Said = Map()) -> List<Text> {
   items_of(redesign)
     .filter(item => possible_answers(@design(), @written(), redesign, item).size > 1)
+    .filter(item => not said.has(item.id))
     .map(item => item.id)
 }

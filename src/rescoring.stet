@@ -4,7 +4,9 @@ import ./meaning {
   conversions_for, could_convert, could_have_given, could_roughly_have_given, fills_in, has_item,
   is_at, is_usable, is_usable_scale, levels_for,
 }
-import ./rubric { Answer, Answers, Evidence, Level, allows_all, is_a_wide_end, is_about, is_an_end }
+import ./rubric {
+  Answer, Answers, Evidence, Heard, Level, allows_all, is_a_wide_end, is_about, is_an_end,
+}
 
 part choices
 
@@ -190,60 +192,85 @@ fn Source.evidence(self, answers: Answers) -> Evidence {
   }
 }
 
+// The same, once what the review's follow-ups heard is taken as recorded. `to` is the redesign.
+pub fn Translation.evidence_with(
+  self,
+  answers: Answers,
+  heard: Heard,
+  to: Design,
+) -> List<List<Evidence>> {
+  known = @evidence(answers)
+  if heard.is_empty() { return known }
+  List.filled_by(known.size, at => List.filled_by(known[at].size, i => {
+    answer = heard.get(to.sections[at].items[i].id) else return known[at][i]
+    known[at][i].narrowed_to(answer)
+  }))
+}
+
 pub proof fn evidence_allows_what_could_have_been(
   translation: Translation,
   from: Design,
   recorded: Answers,
+  heard: Heard,
   to: Design,
   actual: Answers,
 ) {
-  require translation.is_between(from, to) and could_have_given(from, recorded, to, actual)
-  claim if translation.evidence(recorded) returns known { allows_all(known, actual) }
+  require translation.is_between(from, to) and could_have_given(from, recorded, heard, to, actual)
+  claim if translation.evidence_with(recorded, heard, to) returns known {
+    allows_all(known, actual)
+  }
 }
 
 pub proof fn a_copy_knows_every_answer(
   translation: Translation,
   design: Design,
   recorded: Answers,
+  heard: Heard,
 ) {
   require is_usable(design)
     and fills_in(design, recorded)
     and translation.is_between(design, design)
-  claim if translation.evidence(recorded) returns known { rubric.pins_down(known, recorded) }
+  claim if translation.evidence_with(recorded, heard, design) returns known {
+    rubric.pins_down(known, recorded)
+  }
 }
 
 pub proof fn evidence_is_about_the_redesign(
   translation: Translation,
   from: Design,
   recorded: Answers,
+  heard: Heard,
   to: Design,
 ) {
   require translation.is_between(from, to)
-  claim if translation.evidence(recorded) returns known { is_about(to, known) }
+  claim if translation.evidence_with(recorded, heard, to) returns known { is_about(to, known) }
 }
 
 pub proof fn ends_could_have_been(
   translation: Translation,
   from: Design,
   recorded: Answers,
+  heard: Heard,
   to: Design,
   end: Answers,
 ) {
   require is_usable(from) and fills_in(from, recorded)
   require is_usable(to) and translation.is_between(from, to)
-  claim if translation.evidence(recorded) returns known and is_an_end(to, known, end) {
-    could_have_given(from, recorded, to, end)
+  claim if translation.evidence_with(recorded, heard, to) returns known
+      and is_an_end(to, known, end) {
+    could_have_given(from, recorded, heard, to, end)
   }
 
-  claim if translation.evidence(recorded) returns known and is_a_wide_end(to, known, end) {
-    could_roughly_have_given(from, recorded, to, end)
+  claim if translation.evidence_with(recorded, heard, to) returns known
+      and is_a_wide_end(to, known, end) {
+    could_roughly_have_given(from, recorded, heard, to, end)
   }
 
-  if translation.evidence(recorded) returns known {
+  if translation.evidence_with(recorded, heard, to) returns known {
     prove every at, section in to.sections {
       every i, item in section.items {
         if known[at][i].is_widened(levels_for(to, item)) {
-          meaning.may_count_as_new(from, recorded, to, item)
+          not heard.has(item.id) and meaning.may_count_as_new(from, recorded, to, item)
         }
       }
     } by {

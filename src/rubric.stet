@@ -13,6 +13,9 @@ pub type Answer = level(Level) | not_applicable
 // One for each item, section by section.
 pub type Answers = List<List<Answer>>
 
+// The answers that a review's follow-ups add to one redesign, by item id.
+pub type Heard = Map<Text, Answer>
+
 pub data Rule {
   weight: Weight,
   bonus: BonusPoints,

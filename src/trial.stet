@@ -6,7 +6,7 @@ import ./meaning {
   is_usable,
 }
 import ./rescoring { Translation }
-import ./rubric { Answers, Evidence, Outlook, Range, Rubric }
+import ./rubric { Answers, Evidence, Heard, Outlook, Range, Rubric }
 import ./state { Review, State }
 
 part lemmas/trying
@@ -33,7 +33,7 @@ pub fn change_of(before: Int, after: Range) -> Change {
 pub data Rescored {
   before: Int,
   after: Outlook,
-  unknown: List<Text>,  // The items whose answers the review doesn't settle.
+  unknown: List<Text>,  // The items whose answers the review and its follow-ups don't settle.
 }
 
 // Returns none if nothing that the redesign scores applied to the call.
@@ -64,20 +64,20 @@ pub fn Trial.new(state: State, form: Str, take redesign: Design) -> Trial {
   Trial { state, form, rubric: Rubric(redesign), redesign }
 }
 
-pub fn Trial.rescore(edit self, review: Review) -> Rescored {
+pub fn Trial.rescore(edit self, review: Review, heard: Heard) -> Rescored {
   require review.form == @form
   claim result.before == review.card.score
   claim identical(self, Trial { ..old self, translations: @translations })
   claim if is_usable(@redesign) {
     @state.versions.row((@form, review.version)) is some(version)
-      and holds_every_score(result.after, version.design, review.answers, @redesign)
+      and holds_every_score(result.after, version.design, review.answers, heard, @redesign)
   }
 
   claim if is_usable(@redesign)
       and @state.versions.row((@form, review.version)) is some(version)
       and is_usable(version.design)
       and fills_in(version.design, review.answers) {
-    is_tight(result.after, version.design, review.answers, @redesign)
+    is_tight(result.after, version.design, review.answers, heard, @redesign)
   }
 
   // An exact copy of the review's own version leaves its score as it is, with nothing unknown.
@@ -95,7 +95,7 @@ pub fn Trial.rescore(edit self, review: Review) -> Rescored {
     @translations[review.version] = Translation(@state.design(@form, review.version), @redesign)
   }
 
-  known = @translations[review.version].evidence(review.answers)
+  known = @translations[review.version].evidence_with(review.answers, heard, @redesign)
   unknown = unsettled_items(@redesign, known)
   after = @rubric.outlook(known)
   proof if is_usable(@redesign) and @state.versions.row((@form, review.version)) is some(version) {
@@ -104,6 +104,7 @@ pub fn Trial.rescore(edit self, review: Review) -> Rescored {
       @translations[review.version],
       version.design,
       review.answers,
+      heard,
       @redesign,
     )
     if is_usable(version.design) and fills_in(version.design, review.answers) {
@@ -112,10 +113,17 @@ pub fn Trial.rescore(edit self, review: Review) -> Rescored {
         @translations[review.version],
         version.design,
         review.answers,
+        heard,
         @redesign,
       )
       if identical(version.design, @redesign) {
-        copying_changes_nothing(@rubric, @translations[review.version], @redesign, review.answers)
+        copying_changes_nothing(
+          @rubric,
+          @translations[review.version],
+          @redesign,
+          review.answers,
+          heard,
+        )
       }
     }
   }
@@ -129,11 +137,12 @@ pub spec fn holds_every_score(
   after: Outlook,
   original: Design,
   recorded: Answers,
+  heard: Heard,
   redesign: Design,
 ) -> Bool {
-  (if after is :scored(_) { not could_go_unscored(original, recorded, redesign) })
+  (if after is :scored(_) { not could_go_unscored(original, recorded, heard, redesign) })
     and every actual: Answers {
-      if could_have_given(original, recorded, redesign, actual)
+      if could_have_given(original, recorded, heard, redesign, actual)
           and grading.grade(redesign, actual) returns some(card) {
         after.range() is some(range) and range.low <= card.score <= range.high
       }
@@ -146,21 +155,28 @@ pub spec fn is_tight(
   after: Outlook,
   original: Design,
   recorded: Answers,
+  heard: Heard,
   redesign: Design,
 ) -> Bool {
   match after {
-    :scored(range) => could_score(range.low, original, recorded, redesign)
-      and could_score(range.high, original, recorded, redesign)
-    :maybe_unscored(range) => could_be_scored(original, recorded, redesign)
-      and could_go_unscored(original, recorded, redesign)
+    :scored(range) => could_score(range.low, original, recorded, heard, redesign)
+      and could_score(range.high, original, recorded, heard, redesign)
+    :maybe_unscored(range) => could_be_scored(original, recorded, heard, redesign)
+      and could_go_unscored(original, recorded, heard, redesign)
       and 0 <= range.low <= range.high <= meaning.perfect_score(redesign)
-    :unscored => not could_be_scored(original, recorded, redesign)
+    :unscored => not could_be_scored(original, recorded, heard, redesign)
   }
 }
 
-pub spec fn could_score(score: Int, original: Design, recorded: Answers, redesign: Design) -> Bool {
+pub spec fn could_score(
+  score: Int,
+  original: Design,
+  recorded: Answers,
+  heard: Heard,
+  redesign: Design,
+) -> Bool {
   any given: Answers {
-    could_roughly_have_given(original, recorded, redesign, given)
+    could_roughly_have_given(original, recorded, heard, redesign, given)
       and meaning.is_scored(redesign, given)
       and if grading.grade(redesign, given) returns some(card) { card.score == score }
   }

@@ -1,6 +1,6 @@
 import ./answers
 import ./grading
-import ./redesigns { Edit, Form }
+import ./redesigns { Choice, Edit, Form, Said }
 import ./state { Version }
 
 test "a change is uncertain if the range includes the old score and another" {
@@ -68,7 +68,7 @@ fn expect_as_modeled(versions: [Form; 3], draft: Form) {
   var rescorer = Trial(state, "form", redesign)
   for at in [0, 1, 0, 2, 1] {  // A version that's met again comes from the trial's cache.
     review = review_on(versions[at], at + 1) else continue
-    expect rescorer.rescore(review) == Rescored {
+    expect rescorer.rescore(review, Map()) == Rescored {
       before: review.card.score,
       after: versions[at].outlook_on(redesign),
       unknown: versions[at].unknown_on(redesign),
@@ -109,7 +109,7 @@ test "whatever wasn't recorded, the averaged calls get scores, and their average
   for at, form in versions {
     review = review_on(form, at + 1) else continue
     averaged = tally.scored
-    tally.add(rescorer.rescore(review))
+    tally.add(rescorer.rescore(review, Map()))
     if tally.scored == averaged { continue }
     scores = form.scores_on(draft.design())
     expect not scores.has(none)
@@ -128,6 +128,52 @@ test "a redesign that changes nothing changes no score" (form: Form) {
   review = review_on(form, 1) else return
   score = review.card.score
   var rescorer = Trial(state, "form", form.design())
-  expect rescorer.rescore(review)
+  expect rescorer.rescore(review, Map())
     == Rescored { before: score, after: :scored(Range { low: score, high: score }), unknown: [] }
+}
+
+// Answers the review's unknown items one at a time, with the choices that `picks` selects.
+fn expect_to_narrow(form: Form, draft: Form, picks: [Choice; 4]) {
+  (state, redesign) = (state_with([form]), draft.design())
+  review = review_on(form, 1) else return
+  var rescorer = Trial(state, "form", redesign), said: Said = Map(), heard: Heard = Map()
+  var rescored = rescorer.rescore(review, heard)
+  for pick in picks {
+    if rescored.unknown.is_empty() { break }
+    id = rescored.unknown[pick % rescored.unknown.size]
+    item = redesign.find_item(id) else panic("it's on the draft")
+    names = form.choices_on(redesign)[id]
+    at = pick / 4 % names.size
+    said[id] = names[at]
+    heard[id] = rescoring.choices(form.design(), review.answers, redesign, item)[at]
+
+    wider = rescored.after.range()
+    rescored = rescorer.rescore(review, heard)
+    expect rescored.after == form.outlook_on(redesign, said)
+    expect rescored.unknown == form.unknown_on(redesign, said)
+    if rescored.after.range() is some(range) {
+      expect wider is some(was) and was.low <= range.low <= range.high <= was.high
+    }
+  }
+
+  written =
+    Map.of_pairs(form.choices_on(redesign).map((id, names) => (id, said.get(id) else names[0])))
+  expect rescored.after == match grading.grade(redesign, answers.read(redesign, written)) {
+    some(card) => :scored(Range { low: card.score, high: card.score })
+    none => :unscored
+  }
+}
+
+test "each answer that's heard narrows a range, until it's the score that they earn" (
+  form: Form,
+  draft: Form,
+  picks: [Choice; 4],
+) {
+  expect_to_narrow(form, draft, picks)
+}
+
+test "so it does on an edited copy of the form" (form: Form, edits: [Edit; 3], picks: [Choice; 4]) {
+  var draft = form
+  for change in edits { draft.apply(change) }
+  expect_to_narrow(form, draft, picks)
 }

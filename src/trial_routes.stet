@@ -88,7 +88,7 @@ fn summarize(caller: Lead, request: Request, form: Str, id: Str, sample: Sample)
       stored = row.value()
       review = access.read_review(lead, stored) else panic("a lead may see every review")
       if not sample.includes(review) { continue }
-      rescored = rescorer.rescore(review)
+      rescored = rescorer.rescore(review, Map())
       all.add(rescored)
       agents.get_or_insert(stored.owner, Tally()).add(rescored)
       for item in rescored.unknown { items.increment(item) }
@@ -149,7 +149,7 @@ fn list(
     page = rows.page(paging.from, paging.limit, (review_id, stored) => {
       review = access.read_review(lead, stored) else panic("a lead may see every review")
       if not sample.includes(review) { return none }
-      some(listed(review_id, stored.owner, review, rescorer.rescore(review)))
+      some(listed(review_id, stored.owner, review, rescorer.rescore(review, Map())))
     })
 
     Reviews { reviews: page.items, next: page.next }
@@ -165,7 +165,7 @@ fn show(caller: Lead, request: Request, form: Str, id: Str, review_id: Str) -> S
     stored = error.found(state.reviews.get(review_id))
     review = access.read_review(lead, stored) else panic("a lead may see every review")
     if review.form != form { fail error.not_found() }
-    row = listed(review_id, stored.owner, review, rescorer.rescore(review))
+    row = listed(review_id, stored.owner, review, rescorer.rescore(review, Map()))
     original = state.design(form, review.version)
     choices = Map.of(row.unknown, unknown => {
       item = rescorer.redesign.find_item(unknown) else panic("an unknown item is on the draft")

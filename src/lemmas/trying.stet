@@ -6,18 +6,21 @@ proof fn rescoring_holds_every_score(
   translation: Translation,
   original: Design,
   recorded: Answers,
+  heard: Heard,
   redesign: Design,
 ) {
   require is_usable(redesign)
     and rules.is_for(redesign)
     and translation.is_between(original, redesign)
-  claim if translation.evidence(recorded) returns known and rules.outlook(known) returns after {
-    holds_every_score(after, original, recorded, redesign)
+  claim if translation.evidence_with(recorded, heard, redesign) returns known
+      and rules.outlook(known) returns after {
+    holds_every_score(after, original, recorded, heard, redesign)
   }
 
-  if translation.evidence(recorded) returns known and rules.outlook(known) returns after {
+  if translation.evidence_with(recorded, heard, redesign) returns known
+      and rules.outlook(known) returns after {
     prove every actual: Answers {
-      if could_have_given(original, recorded, redesign, actual) {
+      if could_have_given(original, recorded, heard, redesign, actual) {
         (if after is :scored(_) { meaning.is_scored(redesign, actual) })
           and if grading.grade(redesign, actual) returns some(card) {
             after.range() is some(range) and range.low <= card.score <= range.high
@@ -25,7 +28,7 @@ proof fn rescoring_holds_every_score(
       }
     } by {
       rescoring.evidence_allows_what_could_have_been(
-        translation, original, recorded, redesign, actual,
+        translation, original, recorded, heard, redesign, actual,
       )
       grading.grades_as_its_rubric_does(rules, redesign, actual)
       rubric.range_holds_every_possible_score(rules, known, actual)
@@ -39,30 +42,33 @@ proof fn rescoring_is_tight(
   translation: Translation,
   original: Design,
   recorded: Answers,
+  heard: Heard,
   redesign: Design,
 ) {
   require is_usable(redesign)
     and rules.is_for(redesign)
     and translation.is_between(original, redesign)
   require is_usable(original) and fills_in(original, recorded)
-  claim if translation.evidence(recorded) returns known and rules.outlook(known) returns after {
-    is_tight(after, original, recorded, redesign)
+  claim if translation.evidence_with(recorded, heard, redesign) returns known
+      and rules.outlook(known) returns after {
+    is_tight(after, original, recorded, heard, redesign)
   }
 
-  if translation.evidence(recorded) returns known and rules.outlook(known) returns after {
-    rescoring.evidence_is_about_the_redesign(translation, original, recorded, redesign)
+  if translation.evidence_with(recorded, heard, redesign) returns known
+      and rules.outlook(known) returns after {
+    rescoring.evidence_is_about_the_redesign(translation, original, recorded, heard, redesign)
     rubric.range_ends_at_scores(rules, redesign, known)
     rubric.range_is_within_limits(rules, redesign, known)
     rubric.maybe_unscored_goes_either_way(rules, redesign, known)
     prove every end: Answers {
       (if rubric.is_an_end(redesign, known, end) {
-        could_have_given(original, recorded, redesign, end)
+        could_have_given(original, recorded, heard, redesign, end)
       })
         and if rubric.is_a_wide_end(redesign, known, end) {
-          could_roughly_have_given(original, recorded, redesign, end)
+          could_roughly_have_given(original, recorded, heard, redesign, end)
         }
     } by {
-      rescoring.ends_could_have_been(translation, original, recorded, redesign, end)
+      rescoring.ends_could_have_been(translation, original, recorded, heard, redesign, end)
     }
 
     prove every given: Answers {
@@ -78,7 +84,7 @@ proof fn rescoring_is_tight(
     }
 
     prove every given: Answers {
-      if could_have_given(original, recorded, redesign, given) {
+      if could_have_given(original, recorded, heard, redesign, given) {
         match after.range() {
           some(range) => range.low <= range.high
           none => not meaning.is_scored(redesign, given)
@@ -86,7 +92,7 @@ proof fn rescoring_is_tight(
       }
     } by {
       rescoring.evidence_allows_what_could_have_been(
-        translation, original, recorded, redesign, given,
+        translation, original, recorded, heard, redesign, given,
       )
       rubric.range_holds_every_possible_score(rules, known, given)
       rubric.outlook_is_sure(rules, known, given)
@@ -99,19 +105,23 @@ proof fn copying_changes_nothing(
   translation: Translation,
   design: Design,
   recorded: Answers,
+  heard: Heard,
 ) {
   require is_usable(design) and fills_in(design, recorded)
   require rules.is_for(design) and translation.is_between(design, design)
-  claim if translation.evidence(recorded) returns known { is_all_settled(known) }
-  claim if translation.evidence(recorded) returns known
+  claim if translation.evidence_with(recorded, heard, design) returns known {
+    is_all_settled(known)
+  }
+
+  claim if translation.evidence_with(recorded, heard, design) returns known
       and rules.outlook(known) returns after
       and grading.grade(design, recorded) returns some(card) {
     after is :scored(range) and range.low == card.score == range.high
   }
 
-  rescoring.a_copy_knows_every_answer(translation, design, recorded)
+  rescoring.a_copy_knows_every_answer(translation, design, recorded, heard)
   grading.grades_as_its_rubric_does(rules, design, recorded)
-  if translation.evidence(recorded) returns known {
+  if translation.evidence_with(recorded, heard, design) returns known {
     rubric.known_answers_give_one_score(rules, known, recorded)
   }
 }
