@@ -262,3 +262,15 @@ pub fn Form.unknown_on(self, redesign: Design, said: Said = Map()) -> List<Text>
     .filter(item => not said.has(item.id))
     .map(item => item.id)
 }
+
+// Whether both designs have the item, and ask it the same way.
+pub fn ask_alike(a: Design, b: Design, id: Str) -> Bool {
+  item_a = items_of(a).first_where(item => item.id == id) else return false
+  item_b = items_of(b).first_where(item => item.id == id) else return false
+  (scale_a, scale_b) = (scale_for(a, item_a), scale_for(b, item_b))
+  item_a.may_not_apply == item_b.may_not_apply
+    and names_in(scale_a) == names_in(scale_b)
+    and (scale_a.converts + scale_b.converts).all(each => {
+      conversion_from(scale_a, each.keys()) == conversion_from(scale_b, each.keys())
+    })
+}
