@@ -13,6 +13,7 @@ import server/private_rows
 import server/saved_state
 import ./access { rank }
 import ./drafts
+import ./followups
 import ./forms
 import ./people
 import ./reviews
@@ -36,6 +37,7 @@ fn add_short_routes(edit router: http.Router<Text>) {
     forms.add_routes(edit group)
     drafts.add_routes(edit group)
     reviews.add_routes(edit group)
+    followups.add_routes(edit group)
   })
 
   // A trial's summary rescores every review of a form.

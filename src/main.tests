@@ -164,15 +164,16 @@ fn open_center() -> Center {
 }
 
 // `answers` is a list such as "greeting=yes hold=n/a".
-fn review_body(form: Str, agent: Str, answers: Str, version: Int = 1) -> Text {
-  var written = json.object()
-  for pair in answers.words() {
+fn written(answers: Str) -> Map<Text, Text> {
+  Map.of(answers.words().list(), pair => {
     (item, level) = pair.cut('=')
-    written = written.put(item, level else panic("each answer has a level"))
-  }
+    (Text(item), Text(level else panic("each answer has a level")))
+  })
+}
 
+fn review_body(form: Str, agent: Str, answers: Str, version: Int = 1) -> Text {
   body = json.object().put("form", form).put("version", version).put("agent", agent)
-  body.put("call", "call 1").object("answers", written).finish()
+  body.put("call", "call 1").put("answers", written(answers)).finish()
 }
 
 fn Center.review(self, agent: Person, answers: Str, version: Int = 1) -> Reply {
@@ -767,6 +768,116 @@ test "the choices leave out a level that the call couldn't have had, even if its
   })
 }
 
+fn follow_up(client: TestClient, draft: Str, review: Str, answers: Str) -> Reply {
+  body = json.object().put("review", review).put("answers", written(answers)).finish()
+  client.post("{draft}/followups", body)
+}
+
+// The follow-ups that count for a review in a trial.
+fn Center.counted(self, draft: Str, review: Str) -> Text {
+  @row(draft, review).json_at("followups")
+}
+
+test "a follow-up settles an answer in the trial, and its agent sees no difference" with scenarios {
+  with_server(() => {
+    Audit { center, a2, draft, .. } = open_audit()
+    lee = center.lee.client
+    seen = center.ann.client.get("/reviews/{a2}").body
+    expect center.counted(draft, a2) == "[]"
+    expect center.averages(draft) == "87.22, then 51.67 to 88.33"
+
+    followup = follow_up(lee, draft, a2, "consent=yes")
+    expect followup.status() == 201 and followup.json_at("answers") == `{"consent":"yes"}`
+    expect followup.text_at("review") == a2 and followup.text_at("reviewer.name") == "lee"
+    expect center.outlook(draft, a2) == `65.00 to 65.00 rises {}`
+    expect center.tried(draft)[1] == "65.00 to 65.00 rises []"
+    expect center.counted(draft, a2) == "[{followup.body}]"
+    expect center.averages(draft) == "87.22, then 61.67 to 88.33"
+    expect lee.get("{draft}/trial").json_at("unknown") == `{"consent":2}`
+    expect center.ann.client.get("/reviews/{a2}").body == seen
+  })
+}
+
+test "a follow-up can't overrule anything, and one that's refused saves nothing" with scenarios {
+  with_server(() => {
+    Audit { center, a1, a2, draft, .. } = open_audit()
+    lee = center.lee.client
+    _ = follow_up(lee, draft, a2, "consent=yes")
+    other_form = lee.post("/forms", support_form).text_at("id")
+    elsewhere = lee.post("/reviews", review_body(other_form, center.ann.id, good_call))
+    for (review, answers, status, field) in [
+      (a2, "consent=yes", 409, "answers.consent"),
+      (a1, "consent=yes greeting=no", 409, "answers.greeting"),
+      (a1, "consent=yes hold=n/a", 409, "answers.hold"),
+      (a1, "consent=n/a", 400, "answers.consent"),
+      (a1, "consent=yes tone=yes", 400, "answers.tone"),
+      (a1, "", 400, "answers"),
+      (elsewhere.text_at("id"), "consent=yes", 400, "review"),
+      ("x".repeat(20_000), "consent=yes", 400, "review"),
+    ] {
+      reply = follow_up(lee, draft, review, answers)
+      expect reply.status() == status and reply.text_at("field") == field
+      expect (reply.text_at("error") == "settled") == (status == 409)
+    }
+
+    expect follow_up(lee, "{draft}x", a1, "consent=yes").status() == 404
+    expect follow_up(center.ann.client, draft, a1, "consent=yes").status() == 403
+    expect center.outlook(draft, a1) == `60.00 to 100.00 uncertain {"consent":["no","yes"]}`
+  })
+}
+
+test "of two leads who answer an item at once, one is refused" with scenarios {
+  with_server(() => {
+    Audit { center, kim, a2, draft, .. } = open_audit()
+    drafts = [draft, center.draft(json.encode(consent_design()))]
+    replies = simulate(only: [], () => tasks.map_index(2, i => {
+      follow_up([center.lee, kim][i].client, drafts[i], a2, ["consent=no", "consent=yes"][i])
+    }))
+
+    (won, lost) = if replies[0].status() == 201 { (0, 1) } else { (1, 0) }
+    expect is_conflict(replies[lost], "settled")
+    expect center.counted(draft, a2) == "[{replies[won].body}]"
+  })
+}
+
+test "an answer counts in each draft that asks its item the same way, and in no other"
+    with scenarios {
+  with_server(() => {
+    Audit { center, kim, a2, draft, .. } = open_audit()
+    _ = follow_up(center.lee.client, draft, a2, "consent=yes")
+    var reweighted = consent_design()
+    for edit section in reweighted.sections { section.weight = 50 }
+    reweighted.sections[0].items[2].text = "Got consent"
+    expect center.outlook(center.draft(json.encode(reweighted)), a2) == `67.50 to 67.50 rises {}`
+
+    optional = center.draft(json.encode(consent_design(may_not_apply: true)))
+    expect center.outlook(optional, a2) == `35.00 to 65.00 uncertain {"consent":["no","yes","n/a"]}`
+    expect center.counted(optional, a2) == "[]"
+    expect follow_up(kim.client, optional, a2, "consent=n/a").status() == 201
+    expect center.outlook(optional, a2) == `61.67 to 61.67 same {}`
+    expect center.outlook(draft, a2) == `65.00 to 65.00 rises {}`
+  })
+}
+
+test "a follow-up may settle part of a call, within what a conversion allows" with scenarios {
+  with_server(() => {
+    Audit { center, a1, b1, draft, .. } = open_audit()
+    (lee, doubtful) = (center.lee.client, center.draft(doubtful_form()))
+    expect follow_up(lee, doubtful, b1, "solution=poor").status() == 400
+    first = follow_up(lee, doubtful, b1, "solution=fair")
+    expect center.outlook(doubtful, b1) == `70.00 to 70.00 falls {"greeting":["yes","n/a"]}`
+    expect center.outlook(draft, b1) == `60.00 to 100.00 uncertain {"consent":["no","yes"]}`
+    second = follow_up(lee, doubtful, b1, "greeting=yes")
+    expect center.counted(doubtful, b1) == "[{first.body},{second.body}]"
+
+    // A follow-up is shown whole where just one of its answers counts.
+    both = follow_up(lee, doubtful, a1, "greeting=n/a solution=fair")
+    only_greeting = center.draft(form_allowing_not_applicable("greeting"))
+    expect center.outlook(only_greeting, a1) == `100.00 to 100.00 same {}`
+    expect center.counted(only_greeting, a1) == "[{both.body}]"
+  })
+}
+
 // A version of the form, the answers of three reviews on it, and what happens after those.
 data Quarter { form: Form, calls: [[Choice; 4]; 3], withdraws_oldest: Bool, crashes: Bool }
 
@@ -926,7 +1037,9 @@ fn set_up_agent(name: Str) -> Customer {
   body = review_body(form, agent.id, mixed_call)
     .replace(`"call 1"`, "\"call of {name}\",\"comment\":\"about {name}\"")
   review = lead.client.post("/reviews", body).text_at("id")
-  draft = "/forms/{form}/drafts/{lead.client.post("/forms/{form}/drafts", design).text_at("id")}"
+  created = lead.client.post("/forms/{form}/drafts", design.replace("greeting", "welcome"))
+  draft = "/forms/{form}/drafts/{created.text_at("id")}"
+  _ = follow_up(lead.client, draft, review, "welcome=yes")
   _ = lead.client.get("{draft}/trial/reviews/{review}")
   Customer {
     people: [agent.client],

@@ -3,10 +3,11 @@ import server/private_rows { Private }
 import server/saved_state { Tx }
 import server/store
 import ./access { rank }
+import ./asking { Way, Ways }
 import ./design { Design, Title }
 import ./grading
 import ./meaning { fills_in, is_card_for, is_usable }
-import ./rubric { Answers }
+import ./rubric { Answer, Answers, Heard }
 import ./scoring { Scorecard }
 
 pub data Version { design: Design, adopted_by: Text, adopted_at: Moment }
@@ -44,11 +45,21 @@ pub ReviewIndexes is store.Indexes<Text, Private<Review>> {
   }
 }
 
+// `answer` and `name` are the same in every draft that asks the item this way.
+pub data FollowupAnswer { name: Text, answer: Answer, way: Way }
+
+// It doesn't name its draft, which it may outlast. The answers are by item id.
+pub data Followup { reviewer: Text, submitted_at: Moment, answers: Map<Text, FollowupAnswer> }
+
+// Whether this answer to an item counts in a draft that asks its items in these ways.
+pub fn FollowupAnswer.counts(self, item: Str, ways: Ways) -> Bool { ways.get(item) == @way }
+
 pub type State {
   // By form and number. A form's versions are numbered from 1, and the last is the one in use.
   pub versions: store.Table<(Text, Int), Version, store.InMemory, VersionIndexes> = store.Table(),
   pub drafts: store.Table<(Text, Text), Draft> = store.Table(),  // by form and id
   pub reviews: store.Table<Text, Private<Review>, store.InMemory, ReviewIndexes> = store.Table(),
+  pub followups: store.Table<(Text, Text), Followup> = store.Table(),  // by review and id
   // For each person who has yet to join, the manager who invited them.
   pub inviters: store.Table<Text, Text> = store.Table(),
 }
@@ -65,6 +76,18 @@ pub fn State.current_version(self, form: Str) -> Int? {
 
 pub fn State.design(self, form: Str, version: Int) -> Design {
   @versions.get((form, version))?.design else panic("an adopted version is never removed")
+}
+
+// The answers of a review's follow-ups that count in a draft that asks its items in these ways.
+pub fn State.heard(self, review: Str, ways: Ways) -> Heard {
+  var heard: Heard = Map()
+  for row in @followups.all().under(review) {
+    for item, given in row.value().answers {
+      if given.counts(item, ways) { heard[item] = given.answer }
+    }
+  }
+
+  heard
 }
 
 // What the scoring proofs need of the saved data. Every change is proved to keep it true.
@@ -102,7 +125,7 @@ pub State is saved_state.Stored {
 
   fn rules(before: State, after: State, edit tx: Tx) {
     // A new table won't compile until it's listed here.
-    State { versions, drafts, reviews, inviters } = after
+    State { versions, drafts, reviews, followups, inviters } = after
     is_lead = tx.role >= rank(:lead)
 
     versions_are_fixed = versions.all_old_rows(before.versions, _ => false)
@@ -163,6 +186,32 @@ pub State is saved_state.Stored {
     kept_cards_are_earned =
       tx.keeps_rule("a review has the scorecard that its answers earn", cards_are_earned)
     proved require kept_cards_are_earned
+
+    followups_are_fair = followups.all_changes(
+      before.followups,
+      ((review, _), old_row, new_row) => {
+        agent = before.reviews.get(review)?.owner else return false
+        match (old_row, new_row) {
+          (none, some(added)) => access.may_review(tx, agent) and added.reviewer == tx.user_id
+          else => false
+        }
+      },
+    )
+
+    kept_followups_are_fair =
+      tx.keeps_rule("a follow-up is added by someone who may, and never edited", followups_are_fair)
+    proved require kept_followups_are_fair
+
+    nothing_is_overruled = followups.all_changes(before.followups, ((review, _), _, new_row) => {
+      added = new_row else return true
+      before.followups.all().under(review).values().all(earlier => {
+        earlier.answers.all((item, given) => added.answers.get(item)?.way != given.way)
+      })
+    })
+
+    kept_nothing_is_overruled =
+      tx.keeps_rule("a follow-up doesn't answer what an earlier one did", nothing_is_overruled)
+    proved require kept_nothing_is_overruled
 
     if not tx.skips_proof {
       proved require if before.is_valid() { after.is_valid() }

@@ -5,12 +5,13 @@ import ./rubric { Rubric }
 import ./samples { support_design }
 
 // Returns whether the rules let this person make this edit to a State that has one form, a draft
-// of it, and Lee's review of Ann.
+// of it, Lee's review of Ann, and Kim's follow-up of its item "a".
 fn is_allowed(user_id: Str, role: Role, make_edit: fn(edit State)) -> Bool {
   var before = State {}
   add_version(edit before, 1)
   before.drafts.insert(("form", "1"), draft_of(1))
   before.reviews.insert("1", review_of("ann", by: "lee"))
+  before.followups.insert(("1", "1"), followup_by("kim", "a"))
   var after = copy before, tx = saved_state.fake_tx(user_id, Moment.epoch(), rank(role))
   make_edit(edit after)
   saved_state.run_rules(before, after, edit tx)
@@ -38,6 +39,16 @@ fn review_of(agent: Str, by: Str, version: Int = 1) -> Private<Review> {
     answers,
     card: Rubric(support_design()).sheet(answers).scorecard(),
   })
+}
+
+fn followup_by(reviewer: Str, item: Str, may_not_apply: Bool = false) -> Followup {
+  given = FollowupAnswer {
+    name: "no",
+    answer: :level(0),
+    way: Way { may_not_apply, scale: [0; 32] },
+  }
+
+  Followup { reviewer, submitted_at: Moment.epoch(), answers: Map.of_pairs([(item, given)]) }
 }
 
 test "an adopted version never changes" {
@@ -107,4 +118,22 @@ test "only a manager invites someone, in their own name" {
   expect is_allowed("mia", :manager, state => state.inviters.put("bo", "mia"))
   expect not is_allowed("mia", :manager, state => state.inviters.put("bo", "max"))
   expect not is_allowed("lee", :lead, state => state.inviters.put("bo", "lee"))
+}
+
+fn may_save(user_id: Str, role: Role, key: (Text, Text), followup: Followup) -> Bool {
+  is_allowed(user_id, role, state => state.followups.put(key, followup))
+}
+
+test "a lead follows up a review of someone else, in their own name, and nobody edits that" {
+  expect may_save("lee", :lead, ("1", "2"), followup_by("lee", "b"))
+  expect not may_save("bo", :agent, ("1", "2"), followup_by("bo", "b"))
+  expect not may_save("ann", :manager, ("1", "2"), followup_by("ann", "b"))
+  expect not may_save("lou", :lead, ("1", "2"), followup_by("lee", "b"))
+  expect not may_save("lee", :lead, ("no such review", "2"), followup_by("lee", "b"))
+  expect not may_save("kim", :manager, ("1", "1"), followup_by("kim", "b"))
+}
+
+test "an item only gets a second answer if it's asked another way" {
+  expect not may_save("lee", :lead, ("1", "2"), followup_by("lee", "a"))
+  expect may_save("lee", :lead, ("1", "2"), followup_by("lee", "a", may_not_apply: true))
 }

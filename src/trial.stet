@@ -1,4 +1,5 @@
 // Rescoring past reviews with a redesign, and adding up how they'd change.
+import ./asking { Ways }
 import ./design { Design }
 import ./grading
 import ./meaning {
@@ -50,6 +51,7 @@ pub type Trial {
   pub readonly state: read State,
   pub readonly form: Text,
   pub readonly redesign: Design,
+  pub readonly ways: Ways,
   rubric: Rubric,
   translations: Map<Int, Translation> = Map(),  // from each version that's been met so far
 }
@@ -61,8 +63,11 @@ pub type Trial {
   }
 
 pub fn Trial.new(state: State, form: Str, take redesign: Design) -> Trial {
-  Trial { state, form, rubric: Rubric(redesign), redesign }
+  Trial { state, form, ways: asking.ways_in(redesign), rubric: Rubric(redesign), redesign }
 }
+
+// The answers of a review's follow-ups that count in this trial.
+pub fn Trial.heard(self, review_id: Str) -> Heard { @state.heard(review_id, @ways) }
 
 pub fn Trial.rescore(edit self, review: Review, heard: Heard) -> Rescored {
   require review.form == @form

@@ -7,6 +7,7 @@ import server/verbs { Verbs }
 import ./access { Lead }
 import ./answers
 import ./design { Name }
+import ./followups { FollowupResponse }
 import ./paging { Paging }
 import ./people { Named }
 import ./rescoring
@@ -88,7 +89,7 @@ fn summarize(caller: Lead, request: Request, form: Str, id: Str, sample: Sample)
       stored = row.value()
       review = access.read_review(lead, stored) else panic("a lead may see every review")
       if not sample.includes(review) { continue }
-      rescored = rescorer.rescore(review, Map())
+      rescored = rescorer.rescore(review, rescorer.heard(row.key()))
       all.add(rescored)
       agents.get_or_insert(stored.owner, Tally()).add(rescored)
       for item in rescored.unknown { items.increment(item) }
@@ -149,23 +150,29 @@ fn list(
     page = rows.page(paging.from, paging.limit, (review_id, stored) => {
       review = access.read_review(lead, stored) else panic("a lead may see every review")
       if not sample.includes(review) { return none }
-      some(listed(review_id, stored.owner, review, rescorer.rescore(review, Map())))
+      rescored = rescorer.rescore(review, rescorer.heard(review_id))
+      some(listed(review_id, stored.owner, review, rescored))
     })
 
     Reviews { reviews: page.items, next: page.next }
   })
 }
 
-data Shown is Json { row: format.Flat<Listed>, choices: Map<Text, List<Text>> }
+data Shown is Json {
+  row: format.Flat<Listed>,
+  choices: Map<Text, List<Text>>,
+  followups: List<FollowupResponse>,
+}
 
 fn show(caller: Lead, request: Request, form: Str, id: Str, review_id: Str) -> Shown {
   lead = http.caller_of_staff(caller)
-  database.read(request, state => {
+  (row, choices, counted) = database.read(request, state => {
     var rescorer = trial_of(state, form, id)
     stored = error.found(state.reviews.get(review_id))
     review = access.read_review(lead, stored) else panic("a lead may see every review")
     if review.form != form { fail error.not_found() }
-    row = listed(review_id, stored.owner, review, rescorer.rescore(review, Map()))
+    rescored = rescorer.rescore(review, rescorer.heard(review_id))
+    row = listed(review_id, stored.owner, review, rescored)
     original = state.design(form, review.version)
     choices = Map.of(row.unknown, unknown => {
       item = rescorer.redesign.find_item(unknown) else panic("an unknown item is on the draft")
@@ -173,6 +180,14 @@ fn show(caller: Lead, request: Request, form: Str, id: Str, review_id: Str) -> S
       (unknown, possible.map(answer => answers.name_of(rescorer.redesign, item, answer)))
     })
 
-    Shown { row: format.Flat(row), choices }
+    counted = state.followups.all().under(review_id).to_list().filter(((_, followup)) => {
+      followup.answers.any((item, given) => given.counts(item, rescorer.ways))
+    })
+
+    (row, choices, counted)
   })
+
+  everyone = database.members()
+  shown = counted.map(((key, followup)) => followups.response(everyone, key.0, key.1, followup))
+  Shown { row: format.Flat(row), choices, followups: shown }
 }

@@ -1,0 +1,94 @@
+// The routes for follow-ups, where a lead listens to a call again and answers what a trial doesn't
+// know of it.
+import error
+import json { Json }
+import server/http { Created, Reply, Request, Response }
+import server/members { Members }
+import server/verbs { Verbs }
+import ./access { Lead }
+import ./answers
+import ./asking
+import ./design { Design, Flaw }
+import ./forms
+import ./people { Named }
+import ./rescoring
+import ./state { database, Followup, FollowupAnswer, Review, State }
+
+pub fn add_routes(edit router: http.Router<Text>) {
+  claim before http.Router.adds(_, route, _) { route.entry is :staff }
+
+  router.write("POST /forms/:form/drafts/:id/followups", submit)
+}
+
+pub data FollowupResponse {
+  id: Text,
+  review: Text,
+  reviewer: Named,
+  submitted_at: Moment,
+  answers: Map<Text, Text>,
+}
+
+pub FollowupResponse is Json
+
+pub fn response(everyone: Members, review: Str, id: Str, followup: Followup) -> FollowupResponse {
+  FollowupResponse {
+    id,
+    review,
+    reviewer: people.named(everyone, followup.reviewer),
+    submitted_at: followup.submitted_at,
+    answers: Map.of_pairs(followup.answers.map((item, given) => (item, given.name))),
+  }
+}
+
+data NewFollowup is Json { review: Text, answers: Map<Text, Text> }
+
+fn submit(caller: Lead, request: Request, form: Str, id: Str, new: NewFollowup) -> Response {
+  database.write(request, caller, (state, tx) => {
+    draft = error.found(state.drafts.get((form, id)))
+    not_this_forms = Flaw { field: "review", reason: "isn't the id of a review on this form" }
+    stored = state.reviews.get(new.review) else fail forms.refusal(not_this_forms)
+    review = access.read_review(http.caller_of_staff(caller), stored)
+      else panic("a lead may see every review")
+    if review.form != form { fail forms.refusal(not_this_forms) }
+    if not access.may_review(tx, stored.owner) {
+      fail error.forbidden("You can't follow up your own call.", code: "own_call")
+    }
+
+    given = read_answers(state, review, draft.design, new) catch Flaw(flaw) {
+      fail forms.refusal(flaw)
+    }
+
+    followup = Followup { reviewer: tx.user_id, submitted_at: tx.now, answers: given }
+    followup_id = tx.new_id()
+    state.followups.insert((new.review, followup_id), followup)
+    Created(response(tx.members, new.review, followup_id, followup)).respond()
+  })
+}
+
+fn read_answers(
+  state: State,
+  review: Review,
+  redesign: Design,
+  new: NewFollowup,
+) -> Map<Text, FollowupAnswer> {
+  if new.answers.is_empty() { fail Flaw { field: "answers", reason: "can't be empty" } }
+
+  original = state.design(review.form, review.version)
+  ways = asking.ways_in(redesign)
+  heard = state.heard(new.review, ways)
+  var given = Map<Text, FollowupAnswer>()
+  for id, name in new.answers {
+    field = "answers.{id}"
+    item = redesign.find_item(id) else fail Flaw { field, reason: "isn't an item of the draft" }
+    choices = rescoring.choices(original, review.answers, redesign, item)
+    if choices.size == 1 or heard.has(id) {
+      fail error.with_field(error.conflict("is already settled", code: "settled"), field)
+    }
+
+    answer = choices.first_where(choice => answers.name_of(redesign, item, choice) == name)
+      else fail Flaw { field, reason: "isn't an answer that this call could have had" }
+    given[id] = FollowupAnswer { name, answer, way: ways[id] }
+  }
+
+  given
+}
