@@ -18,6 +18,7 @@ pub fn add_routes(edit router: http.Router<Text>) {
   claim before http.Router.adds(_, route, _) { route.entry is :staff }
 
   router.write("POST /forms/:form/drafts/:id/followups", submit)
+  router.write("DELETE /followups/:id", withdraw)
 }
 
 pub data FollowupResponse {
@@ -91,4 +92,18 @@ fn read_answers(
   }
 
   given
+}
+
+// A follow-up can't be edited. To correct one, withdraw it and submit another.
+fn withdraw(caller: Lead, request: Request, id: Str) -> Response {
+  database.write(request, caller, (state, tx) => {
+    (key, followup) = error.found(state.followups.find(it => it.id, id))
+    agent = state.reviews.get(key.0)?.owner else panic("a follow-up goes with its review")
+    if not access.may_withdraw(tx, agent, followup.reviewer) {
+      fail error.forbidden("Only its reviewer or a manager may, and never its agent.")
+    }
+
+    state.followups.remove(key)
+    http.empty(204)
+  })
 }

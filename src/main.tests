@@ -878,6 +878,106 @@ test "a follow-up may settle part of a call, within what a conversion allows" wi
   })
 }
 
+fn withdraw(client: TestClient, followup: Reply) -> Int {
+  client.delete("/followups/{followup.text_at("id")}").status()
+}
+
+test "a follow-up outlasts its draft and a restart, until it's withdrawn" with scenarios {
+  with_server(() => {
+    Audit { center, kim, a2, draft, .. } = open_audit()
+    lee = center.lee.client
+    optional = center.draft(json.encode(consent_design(may_not_apply: true)))
+    discarded = center.draft(json.encode(consent_design(may_not_apply: true)))
+    followup = follow_up(lee, draft, a2, "consent=yes")
+    _ = follow_up(kim.client, discarded, a2, "consent=n/a")
+    expect lee.delete(discarded).status() == 204 and lee.post("{draft}/adopt", "").status() == 201
+
+    kill()
+    start([])
+    copied = center.draft(json.encode(consent_design()))
+    expect center.ann.client.get("/reviews/{a2}").json_at("score") == "61.67"
+    expect center.outlook(copied, a2) == `65.00 to 65.00 rises {}`
+
+    expect withdraw(lee, followup) == 204 and withdraw(lee, followup) == 404
+    expect center.outlook(copied, a2) == `35.00 to 65.00 uncertain {"consent":["no","yes"]}`
+    expect center.outlook(optional, a2) == `61.67 to 61.67 same {}`
+  })
+}
+
+test "a follow-up is withdrawn once, and never by the call's agent" with scenarios {
+  with_server(() => {
+    Audit { center, kim, a2, draft, .. } = open_audit()
+    followup = follow_up(center.lee.client, draft, a2, "consent=no")
+    expect withdraw(center.ann.client, followup) == 403 and withdraw(kim.client, followup) == 403
+    _ = center.mia.patch("/people/{center.ann.id}", `{"role":"manager"}`)
+    expect withdraw(center.ann.client, followup) == 403
+    expect center.mia.delete("/followups/{"x".repeat(4_000)}").status() == 404
+
+    clients = [center.lee.client, center.mia]
+    statuses = simulate(only: [], () => tasks.map_index(2, i => withdraw(clients[i], followup)))
+    expect statuses.sorted() == [204, 404] and center.counted(draft, a2) == "[]"
+  })
+}
+
+test "withdrawing a review withdraws its follow-ups, even one that's on its way" with scenarios {
+  with_server(() => {
+    Audit { center, kim, a1, b1, draft, .. } = open_audit()
+    kept = follow_up(kim.client, draft, a1, "consent=yes")
+    earlier = follow_up(kim.client, center.draft(doubtful_form()), b1, "solution=fair")
+    replies = simulate(only: [], () => tasks.map_index(2, i => {
+      if i == 0 {
+        follow_up(kim.client, draft, b1, "consent=yes")
+      } else {
+        center.lee.client.delete("/reviews/{b1}")
+      }
+    }))
+
+    expect replies[1].status() == 204 and withdraw(kim.client, earlier) == 404
+    if replies[0].status() == 201 {
+      expect withdraw(kim.client, replies[0]) == 404
+    } else {
+      expect replies[0].text_at("field") == "review"
+    }
+
+    expect center.counted(draft, a1) == "[{kept.body}]"
+  })
+}
+
+test "an outdated draft takes follow-ups, though not of one's own call" with scenarios {
+  with_server(() => {
+    Audit { center, kim, draft, .. } = open_audit()
+    outdated = center.draft(json.encode(consent_design(may_not_apply: true)))
+    _ = kim.client.post("{draft}/adopt", "")
+    body = review_body(center.form, center.lee.id, "{clean_call} consent=yes", version: 2)
+    review = kim.client.post("/reviews", body).text_at("id")
+    refusal = follow_up(center.lee.client, outdated, review, "consent=n/a")
+    expect refusal.status() == 403 and refusal.text_at("error") == "own_call"
+    expect follow_up(kim.client, outdated, review, "consent=n/a").status() == 201
+  })
+}
+
+test "a follow-up decides whether a call has anything to score" with scenarios {
+  with_server(() => {
+    var center = open_center()
+    lee = center.lee.client
+    b = Item { id: "b", text: "?", scale: "yes_no", weight: 1 }
+    center.form = lee.post("/forms", short_form([b])).text_at("id")
+    review = center.review(center.ann, "a=n/a b=yes x=no").text_at("id")
+    draft = center.draft(short_form([Item { ..b, id: "c", may_not_apply: true }]))
+    expect center.row(draft, review).text_at("change") == "maybe_unscored"
+
+    followup = follow_up(lee, draft, review, "c=n/a")
+    summary = lee.get("{draft}/trial")
+    expect followup.status() == 201 and counts(summary) == [1, 0, 0, 0, 0, 0, 1]
+    expect summary.json_at("average_before") == "null"
+    expect summary.json_at("average_after") == "null"
+
+    expect withdraw(lee, followup) == 204 and follow_up(lee, draft, review, "c=no").status() == 201
+    expect center.outlook(draft, review) == `0.00 to 0.00 falls {}`
+    expect center.averages(draft) == "100.00, then 0.00 to 0.00"
+  })
+}
+
 // A version of the form, the answers of three reviews on it, and what happens after those.
 data Quarter { form: Form, calls: [[Choice; 4]; 3], withdraws_oldest: Bool, crashes: Bool }
 
@@ -1044,7 +1144,7 @@ fn set_up_agent(name: Str) -> Customer {
   Customer {
     people: [agent.client],
     staff: [mia, lead.client],
-    staff_only: ["/forms/*", "/people/*", "POST /reviews", "DELETE /reviews/:id"],
+    staff_only: ["/forms/*", "/people/*", "POST /reviews", "DELETE /reviews/:id", "/followups/*"],
     refused: [(lead.client, "POST PATCH /people/*")],
   }
 }

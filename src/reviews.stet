@@ -185,6 +185,7 @@ fn withdraw(caller: Lead, request: Request, id: Str) -> Response {
       fail error.forbidden("Only its reviewer or a manager may, and never its agent.")
     }
 
+    _ = state.followups.remove_range(:under(id))
     state.reviews.remove(id)
     http.empty(204)
   })

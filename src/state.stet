@@ -51,6 +51,12 @@ pub data FollowupAnswer { name: Text, answer: Answer, way: Way }
 // It doesn't name its draft, which it may outlast. The answers are by item id.
 pub data Followup { reviewer: Text, submitted_at: Moment, answers: Map<Text, FollowupAnswer> }
 
+pub data FollowupIndexes { id: store.Index<Text> }
+
+pub FollowupIndexes is store.Indexes<(Text, Text), Followup> {
+  fn add_keys(edit self, key: (Text, Text), _followup: Followup) { @id.add_unique(key.1) }
+}
+
 // Whether this answer to an item counts in a draft that asks its items in these ways.
 pub fn FollowupAnswer.counts(self, item: Str, ways: Ways) -> Bool { ways.get(item) == @way }
 
@@ -59,7 +65,9 @@ pub type State {
   pub versions: store.Table<(Text, Int), Version, store.InMemory, VersionIndexes> = store.Table(),
   pub drafts: store.Table<(Text, Text), Draft> = store.Table(),  // by form and id
   pub reviews: store.Table<Text, Private<Review>, store.InMemory, ReviewIndexes> = store.Table(),
-  pub followups: store.Table<(Text, Text), Followup> = store.Table(),  // by review and id
+  // By review and id.
+  pub followups: store.Table<(Text, Text), Followup, store.InMemory, FollowupIndexes> =
+    store.Table(),
   // For each person who has yet to join, the manager who invited them.
   pub inviters: store.Table<Text, Text> = store.Table(),
 }
@@ -193,14 +201,26 @@ pub State is saved_state.Stored {
         agent = before.reviews.get(review)?.owner else return false
         match (old_row, new_row) {
           (none, some(added)) => access.may_review(tx, agent) and added.reviewer == tx.user_id
+          (some(withdrawn), none) => access.may_withdraw(tx, agent, withdrawn.reviewer)
+            or (access.may_review(tx, agent) and not reviews.has(review))
           else => false
         }
       },
     )
 
-    kept_followups_are_fair =
-      tx.keeps_rule("a follow-up is added by someone who may, and never edited", followups_are_fair)
+    kept_followups_are_fair = tx.keeps_rule(
+      "a follow-up is added or withdrawn by someone who may, and never edited",
+      followups_are_fair,
+    )
     proved require kept_followups_are_fair
+
+    none_is_left_behind = reviews.all_changes(before.reviews, (id, _, new_row) => {
+      new_row is not none or followups.count_under(id) == 0
+    })
+
+    kept_none_is_left_behind =
+      tx.keeps_rule("withdrawing a review withdraws its follow-ups", none_is_left_behind)
+    proved require kept_none_is_left_behind
 
     nothing_is_overruled = followups.all_changes(before.followups, ((review, _), _, new_row) => {
       added = new_row else return true

@@ -98,12 +98,19 @@ test "a review is never edited" {
   expect not is_allowed("lee", :manager, state => state.reviews.put("1", review_of("bo", "lee")))
 }
 
+fn withdraw_followup(edit state: State) { state.followups.remove(("1", "1")) }
+
+fn withdraw_review(edit state: State) {
+  withdraw_followup(edit state)
+  state.reviews.remove("1")
+}
+
 test "a review is withdrawn by its reviewer or a manager, and never by its agent" {
-  expect is_allowed("lee", :lead, state => state.reviews.remove("1"))
-  expect is_allowed("mia", :manager, state => state.reviews.remove("1"))
-  expect not is_allowed("lou", :lead, state => state.reviews.remove("1"))
-  expect not is_allowed("lee", :agent, state => state.reviews.remove("1"))
-  expect not is_allowed("ann", :manager, state => state.reviews.remove("1"))
+  expect is_allowed("lee", :lead, withdraw_review)
+  expect is_allowed("mia", :manager, withdraw_review)
+  expect not is_allowed("lou", :lead, withdraw_review)
+  expect not is_allowed("lee", :agent, withdraw_review)
+  expect not is_allowed("ann", :manager, withdraw_review)
 }
 
 test "only a lead adds or removes a draft, and nobody edits one" {
@@ -136,4 +143,16 @@ test "a lead follows up a review of someone else, in their own name, and nobody 
 test "an item only gets a second answer if it's asked another way" {
   expect not may_save("lee", :lead, ("1", "2"), followup_by("lee", "a"))
   expect may_save("lee", :lead, ("1", "2"), followup_by("lee", "a", may_not_apply: true))
+}
+
+test "a follow-up is withdrawn by its reviewer or a manager, and never by the call's agent" {
+  expect is_allowed("kim", :lead, withdraw_followup)
+  expect is_allowed("mia", :manager, withdraw_followup)
+  expect not is_allowed("lee", :lead, withdraw_followup)
+  expect not is_allowed("kim", :agent, withdraw_followup)
+  expect not is_allowed("ann", :manager, withdraw_followup)
+}
+
+test "withdrawing a review withdraws its follow-ups" {
+  expect not is_allowed("lee", :lead, state => state.reviews.remove("1"))
 }
