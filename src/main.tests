@@ -978,6 +978,48 @@ test "a follow-up decides whether a call has anything to score" with scenarios {
   })
 }
 
+// The ids in a trial's list, through all of its pages. The summary has to count as many.
+fn Center.sampled(self, draft: Str, query: Str) -> List<Text> {
+  var ids = List<Text>(), from = ""
+  loop {
+    page = @lee.client.get("{draft}/trial/reviews?{query}&from={from}")
+    for at in 0..page.int_at("reviews.size") { ids.push(page.text_at("reviews.{at}.id")) }
+    from = json.parse(page.body).at("next").opt_text() else break
+  }
+
+  expect @lee.client.get("{draft}/trial?{query}").int_at("reviews") == ids.size
+  ids
+}
+
+test "a sample keeps the open calls, those that were followed up, or each agent's newest"
+    with scenarios {
+  with_server(() => {
+    Audit { center, a1, a2, b1, draft, .. } = open_audit()
+    lee = center.lee.client
+    _ = follow_up(lee, draft, a2, "consent=yes")
+    _ = follow_up(lee, center.draft(doubtful_form()), b1, "solution=fair")
+    summary = lee.get("{draft}/trial?only=followed_up")
+    expect summary.json_at("average_before") == "61.67"
+    expect summary.json_at("average_after") == `{"low":65.00,"high":65.00}`
+
+    expect center.sampled(draft, "only=followed_up") == [a2]
+    expect center.sampled(draft, "only=open") == [b1, a1]
+    expect center.sampled(draft, "per_agent=1") == [b1, a2]
+    expect center.sampled(draft, "per_agent=1&only=open") == [b1, a1]
+    expect center.sampled(draft, "per_agent=1&limit=1") == [b1, a2]
+    expect center.sampled(draft, "per_agent=2&limit=1&agent={center.ann.id}") == [a2, a1]
+    expect center.sampled(draft, "per_agent=1&version=2").is_empty()
+    expect center.sampled(draft, "per_agent=1000000000000&agent=&version=") == [b1, a2, a1]
+
+    for query in ["per_agent=0", "per_agent=-1", "per_agent=x", "per_agent=", "only=all", "only="] {
+      for route in ["trial", "trial/reviews"] {
+        refusal = lee.get("{draft}/{route}?{query}")
+        expect refusal.status() == 400 and query.starts_with(refusal.text_at("field"))
+      }
+    }
+  })
+}
+
 // A version of the form, the answers of three reviews on it, and what happens after those.
 data Quarter { form: Form, calls: [[Choice; 4]; 3], withdraws_oldest: Bool, crashes: Bool }
 

@@ -6,12 +6,12 @@ import server/http { Request }
 import server/verbs { Verbs }
 import ./access { Lead }
 import ./answers
-import ./design { Name }
 import ./followups { FollowupResponse }
 import ./paging { Paging }
 import ./people { Named }
 import ./rescoring
 import ./rubric { Range }
+import ./sampling { Focus, Sample, Scope }
 import ./state { database, Review, State }
 import ./statement { Points }
 import ./trial { Change, Rescored, Tally, Trial }
@@ -28,11 +28,6 @@ pub fn add_row_route(edit router: http.Router<Text>) {
 
   router.read("GET /forms/:form/drafts/:id/trial/reviews/:review_id", show)
 }
-
-// Which of the form's reviews to rescore. By default, it's all of them.
-data Sample is http.Query { agent: Name?, version: Int? }
-
-fn Sample.includes(self, review: Review) -> Bool { @version is none or @version == review.version }
 
 fn trial_of(state: State, form: Str, id: Str) -> Trial {
   Trial(state, form, error.found(state.drafts.get((form, id))).design)
@@ -80,15 +75,23 @@ data Summary is Json {
   agents: List<AgentTotals>,
 }
 
-fn summarize(caller: Lead, request: Request, form: Str, id: Str, sample: Sample) -> Summary {
+fn summarize(
+  caller: Lead,
+  request: Request,
+  form: Str,
+  id: Str,
+  scope: Scope,
+  focus: Focus,
+) -> Summary {
   lead = http.caller_of_staff(caller)
   (overall, by_agent, unknown) = database.read(request, state => {
     var rescorer = trial_of(state, form, id)
+    sample = Sample(lead, edit rescorer, scope, focus)
     var all = Tally(), agents = Map<Text, Tally>(), items = Map<Text, Int>()
-    for row in state.reviews.all_with_key(it => it.scope, (sample.agent else "", form)) {
+    for row in state.reviews.all_with_key(it => it.scope, (scope.agent else "", form)) {
       stored = row.value()
       review = access.read_review(lead, stored) else panic("a lead may see every review")
-      if not sample.includes(review) { continue }
+      if not sample.includes(edit rescorer, row.key(), review) { continue }
       rescored = rescorer.rescore(review, rescorer.heard(row.key()))
       all.add(rescored)
       agents.get_or_insert(stored.owner, Tally()).add(rescored)
@@ -140,16 +143,18 @@ fn list(
   request: Request,
   form: Str,
   id: Str,
-  sample: Sample,
+  scope: Scope,
+  focus: Focus,
   paging: Paging,
 ) -> Reviews {
   lead = http.caller_of_staff(caller)
   database.read(request, state => {
     var rescorer = trial_of(state, form, id)
-    rows = state.reviews.all_with_key(it => it.scope, (sample.agent else "", form)).reversed()
+    sample = Sample(lead, edit rescorer, scope, focus)
+    rows = state.reviews.all_with_key(it => it.scope, (scope.agent else "", form)).reversed()
     page = rows.page(paging.from, paging.limit, (review_id, stored) => {
       review = access.read_review(lead, stored) else panic("a lead may see every review")
-      if not sample.includes(review) { return none }
+      if not sample.includes(edit rescorer, review_id, review) { return none }
       rescored = rescorer.rescore(review, rescorer.heard(review_id))
       some(listed(review_id, stored.owner, review, rescored))
     })
