@@ -29,7 +29,7 @@ fn add_routes(edit router: http.Router<Text>) {
 }
 
 // The routes with up to two ids in their paths, which are all that some tests can search.
-fn add_short_routes(edit router: http.Router<Text>) {
+pub fn add_short_routes(edit router: http.Router<Text>) {
   people.add_routes(edit router)
 
   // The largest form is about 1 MB.
@@ -54,7 +54,7 @@ fn http_config() -> http.Config {
   http.Config { max_body: 65_536, staff_role: rank(:lead), logged_params: ["form", "id"] }
 }
 
-fn serve(host: net.Host, port: net.Port, routes: readonly fn(edit http.Router<Text>)) {
+pub fn serve(host: net.Host, port: net.Port, routes: readonly fn(edit http.Router<Text>)) {
   members.add_admin_from_env("MANAGER_NAME", "MANAGER_PASSWORD", database, rank(:manager))
   cores.each(config.core_count(port), _ => {
     http.serve(

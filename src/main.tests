@@ -5,9 +5,10 @@ import server/access_test { Customer }
 import server/request_search
 import server/scenarios { Reply, TestClient, anonymous, as_user, kill, start }
 import server/two_worlds
-import ./redesigns { Choice, Form }
+import ./redesigns { Choice, Edit, Form, Said }
 import ./rubric { Range }
 import ./samples { support_design, support_form, support_form_with }
+import ./short_server
 import ./design { Design, Item, Section }
 
 const first_manager: List<Text> = ["MANAGER_NAME=mia", "MANAGER_PASSWORD=mia password"]
@@ -840,6 +841,17 @@ test "of two leads who answer an item at once, one is refused" with scenarios {
   })
 }
 
+test "whatever fails, an acknowledged follow-up is kept and a retry gets it back" with scenarios {
+  with_server(() => {
+    Audit { center, a2, draft, .. } = open_audit()
+    lee = center.lee.client.with_header("idempotency-key", "key")
+    first = simulate(() => follow_up(lee, draft, a2, "consent=yes"))
+    if first.end is :status(201) { expect center.counted(draft, a2) == "[{first.body}]" }
+    retried = follow_up(lee, draft, a2, "consent=yes")
+    expect retried.status() == 201 and center.counted(draft, a2) == "[{retried.body}]"
+  })
+}
+
 test "an answer counts in each draft that asks its item the same way, and in no other"
     with scenarios {
   with_server(() => {
@@ -1024,7 +1036,8 @@ test "a sample keeps the open calls, those that were followed up, or each agent'
 data Quarter { form: Form, calls: [[Choice; 4]; 3], withdraws_oldest: Bool, crashes: Bool }
 
 // A review that hasn't been withdrawn. `form` has its answers, and `shown` is the first reply.
-data Kept { agent: Person, form: Form, version: Int, shown: Reply }
+// `said` is what its follow-ups add to the draft that's being tried.
+data Kept { agent: Person, form: Form, version: Int, shown: Reply, said: Said = Map() }
 
 // Returns none if nothing in the review applies, which is the only reason to refuse it.
 fn Center.keep(self, agent: Person, in_use: Form, version: Int, choices: [Choice; 4]) -> Kept? {
@@ -1050,7 +1063,7 @@ fn range_at(reply: Reply, path: Str) -> Range? {
 fn Kept.score(self) -> Int { hundredths(@shown, "score") else panic("it has a score") }
 
 fn Kept.change_on(self, redesign: Design) -> Text {
-  outlook = @form.outlook_on(redesign)
+  outlook = @form.outlook_on(redesign, @said)
   if outlook is :maybe_unscored(_) { return "maybe_unscored" }
   :scored(Range { low, high }) = outlook else return "unscored"
   if low > @score() { return "rises" }
@@ -1070,8 +1083,8 @@ fn expect_totals(summary: Reply, prefix: Str, reviews: [Kept], redesign: Design)
     expect summary.int_at("{prefix}{change}") == changes.count(each => each == change)
   }
 
-  scored = reviews.filter(each => each.form.outlook_on(redesign) is :scored(_))
-  ranges = scored.filter_map(each => each.form.outlook_on(redesign).range())
+  scored = reviews.filter(each => each.form.outlook_on(redesign, each.said) is :scored(_))
+  ranges = scored.filter_map(each => each.form.outlook_on(redesign, each.said).range())
   after = range_at(summary, "{prefix}average_after")
   expect hundredths(summary, "{prefix}average_before") == mean(scored.map(each => each.score()))
   expect after?.low == mean(ranges.map(range => range.low))
@@ -1085,11 +1098,12 @@ fn expect_trial(center: Center, draft: Str, query: Str, reviews: [Kept], redesig
   for at, kept in reviews.reversed() {
     expect rows.text_at("reviews.{at}.id") == kept.shown.text_at("id")
     expect hundredths(rows, "reviews.{at}.before") == kept.score()
-    expect range_at(rows, "reviews.{at}.after") == kept.form.outlook_on(redesign).range()
+    expect range_at(rows, "reviews.{at}.after") == kept.form.outlook_on(redesign, kept.said).range()
     expect rows.json_at("reviews.{at}.change").replace("null", `"unscored"`)
       == json.quote(kept.change_on(redesign))
-    expect rows.json_at("reviews.{at}.unknown") == json.encode(kept.form.unknown_on(redesign))
-    for id in kept.form.unknown_on(redesign) { unknown.increment(id) }
+    expect rows.json_at("reviews.{at}.unknown")
+      == json.encode(kept.form.unknown_on(redesign, kept.said))
+    for id in kept.form.unknown_on(redesign, kept.said) { unknown.increment(id) }
   }
 
   summary = center.lee.client.get("{draft}/trial{query}")
@@ -1141,6 +1155,124 @@ test "through any history, a given score stands and a trial agrees with a plain 
     expect_trial(center, draft, "", reviews, redesign)
     expect_trial(center, draft, "?version=2", on_second, redesign)
     expect_trial(center, draft, "?agent={center.bo.id}", of_bo, redesign)
+    for kept in reviews {
+      expect kept.agent.client.get("/reviews/{kept.shown.text_at("id")}").body == kept.shown.body
+    }
+  })
+}
+
+// A follow-up that hasn't been withdrawn, with the draft that it was given on.
+data Given { review: Text, design: Design, answers: Said, shown: Reply }
+
+fn Given.counted_on(self, review: Kept, redesign: Design) -> List<(Text, Text)> {
+  if @review != review.shown.text_at("id") { return [] }
+  @answers.filter_map((id, name) => {
+    if redesigns.ask_alike(@design, redesign, id) { some((id, name)) } else { none }
+  })
+}
+
+fn Kept.with_followups(self, followups: [Given], redesign: Design) -> Kept {
+  Kept { ..self, said: Map.of_pairs(followups.flat_map(each => each.counted_on(self, redesign))) }
+}
+
+// A lead follows up a review on one of the drafts. Each item that they'd answer has a choice.
+data Listening { draft: Int where 0 <= it <= 2, review: Choice, answers: [Choice?; 4], then: Upset }
+type Upset = nothing | answers_a_settled_item | withdraws_oldest | crashes
+
+fn Center.listen(self, draft: Str, design: Design, review: Kept, step: Listening) -> Given? {
+  unknown = review.form.unknown_on(design, review.said)
+  var answers: Said = Map()
+  for at, (id, names) in review.form.choices_on(design).map((id, names) => (id, names)) {
+    if step.answers[at] is some(pick)
+        and (unknown.has(id) or step.then is :answers_a_settled_item) {
+      answers[id] = names[pick % names.size]
+    }
+  }
+
+  id = review.shown.text_at("id")
+  shown = follow_up(@lee.client, draft, id, answers.map((item, name) => "{item}={name}").join(" "))
+  if answers.is_empty() {
+    expect shown.status() == 400
+  } else if answers.any((item, _) => not unknown.has(item)) {
+    expect is_conflict(shown, "settled")
+  } else {
+    expect shown.status() == 201 and shown.json_at("answers") == json.encode(answers)
+    return Given { review: id, design, answers, shown }
+  }
+
+  none
+}
+
+fn newest_of_each(reviews: [Kept]) -> List<Kept> {
+  var newest = List<Kept>()
+  for at, kept in reviews {
+    if reviews[at + 1..].all(later => later.agent.id != kept.agent.id) { newest.push(kept) }
+  }
+
+  newest
+}
+
+fn expect_followed_up(center: Center, draft: Str, design: Design, all: [Kept], followups: [Given]) {
+  reviews = all.map(kept => kept.with_followups(followups, design))
+  open = reviews.filter(kept => not kept.form.unknown_on(design, kept.said).is_empty())
+  followed_up = reviews.filter(kept => not kept.said.is_empty())
+  expect_trial(center, draft, "", reviews, design)
+  expect_trial(center, draft, "?only=open&per_agent=1", newest_of_each(open), design)
+  expect_trial(center, draft, "?only=followed_up", followed_up, design)
+  for kept in reviews {
+    row = center.row(draft, kept.shown.text_at("id"))
+    counted = followups.filter(each => not each.counted_on(kept, design).is_empty())
+    expect row.json_at("followups") == "[{counted.map(each => each.shown.body).join(",")}]"
+    choices = kept.form.choices_on(design)
+    expect row.json_at("choices")
+      == json.encode(Map.of(kept.form.unknown_on(design, kept.said), id => (id, choices[id])))
+  }
+}
+
+test "through any history of follow-ups, each draft's trial agrees with a plain list" (
+  form: Form,
+  calls: [[Choice; 4]; 3],
+  tried: Form,
+  edits: [Edit; 2],
+  steps: [Listening; 10],
+) with scenarios {
+  set_time_limit(5m)
+  with_server(() => {
+    var center = open_center(), reviews = List<Kept>(), followups = List<Given>()
+    center.form = center.mia.post("/forms", json.encode(form.design())).text_at("id")
+    for i, agent in [center.ann, center.bo, center.ann] {
+      if center.keep(agent, form, 1, calls[i]) is some(kept) { reviews.push(kept) }
+    }
+
+    if reviews.is_empty() { return }
+    var edited = tried, designs: List<Design> = [tried.design()]
+    for change in edits {
+      edited.apply(change)
+      designs.push(edited.design())
+    }
+
+    drafts = designs.map(design => center.draft(json.encode(design)))
+    for step in steps {
+      design = designs[step.draft]
+      review = reviews[step.review % reviews.size].with_followups(followups, design)
+      if center.listen(drafts[step.draft], design, review, step) is some(given) {
+        followups.push(given)
+      }
+
+      if step.then is :withdraws_oldest and not followups.is_empty() {
+        expect withdraw(center.mia, followups.remove(0).shown) == 204
+      }
+
+      if step.then is :crashes {
+        kill()
+        start([])
+      }
+    }
+
+    for at, draft in drafts {
+      expect_followed_up(center, draft, designs[at], reviews, followups)
+    }
+
     for kept in reviews {
       expect kept.agent.client.get("/reviews/{kept.shown.text_at("id")}").body == kept.shown.body
     }
@@ -1224,14 +1356,7 @@ test "no sequence of requests breaks a rule" (seed: request_search.Seed) with sc
 // `two_worlds` tries every word of a scene in each part of a path, and with three parts it doesn't
 // finish. The one route that has three is proved to be for staff, and the tests above try it.
 fn with_short_routes(scenario: fn()) {
-  scenarios.run(() => {
-    serve_short_routes() catch _ { return 1 }
-    0
-  }, settings: first_manager, scenario)
-}
-
-fn serve_short_routes() {
-  with saved_state.Store = database.open() { serve("127.0.0.1", 8090, add_short_routes) }
+  scenarios.run(short_server.main, settings: first_manager, scenario)
 }
 
 test "no other agent can tell that Ann has been reviewed" with scenarios {
@@ -1277,6 +1402,20 @@ test "a lead who is an agent again can't tell how Ann has scored since" with sce
       outsiders: [center.bo.client],
       () => center.review(center.ann, failed_call),
       () => center.review(center.ann, good_call),
+    )
+  })
+}
+
+test "an agent can't tell that their call has been followed up" with scenarios {
+  set_time_limit(5m)
+  two_worlds.run(with_short_routes, worlds => {
+    center = open_center()
+    review = center.review(center.ann, good_call).text_at("id")
+    draft = center.draft(json.encode(consent_design()))
+    _ = worlds.secretly(
+      owner: center.lee.client,
+      outsiders: [center.ann.client],
+      () => follow_up(center.lee.client, draft, review, "consent=no"),
     )
   })
 }
