@@ -124,6 +124,22 @@ def check():
         assert after["high"] * 100 == exact_score(design, answers)
         call(f"{draft}/adopt", {})
 
+    # With the largest conversions, any answer could be any level. One follow-up settles them all.
+    for scale in design["scales"]:
+        scale["converts"] = [dict.fromkeys(choices[1:], choices[1:])]
+    for section in sections:
+        for item in section["items"]:
+            item["text"] = "?" * 300  # so that the form still fits in 2 MB
+    draft = f"/forms/{form}/drafts/" + call(f"/forms/{form}/drafts", design)["id"]
+    [newest] = call(f"{draft}/trial/reviews?only=open&per_agent=1")["reviews"]
+    row = f"{draft}/trial/reviews/{newest['id']}"
+    assert call(row)["choices"] == dict.fromkeys(answers, choices[1:])
+    followup = call(f"{draft}/followups", {"review": newest["id"], "answers": lowered})
+    settled = call(row)
+    assert settled["followups"] == [followup] and followup["answers"] == lowered
+    assert settled["after"]["low"] * 100 == settled["after"]["high"] * 100 == exact_score(design, lowered)
+    assert call(f"{draft}/trial?only=followed_up")["average_after"] == settled["after"]
+
     server.terminate()
     assert server.wait(10) == 0, "the server didn't stop cleanly"
 
