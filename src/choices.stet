@@ -16,6 +16,10 @@ pub fn choices(from: Design, recorded: Answers, to: Design, item: Item) -> List<
   scale = to.scale_of(item)
   (section, position) = from.find_place(item.id) else return offered(scale, item)
   old_item = from.sections[section].items[position]
+  proof if is_usable(from) and fills_in(from, recorded) {
+    only_its_namesake_matters(from, recorded, to, item, section, position)
+  }
+
   :level(old_level) = recorded[section][position] else {
     return if item.may_not_apply { [:not_applicable] } else { offered(scale, item) }
   }
@@ -34,8 +38,30 @@ fn offered(scale: Scale, item: Item) -> List<Answer> {
 fn every_level(scale: Scale) -> List<Answer> { List.filled_by(scale.levels.size, at => :level(at)) }
 
 fn converted(from: Scale, old_level: Level, to: Scale) -> List<Answer> {
+  claim if old_level < from.levels.size {
+    not result.has(:not_applicable) and every level: Level {
+      result.has(:level(level))
+        == could_convert(from.levels, from.converts, old_level, to.levels, to.converts, level)
+    }
+  }
+
   if keeps_its_meaning(from, to) { return [:level(old_level)] }
   found = to.find_conversion(from.names()) else return every_level(to)
   names = to.converts[found][from.levels[old_level].name]
   every_level(to).filter(answer => answer is :level(at) and names.has(to.levels[at].name))
+}
+
+proof fn only_its_namesake_matters(
+  from: Design,
+  recorded: Answers,
+  to: Design,
+  item: Item,
+  at: Int,
+  i: Int,
+) {
+  require is_usable(from) and fills_in(from, recorded) and is_at(from, item.id, at, i)
+  claim every answer: Answer {
+    meaning.agrees_with(from, recorded, to, item, answer)
+      == meaning.could_become(from, from.sections[at].items[i], recorded[at][i], to, item, answer)
+  }
 }

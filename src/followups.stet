@@ -10,6 +10,7 @@ import ./answers
 import ./asking
 import ./design { Design, Flaw }
 import ./forms
+import ./meaning
 import ./people { Named }
 import ./rescoring
 import ./state { database, Followup, FollowupAnswer, Review, State }
@@ -72,6 +73,28 @@ fn read_answers(
   redesign: Design,
   new: NewFollowup,
 ) -> Map<Text, FollowupAnswer> {
+  claim if succeeds {
+    every key: (Text, Text) {
+      if key.0 == new.review and state.followups.row(key) is some(earlier) {
+        earlier.has_none_of(result)
+      }
+    }
+  }
+
+  // Each answer is the one that was sent, and agrees with the review and the draft's conversions.
+  claim if succeeds
+      and state.versions.row((review.form, review.version)) is some(version)
+      and meaning.is_usable(version.design)
+      and meaning.fills_in(version.design, review.answers) {
+    every id, given in result {
+      new.answers.get(id) == given.name
+        and redesign.find_item(id) is some(item)
+        and meaning.is_called(redesign, item, given.answer, given.name)
+        and meaning.is_offered(redesign, item, given.answer)
+        and meaning.agrees_with(version.design, review.answers, redesign, item, given.answer)
+    }
+  }
+
   if new.answers.is_empty() { fail Flaw { field: "answers", reason: "can't be empty" } }
 
   original = state.design(review.form, review.version)
@@ -79,6 +102,8 @@ fn read_answers(
   heard = state.heard(new.review, ways)
   var given = Map<Text, FollowupAnswer>()
   for id, name in new.answers {
+    invariant every done, each in given { each.counts(done, ways) and not heard.has(done) }
+
     field = "answers.{id}"
     item = redesign.find_item(id) else fail Flaw { field, reason: "isn't an item of the draft" }
     choices = rescoring.choices(original, review.answers, redesign, item)

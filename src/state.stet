@@ -60,6 +60,11 @@ pub FollowupIndexes is store.Indexes<(Text, Text), Followup> {
 // Whether this answer to an item counts in a draft that asks its items in these ways.
 pub fn FollowupAnswer.counts(self, item: Str, ways: Ways) -> Bool { ways.get(item) == @way }
 
+// Whether it answers none of these items, asked in these ways.
+pub fn Followup.has_none_of(self, others: Map<Text, FollowupAnswer>) -> Bool {
+  every item, given in @answers { others.get(item)?.way != given.way }
+}
+
 pub type State {
   // By form and number. A form's versions are numbered from 1, and the last is the one in use.
   pub versions: store.Table<(Text, Int), Version, store.InMemory, VersionIndexes> = store.Table(),
@@ -88,14 +93,36 @@ pub fn State.design(self, form: Str, version: Int) -> Design {
 
 // The answers of a review's follow-ups that count in a draft that asks its items in these ways.
 pub fn State.heard(self, review: Str, ways: Ways) -> Heard {
+  claim every key: (Text, Text) {
+    if key.0 == review and @followups.row(key) is some(followup) { followup.is_in(result, ways) }
+  }
+
   var heard: Heard = Map()
   for row in @followups.all().under(review) {
-    for item, given in row.value().answers {
-      if given.counts(item, ways) { heard[item] = given.answer }
+    invariant every key: (Text, Text) {
+      if key.0 == review and @followups.row(key) is some(followup) {
+        _rest.rows_left().has(key) or followup.is_in(heard, ways)
+      }
     }
+
+    row.value().add_to(edit heard, ways)
   }
 
   heard
+}
+
+fn Followup.add_to(self, edit heard: Heard, ways: Ways) {
+  claim @is_in(heard, ways) and every item, _ in old heard { heard.has(item) }
+
+  for item, given in @answers {
+    if given.counts(item, ways) { heard[item] = given.answer }
+  }
+}
+
+pub spec fn Followup.is_in(self, heard: Heard, ways: Ways) -> Bool {
+  every item, given in @answers {
+    if given.counts(item, ways) { heard.has(item) }
+  }
 }
 
 // What the scoring proofs need of the saved data. Every change is proved to keep it true.
@@ -224,8 +251,8 @@ pub State is saved_state.Stored {
 
     nothing_is_overruled = followups.all_changes(before.followups, ((review, _), _, new_row) => {
       added = new_row else return true
-      before.followups.all().under(review).values().all(earlier => {
-        earlier.answers.all((item, given) => added.answers.get(item)?.way != given.way)
+      before.followups.keys_in(:under(review)).all(key => {
+        before.followups.get(key) is some(earlier) and earlier.has_none_of(added.answers)
       })
     })
 
