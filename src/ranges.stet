@@ -166,6 +166,10 @@ pub proof fn known_answers_give_one_score(
     outlook is :scored(range) and range.low == rubric.sheet(answers).score() == range.high
   }
 
+  claim if not rubric.sheet(answers).applies() and rubric.outlook(known) returns outlook {
+    outlook is :unscored
+  }
+
   applies_if_an_answer_counts(rubric, answers)
   prove rubric.extreme(known, :worst) == answers
   prove rubric.extreme(known, :best) == answers
@@ -289,5 +293,51 @@ pub proof fn maybe_unscored_goes_either_way(
     prove is_an_end(design, known, empty)
     if rubric.fits(full) { applies_if_an_answer_counts(rubric, full) }
     if rubric.fits(empty) { applies_if_an_answer_counts(rubric, empty) }
+  }
+}
+
+// Whether the evidence for each item is as it was, or is now one answer that it allowed.
+pub spec fn narrows(narrow: List<List<Evidence>>, wide: List<List<Evidence>>) -> Bool {
+  narrow.size == wide.size and every at in 0..wide.size {
+    narrow[at].size == wide[at].size and every i in 0..wide[at].size {
+      narrow[at][i] == wide[at][i] or match narrow[at][i] {
+        :between(low, high) => low == high and wide[at][i].allows(:level(low))
+        :between_or_not_applicable(_, _) => false
+        :did_not_apply => wide[at][i].allows(:not_applicable)
+      }
+    }
+  }
+}
+
+// Whether any range that this has is inside the other's.
+pub spec fn Outlook.is_within(self, other: Outlook) -> Bool {
+  range = @range() else return true
+  other.range() is some(wider) and wider.low <= range.low and range.high <= wider.high
+}
+
+pub proof fn knowing_more_narrows_a_range(
+  rubric: Rubric,
+  narrow: List<List<Evidence>>,
+  wide: List<List<Evidence>>,
+) {
+  require narrows(narrow, wide)
+  claim if rubric.outlook(narrow) returns inner and rubric.outlook(wide) returns outer {
+    inner.is_within(outer)
+  }
+
+  if rubric.outlook(narrow) returns inner
+      and rubric.outlook(wide) returns outer
+      and inner is not :unscored {
+    prove outer is not :unscored
+    improving_never_lowers_a_score(
+      rubric,
+      rubric.extreme(wide, :worst),
+      rubric.extreme(narrow, :worst),
+    )
+    improving_never_lowers_a_score(
+      rubric,
+      rubric.extreme(narrow, :best),
+      rubric.extreme(wide, :best),
+    )
   }
 }

@@ -221,6 +221,20 @@ pub proof fn evidence_allows_what_could_have_been(
   }
 }
 
+pub proof fn hearing_more_narrows_the_evidence(
+  translation: Translation,
+  recorded: Answers,
+  less: Heard,
+  more: Heard,
+  to: Design,
+) {
+  require every id, answer in less { more.get(id) == answer }
+  claim if translation.evidence_with(recorded, more, to) returns narrow
+      and translation.evidence_with(recorded, less, to) returns wide {
+    rubric.narrows(narrow, wide)
+  }
+}
+
 pub proof fn a_copy_knows_every_answer(
   translation: Translation,
   design: Design,

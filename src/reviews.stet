@@ -15,7 +15,7 @@ import ./grading
 import ./meaning
 import ./paging { PageSize }
 import ./people { Named }
-import ./state { Comment, database, Review, State }
+import ./state { Comment, database, Followup, Review, State }
 import ./statement { Points, Statement }
 
 pub fn add_routes(edit router: http.Router<Text>) {
@@ -151,6 +151,23 @@ pub fn another_agents_review_is_hidden(
   if caller.role != access.rank(:agent) or is_own { return proof_only(true) }
   before = visible(state, everyone, caller, asked_for)
   if replacement is some(row) { state.reviews.put(id, row) } else { state.reviews.remove(id) }
+  after = visible(state, everyone, caller, asked_for)
+  proof_only(identical(before, after))
+}
+
+// Nor does adding, replacing or removing any follow-up, whoever is asking. Nothing calls this.
+pub fn a_followup_changes_no_review(
+  edit state: State,
+  everyone: Members,
+  caller: SignedIn<Text>,
+  asked_for: Str,
+  key: (Text, Text),
+  replacement: Followup?,
+) -> ProofOnly<Bool> fails nothing {
+  claim result
+
+  before = visible(state, everyone, caller, asked_for)
+  if replacement is some(row) { state.followups.put(key, row) } else { state.followups.remove(key) }
   after = visible(state, everyone, caller, asked_for)
   proof_only(identical(before, after))
 }

@@ -96,6 +96,20 @@ pub fn Trial.rescore(edit self, review: Review, heard: Heard) -> Rescored {
       and result.unknown.is_empty()
   }
 
+  claim if is_usable(@redesign)
+      and @state.versions.row((@form, review.version)) is some(version)
+      and result.unknown.is_empty() {
+    is_exact(result.after, version.design, review.answers, heard, @redesign)
+  }
+
+  // This lets `a_followup_only_narrows` compare two calls.
+  claim @translations.get(review.version) is some(translation)
+    and (if (old @translations).get(review.version) is some(met) { identical(met, translation) })
+    and if translation.evidence_with(review.answers, heard, @redesign) returns known
+        and @rubric.outlook(known) returns after {
+          result.after == after
+        }
+
   if not @translations.has(review.version) {
     @translations[review.version] = Translation(@state.design(@form, review.version), @redesign)
   }
@@ -105,6 +119,14 @@ pub fn Trial.rescore(edit self, review: Review, heard: Heard) -> Rescored {
   after = @rubric.outlook(known)
   proof if is_usable(@redesign) and @state.versions.row((@form, review.version)) is some(version) {
     rescoring_holds_every_score(
+      @rubric,
+      @translations[review.version],
+      version.design,
+      review.answers,
+      heard,
+      @redesign,
+    )
+    settled_answers_are_exact(
       @rubric,
       @translations[review.version],
       version.design,
@@ -134,6 +156,49 @@ pub fn Trial.rescore(edit self, review: Review, heard: Heard) -> Rescored {
   }
 
   Rescored { before: review.card.score, after, unknown }
+}
+
+// With more answers heard, any range that a call still has lies within the one that it had. Nothing
+// calls this.
+pub fn a_followup_only_narrows(
+  edit trial: Trial,
+  review: Review,
+  less: Heard,
+  more: Heard,
+) -> ProofOnly<Bool> {
+  require every id, answer in less { more.get(id) == answer }
+  claim result
+
+  wide = trial.rescore(review, less).after
+  narrow = trial.rescore(review, more).after
+  proof rescoring_narrows(
+    trial.rubric,
+    trial.translations[review.version],
+    review.answers,
+    less,
+    more,
+    trial.redesign,
+  )
+  proof_only(narrow.is_within(wide))
+}
+
+// Both ends are the score that the call's answers earn, or it's unscored if they earn none.
+pub spec fn is_exact(
+  after: Outlook,
+  original: Design,
+  recorded: Answers,
+  heard: Heard,
+  redesign: Design,
+) -> Bool {
+  every actual: Answers {
+    if could_have_given(original, recorded, heard, redesign, actual)
+        and grading.grade(redesign, actual) returns graded {
+      match graded {
+        some(card) => after is :scored(range) and range.low == card.score == range.high
+        none => after is :unscored
+      }
+    }
+  }
 }
 
 // Whatever a lead could have answered on the redesign, if that would be scored, there's a range and
@@ -189,6 +254,7 @@ pub spec fn could_score(
 
 fn unsettled_items(design: Design, known: List<List<Evidence>>) -> List<Text> {
   claim if is_all_settled(known) { result.is_empty() }
+  claim if result.is_empty() and rubric.is_about(design, known) { is_all_settled(known) }
 
   var ids = List<Text>()
   for at, section in design.sections {

@@ -125,3 +125,65 @@ proof fn copying_changes_nothing(
     rubric.known_answers_give_one_score(rules, known, recorded)
   }
 }
+
+proof fn settled_answers_are_exact(
+  rules: Rubric,
+  translation: Translation,
+  original: Design,
+  recorded: Answers,
+  heard: Heard,
+  redesign: Design,
+) {
+  require is_usable(redesign)
+    and rules.is_for(redesign)
+    and translation.is_between(original, redesign)
+  claim if translation.evidence_with(recorded, heard, redesign) returns known
+      and rules.outlook(known) returns after {
+    rubric.is_about(redesign, known)
+      and if is_all_settled(known) { is_exact(after, original, recorded, heard, redesign) }
+  }
+
+  rescoring.evidence_is_about_the_redesign(translation, original, recorded, heard, redesign)
+  if translation.evidence_with(recorded, heard, redesign) returns known
+      and rules.outlook(known) returns after
+      and is_all_settled(known) {
+    prove every actual: Answers {
+      if could_have_given(original, recorded, heard, redesign, actual)
+          and grading.grade(redesign, actual) returns graded {
+        match graded {
+          some(card) => after is :scored(range) and range.low == card.score == range.high
+          none => after is :unscored
+        }
+      }
+    } by {
+      rescoring.evidence_allows_what_could_have_been(
+        translation, original, recorded, heard, redesign, actual,
+      )
+      grading.grades_as_its_rubric_does(rules, redesign, actual)
+      rubric.known_answers_give_one_score(rules, known, actual)
+    }
+  }
+}
+
+proof fn rescoring_narrows(
+  rules: Rubric,
+  translation: Translation,
+  recorded: Answers,
+  less: Heard,
+  more: Heard,
+  redesign: Design,
+) {
+  require every id, answer in less { more.get(id) == answer }
+  claim if translation.evidence_with(recorded, more, redesign) returns narrow
+      and translation.evidence_with(recorded, less, redesign) returns wide
+      and rules.outlook(narrow) returns inner
+      and rules.outlook(wide) returns outer {
+    inner.is_within(outer)
+  }
+
+  rescoring.hearing_more_narrows_the_evidence(translation, recorded, less, more, redesign)
+  if translation.evidence_with(recorded, more, redesign) returns narrow
+      and translation.evidence_with(recorded, less, redesign) returns wide {
+    rubric.knowing_more_narrows_a_range(rules, narrow, wide)
+  }
+}
