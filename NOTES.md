@@ -61,7 +61,7 @@ None.
   level that a conversion skips isn't one.
 - A follow-up with several faults is refused for the first of these: the draft, the review, its
   being your own call, and then each answer in the order that they were sent.
-- Withdrawing a review withdraws its follow-ups, whoever gave them. A withdrawn follow-up is deleted.
+- Withdrawing a review withdraws its follow-ups, whoever gave them. A withdrawn one is deleted.
 - A sample is chosen afresh for each request. So with `only=open` and `per_agent`, settling a call
   brings in that agent's next one, even between two pages.
 - An empty `only` or `per_agent` is 400, though an empty `agent` or `version` filters nothing.
