@@ -1,7 +1,10 @@
 # Notes
 
 ## Open questions
-None.
+- What should a capped review's lines show? The ticket doesn't say, and rule 3 needs them to add up.
+  For now its bonuses are cut, so a clean call with a cap of 100 shows a bonus of 0.00 for an item
+  that earned 5, and nothing on the review says why. A line for the cap could show that, but it would
+  be a deduction that isn't a miss, and clients that add up the items would have to learn of it.
 
 ## Rules that must always hold
 1. An item that doesn't apply never counts against me. Its weight goes to the others in its section.
@@ -22,13 +25,19 @@ None.
     answers earn on the draft, or the call is unscored.
 11. A follow-up never changes a score that I've been given, or anything that I'm shown of a review.
 12. Nobody gives or withdraws a follow-up on their own call.
+13. Where there's a cap, no review's score and no end of a trial's range is above it.
+14. A cap changes nothing about a call that would score at or under it.
 
 ## Other rules
 - Leads and managers both design and adopt forms. Only managers look after accounts.
 - Managers are trusted. The rules are about accounts, and a manager can take over any, or make a
   second one and use it to follow up or withdraw a review of their own call.
 - If nothing in a section applies, its weight passes to the other sections.
-- Bonuses can take a score over 100. A failed section loses its bonuses.
+- Bonuses can take a score over 100, up to the cap if there is one. A failed section loses its
+  bonuses.
+- What a cap takes off a score comes out of the bonuses that are shown, from the form's last to its
+  first. The deductions stay as they are. So a miss can raise a bonus that the cap had cut, even in
+  another section.
 - A redesign's item is the same question as an old one if it has the same id, however it's worded.
   A question whose meaning changes needs a new id.
 - Scores have two decimal places, and a tie rounds up. Equal misses may differ by 0.01, so that the
