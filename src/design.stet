@@ -11,9 +11,11 @@ pub type Question = Text where 1 <= it.size <= 500
 pub type Percent = Int where 0 <= it <= 100
 pub type Weight = Int where 0 <= it <= 1_000
 pub type BonusPoints = Int where 0 <= it <= 100
+pub type Cap = Int where 100 <= it <= 1_000
 
 pub data Design {
   title: Title,
+  cap: Cap? = none,  // The highest score, in whole points.
   scales: List<Scale> where 1 <= it.size <= 50,
   sections: List<Section> where 1 <= it.size <= 30,
 }

@@ -7,7 +7,7 @@ import server/scenarios { Reply, TestClient, anonymous, as_user, kill, start }
 import server/two_worlds
 import ./redesigns { Choice, Edit, Form, Said }
 import ./rubric { Range }
-import ./samples { support_design, support_form, support_form_with }
+import ./samples { support_design, support_form, support_form_with, with_cap }
 import ./short_server
 import ./design { Design, Item, Section }
 
@@ -1032,6 +1032,29 @@ test "a sample keeps the open calls, those that were followed up, or each agent'
   })
 }
 
+test "a form or a draft may have a cap, which is a whole number from 100 to 1,000" with scenarios {
+  with_server(() => {
+    center = open_center()
+    lee = center.lee.client
+    for path in ["/forms", "/forms/{center.form}/drafts"] {
+      for cap in ["100", "1000"] {
+        created = lee.post(path, with_cap(cap))
+        expect created.status() == 201 and created.json_at("design.cap") == cap
+        expect lee.get("{path}/{created.text_at("id")}").body == created.body
+      }
+
+      for cap in ["99", "1001", "100.5", `"100"`, "0", "-100", "true", "[]", "9".repeat(30)] {
+        refusal = lee.post(path, with_cap(cap))
+        expect refusal.status() == 400 and refusal.text_at("field") == "cap"
+      }
+
+      uncapped = lee.post(path, with_cap("null"))
+      expect uncapped.status() == 201 and not uncapped.json_at("design").contains("cap")
+      expect uncapped.json_at("design") == lee.post(path, support_form).json_at("design")
+    }
+  })
+}
+
 // A version of the form, the answers of three reviews on it, and what happens after those.
 data Quarter { form: Form, calls: [[Choice; 4]; 3], withdraws_oldest: Bool, crashes: Bool }
 
@@ -1305,7 +1328,8 @@ test "a review that a redesign can't score is counted, and is in neither average
 fn set_up_agent(name: Str) -> Customer {
   mia = log_in("mia")
   (agent, lead) = (hire(mia, name), hire(mia, "lead_of_{name}", "lead"))
-  design = support_form_with(`"critical": true`, `"critical": true, "passes_at": "yes"`)
+  design = with_cap("100")
+    .replace(`"critical": true`, `"critical": true, "passes_at": "yes"`)
     .replace(`"id": "quality"`, `"id": "quality", "converts": [{"no": ["poor"], "yes": ["good"]}]`)
   form = lead.client.post("/forms", design).text_at("id")
   body = review_body(form, agent.id, mixed_call)

@@ -31,4 +31,10 @@ pub fn support_form_with(piece: Str, replacement: Str) -> Text {
   support_form.replace(piece, replacement)
 }
 
+// Returns a form's JSON with `cap`, which is also JSON, beside its title.
+pub fn with_cap(cap: Str, form: Str = support_form) -> Text {
+  expect form.count(`"scales":`) == 1
+  form.replace(`"scales":`, `"cap": ` + cap + `, "scales":`)
+}
+
 pub fn support_design() -> Design { json.decode<Design>(support_form) }
