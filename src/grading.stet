@@ -19,7 +19,7 @@ pub fn grade(design: Design, given: Answers) -> Scorecard? {
 
   sheet = sheet_of(design, given)
   proof if is_usable(design) and fills_in(design, given) { same_outcomes(sheet, design, given) }
-  if sheet.applies() { sheet.scorecard() } else { none }
+  if sheet.applies() { sheet.scorecard().capped(design.cap) } else { none }
 }
 
 fn sheet_of(design: Design, given: Answers) -> Sheet {

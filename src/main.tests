@@ -1055,6 +1055,30 @@ test "a form or a draft may have a cap, which is a whole number from 100 to 1,00
   })
 }
 
+const bonus_call = "greeting=yes identity=yes solution=good hold=n/a extra=yes"
+
+test "a review scores no more than its cap, and its lines still add up" with scenarios {
+  with_server(() => {
+    var center = open_center()
+    uncapped = center.review(center.bo, mixed_call)
+    center.form = center.mia.post("/forms", with_cap("100")).text_at("id")
+    under = center.review(center.ann, mixed_call)
+    expect under.json_at("score") == "61.67"
+    expect under.json_at("sections") == uncapped.json_at("sections")
+    expect center.review(center.ann, clean_call).json_at("score") == "100.00"
+    expect center.review(center.ann, bonus_call.replace("n/a", "no")).json_at("score") == "90.00"
+
+    over = center.review(center.ann, bonus_call)
+    expect over.json_at("score") == "100.00"
+    expect column(over, "sections.1.items", "deduction") == "0.00 0.00 0.00"
+    expect over.json_at("sections.1.items.2")
+      == `{"id":"extra","text":"Went further",`
+        + `"answer":"yes","missed":false,"failed_section":false,"deduction":0.00,"bonus":0.00}`
+    expect center.ann.client.get("/reviews/{over.text_at("id")}").body == over.body
+    expect scores(center.ann.client) == "100.00 90.00 100.00 61.67"
+  })
+}
+
 // A version of the form, the answers of three reviews on it, and what happens after those.
 data Quarter { form: Form, calls: [[Choice; 4]; 3], withdraws_oldest: Bool, crashes: Bool }
 

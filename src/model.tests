@@ -1,6 +1,6 @@
 // Generated calls, and a plain model of their scores. The model follows the spec's words in
 // floating point, and calls none of the code that it checks.
-import ./design { Design, Item, Scale, ScaleLevel, Section }
+import ./design { Cap, Design, Item, Scale, ScaleLevel, Section }
 import ./rubric { Answer, Answers }
 
 pub type Kind = weighted | critical | gate | bonus  // A gate is a critical item with no weight.
@@ -21,7 +21,10 @@ pub data Call { sections: List<CallSection> where 1 <= it.size <= 5 }
 
 const credits = [0, 33, 80, 100]
 
-pub fn Call.design(self) -> Design {
+// Bonuses often take a generated call past one of these.
+pub type LowCap = Int where 100 <= it <= 200
+
+pub fn Call.design(self, cap: Cap? = none) -> Design {
   levels = List.filled_by(4, at => ScaleLevel { name: "{at}", credit: credits[at] })
   sections = List.filled_by(@sections.size, at => {
     CallSection { weight, items } = @sections[at]
@@ -32,7 +35,7 @@ pub fn Call.design(self) -> Design {
     }
   })
 
-  Design { title: "t", scales: [Scale { id: "s", levels }], sections }
+  Design { title: "t", cap, scales: [Scale { id: "s", levels }], sections }
 }
 
 fn CallItem.item(self, id: Str) -> Item {
@@ -95,7 +98,7 @@ fn CallSection.fraction(self, item: CallItem) -> F64 {
   (F64(item.weight) + passed_on) / all_weight
 }
 
-pub fn Call.exact_score(self) -> F64 {
+pub fn Call.exact_score(self, cap: Cap? = none) -> F64 {
   var score = if @is_scored() { 0.0 } else { 100.0 }
   for section in @sections {
     if section.items.any(item => item.is_fatal()) { continue }
@@ -105,7 +108,7 @@ pub fn Call.exact_score(self) -> F64 {
     }
   }
 
-  score
+  if cap is some(highest) and score > F64(highest) { F64(highest) } else { score }
 }
 
 // A miss costs the part of its weight that it didn't earn. What's left of a failed section is

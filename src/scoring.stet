@@ -1,10 +1,10 @@
 // The arithmetic of a score. A call starts at 100 points, loses what its misses cost and gains its
 // bonuses. It's all in whole numbers, and a score is in hundredths of a point.
 import server/store
-import ./design { Weight }
+import ./design { Cap, Weight }
 import ./meaning { is_near, is_rounded }
 
-part scorecard, lemmas/itemizing, lemmas/comparing, lemmas/sections
+part scorecard, capping, lemmas/itemizing, lemmas/comparing, lemmas/sections
 
 pub const full_score = 10_000
 
@@ -37,6 +37,7 @@ pub data MarkedSection { weight: Weight where it > 0, marks: List<Mark> where it
 
 pub data Sheet { sections: List<MarkedSection> where it.size <= 30 }
 
+// This is before any cap.
 pub fn Sheet.score(self) -> Int {
   claim never panics
 
