@@ -1079,6 +1079,89 @@ test "a review scores no more than its cap, and its lines still add up" with sce
   })
 }
 
+// Ann's calls score 105 and 61.67 on the sample form. Returns the first one's review.
+fn Center.review_over_and_under(self) -> Reply {
+  over = @review(@ann, bonus_call)
+  expect over.json_at("score") == "105.00" and @review(@ann, mixed_call).status() == 201
+  over
+}
+
+test "a trial caps each call, and then compares and averages them" with scenarios {
+  with_server(() => {
+    center = open_center()
+    _ = center.review_over_and_under()
+    (draft, same) = (center.draft(with_cap("100")), "61.67 to 61.67 same []")
+    expect center.tried(draft) == ["100.00 to 100.00 falls []", same]
+    expect center.averages(draft) == "83.34, then 80.84 to 80.84"
+    expect center.tried(center.draft(with_cap("103"))) == ["103.00 to 103.00 falls []", same]
+    expect center.tried(center.draft(with_cap("105"))) == ["105.00 to 105.00 same []", same]
+  })
+}
+
+test "an item stays unknown where a cap leaves it no effect" with scenarios {
+  with_server(() => {
+    center = open_center()
+    _ = center.review_over_and_under()
+    var design = Design { ..support_design(), cap: 100 }
+    design.sections[1].items.push(Item { id: "upsell", text: "?", scale: "yes_no", bonus: 10 })
+    draft = center.draft(json.encode(design))
+    expect center.tried(draft)
+      == ["100.00 to 100.00 falls [upsell]", "61.67 to 71.67 uncertain [upsell]"]
+    expect center.averages(draft) == "83.34, then 80.84 to 85.84"
+    expect center.sampled(draft, "only=open").size == 2
+  })
+}
+
+test "a follow-up counts whatever a draft's cap is" with scenarios {
+  with_server(() => {
+    center = open_center()
+    review = center.review_over_and_under().text_at("id")
+    uncapped = center.draft(json.encode(consent_design()))
+    capped = center.draft(with_cap("100", json.encode(consent_design())))
+    expect center.tried(uncapped)[0] == "65.00 to 105.00 uncertain [consent]"
+    expect center.tried(capped)[0] == "65.00 to 100.00 falls [consent]"
+
+    followup = follow_up(center.lee.client, uncapped, review, "consent=yes")
+    expect center.tried(uncapped)[0] == "105.00 to 105.00 same []"
+    expect center.tried(capped)[0] == "100.00 to 100.00 falls []"
+    expect center.counted(capped, review) == "[{followup.body}]"
+  })
+}
+
+test "adopting a cap changes no old review, and a trial goes by its own draft's cap"
+    with scenarios {
+  with_server(() => {
+    center = open_center()
+    (lee, old_review) = (center.lee.client, center.review_over_and_under())
+    expect lee.post("{center.draft(with_cap("100"))}/adopt", "").status() == 201
+
+    kill()
+    start([])
+    expect lee.get("/forms/{center.form}?version=2").int_at("design.cap") == 100
+    expect not lee.get("/forms/{center.form}?version=1").json_at("design").contains("cap")
+    expect center.ann.client.get("/reviews/{old_review.text_at("id")}").body == old_review.body
+    uncapped = center.draft(support_form)
+    expect center.tried(uncapped)[0] == "105.00 to 105.00 same []"
+
+    capped_review = center.review(center.ann, bonus_call, version: 2).text_at("id")
+    expect center.row(uncapped, capped_review).json_at("before") == "100.00"
+    expect center.tried(uncapped)[2] == "105.00 to 105.00 rises []"
+    expect center.tried(center.draft(with_cap("100")))[2] == "100.00 to 100.00 same []"
+  })
+}
+
+test "a cap also holds for a call that might have nothing to score" with scenarios {
+  with_server(() => {
+    var center = open_center()
+    b = Item { id: "b", text: "?", scale: "yes_no", weight: 1 }
+    center.form = center.mia.post("/forms", short_form([b])).text_at("id")
+    _ = center.review(center.ann, "a=n/a b=yes x=yes")
+    optional = short_form([Item { ..b, id: "c", may_not_apply: true }])
+    expect center.tried(center.draft(with_cap("104", optional)))
+      == ["10.00 to 104.00 maybe_unscored [c]"]
+  })
+}
+
 // A version of the form, the answers of three reviews on it, and what happens after those.
 data Quarter { form: Form, calls: [[Choice; 4]; 3], withdraws_oldest: Bool, crashes: Bool }
 

@@ -53,10 +53,7 @@ pub spec fn allows_all(known: List<List<Evidence>>, answers: Answers) -> Bool {
 
 pub fn Rubric.outlook(self, known: List<List<Evidence>>) -> Outlook {
   if not @applies(known, :fullest) { return :unscored }
-  range = Range {
-    low: @sheet(@extreme(known, :worst)).score(),
-    high: @sheet(@extreme(known, :best)).score(),
-  }
+  range = Range { low: @score(@extreme(known, :worst)), high: @score(@extreme(known, :best)) }
 
   if @applies(known, :emptiest) { :scored(range) } else { :maybe_unscored(range) }
 }

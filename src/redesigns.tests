@@ -3,7 +3,7 @@
 import ./answers
 import ./design { Conversion, Design, Item, Scale, ScaleLevel, Section }
 import ./grading
-import ./model { Kind }
+import ./model { Kind, LowCap }
 import ./rubric { Answers, Outlook, Range, Rubric }
 
 // Some of these share a name, all their names in another order, or everything but their credits.
@@ -39,6 +39,7 @@ pub data Form {
   weights: [u8; 3],
   conversions: List<Converted> where it.size <= 12,
   is_reversed: Bool,
+  cap: LowCap?,
 }
 
 pub type ItemId = Int where 0 <= it <= 3
@@ -50,6 +51,7 @@ pub type Edit =
   | drop_conversions
   | change_scale(ItemId, Ruler)
   | toggle_may_not_apply(ItemId)
+  | change_cap(LowCap?)
 
 pub fn Form.apply(edit self, change: Edit) {
   match change {
@@ -61,6 +63,7 @@ pub fn Form.apply(edit self, change: Edit) {
     :drop_conversions => @conversions = []
     :change_scale(id, ruler) => @items[id].ruler = ruler
     :toggle_may_not_apply(id) => @items[id].may_not_apply = not @items[id].may_not_apply
+    :change_cap(cap) => @cap = cap
   }
 }
 
@@ -78,7 +81,7 @@ pub fn Form.design(self) -> Design {
     sections.push(Section { title: "s", weight: Int(@weights[at]) + 1, items })
   }
 
-  Design { title: "t", scales: Ruler.all.map(ruler => @scale(ruler)), sections }
+  Design { title: "t", cap: @cap, scales: Ruler.all.map(ruler => @scale(ruler)), sections }
 }
 
 fn Form.scale(self, ruler: Ruler) -> Scale {
@@ -235,6 +238,7 @@ pub fn Form.outlook_on(self, redesign: Design, said: Said = Map()) -> Outlook {
     item => said_or(said, item, covered_answers(@design(), @written(), redesign, item)),
   )
     .map(each => rubric.sheet(each).score())
+    .map(score => if redesign.cap is some(cap) and score > 100 * cap { 100 * cap } else { score })
     .sorted()
   range = Range { low: covered[0], high: covered[covered.size - 1] }
   if scores.has(none) { :maybe_unscored(range) } else { :scored(range) }

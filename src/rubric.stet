@@ -1,5 +1,5 @@
 // A form reduced to the numbers that score it.
-import ./design { BonusPoints, Design, Item, Percent, Scale, ScaleLevel, Weight }
+import ./design { BonusPoints, Cap, Design, Item, Percent, Scale, ScaleLevel, Weight }
 import ./meaning { is_usable, is_usable_item, is_usable_scale, levels_for }
 import ./scoring { Mark, MarkedSection, Sheet }
 
@@ -28,7 +28,7 @@ pub data Rule {
 
 pub data RubricSection { weight: Weight where it > 0, rules: List<Rule> where it.size <= 50 }
 
-pub data Rubric { sections: List<RubricSection> where it.size <= 30 }
+pub data Rubric { cap: Cap?, sections: List<RubricSection> where it.size <= 30 }
 
 // The design has to have passed its `check`.
 pub fn Rubric.new(design: Design) -> Rubric {
@@ -39,7 +39,7 @@ pub fn Rubric.new(design: Design) -> Rubric {
     rules: section.items.map(item => rule_for(item, design.scale_of(item))),
   })
 
-  Rubric { sections }
+  Rubric { cap: design.cap, sections }
 }
 
 fn rule_for(item: Item, scale: Scale) -> Rule {
@@ -95,6 +95,12 @@ fn Rule.fits(self, answer: Answer) -> Bool {
     :level(level) => level < @credits.size
     :not_applicable => true
   }
+}
+
+pub fn Rubric.score(self, answers: Answers) -> Int {
+  require @fits(answers)
+
+  scoring.capped(@sheet(answers).score(), @cap)
 }
 
 pub fn Rubric.sheet(self, answers: Answers) -> Sheet {
