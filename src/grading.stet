@@ -11,7 +11,10 @@ part lemmas/as_written
 
 // Returns none if nothing that's scored applies.
 pub fn grade(design: Design, given: Answers) -> Scorecard? {
-  claim if result is some(card) { card.score == sheet_of(design, given).score() }
+  claim if result is some(card) {
+    card.score == scoring.capped(sheet_of(design, given).score(), design.cap)
+  }
+
   claim if is_usable(design) and fills_in(design, given) {
     (result is not none) == is_scored(design, given)
       and if result is some(card) { is_card_for(card, design, given) }
@@ -54,7 +57,9 @@ pub proof fn not_applicable_is_left_out(
   require is_usable(shorter) and fills_in(shorter, rest)
   require 0 <= at < given.size and 0 <= position < given[at].size
   require given[at][position] is :not_applicable
-  require identical(shorter.scales, design.scales) and rest.size == given.size
+  require identical(shorter.scales, design.scales)
+    and shorter.cap == design.cap
+    and rest.size == given.size
   require every other in 0..given.size {
     shorter.sections[other].weight == design.sections[other].weight
       and if other == at {
@@ -95,7 +100,8 @@ pub proof fn each_section_costs_its_share(design: Design, given: Answers, at: In
 }
 
 // Whatever else changes in a section as it's failed, the others keep their outcomes and their
-// bonuses, and none costs more, apart from a hundredth that rounding may move.
+// bonuses, and none costs more, apart from a hundredth that rounding may move. They may get back
+// bonuses that a cap had cut.
 pub proof fn a_critical_miss_costs_no_other_section(
   design: Design,
   before: Answers,
@@ -109,7 +115,9 @@ pub proof fn a_critical_miss_costs_no_other_section(
   require meaning.is_failed(design, design.sections[failed], after[failed])
   claim if grade(design, before) returns some(was) and grade(design, after) returns some(now) {
     now.sections[other].outcome == was.sections[other].outcome
-      and now.sections[other].bonuses() == was.sections[other].bonuses()
+      and now.sections[other].bonuses() >= was.sections[other].bonuses()
+      and (now.sections[other].bonuses() == was.sections[other].bonuses()
+        or meaning.is_at_cap(design, was.score))
       and now.sections[other].deductions() <= was.sections[other].deductions() + 1
   }
 
@@ -119,6 +127,7 @@ pub proof fn a_critical_miss_costs_no_other_section(
       and sheet_of(design, after) returns missed {
     same_outcomes(missed, design, after)
     prove every at in 0..before.size { at == failed or missed.sections[at] == passed.sections[at] }
+    scoring.failing_cuts_no_other_bonus(passed, missed, failed, other, design.cap)
     scoring.failing_spares_the_others(
       passed,
       missed,

@@ -177,9 +177,19 @@ pub spec fn is_scored(design: Design, given: Answers) -> Bool {
   }
 }
 
-// In hundredths: 100 points, and every bonus.
+// A score is in hundredths, and a cap is in whole points.
+pub spec fn is_over_cap(design: Design, score: Int) -> Bool {
+  design.cap is some(cap) and score > 100 * cap
+}
+
+pub spec fn is_at_cap(design: Design, score: Int) -> Bool {
+  design.cap is some(cap) and score == 100 * cap
+}
+
+// In hundredths: 100 points and every bonus, or the cap if that's less.
 pub spec fn perfect_score(design: Design) -> Int {
-  100_00 + design.sections.sum(section => section.items.sum(item => 100 * item.bonus))
+  all = 100_00 + design.sections.sum(section => section.items.sum(item => 100 * item.bonus))
+  if design.cap is some(cap) { min(all, 100 * cap) } else { all }
 }
 
 pub spec fn is_mark_for(mark: Mark, design: Design, item: Item, answer: Answer) -> Bool {
@@ -214,34 +224,41 @@ pub spec fn are_lines_for(
   design: Design,
   section: Section,
   given: [Answer],
+  at_cap: Bool,
 ) -> Bool {
   failed = is_failed(design, section, given)
   (card.outcome is :failed) == failed
     and (card.outcome is :not_applicable) == not counts(design, section, given)
     and card.lines.size == section.items.size == given.size
     and every i in 0..given.size {
-      is_line_for(card.lines[i], design, section.items[i], given[i], failed)
+      is_line_for(card.lines[i], design, section.items[i], given[i], failed, at_cap)
     }
 }
 
-// Only a miss is called one, or costs anything. A failed section has no bonuses.
+// Only a miss is called one, or costs anything. A failed section has no bonuses, and only a
+// score that's at its cap may show less of one than was earned.
 pub spec fn is_line_for(
   line: Line,
   design: Design,
   item: Item,
   answer: Answer,
   failed: Bool,
+  at_cap: Bool,
 ) -> Bool {
+  earned = if failed { 0 } else { item.bonus * credit_for(design, item, answer) }
   line.is_miss == is_miss(design, item, answer)
     and (line.is_miss or line.deduction == 0)
     and line.fails_section == is_fatal(design, item, answer)
-    and line.bonus == if failed { 0 } else { item.bonus * credit_for(design, item, answer) }
+    and (line.bonus == earned or (at_cap and line.bonus < earned))
 }
 
 pub spec fn is_card_for(card: Scorecard, design: Design, given: Answers) -> Bool {
-  card.sections.size == design.sections.size == given.size and every at in 0..given.size {
-    are_lines_for(card.sections[at], design, design.sections[at], given[at])
-  }
+  at_cap = is_at_cap(design, card.score)
+  not is_over_cap(design, card.score)
+    and card.sections.size == design.sections.size == given.size
+    and every at in 0..given.size {
+      are_lines_for(card.sections[at], design, design.sections[at], given[at], at_cap)
+    }
 }
 
 // Whether `hundredths` is this part of 100 points, rounded up or down.

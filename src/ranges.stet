@@ -120,7 +120,7 @@ pub proof fn range_holds_every_possible_score(
 ) {
   require rubric.fits(actual) and allows_all(known, actual)
   claim if rubric.outlook(known) returns outlook and outlook.range() is some(range) {
-    range.low <= rubric.sheet(actual).score() <= range.high
+    range.low <= rubric.score(actual) <= range.high
   }
 
   if rubric.outlook(known) returns outlook and outlook is not :unscored {
@@ -160,7 +160,7 @@ pub proof fn known_answers_give_one_score(
 ) {
   require rubric.fits(answers) and pins_down(known, answers)
   claim if rubric.sheet(answers).applies() and rubric.outlook(known) returns outlook {
-    outlook is :scored(range) and range.low == rubric.sheet(answers).score() == range.high
+    outlook is :scored(range) and range.low == rubric.score(answers) == range.high
   }
 
   claim if not rubric.sheet(answers).applies() and rubric.outlook(known) returns outlook {
@@ -234,7 +234,7 @@ pub spec fn Rubric.ends_at(self, score: Int, design: Design, known: List<List<Ev
     is_a_wide_end(design, known, end)
       and @fits(end)
       and @sheet(end).applies()
-      and @sheet(end).score() == score
+      and @score(end) == score
   }
 }
 

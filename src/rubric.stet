@@ -63,13 +63,15 @@ fn rule_for(item: Item, scale: Scale) -> Rule {
 
 // Whether these are the form's own numbers, in the form's own order.
 pub spec fn Rubric.is_for(self, design: Design) -> Bool {
-  @sections.size == design.sections.size and every at, section in design.sections {
-    @sections[at].weight == section.weight
-      and @sections[at].rules.size == section.items.size
-      and every i, item in section.items {
-        @sections[at].rules[i].is_for(item, levels_for(design, item))
-      }
-  }
+  @cap == design.cap
+    and @sections.size == design.sections.size
+    and every at, section in design.sections {
+      @sections[at].weight == section.weight
+        and @sections[at].rules.size == section.items.size
+        and every i, item in section.items {
+          @sections[at].rules[i].is_for(item, levels_for(design, item))
+        }
+    }
 }
 
 pub spec fn Rule.is_for(self, item: Item, levels: [ScaleLevel]) -> Bool {
@@ -152,14 +154,14 @@ pub proof fn improving_never_lowers_a_score(rubric: Rubric, before: Answers, aft
     }
   }
 
-  claim rubric.sheet(before).score() <= rubric.sheet(after).score()
+  claim rubric.score(before) <= rubric.score(after)
 
   scoring.better_marks_score_no_less(rubric.sheet(before), rubric.sheet(after))
 }
 
 proof fn no_score_is_above_perfect(rubric: Rubric, design: Design, answers: Answers) {
   require rubric.is_for(design) and rubric.fits(answers)
-  claim 0 <= rubric.sheet(answers).score() <= meaning.perfect_score(design)
+  claim 0 <= rubric.score(answers) <= meaning.perfect_score(design)
 
   spec sheet = rubric.sheet(answers)
   prove every at, section in design.sections {

@@ -4,7 +4,7 @@ import server/store
 import ./design { Cap, Weight }
 import ./meaning { is_near, is_rounded }
 
-part scorecard, capping, lemmas/itemizing, lemmas/comparing, lemmas/sections
+part scorecard, capping, lemmas/itemizing, lemmas/comparing, lemmas/sections, lemmas/cutting
 
 pub const full_score = 10_000
 

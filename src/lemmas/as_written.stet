@@ -30,7 +30,7 @@ pub proof fn grades_as_its_rubric_does(rules: Rubric, design: Design, given: Ans
   require is_usable(design) and fills_in(design, given) and rules.is_for(design)
   claim rules.fits(given) and rules.sheet(given).applies() == is_scored(design, given)
   claim if grade(design, given) returns some(card) {
-    rules.sheet(given).applies() and card.score == rules.sheet(given).score()
+    rules.sheet(given).applies() and card.score == rules.score(given)
   }
 
   same_outcomes(rules.sheet(given), design, given)

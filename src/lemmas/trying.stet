@@ -76,7 +76,7 @@ proof fn rescoring_is_tight(
         rules.fits(given)
           and rules.sheet(given).applies() == meaning.is_scored(redesign, given)
           and if grading.grade(redesign, given) returns some(card) {
-            card.score == rules.sheet(given).score()
+            card.score == rules.score(given)
           }
       }
     } by {
