@@ -81,6 +81,24 @@ pub proof fn not_applicable_is_left_out(
   }
 }
 
+// A call gets the scorecard that it would without the cap, unless that's over it. Then it scores
+// the cap.
+pub proof fn a_cap_only_changes_a_call_above_it(design: Design, uncapped: Design, given: Answers) {
+  require is_usable(design) and fills_in(design, given)
+  require identical(uncapped, Design { ..design, cap: none })
+  claim if grade(uncapped, given) returns was and grade(design, given) returns now {
+    if was is some(card) and meaning.is_over_cap(design, card.score) {
+      now is some(cut) and meaning.is_at_cap(design, cut.score)
+    } else {
+      now == was
+    }
+  }
+
+  if sheet_of(uncapped, given) returns plain and sheet_of(design, given) returns sheet {
+    prove plain == sheet
+  }
+}
+
 // So missing a critical item costs its whole section, and any other only costs its own misses.
 pub proof fn each_section_costs_its_share(design: Design, given: Answers, at: Int) {
   require is_usable(design) and fills_in(design, given) and 0 <= at < given.size

@@ -267,6 +267,24 @@ pub proof fn range_is_within_limits(rubric: Rubric, design: Design, known: List<
   }
 }
 
+// A cap brings an end of a range down to it, and leaves any other end, and the outlook, as it was.
+pub proof fn a_cap_only_changes_an_end_above_it(
+  rubric: Rubric,
+  uncapped: Rubric,
+  cap: Cap,
+  known: List<List<Evidence>>,
+) {
+  require rubric.cap == cap and uncapped == Rubric { ..rubric, cap: none }
+  claim if uncapped.outlook(known) returns was and rubric.outlook(known) returns now {
+    (now is :scored(_)) == (was is :scored(_)) and match was.range() {
+      some(range) => now.range() is some(cut)
+        and cut.low == min(range.low, 100 * cap)
+        and cut.high == min(range.high, 100 * cap)
+      none => now is :unscored
+    }
+  }
+}
+
 pub proof fn maybe_unscored_goes_either_way(
   rubric: Rubric,
   design: Design,

@@ -4,7 +4,7 @@ import ./design { Design }
 import ./grading
 import ./meaning {
   could_be_scored, could_go_unscored, could_have_given, could_roughly_have_given, fills_in,
-  is_usable,
+  is_over_cap, is_usable,
 }
 import ./rescoring { Translation }
 import ./rubric { Answers, Evidence, Heard, Outlook, Range, Rubric }
@@ -83,6 +83,10 @@ pub fn Trial.rescore(edit self, review: Review, heard: Heard) -> Rescored {
       and is_usable(version.design)
       and fills_in(version.design, review.answers) {
     is_tight(result.after, version.design, review.answers, heard, @redesign)
+  }
+
+  claim if is_usable(@redesign) and result.after.range() is some(range) {
+    not is_over_cap(@redesign, range.low) and not is_over_cap(@redesign, range.high)
   }
 
   // An exact copy of the review's own version leaves its score as it is, with nothing unknown.
@@ -342,4 +346,20 @@ pub proof fn real_average_is_in_range(tally: Tally, scores: [Int], average: Int)
   }
 
   prove tally.low <= scores.sum() <= tally.high
+}
+
+// Rounding can't take an average over a cap that each call keeps to.
+pub proof fn average_is_within_the_cap(tally: Tally, redesign: Design) {
+  require every range in tally.averaged {
+    not is_over_cap(redesign, range.low) and not is_over_cap(redesign, range.high)
+  }
+
+  claim if tally.average_after() returns some(range) {
+    not is_over_cap(redesign, range.low) and not is_over_cap(redesign, range.high)
+  }
+
+  if redesign.cap is some(cap) {
+    prove tally.low <= 100 * cap * tally.scored
+    prove tally.high <= 100 * cap * tally.scored
+  }
 }
