@@ -67,7 +67,8 @@ def exact_score(design, answers):
             bonus += item.get("bonus", 0) * credit[item["id"]]
             if "weight" in item:
                 earned += Fraction(section["weight"] * item["weight"] * credit[item["id"]], weight)
-    return floor(100 * earned / at_stake + Fraction(1, 2)) + bonus
+    score = floor(100 * earned / at_stake + Fraction(1, 2)) + bonus
+    return min(score, 100 * design["cap"]) if "cap" in design else score
 
 
 def check():
@@ -139,6 +140,17 @@ def check():
     assert settled["followups"] == [followup] and followup["answers"] == lowered
     assert settled["after"]["low"] * 100 == settled["after"]["high"] * 100 == exact_score(design, lowered)
     assert call(f"{draft}/trial?only=followed_up")["average_after"] == settled["after"]
+
+    # The bonuses come to 3,000, so the highest cap cuts most of a perfect call's.
+    design["cap"] = 1000
+    draft = f"/forms/{form}/drafts/" + call(f"/forms/{form}/drafts", design)["id"]
+    assert call(f"{draft}/trial?version=1")["average_after"] == {"low": 0, "high": 1000}
+    version = call(f"{draft}/adopt", {})["version"]
+    for given in [dict.fromkeys(answers, choices[-1]), dict.fromkeys(answers, choices[1]), answers, lowered]:
+        review = call("/reviews", {"form": form, "version": version, "agent": agent, "call": "c", "answers": given})
+        lines = [item for section in review["sections"] for item in section["items"]]
+        assert review["score"] * 100 == exact_score(design, given)
+        assert review["score"] == 100 + sum(line["bonus"] - line["deduction"] for line in lines)
 
     server.terminate()
     assert server.wait(10) == 0, "the server didn't stop cleanly"
