@@ -35,7 +35,6 @@ proof fn failing_loses_no_less(before: Sheet, after: Sheet, failed: Int) {
   require after.sections[failed].is_failed()
   claim points_lost(before.lost(), before.at_stake()) <= points_lost(after.lost(), after.at_stake())
 
-  sums_compare(before.sections, after.sections, section => section.weighted_loss())
   sums_compare(after.sections, before.sections, section => kept(section))
   stake_is_lost_or_kept(before)
   stake_is_lost_or_kept(after)
