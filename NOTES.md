@@ -3,8 +3,9 @@
 ## Open questions
 - What should a capped review's lines show? The ticket doesn't say, and rule 3 needs them to add up.
   For now its bonuses are cut, so a clean call with a cap of 100 shows a bonus of 0.00 for an item
-  that earned 5, and nothing on the review says why. A line for the cap could show that, but it would
-  be a deduction that isn't a miss, and clients that add up the items would have to learn of it.
+  that earned 5, and nothing on the review says why. A line for the cap could show that, but it
+  would be a deduction that isn't a miss, and clients that add up the items would have to learn of
+  it.
 
 ## Rules that must always hold
 1. An item that doesn't apply never counts against me. Its weight goes to the others in its section.
@@ -35,9 +36,8 @@
 - If nothing in a section applies, its weight passes to the other sections.
 - Bonuses can take a score over 100, up to the cap if there is one. A failed section loses its
   bonuses.
-- What a cap takes off a score comes out of the bonuses that are shown, from the form's last to its
-  first. The deductions stay as they are. So a miss can raise a bonus that the cap had cut, even in
-  another section.
+- A cap changes no deduction. So a miss can raise a bonus that the cap had cut, even in another
+  section.
 - A redesign's item is the same question as an old one if it has the same id, however it's worded.
   A question whose meaning changes needs a new id.
 - Scores have two decimal places, and a tie rounds up. Equal misses may differ by 0.01, so that the
