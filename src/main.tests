@@ -9,7 +9,7 @@ import ./redesigns { Choice, Edit, Form, Said }
 import ./rubric { Range }
 import ./samples { support_design, support_form, support_form_with, with_cap }
 import ./short_server
-import ./design { Design, Item, Section }
+import ./design { Conversion, Design, Item, ScaleLevel, Section }
 
 const first_manager: List<Text> = ["MANAGER_NAME=mia", "MANAGER_PASSWORD=mia password"]
 
@@ -1159,6 +1159,95 @@ test "a cap also holds for a call that might have nothing to score" with scenari
     optional = short_form([Item { ..b, id: "c", may_not_apply: true }])
     expect center.tried(center.draft(with_cap("104", optional)))
       == ["10.00 to 104.00 maybe_unscored [c]"]
+  })
+}
+
+fn Center.adopt(self, design: Str) {
+  expect @lee.client.post("{@draft(design)}/adopt", "").status() == 201
+}
+
+// The sample form, where `quality` has this conversion.
+fn converting_form(conversion: Str) -> Text {
+  support_form_with(`"id": "quality"`, `"id": "quality", "converts": [` + conversion + "]")
+}
+
+const tightening = `{"poor": ["poor"], "fair": ["fair"], "good": ["fair", "good"]}`
+
+test "an answer from before a tightening could be any level, unless the draft has that tightening"
+    with scenarios {
+  with_server(() => {
+    center = open_center()
+    first = center.review_over_and_under().text_at("id")
+    center.adopt(converting_form(tightening))
+    _ = center.review(center.ann, bonus_call, version: 2)
+    (a_same, b_same) = ("105.00 to 105.00 same []", "61.67 to 61.67 same []")
+    a_lost = "45.00 to 105.00 uncertain [solution]"
+    expect center.tried(center.draft(converting_form(tightening)))
+      == ["75.00 to 105.00 uncertain [solution]", b_same, a_same]
+
+    untightened = center.draft(support_form)
+    expect center.tried(untightened) == [a_lost, b_same, a_same]
+    expect center.row(untightened, first).json_at("choices")
+      == `{"solution":["poor","fair","good"]}`
+
+    next = center.draft(
+      converting_form(`{"poor": ["poor"], "fair": ["poor", "fair"], "good": ["good"]}`)
+    )
+    expect center.tried(next) == [a_lost, "31.67 to 61.67 uncertain [solution]", a_same]
+    expect follow_up(center.lee.client, next, first, "solution=fair").status() == 201
+    expect center.tried(next)[0] == "75.00 to 75.00 falls []"
+  })
+}
+
+test "a tightening that was dropped can't be brought back, and a follow-up still counts"
+    with scenarios {
+  with_server(() => {
+    center = open_center()
+    heard = center.review(center.ann, bonus_call).text_at("id")
+    _ = center.review(center.ann, bonus_call)
+    draft = center.draft(converting_form(tightening))
+    expect follow_up(center.lee.client, draft, heard, "solution=fair").status() == 201
+    center.adopt(converting_form(tightening))
+
+    // A version that lacks the item says nothing about it.
+    center.adopt(support_form_with(`"id": "solution"`, `"id": "outcome"`))
+    settled = "75.00 to 75.00 falls []"
+    expect center.tried(draft) == [settled, "75.00 to 105.00 uncertain [solution]"]
+
+    center.adopt(support_form)
+    expect center.tried(draft) == [settled, "45.00 to 105.00 uncertain [solution]"]
+  })
+}
+
+// The sample form, where `quality` has five levels with these names.
+fn five_level_form(names: Str, converts: Str = "[]") -> Text {
+  var design = support_design()
+  design.scales[1].levels =
+    List.filled_by(5, at => ScaleLevel { name: names[at..at + 1], credit: 25 * at })
+  design.scales[1].converts = json.decode<List<Conversion>>(converts)
+  json.encode(design)
+}
+
+test "a tightening doesn't turn over an answer from before its scale was reversed" with scenarios {
+  with_server(() => {
+    var center = open_center()
+    center.form = center.mia.post("/forms", five_level_form("12345")).text_at("id")
+    first = center.review(center.ann, bonus_call.replace("good", "5"))
+    reversal = `[{"1": ["5"], "2": ["4"], "3": ["3"], "4": ["2"], "5": ["1"]}]`
+    center.adopt(five_level_form("54321", reversal))
+    second = center.review(center.ann, bonus_call.replace("good", "1"), version: 2)
+    expect first.json_at("score") == "105.00" and second.json_at("score") == "105.00"
+
+    (same, lost) = ("105.00 to 105.00 same []", "45.00 to 105.00 uncertain [solution]")
+    expect center.tried(center.draft(five_level_form("54321", reversal))) == [same, same]
+    stricter = `[{"1": ["1", "2"], "2": ["2"], "3": ["3"], "4": ["4"], "5": ["5"]}]`
+    expect center.tried(center.draft(five_level_form("54321", stricter)))
+      == [lost, "90.00 to 105.00 uncertain [solution]"]
+
+    back = center.draft(five_level_form("12345", reversal))
+    expect center.tried(back) == [lost, same]
+    expect follow_up(center.lee.client, back, first.text_at("id"), "solution=5").status() == 201
+    expect center.tried(back) == [same, same]
   })
 }
 
