@@ -5,7 +5,7 @@ import server/access_test { Customer }
 import server/request_search
 import server/scenarios { Reply, TestClient, anonymous, as_user, kill, start }
 import server/two_worlds
-import ./redesigns { Choice, Edit, Form, Said }
+import ./redesigns { Choice, Edit, Form, Reviewed, Said }
 import ./rubric { Range }
 import ./samples { support_design, support_form, support_form_with, with_cap }
 import ./short_server
@@ -1254,22 +1254,23 @@ test "a tightening doesn't turn over an answer from before its scale was reverse
 // A version of the form, the answers of three reviews on it, and what happens after those.
 data Quarter { form: Form, calls: [[Choice; 4]; 3], withdraws_oldest: Bool, crashes: Bool }
 
-// A review that hasn't been withdrawn. `form` has its answers, and `shown` is the first reply.
+// A review that hasn't been withdrawn. `call` has its answers, and `shown` is the first reply.
 // `said` is what its follow-ups add to the draft that's being tried.
-data Kept { agent: Person, form: Form, version: Int, shown: Reply, said: Said = Map() }
+data Kept { agent: Person, call: Reviewed, version: Int, shown: Reply, said: Said = Map() }
 
 // Returns none if nothing in the review applies, which is the only reason to refuse it.
 fn Center.keep(self, agent: Person, in_use: Form, version: Int, choices: [Choice; 4]) -> Kept? {
   var form = copy in_use
   for at, choice in choices { form.items[at].answer = choice }
   shown = @review(agent, form.written().map((id, name) => "{id}={name}").join(" "), version)
-  :scored(own_range) = form.outlook_on(form.design()) else {
+  call = Reviewed { form }
+  :scored(own_range) = call.outlook_on(form.design()) else {
     expect shown.text_at("error") == "nothing_applies"
     return none
   }
 
   expect shown.status() == 201 and hundredths(shown, "score") == own_range.low
-  Kept { agent, form, version, shown }
+  Kept { agent, call, version, shown }
 }
 
 fn hundredths(reply: Reply, path: Str) -> Int? { reply.json_at(path).replace(".", "").to_int() }
@@ -1282,7 +1283,7 @@ fn range_at(reply: Reply, path: Str) -> Range? {
 fn Kept.score(self) -> Int { hundredths(@shown, "score") else panic("it has a score") }
 
 fn Kept.change_on(self, redesign: Design) -> Text {
-  outlook = @form.outlook_on(redesign, @said)
+  outlook = @call.outlook_on(redesign, @said)
   if outlook is :maybe_unscored(_) { return "maybe_unscored" }
   :scored(Range { low, high }) = outlook else return "unscored"
   if low > @score() { return "rises" }
@@ -1302,8 +1303,8 @@ fn expect_totals(summary: Reply, prefix: Str, reviews: [Kept], redesign: Design)
     expect summary.int_at("{prefix}{change}") == changes.count(each => each == change)
   }
 
-  scored = reviews.filter(each => each.form.outlook_on(redesign, each.said) is :scored(_))
-  ranges = scored.filter_map(each => each.form.outlook_on(redesign, each.said).range())
+  scored = reviews.filter(each => each.call.outlook_on(redesign, each.said) is :scored(_))
+  ranges = scored.filter_map(each => each.call.outlook_on(redesign, each.said).range())
   after = range_at(summary, "{prefix}average_after")
   expect hundredths(summary, "{prefix}average_before") == mean(scored.map(each => each.score()))
   expect after?.low == mean(ranges.map(range => range.low))
@@ -1317,12 +1318,12 @@ fn expect_trial(center: Center, draft: Str, query: Str, reviews: [Kept], redesig
   for at, kept in reviews.reversed() {
     expect rows.text_at("reviews.{at}.id") == kept.shown.text_at("id")
     expect hundredths(rows, "reviews.{at}.before") == kept.score()
-    expect range_at(rows, "reviews.{at}.after") == kept.form.outlook_on(redesign, kept.said).range()
+    expect range_at(rows, "reviews.{at}.after") == kept.call.outlook_on(redesign, kept.said).range()
     expect rows.json_at("reviews.{at}.change").replace("null", `"unscored"`)
       == json.quote(kept.change_on(redesign))
     expect rows.json_at("reviews.{at}.unknown")
-      == json.encode(kept.form.unknown_on(redesign, kept.said))
-    for id in kept.form.unknown_on(redesign, kept.said) { unknown.increment(id) }
+      == json.encode(kept.call.unknown_on(redesign, kept.said))
+    for id in kept.call.unknown_on(redesign, kept.said) { unknown.increment(id) }
   }
 
   summary = center.lee.client.get("{draft}/trial{query}")
@@ -1348,6 +1349,7 @@ test "through any history, a given score stands and a trial agrees with a plain 
         center.form = center.mia.post("/forms", design).text_at("id")
       } else {
         expect center.mia.post("{center.draft(design)}/adopt", "").int_at("version") == at + 1
+        for edit kept in reviews { kept.call.later.push(quarter.form.design()) }
       }
 
       for i, agent in [center.ann, center.bo, center.ann] {
@@ -1399,9 +1401,9 @@ data Listening { draft: Int where 0 <= it <= 2, review: Choice, answers: [Choice
 type Upset = nothing | answers_a_settled_item | withdraws_oldest | crashes
 
 fn Center.listen(self, draft: Str, design: Design, review: Kept, step: Listening) -> Given? {
-  unknown = review.form.unknown_on(design, review.said)
+  unknown = review.call.unknown_on(design, review.said)
   var answers: Said = Map()
-  for at, (id, names) in review.form.choices_on(design).map((id, names) => (id, names)) {
+  for at, (id, names) in review.call.choices_on(design).map((id, names) => (id, names)) {
     if step.answers[at] is some(pick)
         and (unknown.has(id) or step.then is :answers_a_settled_item) {
       answers[id] = names[pick % names.size]
@@ -1433,7 +1435,7 @@ fn newest_of_each(reviews: [Kept]) -> List<Kept> {
 
 fn expect_followed_up(center: Center, draft: Str, design: Design, all: [Kept], followups: [Given]) {
   reviews = all.map(kept => kept.with_followups(followups, design))
-  open = reviews.filter(kept => not kept.form.unknown_on(design, kept.said).is_empty())
+  open = reviews.filter(kept => not kept.call.unknown_on(design, kept.said).is_empty())
   followed_up = reviews.filter(kept => not kept.said.is_empty())
   expect_trial(center, draft, "", reviews, design)
   expect_trial(center, draft, "?only=open&per_agent=1", newest_of_each(open), design)
@@ -1442,9 +1444,9 @@ fn expect_followed_up(center: Center, draft: Str, design: Design, all: [Kept], f
     row = center.row(draft, kept.shown.text_at("id"))
     counted = followups.filter(each => not each.counted_on(kept, design).is_empty())
     expect row.json_at("followups") == "[{counted.map(each => each.shown.body).join(",")}]"
-    choices = kept.form.choices_on(design)
+    choices = kept.call.choices_on(design)
     expect row.json_at("choices")
-      == json.encode(Map.of(kept.form.unknown_on(design, kept.said), id => (id, choices[id])))
+      == json.encode(Map.of(kept.call.unknown_on(design, kept.said), id => (id, choices[id])))
   }
 }
 

@@ -13,6 +13,7 @@ pub table Ruler | names: Str       | middle_credit: Int {
   partly        | "no partly yes"  | 50
   quality       | "poor fair good" | 40
   lenient       | "poor fair good" | 100
+  upside_down   | "good fair poor" | 40
 }
 
 fn Ruler.level_names(self) -> List<Text> { @names.words().map(name => Text(name)) }
@@ -51,6 +52,7 @@ pub type Edit =
   | drop_conversions
   | change_scale(ItemId, Ruler)
   | toggle_may_not_apply(ItemId)
+  | toggle_dropped(ItemId)
   | change_cap(LowCap?)
 
 pub fn Form.apply(edit self, change: Edit) {
@@ -63,6 +65,7 @@ pub fn Form.apply(edit self, change: Edit) {
     :drop_conversions => @conversions = []
     :change_scale(id, ruler) => @items[id].ruler = ruler
     :toggle_may_not_apply(id) => @items[id].may_not_apply = not @items[id].may_not_apply
+    :toggle_dropped(id) => @items[id].is_dropped = not @items[id].is_dropped
     :change_cap(cap) => @cap = cap
   }
 }
@@ -172,33 +175,50 @@ fn levels_meant(name: Text, from: Scale, to: Scale) -> List<Text> {
   if keeps_names and was_in_use { [name] } else { conversion[name].keys() }
 }
 
+pub fn scale_in(design: Design, id: Str) -> Scale? {
+  scale_for(design, try items_of(design).first_where(item => item.id == id))
+}
+
+fn scales_match(a: Scale, b: Scale) -> Bool {
+  names = names_in(a)
+  names == names_in(b) and conversion_from(a, names) == conversion_from(b, names)
+}
+
+// A form's review, and the versions that have been adopted since, oldest first.
+pub data Reviewed { form: Form, later: List<Design> = [] }
+
+// The levels of the redesign's scale that the name recorded for an item could stand for.
+fn Reviewed.levels_now(self, id: Str, name: Text, own: Scale, scale: Scale) -> List<Text> {
+  since = @later.filter_map(design => scale_in(design, id))
+  for at, version in since {
+    if names_in(version).sorted() == names_in(own).sorted()
+        and levels_meant(name, own, version) != [name] {
+      if (since[at + 1..] + [scale]).all(each => scales_match(version, each)) { break }
+      return names_in(scale)
+    }
+  }
+
+  levels_meant(name, own, scale)
+}
+
 // Each answer that a lead could have given to an item of the redesign.
-fn possible_answers(
-  original: Design,
-  written: Map<Text, Text>,
-  redesign: Design,
-  item: Item,
-) -> List<Text> {
+fn Reviewed.possible_answers(self, redesign: Design, item: Item) -> List<Text> {
+  original = @form.design()
   old_item =
     items_of(original).first_where(each => each.id == item.id) else return offered(redesign, item)
-  name = written[item.id]
+  name = @form.written()[item.id]
   if name == "n/a" {
     return if item.may_not_apply { [name] } else { offered(redesign, item) }
   }
 
-  var names = levels_meant(name, scale_for(original, old_item), scale_for(redesign, item))
+  var names = @levels_now(item.id, name, scale_for(original, old_item), scale_for(redesign, item))
   if item.may_not_apply and not old_item.may_not_apply { names.push("n/a") }
   names
 }
 
 // The answers that an item's range covers. One that could be "n/a" or a middle level counts as new.
-fn covered_answers(
-  original: Design,
-  written: Map<Text, Text>,
-  redesign: Design,
-  item: Item,
-) -> List<Text> {
-  names = possible_answers(original, written, redesign, item)
+fn Reviewed.covered_answers(self, redesign: Design, item: Item) -> List<Text> {
+  names = @possible_answers(redesign, item)
   levels = names_in(scale_for(redesign, item))
   could_be_middle = levels[1..levels.size - 1].any(level => names.has(level))
   if names.has("n/a") and could_be_middle { offered(redesign, item) } else { names }
@@ -226,17 +246,14 @@ fn said_or(said: Said, item: Item, take otherwise: List<Text>) -> List<Text> {
   if said.get(item.id) is some(name) { [name] } else { otherwise }
 }
 
-// Scores every way that the redesign could have been filled in, for this form's review.
-pub fn Form.outlook_on(self, redesign: Design, said: Said = Map()) -> Outlook {
+// Scores every way that the redesign could have been filled in, for this review.
+pub fn Reviewed.outlook_on(self, redesign: Design, said: Said = Map()) -> Outlook {
   scores = @scores_on(redesign, said)
   if scores.all(score => score is none) { return :unscored }
 
   // Answers that leave nothing to score count as having lost nothing (NOTES.md).
   rubric = Rubric(redesign)
-  covered = ways_to_fill_in(
-    redesign,
-    item => said_or(said, item, covered_answers(@design(), @written(), redesign, item)),
-  )
+  covered = ways_to_fill_in(redesign, item => said_or(said, item, @covered_answers(redesign, item)))
     .map(each => rubric.sheet(each).score())
     .map(score => if redesign.cap is some(cap) and score > 100 * cap { 100 * cap } else { score })
     .sorted()
@@ -245,24 +262,22 @@ pub fn Form.outlook_on(self, redesign: Design, said: Said = Map()) -> Outlook {
 }
 
 // What each of those ways would really get, which is none if it leaves nothing to score.
-pub fn Form.scores_on(self, redesign: Design, said: Said = Map()) -> List<Int?> {
-  ways_to_fill_in(
-    redesign,
-    item => said_or(said, item, possible_answers(@design(), @written(), redesign, item)),
-  ).map(each => grading.grade(redesign, each)?.score)
+pub fn Reviewed.scores_on(self, redesign: Design, said: Said = Map()) -> List<Int?> {
+  ways_to_fill_in(redesign, item => said_or(said, item, @possible_answers(redesign, item)))
+    .map(each => grading.grade(redesign, each)?.score)
 }
 
 // For each item of the redesign, what a lead could have answered, in the order that it offers them.
-pub fn Form.choices_on(self, redesign: Design) -> Map<Text, List<Text>> {
+pub fn Reviewed.choices_on(self, redesign: Design) -> Map<Text, List<Text>> {
   Map.of(items_of(redesign), item => {
-    possible = possible_answers(@design(), @written(), redesign, item)
+    possible = @possible_answers(redesign, item)
     (item.id, offered(redesign, item).filter(name => possible.has(name)))
   })
 }
 
-pub fn Form.unknown_on(self, redesign: Design, said: Said = Map()) -> List<Text> {
+pub fn Reviewed.unknown_on(self, redesign: Design, said: Said = Map()) -> List<Text> {
   items_of(redesign)
-    .filter(item => possible_answers(@design(), @written(), redesign, item).size > 1)
+    .filter(item => @possible_answers(redesign, item).size > 1)
     .filter(item => not said.has(item.id))
     .map(item => item.id)
 }

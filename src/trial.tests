@@ -1,6 +1,6 @@
 import ./answers
 import ./grading
-import ./redesigns { Choice, Edit, Form, Said }
+import ./redesigns { Choice, Edit, Form, Reviewed, Ruler, Said }
 import ./state { Version }
 
 test "a change is uncertain if the range includes the old score and another" {
@@ -60,24 +60,36 @@ fn state_with(versions: [Form]) -> State {
   state
 }
 
+fn reviewed_on(versions: [Form], at: Int) -> Reviewed {
+  Reviewed { form: versions[at], later: versions[at + 1..].map(form => form.design()) }
+}
+
+// The name of each answer that the review could have had for an item of the trial's draft.
+fn choices_in(rescorer: Trial, review: Review, id: Str) -> List<Text> {
+  item = rescorer.redesign.find_item(id) else panic("it's on the draft")
+  original = rescorer.state.design(review.form, review.version)
+  choices = rescoring.choices(original, review.answers, rescorer.redesign, item)
+  choices.map(answer => answers.name_of(rescorer.redesign, item, answer))
+}
+
 // Tries the draft on one review from each version, and compares the results with the model's.
-fn expect_as_modeled(versions: [Form; 3], draft: Form) {
+fn expect_as_modeled(versions: [Form], draft: Form) {
   state = state_with(versions)
   redesign = draft.design()
   redesign.check()
   var rescorer = Trial(state, "form", redesign)
-  for at in [0, 1, 0, 2, 1] {  // A version that's met again comes from the trial's cache.
+  for turn in 0..2 * versions.size {  // A version that's met again comes from the trial's cache.
+    at = (turn + 1) % versions.size
     review = review_on(versions[at], at + 1) else continue
+    reviewed = reviewed_on(versions, at)
     expect rescorer.rescore(review, Map()) == Rescored {
       before: review.card.score,
-      after: versions[at].outlook_on(redesign),
-      unknown: versions[at].unknown_on(redesign),
+      after: reviewed.outlook_on(redesign),
+      unknown: reviewed.unknown_on(redesign),
     }
 
-    for id, names in versions[at].choices_on(redesign) {
-      item = redesign.find_item(id) else panic("it's on the draft")
-      choices = rescoring.choices(versions[at].design(), review.answers, redesign, item)
-      expect choices.map(answer => answers.name_of(redesign, item, answer)) == names
+    for id, names in reviewed.choices_on(redesign) {
+      expect choices_in(rescorer, review, id) == names
     }
   }
 }
@@ -97,7 +109,65 @@ test "so does one that's an edited copy of the form in use" (first: Form, edits:
     forms.push(form)
   }
 
-  expect_as_modeled([forms[0], forms[1], forms[2]], forms[3])
+  expect_as_modeled(forms[..3], forms[3])
+}
+
+// Those edits seldom come back to the same item, and these always do.
+type Rework = keep | convert([Choice; 3]) | drop_conversions | rescale(Ruler) | toggle_dropped
+
+// The first form, and then each form that reworking its item "1" leads to.
+fn reworked(first: Form, steps: [Rework]) -> List<Form> {
+  var form = copy first
+  form.items[1].is_dropped = false
+  var forms: List<Form> = [form]
+  for step in steps {
+    form.apply(match step {
+      :keep => :reorder
+      :convert(choices) => :convert(1, choices)
+      :drop_conversions => :drop_conversions
+      :rescale(ruler) => :change_scale(1, ruler)
+      :toggle_dropped => :toggle_dropped(1)
+    })
+
+    forms.push(form)
+  }
+
+  forms
+}
+
+test "so does any draft of a form whose item is reworked again and again" (
+  first: Form,
+  steps: [Rework; 4],
+  copied: Choice,
+) {
+  forms = reworked(first, steps)
+  expect_as_modeled(forms[..4], forms[4])
+  expect_as_modeled(forms, forms[copied % 5])
+}
+
+// What the trial of `draft` says that the first version's review could be, for item "1".
+fn levels_on(versions: [Form], draft: Form) -> Set<Text>? {
+  state = state_with(versions)
+  _ = try draft.design().find_item("1")
+  choices = choices_in(Trial(state, "form", draft.design()), try review_on(versions[0], 1), "1")
+  Set.of(choices.filter(name => name != "n/a"))
+}
+
+test "what an adopted version said an answer could be, no trial on its level names forgets" (
+  first: Form,
+  steps: [Rework; 4],
+) {
+  forms = reworked(first, steps)
+  names = forms.map(form => Set.of(form.items[1].ruler.names.words().list()))
+  for adopted in 1..forms.size {
+    said = levels_on(forms[..adopted], forms[adopted]) else continue
+    if names[adopted] != names[0] or said == Set.of([forms[0].written()["1"]]) { continue }
+    for at, draft in forms {
+      if names[at] == names[0] and levels_on(forms, draft) is some(levels) {
+        expect levels.has_all(said)
+      }
+    }
+  }
 }
 
 test "whatever wasn't recorded, the averaged calls get scores, and their average is in range" (
@@ -111,7 +181,7 @@ test "whatever wasn't recorded, the averaged calls get scores, and their average
     averaged = tally.scored
     tally.add(rescorer.rescore(review, Map()))
     if tally.scored == averaged { continue }
-    scores = form.scores_on(draft.design())
+    scores = reviewed_on(versions, at).scores_on(draft.design())
     expect not scores.has(none)
     totals =
       Set.of(scores.filter_map(score => score).flat_map(score => totals.map(sum => sum + score)))
@@ -136,28 +206,29 @@ test "a redesign that changes nothing changes no score" (form: Form) {
 fn expect_to_narrow(form: Form, draft: Form, picks: [Choice; 4]) {
   (state, redesign) = (state_with([form]), draft.design())
   review = review_on(form, 1) else return
+  reviewed = Reviewed { form }
   var rescorer = Trial(state, "form", redesign), said: Said = Map(), heard: Heard = Map()
   var rescored = rescorer.rescore(review, heard)
   for pick in picks {
     if rescored.unknown.is_empty() { break }
     id = rescored.unknown[pick % rescored.unknown.size]
     item = redesign.find_item(id) else panic("it's on the draft")
-    names = form.choices_on(redesign)[id]
+    names = reviewed.choices_on(redesign)[id]
     at = pick / 4 % names.size
     said[id] = names[at]
     heard[id] = rescoring.choices(form.design(), review.answers, redesign, item)[at]
 
     wider = rescored.after.range()
     rescored = rescorer.rescore(review, heard)
-    expect rescored.after == form.outlook_on(redesign, said)
-    expect rescored.unknown == form.unknown_on(redesign, said)
+    expect rescored.after == reviewed.outlook_on(redesign, said)
+    expect rescored.unknown == reviewed.unknown_on(redesign, said)
     if rescored.after.range() is some(range) {
       expect wider is some(was) and was.low <= range.low <= range.high <= was.high
     }
   }
 
   written =
-    Map.of_pairs(form.choices_on(redesign).map((id, names) => (id, said.get(id) else names[0])))
+    Map.of_pairs(reviewed.choices_on(redesign).map((id, names) => (id, said.get(id) else names[0])))
   expect rescored.after == match grading.grade(redesign, answers.read(redesign, written)) {
     some(card) => :scored(Range { low: card.score, high: card.score })
     none => :unscored
