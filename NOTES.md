@@ -28,6 +28,8 @@
 12. Nobody gives or withdraws a follow-up on their own call.
 13. Where there's a cap, no review's score and no end of a trial's range is above it.
 14. A cap changes nothing about a call that would score at or under it.
+15. Once an adopted version keeps a scale's names but changes what an old answer means, no trial
+    reads that answer as if nothing had changed.
 
 ## Other rules
 - Leads and managers both design and adopt forms. Only managers look after accounts.
@@ -63,6 +65,8 @@
   nothing. So it can reach 100 where the call could only score 0 or go unscored.
 - A conversion is for an old scale that has exactly the levels that it names. None of its lists may
   be longer than the new scale.
+- Across versions, "another level" goes by name. Reversing a 1-to-5 scale with a conversion changes
+  what "5" means, and leaves "3" as it was.
 - A follow-up is of one review. It says nothing about a second review of the same call.
 - A follow-up's answer counts wherever its item is asked the same way. That compares all of the
   scale's conversions, even one that no review needs. A level that's listed twice counts once.

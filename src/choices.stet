@@ -4,7 +4,13 @@ part of rescoring
 
 // The levels come first, from worst to best, and then "n/a". There's just one if the review settles
 // the item.
-pub fn choices(from: Design, recorded: Answers, to: Design, item: Item) -> List<Answer> {
+pub fn choices(
+  from: Design,
+  outdated: Outdated,
+  recorded: Answers,
+  to: Design,
+  item: Item,
+) -> List<Answer> {
   claim if is_usable(from) and fills_in(from, recorded) {
     every answer: Answer {
       result.has(answer)
@@ -24,7 +30,12 @@ pub fn choices(from: Design, recorded: Answers, to: Design, item: Item) -> List<
     return if item.may_not_apply { [:not_applicable] } else { offered(scale, item) }
   }
 
-  var possible = converted(from.scale_of(old_item), old_level, scale)
+  var possible = if outdated[section][position][old_level] {
+    every_level(scale)
+  } else {
+    converted(from.scale_of(old_item), old_level, scale)
+  }
+
   if item.may_not_apply and not old_item.may_not_apply { possible.push(:not_applicable) }
   possible
 }

@@ -69,7 +69,11 @@ pub fn Design.scale_of(self, item: Item) -> read Scale {
   claim result.levels == meaning.levels_for(self, item)
   claim identical(result.converts[..], meaning.conversions_for(self, item))
 
-  @scales.first_where(scale => scale.id == item.scale)
+  @scales[@find_scale(item)]
+}
+
+pub fn Design.find_scale(self, item: Item) -> Int {
+  @scales.find_where(scale => scale.id == item.scale)
     else panic("a checked design has its items' scales")
 }
 

@@ -10,6 +10,7 @@ import ./answers
 import ./asking
 import ./design { Design, Flaw }
 import ./forms
+import ./history { History }
 import ./meaning
 import ./people { Named }
 import ./rescoring
@@ -98,6 +99,8 @@ fn read_answers(
   if new.answers.is_empty() { fail Flaw { field: "answers", reason: "can't be empty" } }
 
   original = state.design(review.form, review.version)
+  var past = History(redesign)
+  outdated = past.outdated(state, review.form, review.version)
   ways = asking.ways_in(redesign)
   heard = state.heard(new.review, ways)
   var given = Map<Text, FollowupAnswer>()
@@ -106,7 +109,7 @@ fn read_answers(
 
     field = "answers.{id}"
     item = redesign.find_item(id) else fail Flaw { field, reason: "isn't an item of the draft" }
-    choices = rescoring.choices(original, review.answers, redesign, item)
+    choices = rescoring.choices(original, outdated, review.answers, redesign, item)
     if choices.size == 1 or heard.has(id) {
       fail error.with_field(error.conflict("is already settled", code: "settled"), field)
     }

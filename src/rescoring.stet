@@ -1,5 +1,6 @@
 // What an old review's answers say about a redesign's items.
 import ./design { Conversion, Design, Item, Scale, ScaleLevel }
+import ./history { Outdated }
 import ./meaning {
   conversions_for, could_convert, could_have_given, could_roughly_have_given, fills_in, has_item,
   is_at, is_usable, is_usable_scale, levels_for,
@@ -89,7 +90,7 @@ spec fn cover(
 }
 
 // Items are matched by id, wherever they've moved to.
-pub fn Translation.new(from: Design, to: Design) -> Translation {
+pub fn Translation.new(from: Design, outdated: Outdated, to: Design) -> Translation {
   claim if is_usable(to) { result.is_between(from, to) }
 
   places = places_in(from)
@@ -101,10 +102,13 @@ pub fn Translation.new(from: Design, to: Design) -> Translation {
     )
 
     old_item = from.sections[section].items[position]
+    meant = meanings(from.scale_of(old_item), scale)
     Source.asked(Asked {
       section,
       position,
-      by_level: meanings(from.scale_of(old_item), scale),
+      by_level: List.filled_by(meant.size, level => {
+        if outdated[section][position][level] { any_level } else { meant[level] }
+      }),
       if_not_applicable: if item.may_not_apply { :did_not_apply } else { any_level },
       may_not_have_applied: item.may_not_apply and not old_item.may_not_apply,
     })

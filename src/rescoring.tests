@@ -7,9 +7,18 @@ import ./samples { support_design, support_form_with }
 // The greeting was missed, the solution was fair and there was no hold, which scored 56.67.
 const recorded: Answers = [[:level(0), :level(1)], [:level(1), :not_applicable, :level(0)]]
 
+// No version has been adopted since `from`, so none of its answers is outdated.
+fn from_latest(from: Design, to: Design) -> Translation {
+  outdated = from.sections.map(section => section.items.map(item => {
+    List.filled(from.scale_of(item).levels.size, false)
+  }))
+
+  Translation(from, outdated, to)
+}
+
 fn rescored(redesign: Design) -> (Int, Int) {
   redesign.check() catch _ { panic("the redesign is flawed") }
-  known = Translation(support_design(), redesign).evidence(recorded)
+  known = from_latest(support_design(), redesign).evidence(recorded)
   range = Rubric(redesign).outlook(known).range() else panic("something applies")
   (range.low, range.high)
 }
@@ -59,7 +68,7 @@ test "a redesign that only reorders the form changes no score" (call: Call) {
   for edit section in redesign.sections { section.items.reverse() }
 
   sheet = Rubric(call.design()).sheet(call.answers())
-  known = Translation(call.design(), redesign).evidence(call.answers())
+  known = from_latest(call.design(), redesign).evidence(call.answers())
   same = Range { low: sheet.score(), high: sheet.score() }
   expect Rubric(redesign).outlook(known) == if sheet.applies() { :scored(same) } else { :unscored }
 }
@@ -125,6 +134,6 @@ test "a call whose only item may not have applied could still be scored" {
   design.sections.truncate(1)
   design.sections[0].items.remove(0)
   design.sections[0].items[0].may_not_apply = true
-  known = Translation(support_design(), design).evidence(recorded)
+  known = from_latest(support_design(), design).evidence(recorded)
   expect Rubric(design).outlook(known) == :maybe_unscored(Range { low: 100_00, high: 100_00 })
 }

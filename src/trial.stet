@@ -2,6 +2,7 @@
 import ./asking { Ways }
 import ./design { Design }
 import ./grading
+import ./history { History, Outdated }
 import ./meaning {
   could_be_scored, could_go_unscored, could_have_given, could_roughly_have_given, fills_in,
   is_over_cap, is_usable,
@@ -53,6 +54,7 @@ pub type Trial {
   pub readonly redesign: Design,
   pub readonly ways: Ways,
   rubric: Rubric,
+  history: History,
   translations: Map<Int, Translation> = Map(),  // from each version that's been met so far
 }
   claim if is_usable(@redesign) {
@@ -63,16 +65,28 @@ pub type Trial {
   }
 
 pub fn Trial.new(state: State, form: Str, take redesign: Design) -> Trial {
-  Trial { state, form, ways: asking.ways_in(redesign), rubric: Rubric(redesign), redesign }
+  Trial {
+    state,
+    form,
+    ways: asking.ways_in(redesign),
+    rubric: Rubric(redesign),
+    history: History(redesign),
+    redesign,
+  }
 }
 
 // The answers of a review's follow-ups that count in this trial.
 pub fn Trial.heard(self, review_id: Str) -> Heard { @state.heard(review_id, @ways) }
 
+// The answers on one of the form's versions that this trial can't read.
+pub fn Trial.outdated(edit self, version: Int) -> Outdated {
+  @history.outdated(@state, @form, version)
+}
+
 pub fn Trial.rescore(edit self, review: Review, heard: Heard) -> Rescored {
   require review.form == @form
   claim result.before == review.card.score
-  claim identical(self, Trial { ..old self, translations: @translations })
+  claim identical(self, Trial { ..old self, history: @history, translations: @translations })
   claim if is_usable(@redesign) {
     @state.versions.row((@form, review.version)) is some(version)
       and holds_every_score(result.after, version.design, review.answers, heard, @redesign)
@@ -115,7 +129,9 @@ pub fn Trial.rescore(edit self, review: Review, heard: Heard) -> Rescored {
         }
 
   if not @translations.has(review.version) {
-    @translations[review.version] = Translation(@state.design(@form, review.version), @redesign)
+    outdated = @outdated(review.version)
+    @translations[review.version] =
+      Translation(@state.design(@form, review.version), outdated, @redesign)
   }
 
   known = @translations[review.version].evidence_with(review.answers, heard, @redesign)

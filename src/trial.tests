@@ -65,10 +65,11 @@ fn reviewed_on(versions: [Form], at: Int) -> Reviewed {
 }
 
 // The name of each answer that the review could have had for an item of the trial's draft.
-fn choices_in(rescorer: Trial, review: Review, id: Str) -> List<Text> {
+fn choices_in(edit rescorer: Trial, review: Review, id: Str) -> List<Text> {
+  outdated = rescorer.outdated(review.version)
   item = rescorer.redesign.find_item(id) else panic("it's on the draft")
   original = rescorer.state.design(review.form, review.version)
-  choices = rescoring.choices(original, review.answers, rescorer.redesign, item)
+  choices = rescoring.choices(original, outdated, review.answers, rescorer.redesign, item)
   choices.map(answer => answers.name_of(rescorer.redesign, item, answer))
 }
 
@@ -89,7 +90,7 @@ fn expect_as_modeled(versions: [Form], draft: Form) {
     }
 
     for id, names in reviewed.choices_on(redesign) {
-      expect choices_in(rescorer, review, id) == names
+      expect choices_in(edit rescorer, review, id) == names
     }
   }
 }
@@ -149,7 +150,8 @@ test "so does any draft of a form whose item is reworked again and again" (
 fn levels_on(versions: [Form], draft: Form) -> Set<Text>? {
   state = state_with(versions)
   _ = try draft.design().find_item("1")
-  choices = choices_in(Trial(state, "form", draft.design()), try review_on(versions[0], 1), "1")
+  var rescorer = Trial(state, "form", draft.design())
+  choices = choices_in(edit rescorer, try review_on(versions[0], 1), "1")
   Set.of(choices.filter(name => name != "n/a"))
 }
 
@@ -216,7 +218,8 @@ fn expect_to_narrow(form: Form, draft: Form, picks: [Choice; 4]) {
     names = reviewed.choices_on(redesign)[id]
     at = pick / 4 % names.size
     said[id] = names[at]
-    heard[id] = rescoring.choices(form.design(), review.answers, redesign, item)[at]
+    outdated = rescorer.outdated(1)
+    heard[id] = rescoring.choices(form.design(), outdated, review.answers, redesign, item)[at]
 
     wider = rescored.after.range()
     rescored = rescorer.rescore(review, heard)

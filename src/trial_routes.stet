@@ -179,9 +179,10 @@ fn show(caller: Lead, request: Request, form: Str, id: Str, review_id: Str) -> S
     rescored = rescorer.rescore(review, rescorer.heard(review_id))
     row = listed(review_id, stored.owner, review, rescored)
     original = state.design(form, review.version)
+    outdated = rescorer.outdated(review.version)
     choices = Map.of(row.unknown, unknown => {
       item = rescorer.redesign.find_item(unknown) else panic("an unknown item is on the draft")
-      possible = rescoring.choices(original, review.answers, rescorer.redesign, item)
+      possible = rescoring.choices(original, outdated, review.answers, rescorer.redesign, item)
       (unknown, possible.map(answer => answers.name_of(rescorer.redesign, item, answer)))
     })
 
