@@ -12,10 +12,12 @@ pub fn choices(
   item: Item,
 ) -> List<Answer> {
   claim if is_usable(from) and fills_in(from, recorded) {
-    every answer: Answer {
-      result.has(answer)
-        == (meaning.is_offered(to, item, answer)
-          and meaning.agrees_with(from, recorded, to, item, answer))
+    every original: Origin, answer: Answer {
+      if history.describes(outdated, from, original, to) {
+        result.has(answer)
+          == (meaning.is_offered(to, item, answer)
+            and meaning.agrees_with(original, recorded, to, item, answer))
+      }
     }
   }
 
@@ -46,7 +48,12 @@ fn offered(scale: Scale, item: Item) -> List<Answer> {
   answers
 }
 
-fn every_level(scale: Scale) -> List<Answer> { List.filled_by(scale.levels.size, at => :level(at)) }
+fn every_level(scale: Scale) -> List<Answer> {
+  claim not result.has(:not_applicable)
+  claim every level: Level { result.has(:level(level)) == (level < scale.levels.size) }
+
+  List.filled_by(scale.levels.size, at => :level(at))
+}
 
 fn converted(from: Scale, old_level: Level, to: Scale) -> List<Answer> {
   claim if old_level < from.levels.size {
@@ -71,8 +78,16 @@ proof fn only_its_namesake_matters(
   i: Int,
 ) {
   require is_usable(from) and fills_in(from, recorded) and is_at(from, item.id, at, i)
-  claim every answer: Answer {
-    meaning.agrees_with(from, recorded, to, item, answer)
-      == meaning.could_become(from, from.sections[at].items[i], recorded[at][i], to, item, answer)
+  claim every original: Origin, answer: Answer {
+    if identical(original.design, from) {
+      meaning.agrees_with(original, recorded, to, item, answer) == meaning.could_become(
+        original,
+        from.sections[at].items[i],
+        recorded[at][i],
+        to,
+        item,
+        answer,
+      )
+    }
   }
 }

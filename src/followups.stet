@@ -84,15 +84,15 @@ fn read_answers(
 
   // Each answer is the one that was sent, and agrees with the review and the draft's conversions.
   claim if succeeds
-      and state.versions.row((review.form, review.version)) is some(version)
-      and meaning.is_usable(version.design)
-      and meaning.fills_in(version.design, review.answers) {
+      and state.origin(review.form, review.version) is some(origin)
+      and meaning.is_usable(origin.design)
+      and meaning.fills_in(origin.design, review.answers) {
     every id, given in result {
       new.answers.get(id) == given.name
         and redesign.find_item(id) is some(item)
         and meaning.is_called(redesign, item, given.answer, given.name)
         and meaning.is_offered(redesign, item, given.answer)
-        and meaning.agrees_with(version.design, review.answers, redesign, item, given.answer)
+        and meaning.agrees_with(origin, review.answers, redesign, item, given.answer)
     }
   }
 
@@ -101,11 +101,23 @@ fn read_answers(
   original = state.design(review.form, review.version)
   var past = History(redesign)
   outdated = past.outdated(state, review.form, review.version)
+  prove state.origin(review.form, review.version) is some(origin)
+    and history.describes(outdated, original, origin, redesign)
+
   ways = asking.ways_in(redesign)
   heard = state.heard(new.review, ways)
   var given = Map<Text, FollowupAnswer>()
   for id, name in new.answers {
     invariant every done, each in given { each.counts(done, ways) and not heard.has(done) }
+    invariant if state.origin(review.form, review.version) is some(origin)
+        and meaning.is_usable(original)
+        and meaning.fills_in(original, review.answers) {
+      every done, each in given {
+        redesign.find_item(done) is some(item)
+          and meaning.is_offered(redesign, item, each.answer)
+          and meaning.agrees_with(origin, review.answers, redesign, item, each.answer)
+      }
+    }
 
     field = "answers.{id}"
     item = redesign.find_item(id) else fail Flaw { field, reason: "isn't an item of the draft" }

@@ -2,11 +2,72 @@
 //
 // A conversion doesn't say which version it's for. So once a version has changed what an answer
 // means, the answer can only be read by that version's scale, and is outdated if that's replaced.
-import ./design { Design, Scale }
+import ./design { Design, Item, Scale }
+import ./meaning { Origin, is_outdated, levels_for, scale_in }
+import ./rubric { Level }
 import ./state { State }
+
+part lemmas/outdating
 
 // For each of a version's items, section by section, whether each of its levels is outdated.
 pub type Outdated = List<List<List<Bool>>>
+
+// Whether `outdated` is right about this version, for this redesign.
+pub spec fn describes(
+  outdated: Outdated,
+  version: Design,
+  original: Origin,
+  redesign: Design,
+) -> Bool {
+  identical(original.design, version)
+    and outdated.size == version.sections.size
+    and every at, section in version.sections {
+      outdated[at].size == section.items.size and every i, item in section.items {
+        outdated[at][i].size == levels_for(version, item).size
+          and every level, found in outdated[at][i] {
+            found == is_outdated(original, item, level, redesign)
+          }
+      }
+    }
+}
+
+// Once any adopted version has said that an answer could be some other level, every later trial
+// allows that level, and all the others that it said, wherever its draft has their names.
+pub proof fn no_trial_forgets_a_change(
+  original: Origin,
+  old_item: Item,
+  old_level: Level,
+  adopted: Int,
+  redesign: Design,
+  at: Int,
+  position: Int,
+) {
+  require 0 <= adopted < original.later.size
+  require meaning.is_usable(redesign) and meaning.is_at(redesign, old_item.id, at, position)
+
+  spec item = redesign.sections[at].items[position]
+  claim if meaning.scale_for(original.design, old_item) is some(own)
+      and scale_in(original.later[adopted], item.id) is some(changed)
+      and meaning.changes_meaning(own, old_level, changed) {
+    every said: Level, level: Level {
+      if meaning.could_convert(
+        own.levels, own.converts, old_level, changed.levels, changed.converts, said,
+      ) and levels_for(redesign, item).get(level)?.name == changed.levels[said].name {
+        meaning.could_become(original, old_item, :level(old_level), redesign, item, :level(level))
+      }
+    }
+  }
+
+  an_item_has_its_own_scale(redesign, at, position)
+  if meaning.scale_for(original.design, old_item) is some(own)
+      and scale_in(original.later[adopted], item.id) is some(changed)
+      and meaning.changes_meaning(own, old_level, changed)
+      and scale_in(redesign, item.id) is some(drafted)
+      and not is_outdated(original, old_item, old_level, redesign) {
+    a_kept_answer_matches_each_change(original, old_item, old_level, adopted, redesign)
+    matching_scales_convert_alike(own, old_level, changed, drafted)
+  }
+}
 
 // What a scale's level names mean. Two scales match if these are equal.
 data Sense {
@@ -15,6 +76,8 @@ data Sense {
 }
 
 fn Sense.new(scale: Scale) -> Sense {
+  claim result.is_of(scale)
+
   names = scale.names()
   found = scale.find_conversion(names) else return Sense { names, converts: none }
   converts = names.map(from => {
@@ -36,15 +99,27 @@ fn Sense.rereads(self, own: Sense) -> Bool {
 // Whether an answer with this name could be another level, where it's reread.
 fn Sense.moves(self, name: Str) -> Bool {
   converts = @converts else return @names.any(other => other != name)
-  from = @names.find(name) else panic("it keeps the answer's name")
-  any to, other in @names { other != name and converts[from][to] }
+  any from, each in @names {
+    each == name and any to, other in @names { other != name and converts[from].get(to) == true }
+  }
 }
 
 // By item id.
 fn senses_in(design: Design) -> Map<Text, Frozen<Sense>> {
+  claim every id: Text { is_sense_in(result.get(id), design, id) }
+
   by_scale = design.scales.map(scale => Frozen.of(Sense(scale)))
   var senses = Map<Text, Frozen<Sense>>()
-  for item in design.sections.flat_map(section => section.items) {
+  items = design.sections.flat_map(section => section.items)
+  for at, item in items {
+    invariant every id: Text {
+      match items[..at].last_where(each => each.id == id) {
+        some(found) => design.scales.find_where(scale => scale.id == found.scale) is some(i)
+          and senses.get(id) == by_scale[i]
+        none => not senses.has(id)
+      }
+    }
+
     senses[item.id] = by_scale[design.find_scale(item)]
   }
 
@@ -55,19 +130,40 @@ fn senses_in(design: Design) -> Map<Text, Frozen<Sense>> {
 data Replaced { sense: Frozen<Sense>, age: Int }
 
 // The senses that an item has had, going back from the redesign's.
-type Timeline { drafted: Frozen<Sense>, replaced: List<Replaced> = [], versions: Int = 0 }
+type Timeline {
+  drafted: Frozen<Sense>,
+  replaced: List<Replaced> = [],
+  versions: Int = 0,
+  by_age: ProofOnly<List<Frozen<Sense>?>> = proof_only([]),
+}
+  claim @versions == @by_age.size
+  claim every each in @replaced {
+    was_replaced(@by_age, each.age, @drafted) and @by_age[each.age] == each.sense
+  }
+
+  claim every age, sense in @by_age {
+    if was_replaced(@by_age, age, @drafted) {
+      any each in @replaced { each.age <= age and sense == each.sense }
+    }
+  }
 
 // Adds the version before those so far. Its sense is none if it lacks the item.
 fn Timeline.go_back(edit self, earlier: Frozen<Sense>?) {
+  claim @drafted == old @drafted and @by_age == old @by_age + [earlier]
+
   if earlier is some(sense) and sense != (@replaced.last()?.sense else @drafted) {
     @replaced.push(Replaced { sense, age: @versions })
   }
 
   @versions += 1
+  @by_age = proof_only(@by_age + [earlier])
 }
 
 // Which levels of `own` are outdated by the newest `count` versions.
 fn Timeline.outdated(self, own: Sense, count: Int) -> List<Bool> {
+  claim result.size == own.names.size
+  claim every level, found in result { found == @outdates(own, level, count) }
+
   rereading = @replaced.filter(each => each.age < count and each.sense.rereads(own))
   own.names.map(name => rereading.any(each => each.sense.moves(name)))
 }
@@ -75,27 +171,120 @@ fn Timeline.outdated(self, own: Sense, count: Int) -> List<Bool> {
 // A timeline for each of a redesign's items. It reads each version once, and only if it's needed.
 pub type History { timelines: Map<Text, Timeline>, versions: Int = 0 }
 
+pub spec fn History.is_for(self, state: State, form: Str, redesign: Design) -> Bool {
+  (every id: Text { is_sense_in(@timelines.get(id)?.drafted, redesign, id) })
+    and (every number: Int {
+      if 0 <= state.versions.count_under(form) - number < @versions {
+        state.versions.row((form, number)) is not none
+      }
+    })
+    and every id, timeline in @timelines {
+      timeline.by_age.size == @versions and every age, sense in timeline.by_age {
+        state.versions.row((form, state.versions.count_under(form) - age)) is some(version)
+          and is_sense_in(sense, version.design, id)
+      }
+    }
+}
+
 pub fn History.new(redesign: Design) -> History {
+  claim every state: State, form: Text { result.is_for(state, form, redesign) }
+
+  senses = senses_in(redesign)
   var timelines = Map<Text, Timeline>()
-  for id, drafted in senses_in(redesign) { timelines[id] = Timeline { drafted } }
+  for id, drafted in senses {
+    invariant every other: Text {
+      timelines.get(other)?.drafted == if _rest.has(other) { none } else { senses.get(other) }
+    }
+
+    invariant every _, timeline in timelines { timeline.versions == 0 }
+
+    timelines[id] = Timeline { drafted }
+  }
+
   History { timelines }
 }
 
 // Every call has to be given the same state and form.
 pub fn History.outdated(edit self, state: State, form: Str, version: Int) -> Outdated {
-  newest = state.versions.count_under(form)
-  while @versions < newest - version { @go_back(state.design(form, newest - @versions)) }
+  claim every redesign: Design {
+    if (old self).is_for(state, form, redesign) {
+      @is_for(state, form, redesign)
+        and state.origin(form, version) is some(original)
+        and describes(result, original.design, original, redesign)
+    }
+  }
 
-  design = state.design(form, version)
+  newest = state.versions.count_under(form)
+  while @versions < newest - version {
+    invariant every redesign: Design {
+      if (old self).is_for(state, form, redesign) { @is_for(state, form, redesign) }
+    }
+
+    @go_back(state.design(form, newest - @versions))
+  }
+
+  prove every redesign: Design, number: Int {
+    if @is_for(state, form, redesign) and version < number <= newest {
+      state.versions.row((form, number)) is not none
+    }
+  }
+
+  @outdated_in(state.design(form, version), newest - version)
+}
+
+// `age` is how many versions have been adopted since this one.
+fn History.outdated_in(self, design: Design, age: Int) -> Outdated {
+  claim every original: Origin, redesign: Design {
+    if identical(original.design, design)
+        and original.later.size == max(age, 0)
+        and @has_read(original, redesign) {
+      describes(result, design, original, redesign)
+    }
+  }
+
   by_scale = design.scales.map(scale => Sense(scale))
   design.sections.map(section => section.items.map(item => {
-    own = by_scale[design.find_scale(item)]
-    timeline = @timelines.get(item.id) else return List.filled(own.names.size, false)
-    timeline.outdated(own, newest - version)
+    @outdated_levels(item, by_scale[design.find_scale(item)], age)
   }))
 }
 
+fn History.outdated_levels(self, item: Item, own: Sense, age: Int) -> List<Bool> {
+  claim result.size == own.names.size
+  claim every original: Origin, redesign: Design, level: Int {
+    if 0 <= level < result.size
+        and meaning.scale_for(original.design, item) is some(scale)
+        and own.is_of(scale)
+        and original.later.size == max(age, 0)
+        and @has_read(original, redesign) {
+      result[level] == is_outdated(original, item, level, redesign)
+    }
+  } by {
+    if @timelines.get(item.id) is some(timeline)
+        and scale_in(redesign, item.id) is some(drafted)
+        and meaning.scale_for(original.design, item) is some(scale)
+        and own.is_of(scale)
+        and @has_read(original, redesign) {
+      timeline_follows_the_rule(timeline, own, scale, drafted, original, item, level, redesign)
+    }
+  }
+
+  timeline = @timelines.get(item.id) else return List.filled(own.names.size, false)
+  timeline.outdated(own, age)
+}
+
 fn History.go_back(edit self, design: Design) {
+  claim @versions == old @versions + 1
+  claim every id: Text {
+    match (old @timelines).get(id) {
+      some(was) => @timelines.get(id) is some(now)
+        and now.drafted == was.drafted
+        and now.by_age.size == was.by_age.size + 1
+        and was.by_age.is_prefix_of(now.by_age)
+        and is_sense_in(now.by_age[was.by_age.size], design, id)
+      none => not @timelines.has(id)
+    }
+  }
+
   senses = senses_in(design)
   for id, edit timeline in @timelines { timeline.go_back(senses.get(id)) }
   @versions += 1

@@ -371,11 +371,85 @@ pub spec fn could_convert(
   leads_to(conversions[at], old_levels[old_level], levels[level])
 }
 
+// The version that a review was made on, and those that have been adopted since, oldest first.
+pub spec data Origin { design: Design, later: List<Design> }
+
+pub spec fn scale_for(design: Design, item: Item) -> Scale? {
+  design.scales[try design.scales.find_where(scale => scale.id == item.scale)]
+}
+
+// This is none if the form lacks the item.
+pub spec fn scale_in(design: Design, id: Str) -> Scale? {
+  items = design.sections.flat_map(section => section.items)
+  scale_for(design, try items.last_where(item => item.id == id))
+}
+
+// A scale's conversion for its own level names.
+pub spec fn own_conversion(scale: Scale) -> Conversion? {
+  scale.converts[try scale.converts.find_where(each => is_conversion_from(each, scale.levels))]
+}
+
+pub spec fn has_names_of(a: [ScaleLevel], b: [ScaleLevel]) -> Bool {
+  every wanted in b {
+    any level in a { level.name == wanted.name }
+  }
+}
+
+// Whether `to` has the same level names, in any order, and lets this one be another.
+pub spec fn changes_meaning(from: Scale, old_level: Int, to: Scale) -> Bool {
+  opaque
+  from.levels.size == to.levels.size
+    and has_names_of(from.levels, to.levels)
+    and has_names_of(to.levels, from.levels)
+    and any at, level in to.levels {
+      could_convert(from.levels, from.converts, old_level, to.levels, to.converts, at)
+        and level.name != from.levels[old_level].name
+    }
+}
+
+// The same names in the same order, and the same conversion for those names, or none in either.
+pub spec fn scales_match(a: Scale, b: Scale) -> Bool {
+  opaque
+  have_same_names(a.levels, b.levels) and match own_conversion(b) {
+    some(conversion) => already_converts(a.levels, a.converts, conversion)
+    none => own_conversion(a) is none
+  }
+}
+
+// Whether the first version that changed what this answer means fails to match the redesign, or any
+// version since that has the item.
+pub spec fn is_outdated(original: Origin, item: Item, level: Int, redesign: Design) -> Bool {
+  opaque
+
+  claim if result { original.later.size > 0 }
+
+  own = scale_for(original.design, item) else return false
+  drafted = scale_in(redesign, item.id) else return false
+  first = original.later.find_where(design => {
+    scale_in(design, item.id) is some(scale) and changes_meaning(own, level, scale)
+  }) else return false
+
+  changed = scale_in(original.later[first], item.id) else return false
+  not scales_match(changed, drafted) or any at, design in original.later {
+    at > first and scale_in(design, item.id) is some(scale) and not scales_match(changed, scale)
+  }
+}
+
+pub spec fn has_outdated_answer(original: Origin, recorded: Answers, redesign: Design) -> Bool {
+  any at, section in original.design.sections {
+    any i, item in section.items {
+      recorded.get(at)?.get(i) is some(:level(level))
+        and is_outdated(original, item, level, redesign)
+    }
+  }
+}
+
 // Whether a call that got `recorded` for an old item could get `answer` for the same item of a
 // redesign. One that didn't apply still doesn't, if that's still allowed. One that got a level is
-// only known to have applied if the old form would have taken "n/a".
+// only known to have applied if the old form would have taken "n/a", and could be any level if
+// it's outdated.
 pub spec fn could_become(
-  original: Design,
+  original: Origin,
   old_item: Item,
   recorded: Answer,
   redesign: Design,
@@ -385,26 +459,27 @@ pub spec fn could_become(
   match (recorded, answer) {
     (:not_applicable, _) => answer is :not_applicable or not item.may_not_apply
     (:level(_), :not_applicable) => item.may_not_apply and not old_item.may_not_apply
-    (:level(old_level), :level(level)) => could_convert(
-      levels_for(original, old_item),
-      conversions_for(original, old_item),
-      old_level,
-      levels_for(redesign, item),
-      conversions_for(redesign, item),
-      level,
-    )
+    (:level(old_level), :level(level)) => is_outdated(original, old_item, old_level, redesign)
+      or could_convert(
+        levels_for(original.design, old_item),
+        conversions_for(original.design, old_item),
+        old_level,
+        levels_for(redesign, item),
+        conversions_for(redesign, item),
+        level,
+      )
   }
 }
 
 // Whether `answer` agrees with the old review's for the same id. Any answer does, if it has none.
 pub spec fn agrees_with(
-  original: Design,
+  original: Origin,
   recorded: Answers,
   redesign: Design,
   item: Item,
   answer: Answer,
 ) -> Bool {
-  fills_in(original, recorded) and every at, section in original.sections {
+  fills_in(original.design, recorded) and every at, section in original.design.sections {
     every i, old_item in section.items {
       old_item.id != item.id
         or could_become(original, old_item, recorded[at][i], redesign, item, answer)
@@ -415,7 +490,7 @@ pub spec fn agrees_with(
 // Whether a lead who gave `recorded` on one form could have given `actual` on its redesign. What a
 // follow-up heard is taken exactly as it was given.
 pub spec fn could_have_given(
-  original: Design,
+  original: Origin,
   recorded: Answers,
   heard: Heard,
   redesign: Design,
@@ -433,7 +508,7 @@ pub spec fn could_have_given(
 
 // Whether an item could be "n/a", and could also be at a middle level. A range may treat it as new.
 pub spec fn may_count_as_new(
-  original: Design,
+  original: Origin,
   recorded: Answers,
   redesign: Design,
   item: Item,
@@ -448,7 +523,7 @@ pub spec fn may_count_as_new(
 
 // The same as `could_have_given`, but those items may have any answer until they're heard.
 pub spec fn could_roughly_have_given(
-  original: Design,
+  original: Origin,
   recorded: Answers,
   heard: Heard,
   redesign: Design,
@@ -466,7 +541,7 @@ pub spec fn could_roughly_have_given(
 }
 
 pub spec fn could_be_scored(
-  original: Design,
+  original: Origin,
   recorded: Answers,
   heard: Heard,
   redesign: Design,
@@ -477,7 +552,7 @@ pub spec fn could_be_scored(
 }
 
 pub spec fn could_go_unscored(
-  original: Design,
+  original: Origin,
   recorded: Answers,
   heard: Heard,
   redesign: Design,

@@ -2,8 +2,8 @@
 import ./design { Conversion, Design, Item, Scale, ScaleLevel }
 import ./history { Outdated }
 import ./meaning {
-  conversions_for, could_convert, could_have_given, could_roughly_have_given, fills_in, has_item,
-  is_at, is_usable, is_usable_scale, levels_for,
+  Origin, conversions_for, could_convert, could_have_given, could_roughly_have_given, fills_in,
+  has_item, is_at, is_usable, is_usable_scale, levels_for,
 }
 import ./rubric {
   Answer, Answers, Evidence, Heard, Level, allows_all, is_a_wide_end, is_about, is_an_end,
@@ -25,22 +25,22 @@ type Source = asked(Asked) | new(Evidence)
 // A source for each item of the redesign.
 pub type Translation { sources: List<List<Source>> }
 
-pub spec fn Translation.is_between(self, from: Design, to: Design) -> Bool {
+pub spec fn Translation.is_between(self, from: Origin, to: Design) -> Bool {
   @sources.size == to.sections.size and every at, section in to.sections {
     @sources[at].size == section.items.size
       and every i, item in section.items { @sources[at][i].is_for(from, to, item) }
   }
 }
 
-spec fn Source.is_for(self, from: Design, to: Design, item: Item) -> Bool {
+spec fn Source.is_for(self, from: Origin, to: Design, item: Item) -> Bool {
   match self {
     :asked(asked) => asked.is_for(from, to, item)
-    :new(known) => not has_item(from, item.id) and is_any_answer(known, to, item)
+    :new(known) => not has_item(from.design, item.id) and is_any_answer(known, to, item)
   }
 }
 
-spec fn Asked.is_for(self, from: Design, to: Design, item: Item) -> Bool {
-  section = from.sections.get(@section) else return false
+spec fn Asked.is_for(self, from: Origin, to: Design, item: Item) -> Bool {
+  section = from.design.sections.get(@section) else return false
   old_item = section.items.get(@position) else return false
   old_item.id == item.id
     and @may_not_have_applied == (item.may_not_apply and not old_item.may_not_apply)
@@ -49,13 +49,21 @@ spec fn Asked.is_for(self, from: Design, to: Design, item: Item) -> Bool {
     } else {
       is_any_answer(@if_not_applicable, to, item)
     })
-    and cover(
-      @by_level,
-      levels_for(from, old_item),
-      conversions_for(from, old_item),
-      levels_for(to, item),
-      conversions_for(to, item),
-    )
+    and @by_level.size == levels_for(from.design, old_item).size
+    and every old_level, known in @by_level {
+      if meaning.is_outdated(from, old_item, old_level, to) {
+        known is :between(0, high) and high == levels_for(to, item).size - 1
+      } else {
+        covers(
+          known,
+          levels_for(from.design, old_item),
+          conversions_for(from.design, old_item),
+          old_level,
+          levels_for(to, item),
+          conversions_for(to, item),
+        )
+      }
+    }
 }
 
 // Whether the evidence allows just the answers that the form offers.
@@ -68,30 +76,32 @@ spec fn is_any_answer(known: Evidence, design: Design, item: Item) -> Bool {
   }
 }
 
-// Whether the evidence for each old level runs from the lowest that it could stand for to the
-// highest.
-spec fn cover(
-  by_level: [Evidence],
+// Whether the evidence runs from the lowest level that an old one could stand for to the highest.
+spec fn covers(
+  known: Evidence,
   old_levels: [ScaleLevel],
   old_conversions: [Conversion],
+  old_level: Int,
   levels: [ScaleLevel],
   conversions: [Conversion],
 ) -> Bool {
-  by_level.size == old_levels.size and every old_level, known in by_level {
-    known is :between(low, high)
-      and could_convert(old_levels, old_conversions, old_level, levels, conversions, low)
-      and could_convert(old_levels, old_conversions, old_level, levels, conversions, high)
-      and every level in 0..levels.size {
-        if could_convert(old_levels, old_conversions, old_level, levels, conversions, level) {
-          low <= level <= high
-        }
+  known is :between(low, high)
+    and could_convert(old_levels, old_conversions, old_level, levels, conversions, low)
+    and could_convert(old_levels, old_conversions, old_level, levels, conversions, high)
+    and every level in 0..levels.size {
+      if could_convert(old_levels, old_conversions, old_level, levels, conversions, level) {
+        low <= level <= high
       }
-  }
+    }
 }
 
 // Items are matched by id, wherever they've moved to.
 pub fn Translation.new(from: Design, outdated: Outdated, to: Design) -> Translation {
-  claim if is_usable(to) { result.is_between(from, to) }
+  claim every original: Origin {
+    if is_usable(to) and history.describes(outdated, from, original, to) {
+      result.is_between(original, to)
+    }
+  }
 
   places = places_in(from)
   sources = to.sections.map(each => each.items.map(item => {
@@ -135,7 +145,9 @@ fn places_in(design: Design) -> Map<Text, (Int, Int)> {
 // A name alone doesn't carry over, since a 3 out of 5 isn't a 3 out of 3.
 fn meanings(from: Scale, to: Scale) -> List<Evidence> {
   claim if is_usable_scale(to.levels) {
-    cover(result, from.levels, from.converts, to.levels, to.converts)
+    result.size == from.levels.size and every old_level, known in result {
+      covers(known, from.levels, from.converts, old_level, to.levels, to.converts)
+    }
   }
 
   if keeps_its_meaning(from, to) {
@@ -213,7 +225,7 @@ pub fn Translation.evidence_with(
 
 pub proof fn evidence_allows_what_could_have_been(
   translation: Translation,
-  from: Design,
+  from: Origin,
   recorded: Answers,
   heard: Heard,
   to: Design,
@@ -241,13 +253,15 @@ pub proof fn hearing_more_narrows_the_evidence(
 
 pub proof fn a_copy_knows_every_answer(
   translation: Translation,
-  design: Design,
+  from: Origin,
   recorded: Answers,
   heard: Heard,
 ) {
-  require is_usable(design)
-    and fills_in(design, recorded)
-    and translation.is_between(design, design)
+  spec design = from.design
+
+  require is_usable(design) and fills_in(design, recorded) and translation.is_between(from, design)
+  require not meaning.has_outdated_answer(from, recorded, design)
+
   claim if translation.evidence_with(recorded, heard, design) returns known {
     rubric.pins_down(known, recorded)
   }
@@ -255,7 +269,7 @@ pub proof fn a_copy_knows_every_answer(
 
 pub proof fn evidence_is_about_the_redesign(
   translation: Translation,
-  from: Design,
+  from: Origin,
   recorded: Answers,
   heard: Heard,
   to: Design,
@@ -266,13 +280,13 @@ pub proof fn evidence_is_about_the_redesign(
 
 pub proof fn ends_could_have_been(
   translation: Translation,
-  from: Design,
+  from: Origin,
   recorded: Answers,
   heard: Heard,
   to: Design,
   end: Answers,
 ) {
-  require is_usable(from) and fills_in(from, recorded)
+  require is_usable(from.design) and fills_in(from.design, recorded)
   require is_usable(to) and translation.is_between(from, to)
   claim if translation.evidence_with(recorded, heard, to) returns known
       and is_an_end(to, known, end) {
@@ -299,12 +313,14 @@ pub proof fn ends_could_have_been(
 
 proof fn only_middle_levels_are_widened(
   source: Source,
-  from: Design,
+  from: Origin,
   recorded: Answers,
   to: Design,
   item: Item,
 ) {
-  require is_usable(from) and fills_in(from, recorded) and source.is_for(from, to, item)
+  require is_usable(from.design)
+    and fills_in(from.design, recorded)
+    and source.is_for(from, to, item)
   claim if source.evidence(recorded) returns known and known.is_widened(levels_for(to, item)) {
     meaning.may_count_as_new(from, recorded, to, item)
   }

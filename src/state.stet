@@ -6,7 +6,7 @@ import ./access { rank }
 import ./asking { Way, Ways }
 import ./design { Design, Title }
 import ./grading
-import ./meaning { fills_in, is_card_for, is_usable }
+import ./meaning { Origin, fills_in, is_card_for, is_usable }
 import ./rubric { Answer, Answers, Heard }
 import ./scoring { Scorecard }
 
@@ -89,6 +89,25 @@ pub fn State.current_version(self, form: Str) -> Int? {
 
 pub fn State.design(self, form: Str, version: Int) -> Design {
   @versions.get((form, version))?.design else panic("an adopted version is never removed")
+}
+
+pub spec fn State.origin(self, form: Str, version: Int) -> Origin? {
+  own = try @versions.row((form, version))
+  Origin { design: own.design, later: @designs_after(form, version, @versions.count_under(form)) }
+}
+
+// The designs of a form's versions after this one, through the one numbered `last`.
+spec fn State.designs_after(self, form: Str, version: Int, last: Int) -> [Design] {
+  decreases last - version
+  claim if every number in version + 1..=last { @versions.row((form, number)) is not none } {
+    result.size == max(last - version, 0) and every at, design in result {
+      @versions.row((form, version + 1 + at)) is some(row) and identical(row.design, design)
+    }
+  }
+
+  if last <= version { return [] }
+  row = @versions.row((form, last)) else return []
+  @designs_after(form, version, last - 1) + [row.design]
 }
 
 // The answers of a review's follow-ups that count in a draft that asks its items in these ways.

@@ -4,7 +4,7 @@ import ./design { Design }
 import ./grading
 import ./history { History, Outdated }
 import ./meaning {
-  could_be_scored, could_go_unscored, could_have_given, could_roughly_have_given, fills_in,
+  Origin, could_be_scored, could_go_unscored, could_have_given, could_roughly_have_given, fills_in,
   is_over_cap, is_usable,
 }
 import ./rescoring { Translation }
@@ -57,10 +57,10 @@ pub type Trial {
   history: History,
   translations: Map<Int, Translation> = Map(),  // from each version that's been met so far
 }
+  claim @history.is_for(@state, @form, @redesign)
   claim if is_usable(@redesign) {
     @rubric.is_for(@redesign) and every number, translation in @translations {
-      @state.versions.row((@form, number)) is some(version)
-        and translation.is_between(version.design, @redesign)
+      @state.origin(@form, number) is some(original) and translation.is_between(original, @redesign)
     }
   }
 
@@ -80,6 +80,10 @@ pub fn Trial.heard(self, review_id: Str) -> Heard { @state.heard(review_id, @way
 
 // The answers on one of the form's versions that this trial can't read.
 pub fn Trial.outdated(edit self, version: Int) -> Outdated {
+  claim identical(self, Trial { ..old self, history: @history })
+  claim @state.origin(@form, version) is some(original)
+    and history.describes(result, original.design, original, @redesign)
+
   @history.outdated(@state, @form, version)
 }
 
@@ -88,26 +92,28 @@ pub fn Trial.rescore(edit self, review: Review, heard: Heard) -> Rescored {
   claim result.before == review.card.score
   claim identical(self, Trial { ..old self, history: @history, translations: @translations })
   claim if is_usable(@redesign) {
-    @state.versions.row((@form, review.version)) is some(version)
-      and holds_every_score(result.after, version.design, review.answers, heard, @redesign)
+    @state.origin(@form, review.version) is some(original)
+      and holds_every_score(result.after, original, review.answers, heard, @redesign)
   }
 
   claim if is_usable(@redesign)
-      and @state.versions.row((@form, review.version)) is some(version)
-      and is_usable(version.design)
-      and fills_in(version.design, review.answers) {
-    is_tight(result.after, version.design, review.answers, heard, @redesign)
+      and @state.origin(@form, review.version) is some(original)
+      and is_usable(original.design)
+      and fills_in(original.design, review.answers) {
+    is_tight(result.after, original, review.answers, heard, @redesign)
   }
 
   claim if is_usable(@redesign) and result.after.range() is some(range) {
     not is_over_cap(@redesign, range.low) and not is_over_cap(@redesign, range.high)
   }
 
-  // An exact copy of the review's own version leaves its score as it is, with nothing unknown.
+  // An exact copy of the review's own version leaves its score as it is, with nothing unknown,
+  // unless a version since has outdated one of its answers.
   claim if is_usable(@redesign)
-      and @state.versions.row((@form, review.version)) is some(version)
-      and identical(version.design, @redesign)
+      and @state.origin(@form, review.version) is some(original)
+      and identical(original.design, @redesign)
       and fills_in(@redesign, review.answers)
+      and not meaning.has_outdated_answer(original, review.answers, @redesign)
       and grading.grade(@redesign, review.answers) returns some(card) {
     result.after is :scored(range)
       and range.low == card.score == range.high
@@ -115,9 +121,9 @@ pub fn Trial.rescore(edit self, review: Review, heard: Heard) -> Rescored {
   }
 
   claim if is_usable(@redesign)
-      and @state.versions.row((@form, review.version)) is some(version)
+      and @state.origin(@form, review.version) is some(original)
       and result.unknown.is_empty() {
-    is_exact(result.after, version.design, review.answers, heard, @redesign)
+    is_exact(result.after, original, review.answers, heard, @redesign)
   }
 
   // This lets `a_followup_only_narrows` compare two calls.
@@ -137,11 +143,11 @@ pub fn Trial.rescore(edit self, review: Review, heard: Heard) -> Rescored {
   known = @translations[review.version].evidence_with(review.answers, heard, @redesign)
   unknown = unsettled_items(@redesign, known)
   after = @rubric.outlook(known)
-  proof if is_usable(@redesign) and @state.versions.row((@form, review.version)) is some(version) {
+  proof if is_usable(@redesign) and @state.origin(@form, review.version) is some(original) {
     rescoring_holds_every_score(
       @rubric,
       @translations[review.version],
-      version.design,
+      original,
       review.answers,
       heard,
       @redesign,
@@ -149,25 +155,26 @@ pub fn Trial.rescore(edit self, review: Review, heard: Heard) -> Rescored {
     settled_answers_are_exact(
       @rubric,
       @translations[review.version],
-      version.design,
+      original,
       review.answers,
       heard,
       @redesign,
     )
-    if is_usable(version.design) and fills_in(version.design, review.answers) {
+    if is_usable(original.design) and fills_in(original.design, review.answers) {
       rescoring_is_tight(
         @rubric,
         @translations[review.version],
-        version.design,
+        original,
         review.answers,
         heard,
         @redesign,
       )
-      if identical(version.design, @redesign) {
+      if identical(original.design, @redesign)
+          and not meaning.has_outdated_answer(original, review.answers, @redesign) {
         copying_changes_nothing(
           @rubric,
           @translations[review.version],
-          @redesign,
+          original,
           review.answers,
           heard,
         )
@@ -205,7 +212,7 @@ pub fn a_followup_only_narrows(
 // Both ends are the score that the call's answers earn, or it's unscored if they earn none.
 pub spec fn is_exact(
   after: Outlook,
-  original: Design,
+  original: Origin,
   recorded: Answers,
   heard: Heard,
   redesign: Design,
@@ -225,7 +232,7 @@ pub spec fn is_exact(
 // the score is in it. If it wouldn't, the call isn't one that's averaged.
 pub spec fn holds_every_score(
   after: Outlook,
-  original: Design,
+  original: Origin,
   recorded: Answers,
   heard: Heard,
   redesign: Design,
@@ -243,7 +250,7 @@ pub spec fn holds_every_score(
 // that it could get, allowing for the items that may count as new.
 pub spec fn is_tight(
   after: Outlook,
-  original: Design,
+  original: Origin,
   recorded: Answers,
   heard: Heard,
   redesign: Design,
@@ -260,7 +267,7 @@ pub spec fn is_tight(
 
 pub spec fn could_score(
   score: Int,
-  original: Design,
+  original: Origin,
   recorded: Answers,
   heard: Heard,
   redesign: Design,

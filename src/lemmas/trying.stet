@@ -4,7 +4,7 @@ part of trial
 proof fn rescoring_holds_every_score(
   rules: Rubric,
   translation: Translation,
-  original: Design,
+  original: Origin,
   recorded: Answers,
   heard: Heard,
   redesign: Design,
@@ -40,7 +40,7 @@ proof fn rescoring_holds_every_score(
 proof fn rescoring_is_tight(
   rules: Rubric,
   translation: Translation,
-  original: Design,
+  original: Origin,
   recorded: Answers,
   heard: Heard,
   redesign: Design,
@@ -48,7 +48,7 @@ proof fn rescoring_is_tight(
   require is_usable(redesign)
     and rules.is_for(redesign)
     and translation.is_between(original, redesign)
-  require is_usable(original) and fills_in(original, recorded)
+  require is_usable(original.design) and fills_in(original.design, recorded)
   claim if translation.evidence_with(recorded, heard, redesign) returns known
       and rules.outlook(known) returns after {
     is_tight(after, original, recorded, heard, redesign)
@@ -103,12 +103,16 @@ proof fn rescoring_is_tight(
 proof fn copying_changes_nothing(
   rules: Rubric,
   translation: Translation,
-  design: Design,
+  original: Origin,
   recorded: Answers,
   heard: Heard,
 ) {
+  spec design = original.design
+
   require is_usable(design) and fills_in(design, recorded)
-  require rules.is_for(design) and translation.is_between(design, design)
+  require rules.is_for(design) and translation.is_between(original, design)
+  require not meaning.has_outdated_answer(original, recorded, design)
+
   claim if translation.evidence_with(recorded, heard, design) returns known {
     is_all_settled(known)
   }
@@ -119,7 +123,7 @@ proof fn copying_changes_nothing(
     after is :scored(range) and range.low == card.score == range.high
   }
 
-  rescoring.a_copy_knows_every_answer(translation, design, recorded, heard)
+  rescoring.a_copy_knows_every_answer(translation, original, recorded, heard)
   grading.grades_as_its_rubric_does(rules, design, recorded)
   if translation.evidence_with(recorded, heard, design) returns known {
     rubric.known_answers_give_one_score(rules, known, recorded)
@@ -129,7 +133,7 @@ proof fn copying_changes_nothing(
 proof fn settled_answers_are_exact(
   rules: Rubric,
   translation: Translation,
-  original: Design,
+  original: Origin,
   recorded: Answers,
   heard: Heard,
   redesign: Design,

@@ -1,0 +1,198 @@
+// What's true of an item's senses is true of the scales that they came from.
+part of history
+
+spec fn Sense.is_of(self, scale: Scale) -> Bool {
+  opaque
+  @names.size == scale.levels.size
+    and (every at, level in scale.levels { @names[at] == level.name })
+    and match meaning.own_conversion(scale) {
+      some(conversion) => @converts is some(converts)
+        and converts.size == scale.levels.size
+        and every i, from in scale.levels {
+          converts[i].size == scale.levels.size and every at, to in scale.levels {
+            converts[i][at] == meaning.leads_to(conversion, from, to)
+          }
+        }
+      none => @converts is none
+    }
+}
+
+spec fn is_sense_in(sense: Frozen<Sense>?, design: Design, id: Str) -> Bool {
+  match scale_in(design, id) {
+    some(scale) => sense is some(found) and found.is_of(scale)
+    none => sense is none
+  }
+}
+
+// Whether the version of this age has the item, and it or a newer one doesn't match the redesign.
+spec fn was_replaced(by_age: [Frozen<Sense>?], age: Int, drafted: Frozen<Sense>) -> Bool {
+  0 <= age < by_age.size
+    and by_age[age] is not none
+    and any newer in 0..=age { by_age[newer] is some(sense) and sense != drafted }
+}
+
+spec fn Sense.changes(self, own: Sense, level: Int) -> Bool {
+  0 <= level < own.names.size and @rereads(own) and @moves(own.names[level])
+}
+
+spec fn Timeline.outdates(self, own: Sense, level: Int, count: Int) -> Bool {
+  any age, each in @by_age {
+    age < count
+      and was_replaced(@by_age, age, @drafted)
+      and each is some(sense)
+      and sense.changes(own, level)
+  }
+}
+
+// Whether it's for this redesign, and goes back at least as far as the review's version.
+spec fn History.has_read(self, original: Origin, redesign: Design) -> Bool {
+  (every id: Text { is_sense_in(@timelines.get(id)?.drafted, redesign, id) })
+    and every id, timeline in @timelines {
+      original.later.size <= timeline.by_age.size and every at, design in original.later {
+        is_sense_in(timeline.by_age[original.later.size - 1 - at], design, id)
+      }
+    }
+}
+
+proof fn equal_senses_match(a: Sense, first: Scale, b: Sense, second: Scale) {
+  require a.is_of(first) and b.is_of(second)
+  claim (a == b) == meaning.scales_match(first, second)
+}
+
+proof fn senses_change_as_scales_do(own: Sense, from: Scale, level: Int, sense: Sense, to: Scale) {
+  require own.is_of(from) and sense.is_of(to)
+  claim sense.changes(own, level) == meaning.changes_meaning(from, level, to)
+
+  spec keeps_names = from.levels.size == to.levels.size
+    and meaning.has_names_of(from.levels, to.levels)
+    and meaning.has_names_of(to.levels, from.levels)
+  prove if sense.rereads(own) { keeps_names }
+  if keeps_names and 0 <= level < from.levels.size {
+    same_names_find_the_same_conversion(from, to)
+    equal_senses_match(own, from, sense, to)
+    prove sense.rereads(own)
+      == not meaning.answer_stands(from.levels, from.converts, to.levels, to.converts)
+    prove sense.moves(own.names[level]) == any other in to.levels {
+      other.name != from.levels[level].name
+        and if meaning.own_conversion(to) is some(conversion) {
+          meaning.leads_to(conversion, from.levels[level], other)
+        }
+    }
+  }
+}
+
+// Some version that changed the answer has been replaced, just when the first that did has.
+proof fn timeline_follows_the_rule(
+  timeline: Timeline,
+  own: Sense,
+  scale: Scale,
+  drafted: Scale,
+  original: Origin,
+  item: Item,
+  level: Int,
+  redesign: Design,
+) {
+  require identical(meaning.scale_for(original.design, item), some(scale)) and own.is_of(scale)
+  require identical(scale_in(redesign, item.id), some(drafted)) and timeline.drafted.is_of(drafted)
+  require original.later.size <= timeline.by_age.size
+  require every at, design in original.later {
+    is_sense_in(timeline.by_age[original.later.size - 1 - at], design, item.id)
+  }
+
+  claim timeline.outdates(own, level, original.later.size)
+    == is_outdated(original, item, level, redesign)
+
+  spec count = original.later.size
+  prove every at, design in original.later {
+    if scale_in(design, item.id) is some(to) and timeline.by_age[count - 1 - at] is some(sense) {
+      sense.changes(own, level) == meaning.changes_meaning(scale, level, to)
+    }
+  } by {
+    if scale_in(design, item.id) is some(to) and timeline.by_age[count - 1 - at] is some(sense) {
+      senses_change_as_scales_do(own, scale, level, sense, to)
+    }
+  }
+
+  spec first = original.later.find_where(design => {
+    scale_in(design, item.id) is some(to) and meaning.changes_meaning(scale, level, to)
+  })
+
+  if first is some(at)
+      and scale_in(original.later[at], item.id) is some(changed)
+      and timeline.by_age[count - 1 - at] is some(sense) {
+    equal_senses_match(sense, changed, timeline.drafted, drafted)
+    prove every i, design in original.later {
+      if scale_in(design, item.id) is some(to) and timeline.by_age[count - 1 - i] is some(other) {
+        (sense == other) == meaning.scales_match(changed, to)
+      }
+    } by {
+      if scale_in(design, item.id) is some(to) and timeline.by_age[count - 1 - i] is some(other) {
+        equal_senses_match(sense, changed, other, to)
+      }
+    }
+  }
+}
+
+proof fn a_kept_answer_matches_each_change(
+  original: Origin,
+  item: Item,
+  level: Int,
+  adopted: Int,
+  redesign: Design,
+) {
+  require 0 <= adopted < original.later.size and not is_outdated(original, item, level, redesign)
+  claim if meaning.scale_for(original.design, item) is some(own)
+      and scale_in(original.later[adopted], item.id) is some(changed)
+      and meaning.changes_meaning(own, level, changed)
+      and scale_in(redesign, item.id) is some(drafted) {
+    meaning.scales_match(changed, drafted)
+  }
+
+  if meaning.scale_for(original.design, item) is some(own)
+      and scale_in(original.later[adopted], item.id) is some(changed)
+      and scale_in(redesign, item.id) is some(drafted)
+      and original.later.find_where(design => {
+        scale_in(design, item.id) is some(scale) and meaning.changes_meaning(own, level, scale)
+      }) is some(first)
+      and scale_in(original.later[first], item.id) is some(earliest) {
+    matching_is_transitive(earliest, changed, drafted)
+  }
+}
+
+proof fn matching_is_transitive(first: Scale, a: Scale, b: Scale) {
+  claim if meaning.scales_match(first, a) and meaning.scales_match(first, b) {
+    meaning.scales_match(a, b)
+  }
+}
+
+proof fn matching_scales_convert_alike(own: Scale, old_level: Int, a: Scale, b: Scale) {
+  require meaning.changes_meaning(own, old_level, a) and meaning.scales_match(a, b)
+  claim meaning.have_same_names(a.levels, b.levels)
+  claim every level: Int {
+    meaning.could_convert(own.levels, own.converts, old_level, a.levels, a.converts, level)
+      == meaning.could_convert(own.levels, own.converts, old_level, b.levels, b.converts, level)
+  }
+
+  same_names_find_the_same_conversion(own, a)
+  same_names_find_the_same_conversion(own, b)
+}
+
+proof fn same_names_find_the_same_conversion(from: Scale, to: Scale) {
+  require from.levels.size == to.levels.size
+  require meaning.has_names_of(from.levels, to.levels)
+    and meaning.has_names_of(to.levels, from.levels)
+  claim to.converts.find_where(each => meaning.is_conversion_from(each, from.levels))
+    == to.converts.find_where(each => meaning.is_conversion_from(each, to.levels))
+
+  prove every each in to.converts {
+    meaning.is_conversion_from(each, from.levels) == meaning.is_conversion_from(each, to.levels)
+  }
+}
+
+proof fn an_item_has_its_own_scale(design: Design, at: Int, position: Int) {
+  require meaning.has_unique_ids(design)
+  require 0 <= at < design.sections.size and 0 <= position < design.sections[at].items.size
+
+  spec item = design.sections[at].items[position]
+  claim identical(scale_in(design, item.id), meaning.scale_for(design, item))
+}
