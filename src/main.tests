@@ -1251,6 +1251,36 @@ test "a tightening doesn't turn over an answer from before its scale was reverse
   })
 }
 
+test "a new draft's conversion has to fit a scale, unless the version in use has it"
+    with scenarios {
+  with_server(() => {
+    center = open_center()
+    (lee, drafts) = (center.lee.client, "/forms/{center.form}/drafts")
+    partial = converting_form(tightening.replace(`"poor": ["poor"], `, ""))
+    for mistyped in [partial, converting_form(tightening.replace(`"poor":`, `"Poor":`))] {
+      refusal = lee.post(drafts, mistyped)
+      expect refusal.status() == 400 and refusal.text_at("field") == "scales[1].converts[0]"
+    }
+
+    expect lee.get(drafts).int_at("drafts.size") == 0
+    expect lee.post("/forms/x/drafts", partial).status() == 404
+    for conversion in [tightening, `{"no": ["poor"], "yes": ["fair", "good"]}`] {
+      expect lee.post(drafts, converting_form(conversion)).status() == 201
+    }
+
+    form = lee.post("/forms", partial)
+    its_drafts = "/forms/{form.text_at("id")}/drafts"
+    expect form.status() == 201 and lee.post(its_drafts, partial).status() == 201
+
+    // A draft that was saved can still be tried, once the version in use has lost its conversion.
+    saved = lee.post(its_drafts, partial).text_at("id")
+    plain = lee.post(its_drafts, support_form).text_at("id")
+    expect lee.post("{its_drafts}/{plain}/adopt", "").status() == 201
+    expect lee.post(its_drafts, partial).status() == 400
+    expect lee.get("{its_drafts}/{saved}/trial").status() == 200
+  })
+}
+
 // A version of the form, the answers of three reviews on it, and what happens after those.
 data Quarter { form: Form, calls: [[Choice; 4]; 3], withdraws_oldest: Bool, crashes: Bool }
 
