@@ -9,7 +9,7 @@ import ./redesigns { Choice, Edit, Form, Reviewed, Said }
 import ./rubric { Range }
 import ./samples { support_design, support_form, support_form_with, with_cap }
 import ./short_server
-import ./design { Conversion, Design, Item, ScaleLevel, Section }
+import ./design { Conversion, Design, Item, Scale, ScaleLevel, Section }
 
 const first_manager: List<Text> = ["MANAGER_NAME=mia", "MANAGER_PASSWORD=mia password"]
 
@@ -1278,6 +1278,99 @@ test "a new draft's conversion has to fit a scale, unless the version in use has
     expect lee.post("{its_drafts}/{plain}/adopt", "").status() == 201
     expect lee.post(its_drafts, partial).status() == 400
     expect lee.get("{its_drafts}/{saved}/trial").status() == 200
+  })
+}
+
+// Names for two scales, and for their conversions. Each list is some of these, in either order.
+const few_names: List<Text> = ["a", "A", "b", "c"]
+
+data Picked { omits: [Choice; 2], is_reversed: Bool }
+
+fn Picked.names(self) -> List<Text> {
+  names = few_names.filter(name => @omits.all(at => few_names[at % 4] != name))
+  if @is_reversed { names.reversed() } else { names }
+}
+
+// The first name of `from` converts to the worst level, the best or both, and the rest to the best.
+data Sketch { levels: Picked, from: Picked?, first_to: Choice }
+
+fn Sketch.scale(self, id: Str) -> Scale {
+  names = @levels.names()
+  (worst, best) = (names[0], names[names.size - 1])
+  scale = Scale {
+    id,
+    levels: names.map(name => ScaleLevel { name, credit: if name == worst { 0 } else { 100 } }),
+  }
+
+  old_names = @from?.names() else return scale
+  var conversion: Conversion = Map.of(old_names, name => (name, [best]))
+  lists: List<List<Text>> = [[worst], [best, best], [worst, best]]
+  conversion[old_names[0]] = lists[@first_to % 3]
+  Scale { ..scale, converts: [conversion] }
+}
+
+// No item is on the second scale.
+fn sketched(pair: [Sketch; 2]) -> Design {
+  item = Item { id: "q", text: "?", scale: "first", weight: 1 }
+  Design {
+    title: "t",
+    scales: [pair[0].scale("first"), pair[1].scale("second")],
+    sections: [Section { title: "s", weight: 1, items: [item] }],
+  }
+}
+
+// The field of the first conversion that's for no version's scale, and isn't in the last version.
+fn stray_conversion(draft: Design, versions: [Design]) -> Text? {
+  for at, scale in draft.scales {
+    conversion = scale.converts.first() else continue
+    names = Set.of(conversion.keys())
+    fits = versions.any(version => version.scales.any(each => { Set.of(each.names()) == names }))
+
+    is_in_use = versions[versions.size - 1].scales.flat_map(each => each.converts).any(each => {
+      Set.of(each.keys()) == names
+        and names.all(name => Set.of(each[name]) == Set.of(conversion[name]))
+    })
+
+    if not fits and not is_in_use { return "scales[{at}].converts[0]" }
+  }
+
+  none
+}
+
+// Leads seldom start afresh.
+type Redraft = afresh([Sketch; 2]) | swap_scales | reverse_levels | first_to(Choice)
+
+test "through any history, a draft is refused just if it brings a conversion that fits no scale" (
+  first: [Sketch; 2],
+  steps: [(Redraft, Bool); 8],
+) with scenarios {
+  set_time_limit(5m)
+  with_server(() => {
+    mia = log_in("mia")
+    var in_use = first, versions: List<Design> = [sketched(first)]
+    drafts = "/forms/{mia.post("/forms", json.encode(versions[0])).text_at("id")}/drafts"
+    for (step, is_adopted) in steps {
+      var pair = in_use
+      match step {
+        :afresh(new) => pair = new
+        :swap_scales => pair.reverse()
+        :reverse_levels => pair[0].levels.is_reversed = not pair[0].levels.is_reversed
+        :first_to(choice) => pair[0].first_to = choice
+      }
+
+      reply = mia.post(drafts, json.encode(sketched(pair)))
+      if stray_conversion(sketched(pair), versions) is some(field) {
+        expect reply.status() == 400 and reply.text_at("field") == field
+        continue
+      }
+
+      expect reply.status() == 201
+      if is_adopted {
+        expect mia.post("{drafts}/{reply.text_at("id")}/adopt", "").status() == 201
+        in_use = pair
+        versions.push(sketched(pair))
+      }
+    }
   })
 }
 
