@@ -65,6 +65,8 @@
   nothing. So it can reach 100 where the call could only score 0 or go unscored.
 - A conversion is for an old scale that has exactly the levels that it names. None of its lists may
   be longer than the new scale.
+- A new draft's conversion may be for any scale of any version, even one that no item is on, and it
+  may be copied from any scale of the version in use. A new form's needn't fit a scale.
 - Across versions, "another level" goes by name. Reversing a 1-to-5 scale with a conversion changes
   what "5" means, and leaves "3" as it was.
 - A follow-up is of one review. It says nothing about a second review of the same call.

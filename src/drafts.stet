@@ -5,10 +5,10 @@ import json { Json }
 import server/http { Created, Reply, Request, Response }
 import server/verbs { Verbs }
 import ./access { Lead }
-import ./design { Design }
+import ./design { Conversion, Design, Flaw }
 import ./forms
 import ./paging { Paging }
-import ./state { database, Draft }
+import ./state { database, Draft, State }
 
 pub fn add_routes(edit router: http.Router<Text>) {
   router.write("POST /forms/:form/drafts", create)
@@ -29,10 +29,43 @@ fn create(caller: Lead, request: Request, form: Str, design: Design) -> Response
   database.write(request, caller, (state, tx) => {
     id = tx.new_id()
     replaces = error.found(state.current_version(form))
+    if stray_conversion(state, form, replaces, checked.design) is some(field) {
+      reason: Literal = "must name exactly the levels of a scale in some version of this form"
+      fail forms.refusal(Flaw { field, reason })
+    }
+
     draft = Draft { design: checked.design, replaces, created_at: tx.now }
     state.drafts.insert((form, id), draft)
     Created(response(id, draft)).respond()
   })
+}
+
+// The field of the draft's first conversion that no review could ever use. One that the version in
+// use has is let through, so that it can always be copied.
+fn stray_conversion(state: State, form: Str, in_use: Int, draft: Design) -> Text? {
+  if draft.scales.all(scale => scale.converts.is_empty()) { return none }
+
+  copied = Set.of(state.design(form, in_use).scales.flat_map(scale => scale.converts.map(in_order)))
+  var strays = List<(Text, List<Text>)>()
+  for at, scale in draft.scales {
+    for position, conversion in scale.converts {
+      if copied.has(in_order(conversion)) { continue }
+      strays.push(("scales[{at}].converts[{position}]", conversion.keys().sorted()))
+    }
+  }
+
+  for row in state.versions.all().under(form).reversed() {
+    if strays.is_empty() { break }
+    scales = Set.of(row.value().design.scales.map(scale => scale.names().sorted()))
+    strays.retain(((_, names)) => not scales.has(names))
+  }
+
+  strays.first()?.0
+}
+
+// Two conversions are the same if these are equal.
+fn in_order(conversion: Conversion) -> List<(Text, List<Text>)> {
+  conversion.map((old_name, names) => (old_name, Set.of(names).keys().sorted())).sorted()
 }
 
 data Listed is Json { id: Text, title: Text, replaces: Int, created_at: Moment }
