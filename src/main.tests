@@ -119,6 +119,39 @@ test "an invitation doesn't outlast the manager who gave it" with scenarios {
   })
 }
 
+// The status, and the error's code if there is one.
+fn try_code(code: Str) -> Text {
+  body = json.object().put("code", code).put("password", "thief password").finish()
+  reply = anonymous().post("/join", body)
+  if reply.status() == 204 { "204" } else { "{reply.status()} {reply.text_at("error")}" }
+}
+
+fn reinvite(manager: TestClient, id: Str) -> Text {
+  manager.post("/people/{id}/invitation", "").text_at("code")
+}
+
+test "a code stays stopped once its giver is a manager again" with scenarios {
+  with_server(() => {
+    mia = log_in("mia")
+    (max, ann) = (hire(mia, "max", "manager"), hire(mia, "ann"))
+    from_mia = mia.post("/people", `{"name":"bo"}`).text_at("code")
+    kept_code = reinvite(max.client, ann.id)
+    path = "/people/{max.id}"
+    if each(none, some(`{"role":"lead"}`), some(`{"disabled":true}`)) is some(changes) {
+      expect mia.patch(path, changes).status() == 200
+    } else {
+      expect join(reinvite(mia, max.id), "max password") == 204
+    }
+
+    expect mia.patch(path, `{"role":"manager","disabled":false}`).status() == 200
+    expect try_code(kept_code) == "403 inviter_left"
+    kill()
+    start([])
+    expect try_code(kept_code) == "403 inviter_left"
+    expect try_code(reinvite(log_in("max"), ann.id)) == "204" and try_code(from_mia) == "204"
+  })
+}
+
 test "there's always a manager, even if two demote each other at once" with scenarios {
   with_server(() => {
     mia = log_in("mia")
