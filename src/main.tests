@@ -5,6 +5,7 @@ import server/access_test { Customer }
 import server/request_search
 import server/scenarios { Reply, TestClient, anonymous, as_user, kill, start }
 import server/two_worlds
+import ./access { Role }
 import ./redesigns { Choice, Edit, Form, Reviewed, Said }
 import ./rubric { Range }
 import ./samples { support_design, support_form, support_form_with, with_cap }
@@ -149,6 +150,88 @@ test "a code stays stopped once its giver is a manager again" with scenarios {
     start([])
     expect try_code(kept_code) == "403 inviter_left"
     expect try_code(reinvite(log_in("max"), ann.id)) == "204" and try_code(from_mia) == "204"
+  })
+}
+
+type GiverStep =
+  | gives(Choice)
+  | is_changed(Role?, Bool?)
+  | is_restored
+  | is_reinvited
+  | sees_a_try(Choice)
+
+// Someone who starts as a manager.
+data Giver { name: Text, id: Text, role: Role = :manager, disabled: Bool = false }
+
+fn Giver.is_manager(self) -> Bool { @role is :manager and not @disabled }
+
+fn Giver.change(edit self, mia: TestClient, role: Role?, disabled: Bool?) {
+  changes = json.object().put("role", role?.name).put("disabled", disabled).finish()
+  expect mia.patch("/people/{@id}", changes).status() == 200
+  @role = role else @role
+  @disabled = disabled else @disabled
+}
+
+// The last code that was given for an agent's account, while it's unused.
+data Handed { code: Text, giver: Text, is_stopped: Bool = false }
+
+fn Handed.expect_outcome(self) {
+  expect try_code(@code) == if @is_stopped { "403 inviter_left" } else { "204" }
+}
+
+test "through any history, a code works just if its giver has been a manager ever since" (
+  steps: [(Bool, GiverStep); 16],
+) with scenarios {
+  set_time_limit(5m)
+  with_server(() => {
+    mia = log_in("mia")
+    agents = ["ann", "bo", "cy"].map(name => hire(mia, name).id)
+    var givers = ["max", "moe"].map(name => Giver { name, id: hire(mia, name, "manager").id })
+    var codes =
+      Map.of(agents, id => (id, Handed { code: reinvite(log_in("max"), id), giver: "max" }))
+    for (is_moe, step) in steps {
+      edit giver = givers[if is_moe { 1 } else { 0 }]
+      match step {
+        :gives(pick) => if giver.is_manager() {
+          id = agents[pick % 3]
+          codes[id] = Handed { code: reinvite(log_in(giver.name), id), giver: giver.name }
+        }
+        :is_changed(role, disabled) => giver.change(mia, role, disabled)
+        :is_restored => giver.change(mia, :manager, false)
+        :is_reinvited => if not giver.disabled {
+          expect join(reinvite(mia, giver.id), "{giver.name} password") == 204
+          giver.role = :agent
+        }
+        :sees_a_try(pick) => if codes.get(agents[pick % 3]) is some(handed) {
+          handed.expect_outcome()
+          if not handed.is_stopped { _ = codes.swap_remove(agents[pick % 3]) }
+        }
+      }
+
+      for _, edit handed in codes {
+        if handed.giver == giver.name and not giver.is_manager() { handed.is_stopped = true }
+      }
+    }
+
+    for _, handed in codes { handed.expect_outcome() }
+  })
+}
+
+test "a code that's given while its giver is being demoted doesn't outlast that" with scenarios {
+  with_server(() => {
+    mia = log_in("mia")
+    (max, ann) = (hire(mia, "max", "manager"), hire(mia, "ann"))
+    replies = simulate(only: [], () => tasks.map_index(2, i => {
+      if i == 0 {
+        max.client.post("/people/{ann.id}/invitation", "")
+      } else {
+        mia.patch("/people/{max.id}", `{"role":"lead"}`)
+      }
+    }))
+
+    expect replies[1].status() == 200
+    expect mia.patch("/people/{max.id}", `{"role":"manager"}`).status() == 200
+    expect replies[0].status() == 403 or try_code(replies[0].text_at("code")) == "403 inviter_left"
   })
 }
 
