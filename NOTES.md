@@ -30,6 +30,7 @@
 14. A cap changes nothing about a call that would score at or under it.
 15. Once an adopted version keeps a scale's names but changes what an old answer means, no trial
     reads that answer as if nothing had changed.
+16. A code never works once its giver has stopped being a manager.
 
 ## Other rules
 - Leads and managers both design and adopt forms. Only managers look after accounts.
@@ -83,7 +84,8 @@
 - Anyone with an account can be reviewed, even a lead, and even before they've joined.
 - A name belongs to one account, whatever its case, even before its owner has joined. A new code for
   that account has to be asked for by its id.
-- An invitation works once, for seven days, and only while its giver is still a manager. Nobody is
-  promoted until they've joined, and a second invitation makes them an agent again.
+- An invitation works once, for seven days. It ends for good when its giver is demoted, disabled or
+  reinvited, and gets 403 `inviter_left` until it expires or is replaced. Nobody is promoted until
+  they've joined, and a second invitation makes them an agent again.
 - Managers can't demote, disable or reinvite themselves. Accounts are disabled and never removed,
   and their reviews stay. Disabling one ends its code, and it gets no other until it's enabled.

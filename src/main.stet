@@ -23,6 +23,11 @@ import ./trial_routes
 // Apart from the store's rules, `read_review` is the only way to look inside a saved review.
 claim never uses private_rows.read_as except [access.read_review, state.State.rules]
 
+// No role or account can change in a way that leaves a former manager's codes standing.
+claim never uses members.set_role except [people.change_account]
+claim never uses members.disable except [people.change_account]
+claim never uses members.enable except [people.change_account]
+
 fn add_routes(edit router: http.Router<Text>) {
   add_short_routes(edit router)
   trial_routes.add_row_route(edit router)

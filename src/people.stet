@@ -52,8 +52,8 @@ fn join(_: Anyone<NoLimit>, request: Request, joining: Joining) -> Response {
   Joining { code, password } = joining
   password_reset.finish(request, code, password, database, (Draft { state, tx }, member) => {
     // Otherwise a manager who has left could use a code that they'd kept.
-    inviter = state.inviters.get(member.id) else panic("each code comes from an invitation")
-    if not access.is_manager(tx.members, inviter) {
+    if not (state.inviters.get(member.id) is some(inviter)
+        and access.is_manager(tx.members, inviter)) {
       fail error.forbidden("Ask a manager for a new invitation.", code: "inviter_left")
     }
 
@@ -114,7 +114,7 @@ fn invite_again(manager: Manager, request: Request, id: Str) -> Response {
       fail error.conflict("Enable their account first.", code: "disabled")
     }
 
-    members.set_role(edit tx, id, rank(:agent), members.allowed_by_app(), database)
+    change_account(edit state, edit tx, id, Changes { role: :agent, disabled: none })
     members.set_password(edit tx, id, members.no_password(), members.allowed_by_app(), database)
     add_invitation(edit state, edit tx, member.name, code)
   })
@@ -134,25 +134,36 @@ fn add_invitation(edit state: State, edit tx: Tx, name: Str, code: NewToken) -> 
 data Changes is Json { role: Role?, disabled: Bool? }
 
 fn change(manager: Manager, request: Request, id: Str, changes: Changes) -> Response {
-  database.write(request, manager.caller, (_, tx) => {
+  database.write(request, manager.caller, (state, tx) => {
     member = someone_else(tx, id)
-    if changes.role is some(role) {
-      // A code that goes astray mustn't be worth more than an agent's account.
-      if member.invited and role is not :agent {
-        fail error.conflict("They have to join before they're promoted.", code: "not_joined")
-      }
 
-      members.set_role(edit tx, id, rank(role), members.allowed_by_app(), database)
+    // A code that goes astray mustn't be worth more than an agent's account.
+    if member.invited and changes.role is some(role) and role is not :agent {
+      fail error.conflict("They have to join before they're promoted.", code: "not_joined")
     }
 
-    match changes.disabled {
-      some(true) => members.disable(edit tx, id, members.allowed_by_app(), database)
-      some(false) => members.enable(edit tx, id, members.allowed_by_app(), database)
-      none => {}
-    }
-
+    change_account(edit state, edit tx, id, changes)
     http.json_of(200, person(error.found(tx.members.get(id))))
   })
+}
+
+// Whoever stops being a manager loses the codes that they gave, for good.
+fn change_account(edit state: State, edit tx: Tx, id: Str, changes: Changes) {
+  was_manager = access.is_manager(tx.members, id)
+  if changes.role is some(role) {
+    members.set_role(edit tx, id, rank(role), members.allowed_by_app(), database)
+  }
+
+  match changes.disabled {
+    some(true) => members.disable(edit tx, id, members.allowed_by_app(), database)
+    some(false) => members.enable(edit tx, id, members.allowed_by_app(), database)
+    none => {}
+  }
+
+  // Someone who left under an earlier release still has theirs, and loses them as they come back.
+  if not (was_manager and access.is_manager(tx.members, id)) {
+    _ = state.inviters.remove_range_by(it => it.manager, :exactly(id))
+  }
 }
 
 // Managers can't change their own accounts, so there's always one left.

@@ -65,6 +65,12 @@ pub fn Followup.has_none_of(self, others: Map<Text, FollowupAnswer>) -> Bool {
   every item, given in @answers { others.get(item)?.way != given.way }
 }
 
+pub data InviterIndexes { manager: store.Index<Text> }
+
+pub InviterIndexes is store.Indexes<Text, Text> {
+  fn add_keys(edit self, _invitee: Text, manager: Text) { @manager.add(manager) }
+}
+
 pub type State {
   // By form and number. A form's versions are numbered from 1, and the last is the one in use.
   pub versions: store.Table<(Text, Int), Version, store.InMemory, VersionIndexes> = store.Table(),
@@ -73,8 +79,9 @@ pub type State {
   // By review and id.
   pub followups: store.Table<(Text, Text), Followup, store.InMemory, FollowupIndexes> =
     store.Table(),
-  // For each person who has yet to join, the manager who invited them.
-  pub inviters: store.Table<Text, Text> = store.Table(),
+  // For each person who has yet to join, the manager who invited them. Without one, a code is
+  // stopped.
+  pub inviters: store.Table<Text, Text, store.InMemory, InviterIndexes> = store.Table(),
 }
 
 pub State is store.Tables
