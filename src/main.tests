@@ -1490,6 +1490,75 @@ test "through any history, a draft is refused just if it brings a conversion tha
   })
 }
 
+// A review's body, as a correction of another.
+fn replacing(id: Str, body: Str) -> Text { `{"replaces":` + json.quote(id) + "," + body[1..] }
+
+const greeted_call = "greeting=yes identity=yes solution=fair hold=n/a extra=yes"
+
+test "a correction replaces its review, on a version that's no longer in use" with scenarios {
+  with_server(() => {
+    center = open_center()
+    Center { lee, ann, form, .. } = center
+    first = center.review(ann, mixed_call).text_at("id")
+    draft = center.draft(json.encode(consent_design()))
+    followup = follow_up(lee.client, draft, first, "consent=yes")
+    expect lee.client.post("{draft}/adopt", "").status() == 201
+    expect is_conflict(center.review(ann, greeted_call), "other_version")
+
+    body = replacing(first, review_body(form, ann.id, greeted_call))
+    retrying = lee.client.with_header("idempotency-key", "key")
+    corrected = retrying.post("/reviews", body)
+    expect corrected.status() == 201 and corrected.int_at("version") == 1
+    expect corrected.json_at("score") == "75.00"
+    expect lee.client.get("/reviews/{first}").status() == 404
+    expect withdraw(lee.client, followup) == 404
+    expect center.tried(center.draft(json.encode(consent_design())))
+      == ["35.00 to 75.00 uncertain [consent]"]
+
+    expect lee.client.post("/reviews", body).status() == 404
+    retried = retrying.post("/reviews", body)
+    expect retried.status() == 201 and retried.body == corrected.body
+    expect column(ann.client.get("/reviews"), "reviews", "id") == corrected.json_at("id")
+  })
+}
+
+test "a correction that's refused leaves its review exactly as it was" with scenarios {
+  with_server(() => {
+    center = open_center()
+    Center { mia, lee, ann, bo, form } = center
+    first = center.review(ann, mixed_call)
+    id = first.text_at("id")
+    center.adopt(support_form)
+    other_form = mia.post("/forms", support_form).text_at("id")
+    kim = hire(mia, "kim", "lead")
+    _ = mia.patch("/people/{ann.id}", `{"role":"manager"}`)
+
+    (right, all_wrong) = (review_body(form, ann.id, greeted_call), review_body("x", "x", "", 9))
+    for (sender, replaces, body, status, field) in [
+      (lee, "x", all_wrong, 404, ""),
+      (lee, "", right, 404, ""),
+      (lee, "x".repeat(20_000), right, 404, ""),
+      (kim, id, right, 403, ""),
+      (kim, id, all_wrong, 403, ""),
+      (ann, id, right, 403, ""),
+      (ann, id, review_body(form, bo.id, greeted_call), 403, ""),
+      (lee, id, all_wrong, 400, "form"),
+      (lee, id, review_body(other_form, ann.id, greeted_call), 400, "form"),
+      (lee, id, review_body(form, "x", greeted_call, version: 2), 400, "version"),
+      (lee, id, review_body(form, bo.id, greeted_call), 400, "agent"),
+      (lee, id, review_body(form, lee.id, greeted_call), 400, "agent"),
+      (lee, id, right.replace(`"greeting":"yes"`, `"greeting":"maybe"`), 400, "answers.greeting"),
+    ] {
+      reply = sender.client.post("/reviews", replacing(replaces, body))
+      expect reply.status() == status and (field == "" or reply.text_at("field") == field)
+      expect mia.get("/reviews/{id}").body == first.body and scores(mia) == "61.67"
+    }
+
+    corrected = mia.post("/reviews", replacing(id, right))
+    expect corrected.status() == 201 and corrected.text_at("reviewer.name") == "mia"
+  })
+}
+
 // A version of the form, the answers of three reviews on it, and what happens after those.
 data Quarter { form: Form, calls: [[Choice; 4]; 3], withdraws_oldest: Bool, crashes: Bool }
 
