@@ -1559,6 +1559,45 @@ test "a correction that's refused leaves its review exactly as it was" with scen
   })
 }
 
+test "whatever fails, a call keeps either its review and follow-up, or the correction"
+    with scenarios {
+  with_server(() => {
+    center = open_center()
+    first = center.review(center.ann, mixed_call).text_at("id")
+    draft = center.draft(json.encode(consent_design()))
+    _ = follow_up(center.lee.client, draft, first, "consent=yes")
+    center.adopt(support_form)
+
+    lee = center.lee.client.with_header("idempotency-key", "key")
+    body = replacing(first, review_body(center.form, center.ann.id, greeted_call))
+    reply = simulate(() => lee.post("/reviews", body))
+    corrected: List<Text> = ["35.00 to 75.00 uncertain [consent]"]
+    left = center.tried(draft)
+    expect left == corrected
+      or (left == ["65.00 to 65.00 rises []"] and reply.end is not :status(201))
+    expect lee.post("/reviews", body).status() == 201 and center.tried(draft) == corrected
+  })
+}
+
+test "of two corrections and a withdrawal at once, just one takes effect" with scenarios {
+  with_server(() => {
+    center = open_center()
+    first = center.review(center.ann, mixed_call).text_at("id")
+    bodies = [greeted_call, bonus_call].map(
+      answers => replacing(first, review_body(center.form, center.ann.id, answers))
+    )
+    statuses = simulate(only: [], () => tasks.map_index(3, i => match i {
+      0 => center.lee.client.post("/reviews", bodies[0]).status()
+      1 => center.mia.post("/reviews", bodies[1]).status()
+      else => center.mia.delete("/reviews/{first}").status()
+    }))
+
+    expect (statuses[..], scores(center.mia)) is ([201, 404, 404], "75.00")
+      | ([404, 201, 404], "105.00")
+      | ([404, 404, 204], "")
+  })
+}
+
 // A version of the form, the answers of three reviews on it, and what happens after those.
 data Quarter { form: Form, calls: [[Choice; 4]; 3], withdraws_oldest: Bool, crashes: Bool }
 
@@ -1686,6 +1725,61 @@ test "through any history, a given score stands and a trial agrees with a plain 
     expect_trial(center, draft, "?agent={center.bo.id}", of_bo, redesign)
     for kept in reviews {
       expect kept.agent.client.get("/reviews/{kept.shown.text_at("id")}").body == kept.shown.body
+    }
+  })
+}
+
+// Someone corrects one of the reviews, with new answers, and may get one thing wrong.
+data Correcting { review: Choice, sender: Choice, answers: [Choice; 4], slip: Slip }
+type Slip = nothing | other_version | other_agent | unknown_item
+
+test "through any history, a correction either replaces its review or changes nothing" (
+  versions: [Form; 3],
+  calls: [Choice; 4],
+  steps: [Correcting; 8],
+) with scenarios {
+  set_time_limit(5m)
+  with_server(() => {
+    var center = open_center(), reviews = List<Kept>()
+    Center { mia, lee, ann, bo, .. } = copy center
+    senders = [("lee", lee.client), ("mia", mia), ("kim", hire(mia, "kim", "lead").client)]
+    center.form = mia.post("/forms", json.encode(versions[0].design())).text_at("id")
+    for at, form in versions {
+      if at > 0 { center.adopt(json.encode(form.design())) }
+      if center.keep(ann, form, at + 1, calls) is some(kept) { reviews.push(kept) }
+    }
+
+    if reviews.is_empty() { return }
+    for step in steps {
+      at = step.review % reviews.size
+      var kept = copy reviews[at]
+      for i, choice in step.answers { kept.call.form.items[i].answer = choice }
+      var answers = kept.call.form.written().map((id, name) => "{id}={name}").join(" ")
+      if step.slip is :unknown_item { answers += " 9=yes" }
+      version = if step.slip is :other_version { kept.version % 3 + 1 } else { kept.version }
+      agent = if step.slip is :other_agent { bo } else { ann }
+      (name, sender) = senders[step.sender % 3]
+      body =
+        replacing(kept.shown.text_at("id"), review_body(center.form, agent.id, answers, version))
+      reply = sender.post("/reviews", body)
+
+      earned = kept.call.outlook_on(kept.call.form.design()).range()?.low
+      if name != "mia" and name != kept.shown.text_at("reviewer.name") {
+        expect reply.status() == 403
+      } else if step.slip is not :nothing or earned is none {
+        expect reply.status() == 400
+      } else {
+        expect reply.status() == 201 and hundredths(reply, "score") == earned
+        expect reply.int_at("version") == kept.version and reply.text_at("reviewer.name") == name
+        _ = reviews.remove(at)
+        reviews.push(Kept { ..kept, shown: reply })
+      }
+
+      ids = reviews.reversed().map(each => each.shown.json_at("id"))
+      expect column(ann.client.get("/reviews"), "reviews", "id") == ids.join(" ")
+      for each in reviews {
+        expect ann.client.get("/reviews/{each.shown.text_at("id")}").body == each.shown.body
+      }
     }
   })
 }
