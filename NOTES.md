@@ -31,6 +31,7 @@
 15. Once an adopted version keeps a scale's names but changes what an old answer means, no trial
     reads that answer as if nothing had changed.
 16. A code never works once its giver has stopped being a manager.
+17. A correction either replaces its review or changes nothing.
 
 ## Other rules
 - Leads and managers both design and adopt forms. Only managers look after accounts.
@@ -55,10 +56,13 @@
 - A bonus that isn't earned is never a miss, and a bonus item takes no weight from an "n/a".
 - Every section needs an item that has a weight. Item ids are unique in a form.
 - A review has to answer every item. One where nothing that's scored applies is refused.
-- A review names the version that was filled in, and gets 409 unless that's the one in use.
+- A review names the version that was filled in, and gets 409 unless that's the one in use or it's
+  a correction.
 - A call may be reviewed more than once, and each review counts.
-- Reviews and drafts can't be edited. Withdraw or discard one, and send another. A withdrawn review
-  is deleted, and leaves the trials too.
+- Reviews and drafts can't be edited. Replace a review with a correction, or discard a draft and send
+  another. A withdrawn review is deleted, and leaves the trials too.
+- A correction is a new review, with its own id, time, `call` and `comment`, and its sender as its
+  reviewer. It doesn't show what it replaced. A null `replaces` is the same as none.
 - A draft can't be adopted once another has been adopted since it was made. It can still be tried.
 - A trial covers the reviews on all of its form's versions, and compares with the scores that they
   were given.

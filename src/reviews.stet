@@ -15,7 +15,7 @@ import ./grading
 import ./meaning
 import ./paging { PageSize }
 import ./people { Named }
-import ./state { Comment, database, Followup, Review, State }
+import ./state { Comment, contents, database, Followup, Review, State }
 import ./statement { Points, Statement }
 
 pub fn add_routes(edit router: http.Router<Text>) {
@@ -74,21 +74,60 @@ fn response(
 
 data NewReview is Json {
   form: Text,
-  version: Int,  // The one that the lead filled in, which has to be the one in use.
+  version: Int,  // The one that the lead filled in. Only a correction's needn't be the one in use.
   agent: Text,
   call: Title,
   comment: Comment = "",
   answers: Map<Text, Text>,
+  replaces: Text? = none,  // The review that this corrects.
 }
 
 fn submit(caller: Lead, request: Request, new: NewReview) -> Response {
   database.write(request, caller, (state, tx) => {
-    _ = error.check_field("agent", tx.members.get(new.agent), "isn't anyone's id")
-    review = review_from(state, tx, new)
     id = tx.new_id()
-    state.reviews.insert(id, Private(new.agent, review))
+    review = save(edit state, tx, caller, id, new)
     Created(response(state, tx.members, id, new.agent, review)).respond()
   })
+}
+
+fn save(edit state: State, tx: Tx, caller: Lead, id: Str, new: NewReview) -> Review {
+  // A correction either replaces its review or changes nothing.
+  claim if fails { identical(state, old state) }
+  claim if succeeds {
+    state.reviews.row(id) is some(added)
+      and added.owner == new.agent
+      and identical(contents(added), some(result))
+  }
+
+  claim if succeeds and new.replaces is some(corrected) {
+    (old state).reviews.row(corrected) is some(stored)
+      and stored.owner == new.agent
+      and contents(stored) is some(was)
+      and was.form == result.form
+      and was.version == result.version
+      and state.reviews.row(corrected) is none
+  }
+
+  claim every other: Text {
+    other == id
+      or other == new.replaces
+      or identical(state.reviews.row(other), (old state).reviews.row(other))
+  }
+
+  if new.replaces is some(corrected) { check_correction(state, tx, caller, corrected, new) }
+  _ = error.check_field("agent", tx.members.get(new.agent), "isn't anyone's id")
+  review = review_from(state, tx, new)
+  state.reviews.insert(id, Private(new.agent, review))
+  if new.replaces is some(corrected) { state.remove_review(corrected) }
+  review
+}
+
+fn check_correction(state: State, tx: Tx, caller: Lead, corrected: Str, new: NewReview) {
+  (agent, review) = find_to_withdraw(state, tx, caller, corrected)
+  reason: Literal = "isn't that of the review that this replaces"
+  if new.form != review.form { fail forms.refusal(Flaw { field: "form", reason }) }
+  if new.version != review.version { fail forms.refusal(Flaw { field: "version", reason }) }
+  if new.agent != agent { fail forms.refusal(Flaw { field: "agent", reason }) }
 }
 
 fn review_from(state: State, tx: Tx, new: NewReview) -> Review {
@@ -104,17 +143,17 @@ fn review_from(state: State, tx: Tx, new: NewReview) -> Review {
   }
 
   current = error.check_field("form", state.current_version(new.form), "isn't a form's id")
-  if new.version != current {
+  if new.version != current and new.replaces is none {
     fail error.conflict("The form is at version {current}.", code: "other_version")
   }
 
-  design = state.design(new.form, current)
+  design = state.design(new.form, new.version)
   given = answers.read(design, new.answers) catch Flaw(flaw) { fail forms.refusal(flaw) }
   card = grading.grade(design, given)
     else fail error.bad_request("Nothing that's scored applies.", code: "nothing_applies")
   Review {
     form: new.form,
-    version: current,
+    version: new.version,
     reviewer: tx.user_id,
     call: new.call,
     comment: new.comment,
@@ -193,17 +232,21 @@ fn list(caller: SignedIn<Text>, search: Search) -> Reviews {
   Reviews { reviews: page.items, next: page.next }
 }
 
-// A review can't be edited. To correct one, withdraw it and submit another.
 fn withdraw(caller: Lead, request: Request, id: Str) -> Response {
   database.write(request, caller, (state, tx) => {
-    stored = error.found(state.reviews.get(id))
-    review = access.read_review(http.caller_of_staff(caller), stored) else fail error.not_found()
-    if not access.may_withdraw(tx, stored.owner, review.reviewer) {
-      fail error.forbidden("Only its reviewer or a manager may, and never its agent.")
-    }
-
-    _ = state.followups.remove_range(:under(id))
-    state.reviews.remove(id)
+    _ = find_to_withdraw(state, tx, caller, id)
+    state.remove_review(id)
     http.empty(204)
   })
+}
+
+// Returns the review and its agent, or fails if the caller may not withdraw it.
+fn find_to_withdraw(state: State, tx: Tx, caller: Lead, id: Str) -> (Text, Review) {
+  stored = error.found(state.reviews.get(id))
+  review = access.read_review(http.caller_of_staff(caller), stored) else fail error.not_found()
+  if not access.may_withdraw(tx, stored.owner, review.reviewer) {
+    fail error.forbidden("Only its reviewer or a manager may, and never its agent.")
+  }
+
+  (stored.owner, review)
 }

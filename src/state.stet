@@ -98,6 +98,11 @@ pub fn State.design(self, form: Str, version: Int) -> Design {
   @versions.get((form, version))?.design else panic("an adopted version is never removed")
 }
 
+pub fn State.remove_review(edit self, id: Str) {
+  _ = @followups.remove_range(:under(id))
+  @reviews.remove(id)
+}
+
 pub spec fn State.origin(self, form: Str, version: Int) -> Origin? {
   own = try @versions.row((form, version))
   Origin { design: own.design, later: @designs_after(form, version, @versions.count_under(form)) }
@@ -181,6 +186,15 @@ pub spec fn contents(stored: Private<Review>) -> Review? {
 
 pub proof fn new_state_is_valid() { claim State {}.is_valid() }
 
+// Whether a change withdraws a review of this agent on the same version, as a correction does.
+fn withdraws_one_like(before: State, after: State, agent: Str, added: Review) -> Bool {
+  not after.reviews.all_changes(before.reviews, (_, old_row, new_row) => {
+    (some(stored), none) = (old_row, new_row) else return true
+    review = stored.read(private_rows.read_as(stored.owner)) else panic("its owner can read it")
+    stored.owner != agent or review.form != added.form or review.version != added.version
+  })
+}
+
 pub State is saved_state.Stored {
   keeps_members = true
 
@@ -225,7 +239,8 @@ pub State is saved_state.Stored {
       match (old_row, new_row) {
         (none, _) => access.may_review(tx, stored.owner)
           and review.reviewer == tx.user_id
-          and after.current_version(review.form) == review.version
+          and (after.current_version(review.form) == review.version
+            or withdraws_one_like(before, after, stored.owner, review))
         (_, none) => access.may_withdraw(tx, stored.owner, review.reviewer)
         else => false
       }

@@ -113,6 +113,21 @@ test "a review is withdrawn by its reviewer or a manager, and never by its agent
   expect not is_allowed("ann", :manager, withdraw_review)
 }
 
+// Returns whether Lee may adopt a version and add this review, with or without withdrawing his.
+fn may_add_late(review: Private<Review>, withdraws: Bool) -> Bool {
+  is_allowed("lee", :lead, state => {
+    add_version(edit state, 2)
+    state.reviews.put("2", review)
+    if withdraws { withdraw_review(edit state) }
+  })
+}
+
+test "a review is only added on an old version in place of its agent's review there" {
+  expect may_add_late(review_of("ann", "lee"), withdraws: true)
+  expect not may_add_late(review_of("ann", "lee"), withdraws: false)
+  expect not may_add_late(review_of("bo", "lee"), withdraws: true)
+}
+
 test "only a lead adds or removes a draft, and nobody edits one" {
   expect is_allowed("lee", :lead, state => state.drafts.put(("form", "2"), draft_of(1)))
   expect is_allowed("lee", :lead, state => state.drafts.remove(("form", "1")))
