@@ -1195,6 +1195,32 @@ test "a review scores no more than its cap, and its lines still add up" with sce
   })
 }
 
+test "a review says what its cap took off, if it took anything" with scenarios {
+  with_server(() => {
+    var center = open_center()
+    expect not center.review(center.ann, bonus_call).contains("capped")
+    center.form = center.mia.post("/forms", with_cap("100")).text_at("id")
+    over = center.review(center.ann, bonus_call)
+    expect over.json_at("score") == "100.00" and over.json_at("sections.1.items.2.bonus") == "0.00"
+    expect over.json_at("capped") == `{"cap":100,"took_off":5.00}`
+    for answers in [bonus_call.replace("n/a", "no"), clean_call, mixed_call] {
+      under = center.review(center.ann, answers)
+      expect under.status() == 201 and not under.contains("capped")
+    }
+
+    center.adopt(with_cap("103"))
+    cut = center.review(center.ann, bonus_call, version: 2)
+    expect cut.json_at("sections.1.items.2.bonus") == "3.00"
+    expect cut.json_at("capped") == `{"cap":103,"took_off":2.00}`
+    center.adopt(with_cap("105"))
+    at_cap = center.review(center.ann, bonus_call, version: 3)
+    expect at_cap.json_at("score") == "105.00" and not at_cap.contains("capped")
+
+    expect center.ann.client.get("/reviews/{over.text_at("id")}").body == over.body
+    expect not center.ann.client.get("/reviews").contains("capped")
+  })
+}
+
 // Ann's calls score 105 and 61.67 on the sample form. Returns the first one's review.
 fn Center.review_over_and_under(self) -> Reply {
   over = @review(@ann, bonus_call)
