@@ -1,11 +1,11 @@
 # Notes
 
 ## Open questions
-- What should a capped review's lines show? The ticket doesn't say, and rule 3 needs them to add up.
-  For now its bonuses are cut, so a clean call with a cap of 100 shows a bonus of 0.00 for an item
-  that earned 5, and nothing on the review says why. A line for the cap could show that, but it
-  would be a deduction that isn't a miss, and clients that add up the items would have to learn of
-  it.
+- Should a tightening that's dropped and then adopted again count as a second tightening? Say that
+  version 2 has one, version 3 doesn't, and version 4 has it again. For now a "good" from version 2
+  stands, since its own scale already had that conversion, while one from version 3 may be "fair".
+- A code whose giver left and came back before codes were ended for good still works, for the rest
+  of its seven days, since nothing saved says that they left. Should an upgrade end every code?
 
 ## Rules that must always hold
 1. An item that doesn't apply never counts against me. Its weight goes to the others in its section.

@@ -25,6 +25,8 @@ pub fn grade(design: Design, given: Answers) -> Scorecard? {
   if sheet.applies() { sheet.scorecard().capped(design.cap) } else { none }
 }
 
+pub fn score_before_cap(design: Design, given: Answers) -> Int { sheet_of(design, given).score() }
+
 fn sheet_of(design: Design, given: Answers) -> Sheet {
   claim if is_usable(design) and fills_in(design, given) { is_sheet_for(result, design, given) }
 

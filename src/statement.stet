@@ -1,15 +1,20 @@
 // A scorecard as people see it, with the form's words and in points.
 import json { Json }
 import ./answers
-import ./design { Design, Item, Section, not_applicable }
+import ./design { Cap, Design, Item, Section, not_applicable }
+import ./grading
 import ./meaning { fills_in, is_called, is_card_for, is_usable }
 import ./rubric { Answer, Answers }
 import ./scoring { Line, Outcome, Scorecard, SectionCard, full_score }
 
 pub type Points = Decimal(2)
 
-pub data Statement { score: Points, sections: List<StatementSection> }
+pub data Statement { score: Points, capped: Capped?, sections: List<StatementSection> }
 pub Statement is Json
+
+// Only for a score that the cap lowered. The bonuses that are shown have had `took_off` cut
+// already.
+pub data Capped { cap: Cap, took_off: Points }
 
 pub data StatementSection { title: Text, outcome: Outcome, items: List<StatementItem> }
 
@@ -81,6 +86,7 @@ pub spec fn Statement.is_fair(self) -> Bool {
 // `card` has to be the one that `given` earned on `design`.
 pub fn Statement.new(design: Design, given: Answers, card: Scorecard) -> Statement {
   claim result.shows(design, given, card)
+  claim result.capped == capped_in(design, given, card)
   claim if is_usable(design) and fills_in(design, given) and is_card_for(card, design, given) {
     result.is_fair()
   }
@@ -95,7 +101,42 @@ pub fn Statement.new(design: Design, given: Answers, card: Scorecard) -> Stateme
     sections.push(section_of(design, design.sections[at], given[at], section_card))
   }
 
-  Statement { score: Points.units(card.score), sections }
+  Statement { score: Points.units(card.score), capped: capped_in(design, given, card), sections }
+}
+
+fn capped_in(design: Design, given: Answers, card: Scorecard) -> Capped? {
+  cap = try design.cap
+  if card.score < 100 * cap { return none }
+  took_off = grading.score_before_cap(design, given) - card.score
+  if took_off > 0 { Capped { cap, took_off: Points.units(took_off) } } else { none }
+}
+
+// An agent is either shown the scorecard that they'd have got without a cap, or told of the cap and
+// exactly what it cost them.
+pub proof fn a_cap_is_never_silent(design: Design, uncapped: Design, given: Answers) {
+  require is_usable(design) and fills_in(design, given)
+  require identical(uncapped, Design { ..design, cap: none })
+  claim if grading.grade(uncapped, given) returns some(in_full)
+      and grading.grade(design, given) returns some(card)
+      and Statement(design, given, card) returns shown {
+    match shown.capped {
+      some(capped) =>
+        design.cap == capped.cap and 0 < capped.took_off.units == in_full.score - card.score
+      none => card == in_full
+    }
+  }
+
+  grading.a_cap_only_changes_a_call_above_it(design, uncapped, given)
+  grading.only_the_cap_is_left_out(design, uncapped, given)
+  if grading.grade(uncapped, given) returns some(in_full)
+      and grading.grade(design, given) returns some(card)
+      and capped_in(design, given, card) returns found {
+    prove card.score == scoring.capped(in_full.score, design.cap)
+    prove (found is not none) == meaning.is_over_cap(design, in_full.score)
+    prove if found is some(capped) {
+      design.cap == capped.cap and capped.took_off.units == in_full.score - card.score
+    }
+  }
 }
 
 fn section_of(

@@ -36,3 +36,16 @@ pub proof fn grades_as_its_rubric_does(rules: Rubric, design: Design, given: Ans
   same_outcomes(rules.sheet(given), design, given)
   if sheet_of(design, given) returns sheet { prove sheet == rules.sheet(given) }
 }
+
+pub proof fn only_the_cap_is_left_out(design: Design, uncapped: Design, given: Answers) {
+  require is_usable(design) and fills_in(design, given)
+  require identical(uncapped, Design { ..design, cap: none })
+  claim if grade(uncapped, given) returns some(card)
+      and score_before_cap(design, given) returns score {
+    score == card.score
+  }
+
+  if sheet_of(uncapped, given) returns plain and sheet_of(design, given) returns sheet {
+    prove plain == sheet
+  }
+}
