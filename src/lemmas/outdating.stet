@@ -183,10 +183,6 @@ proof fn same_names_find_the_same_conversion(from: Scale, to: Scale) {
     and meaning.has_names_of(to.levels, from.levels)
   claim to.converts.find_where(each => meaning.is_conversion_from(each, from.levels))
     == to.converts.find_where(each => meaning.is_conversion_from(each, to.levels))
-
-  prove every each in to.converts {
-    meaning.is_conversion_from(each, from.levels) == meaning.is_conversion_from(each, to.levels)
-  }
 }
 
 proof fn an_item_has_its_own_scale(design: Design, at: Int, position: Int) {
