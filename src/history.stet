@@ -100,7 +100,7 @@ fn Sense.rereads(self, own: Sense) -> Bool {
 fn Sense.moves(self, name: Str) -> Bool {
   converts = @converts else return @names.any(other => other != name)
   any from, each in @names {
-    each == name and any to, other in @names { other != name and converts[from].get(to) == true }
+    each == name and any to, other in @names { converts[from].get(to) == true and other != name }
   }
 }
 
@@ -171,6 +171,7 @@ fn Timeline.outdated(self, own: Sense, count: Int) -> List<Bool> {
 // A timeline for each of a redesign's items. It reads each version once, and only if it's needed.
 pub type History { timelines: Map<Text, Timeline>, versions: Int = 0 }
 
+// Whether all that it has read so far is from this form's versions, and for this redesign.
 pub spec fn History.is_for(self, state: State, form: Str, redesign: Design) -> Bool {
   (every id: Text { is_sense_in(@timelines.get(id)?.drafted, redesign, id) })
     and (every number: Int {
@@ -220,7 +221,8 @@ pub fn History.outdated(edit self, state: State, form: Str, version: Int) -> Out
       if (old self).is_for(state, form, redesign) { @is_for(state, form, redesign) }
     }
 
-    @go_back(state.design(form, newest - @versions))
+    senses = state.versions.read((form, newest - @versions), each => senses_in(each.design))
+    @go_back(senses else panic("an adopted version is never removed"))
   }
 
   prove every redesign: Design, number: Int {
@@ -272,20 +274,17 @@ fn History.outdated_levels(self, item: Item, own: Sense, age: Int) -> List<Bool>
   timeline.outdated(own, age)
 }
 
-fn History.go_back(edit self, design: Design) {
+fn History.go_back(edit self, senses: Map<Text, Frozen<Sense>>) {
   claim @versions == old @versions + 1
   claim every id: Text {
     match (old @timelines).get(id) {
       some(was) => @timelines.get(id) is some(now)
         and now.drafted == was.drafted
-        and now.by_age.size == was.by_age.size + 1
-        and was.by_age.is_prefix_of(now.by_age)
-        and is_sense_in(now.by_age[was.by_age.size], design, id)
+        and now.by_age == was.by_age + [senses.get(id)]
       none => not @timelines.has(id)
     }
   }
 
-  senses = senses_in(design)
   for id, edit timeline in @timelines { timeline.go_back(senses.get(id)) }
   @versions += 1
 }
