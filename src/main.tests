@@ -717,7 +717,7 @@ test "a scale can get stricter and keep its names, and a copy of it isn't strict
     expect center.averages(copied) == "100.00, then 85.00 to 100.00"
 
     expect center.tried(center.draft(stricter_form(`["fair"]`)))
-      == ["70.00 to 70.00 falls []", "70.00 to 70.00 falls []"]
+      == ["40.00 to 100.00 uncertain [solution]", "70.00 to 70.00 falls []"]
   })
 }
 
