@@ -1960,7 +1960,8 @@ fn set_up_agent(name: Str) -> Customer {
   form = lead.client.post("/forms", design).text_at("id")
   body = review_body(form, agent.id, mixed_call)
     .replace(`"call 1"`, "\"call of {name}\",\"comment\":\"about {name}\"")
-  review = lead.client.post("/reviews", body).text_at("id")
+  first = lead.client.post("/reviews", body).text_at("id")
+  review = lead.client.post("/reviews", replacing(first, body)).text_at("id")
   created = lead.client.post("/forms/{form}/drafts", design.replace("greeting", "welcome"))
   draft = "/forms/{form}/drafts/{created.text_at("id")}"
   _ = follow_up(lead.client, draft, review, "welcome=yes")
