@@ -4,6 +4,7 @@ import json
 import os
 import random
 import subprocess
+import urllib.error
 import urllib.request
 from decimal import Decimal
 from fractions import Fraction
@@ -29,6 +30,10 @@ def call(path, body=None):
     request = urllib.request.Request(os.environ["URL"] + path, data, headers)
     with urllib.request.urlopen(request, timeout=60) as reply:
         return json.load(reply, parse_float=Decimal)
+
+
+def draft_of(form, design):
+    return f"/forms/{form}/drafts/" + call(f"/forms/{form}/drafts", design)["id"]
 
 
 def name(prefix, number):
@@ -97,7 +102,7 @@ def check():
     for number, section in enumerate(sections):
         section["weight"] = rng.randint(1, 1000)
         section["items"][0]["id"] = name("new", number)
-    draft = f"/forms/{form}/drafts/" + call(f"/forms/{form}/drafts", design)["id"]
+    draft = draft_of(form, design)
 
     server.kill()
     server.wait()
@@ -119,7 +124,7 @@ def check():
     lowered = {id: lower[level] for id, level in answers.items()}
     for version, worst in [(2, lowered), (3, answers)]:
         call("/reviews", {"form": form, "version": version, "agent": agent, "call": "c", "answers": answers})
-        draft = f"/forms/{form}/drafts/" + call(f"/forms/{form}/drafts", design)["id"]
+        draft = draft_of(form, design)
         after = call(f"{draft}/trial?version={version}")["average_after"]
         assert after["low"] * 100 == exact_score(design, worst)
         assert after["high"] * 100 == exact_score(design, answers)
@@ -131,7 +136,7 @@ def check():
     for section in sections:
         for item in section["items"]:
             item["text"] = "?" * 300  # so that the form still fits in 2 MB
-    draft = f"/forms/{form}/drafts/" + call(f"/forms/{form}/drafts", design)["id"]
+    draft = draft_of(form, design)
     [newest] = call(f"{draft}/trial/reviews?only=open&per_agent=1")["reviews"]
     row = f"{draft}/trial/reviews/{newest['id']}"
     assert call(row)["choices"] == dict.fromkeys(answers, choices[1:])
@@ -142,8 +147,9 @@ def check():
     assert call(f"{draft}/trial?only=followed_up")["average_after"] == settled["after"]
 
     # The bonuses come to 3,000, so the highest cap cuts most of a perfect call's.
+    uncapped = dict(design)
     design["cap"] = 1000
-    draft = f"/forms/{form}/drafts/" + call(f"/forms/{form}/drafts", design)["id"]
+    draft = draft_of(form, design)
     assert call(f"{draft}/trial?version=1")["average_after"] == {"low": 0, "high": 1000}
     version = call(f"{draft}/adopt", {})["version"]
     for given in [dict.fromkeys(answers, choices[-1]), dict.fromkeys(answers, choices[1]), answers, lowered]:
@@ -151,6 +157,29 @@ def check():
         lines = [item for section in review["sections"] for item in section["items"]]
         assert review["score"] * 100 == exact_score(design, given)
         assert review["score"] == 100 + sum(line["bonus"] - line["deduction"] for line in lines)
+        took_off = Decimal(exact_score(uncapped, given)) / 100 - review["score"]
+        assert review.get("capped") == ({"cap": 1000, "took_off": took_off} if took_off else None)
+
+    # A review from before the tightening is corrected. The tightening has since been replaced, so
+    # its answers could be any level, even on a copy of its own version.
+    [old] = call(f"{draft_of(form, design)}/trial/reviews?version=2")["reviews"]
+    corrected = call("/reviews", {"form": form, "version": 2, "agent": agent, "call": "c",
+                                  "answers": lowered, "replaces": old["id"]})
+    second = call(f"/forms/{form}?version=2")["design"]
+    assert corrected["score"] * 100 == exact_score(second, lowered)
+    draft = draft_of(form, second)
+    assert [row["id"] for row in call(f"{draft}/trial/reviews?version=2")["reviews"]] == [corrected["id"]]
+    assert call(f"{draft}/trial/reviews/{corrected['id']}")["choices"] == dict.fromkeys(answers, choices[1:])
+    call(f"{draft}/followups", {"review": corrected["id"], "answers": answers})
+    assert call(f"{draft}/trial?version=2")["average_after"]["low"] * 100 == exact_score(second, answers)
+
+    # The last conversion leaves out a level.
+    del design["scales"][-1]["converts"][0][choices[1]]
+    try:
+        draft_of(form, design)
+        assert False, "a mistyped conversion was accepted"
+    except urllib.error.HTTPError as refusal:
+        assert json.load(refusal)["field"] == f"scales[{SCALES - 1}].converts[0]"
 
     server.terminate()
     assert server.wait(10) == 0, "the server didn't stop cleanly"
