@@ -59,8 +59,8 @@
 - A review names the version that was filled in, and gets 409 unless that's the one in use or it's
   a correction.
 - A call may be reviewed more than once, and each review counts.
-- Reviews and drafts can't be edited. Replace a review with a correction, or discard a draft and send
-  another. A withdrawn review is deleted, and leaves the trials too.
+- Reviews and drafts can't be edited. Replace a review with a correction, or discard a draft and
+  send another. A withdrawn review is deleted, and leaves the trials too.
 - A correction is a new review, with its own id, time, `call` and `comment`, and its sender as its
   reviewer. It doesn't show what it replaced. A null `replaces` is the same as none.
 - A draft can't be adopted once another has been adopted since it was made. It can still be tried.
