@@ -1,11 +1,9 @@
 import codec
 import ./design { Conversion, Item }
 import ./redesigns { Edit, Form }
-import ./samples { support_design, support_form_with }
+import ./samples { converting_form, support_design, support_form_with }
 
-fn solution_with(piece: Str, replacement: Str) -> Way {
-  ways_in(json.decode<Design>(support_form_with(piece, replacement)))["solution"]
-}
+fn solution_in(form: Str) -> Way { ways_in(json.decode<Design>(form))["solution"] }
 
 test "wording, weights, credits, the section and the scale's id make no difference" {
   var design = support_design()
@@ -19,12 +17,9 @@ test "wording, weights, credits, the section and the scale's id make no differen
 
 test "allowing n/a, renaming a level or adding any conversion does" {
   way = ways_in(support_design())["solution"]
-  expect solution_with(`"weight": 3`, `"weight": 3, "may_not_apply": true`) != way
-  expect solution_with(`"fair"`, `"Fair"`) != way
-  expect solution_with(
-    `"id": "quality"`,
-    `"id": "quality", "converts": [{"a": ["poor"], "b": ["good"]}]`,
-  ) != way
+  expect solution_in(support_form_with(`"weight": 3`, `"weight": 3, "may_not_apply": true`)) != way
+  expect solution_in(support_form_with(`"fair"`, `"Fair"`)) != way
+  expect solution_in(converting_form(`{"a": ["poor"], "b": ["good"]}`)) != way
 }
 
 fn digest_with(converts: Str) -> [u8; 32] {

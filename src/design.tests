@@ -1,10 +1,14 @@
-import ./samples { support_design, support_form_with }
+import ./samples { converting_form, support_design, support_form_with }
 
-// Returns the field that's at fault once a piece of the sample form has been replaced.
-fn flaw_after(piece: Str, replacement: Str) -> Text? {
-  design = json.decode<Design>(support_form_with(piece, replacement))
+// Returns the field that's at fault.
+fn flaw_in(form: Str) -> Text? {
+  design = json.decode<Design>(form)
   design.check() catch Flaw(flaw) { return flaw.field }
   none
+}
+
+fn flaw_after(piece: Str, replacement: Str) -> Text? {
+  flaw_in(support_form_with(piece, replacement))
 }
 
 test "the sample form is usable" { support_design().check() }
@@ -47,9 +51,7 @@ test "a section needs a weighted item" {
   expect design.check() fails Flaw { field: "sections[0].items", .. }
 }
 
-fn conversion_flaw(conversions: Str) -> Text? {
-  flaw_after(`"id": "quality"`, `"id": "quality", "converts": [` + conversions + "]")
-}
+fn conversion_flaw(conversions: Str) -> Text? { flaw_in(converting_form(conversions)) }
 
 test "a conversion leads to the scale's own levels, and is the only one from its scale" {
   usable = `{"no": ["poor"], "yes": ["fair", "good"]}`

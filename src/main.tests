@@ -8,7 +8,10 @@ import server/two_worlds
 import ./access { Role }
 import ./redesigns { Choice, Edit, Form, Reviewed, Said }
 import ./rubric { Range }
-import ./samples { support_design, support_form, support_form_with, with_cap }
+import ./samples {
+  converting_form, good_becomes, tightening, support_design, support_form, support_form_with,
+  with_cap,
+}
 import ./short_server
 import ./design { Conversion, Design, Item, Scale, ScaleLevel, Section }
 
@@ -23,16 +26,14 @@ fn log_in(name: Str) -> TestClient {
 
 data Person { id: Text, client: TestClient }
 
-fn join(code: Str, password: Str) -> Int {
-  anonymous()
-    .post("/join", json.object().put("code", code).put("password", password).finish())
-    .status()
+fn join(code: Str, password: Str) -> Reply {
+  anonymous().post("/join", json.object().put("code", code).put("password", password).finish())
 }
 
 fn hire(manager: TestClient, name: Str, role: Str = "agent") -> Person {
-  invitation = manager.post("/people", json.object().put("name", name).finish())
+  invitation = invite(manager, name)
   id = invitation.text_at("id")
-  expect join(invitation.text_at("code"), "{name} password") == 204
+  expect join(invitation.text_at("code"), "{name} password").status() == 204
   expect manager.patch("/people/{id}", json.object().put("role", role).finish()).status() == 200
   Person { id, client: log_in(name) }
 }
@@ -40,16 +41,16 @@ fn hire(manager: TestClient, name: Str, role: Str = "agent") -> Person {
 test "an invitation works once, and only a manager gives one" with scenarios {
   with_server(() => {
     mia = log_in("mia")
-    code = mia.post("/people", `{"name":"ann"}`).text_at("code")
-    expect join("a guess", "ann password") == 403
-    expect join(code, "ann password") == 204
-    expect join(code, "thief password") == 403
-    expect mia.post("/people", `{"name":"ann"}`).status() == 409
+    code = invite(mia, "ann").text_at("code")
+    expect join("a guess", "ann password").status() == 403
+    expect join(code, "ann password").status() == 204
+    expect join(code, "thief password").status() == 403
+    expect invite(mia, "ann").status() == 409
     expect log_in("ann").get("/people").status() == 403
 
     lee = hire(mia, "lee", "lead").client
     expect lee.get("/people").int_at("people.size") == 3
-    expect lee.post("/people", `{"name":"bo"}`).status() == 403
+    expect invite(lee, "bo").status() == 403
     expect lee.post("/logout", "").status() == 204 and lee.get("/people").status() == 401
   })
 }
@@ -69,7 +70,7 @@ test "a new password needs the old one, and ends the other sessions" with scenar
 test "a role is given after joining, and ends at once" with scenarios {
   with_server(() => {
     mia = log_in("mia")
-    invited = mia.post("/people", `{"name":"ann"}`).text_at("id")
+    invited = invite(mia, "ann").text_at("id")
     expect mia.patch("/people/{invited}", `{"role":"lead"}`).text_at("error") == "not_joined"
 
     lee = hire(mia, "lee", "lead")
@@ -87,10 +88,11 @@ test "a second invitation replaces a forgotten password, and ends the role" with
   with_server(() => {
     mia = log_in("mia")
     lee = hire(mia, "lee", "lead")
-    lost_code = mia.post("/people/{lee.id}/invitation", "").text_at("code")
-    code = mia.post("/people/{lee.id}/invitation", "").text_at("code")
+    lost_code = reinvite(mia, lee.id)
+    code = reinvite(mia, lee.id)
     expect lee.client.get("/people").status() == 401
-    expect join(lost_code, "lee password") == 403 and join(code, "lee password") == 204
+    expect join(lost_code, "lee password").status() == 403
+      and join(code, "lee password").status() == 204
     expect log_in("lee").get("/people").status() == 403
   })
 }
@@ -98,13 +100,14 @@ test "a second invitation replaces a forgotten password, and ends the role" with
 test "a disabled account has to be enabled before it gets a second invitation" with scenarios {
   with_server(() => {
     mia = log_in("mia")
-    path = "/people/{hire(mia, "lee", "lead").id}"
+    lee = hire(mia, "lee", "lead")
+    path = "/people/{lee.id}"
     _ = mia.patch(path, `{"disabled":true}`)
     refusal = mia.post("{path}/invitation", "")
-    expect refusal.status() == 409 and refusal.text_at("error") == "disabled"
+    expect outcome(refusal) == "409 disabled"
 
     expect mia.patch(path, `{"disabled":false}`).text_at("role") == "lead"
-    expect join(mia.post("{path}/invitation", "").text_at("code"), "lee password") == 204
+    expect join(reinvite(mia, lee.id), "lee password").status() == 204
   })
 }
 
@@ -112,19 +115,18 @@ test "an invitation doesn't outlast the manager who gave it" with scenarios {
   with_server(() => {
     mia = log_in("mia")
     (max, ann) = (hire(mia, "max", "manager"), hire(mia, "ann"))
-    kept_code = max.client.post("/people/{ann.id}/invitation", "").text_at("code")
+    kept_code = reinvite(max.client, ann.id)
     _ = mia.patch("/people/{max.id}", each(`{"disabled":true}`, `{"role":"lead"}`))
-    expect join(kept_code, "thief password") == 403
+    expect join(kept_code, "thief password").status() == 403
     expect anonymous().post("/login", "name=ann&password=thief+password", :form).status() == 401
-    expect join(mia.post("/people/{ann.id}/invitation", "").text_at("code"), "ann password") == 204
+    expect join(reinvite(mia, ann.id), "ann password").status() == 204
   })
 }
 
-// The status, and the error's code if there is one.
-fn try_code(code: Str) -> Text {
-  body = json.object().put("code", code).put("password", "thief password").finish()
-  reply = anonymous().post("/join", body)
-  if reply.status() == 204 { "204" } else { "{reply.status()} {reply.text_at("error")}" }
+// The status, and the error's code if there is one, as in "409 taken".
+fn outcome(reply: Reply) -> Text {
+  status = reply.status()
+  if status < 400 { "{status}" } else { "{status} {reply.text_at("error")}" }
 }
 
 fn reinvite(manager: TestClient, id: Str) -> Text {
@@ -135,21 +137,22 @@ test "a code stays stopped once its giver is a manager again" with scenarios {
   with_server(() => {
     mia = log_in("mia")
     (max, ann) = (hire(mia, "max", "manager"), hire(mia, "ann"))
-    from_mia = mia.post("/people", `{"name":"bo"}`).text_at("code")
+    from_mia = invite(mia, "bo").text_at("code")
     kept_code = reinvite(max.client, ann.id)
     path = "/people/{max.id}"
     if each(none, some(`{"role":"lead"}`), some(`{"disabled":true}`)) is some(changes) {
       expect mia.patch(path, changes).status() == 200
     } else {
-      expect join(reinvite(mia, max.id), "max password") == 204
+      expect join(reinvite(mia, max.id), "max password").status() == 204
     }
 
     expect mia.patch(path, `{"role":"manager","disabled":false}`).status() == 200
-    expect try_code(kept_code) == "403 inviter_left"
+    expect outcome(join(kept_code, "thief password")) == "403 inviter_left"
     kill()
     start([])
-    expect try_code(kept_code) == "403 inviter_left"
-    expect try_code(reinvite(log_in("max"), ann.id)) == "204" and try_code(from_mia) == "204"
+    expect outcome(join(kept_code, "thief password")) == "403 inviter_left"
+    expect join(reinvite(log_in("max"), ann.id), "ann password").status() == 204
+    expect join(from_mia, "bo password").status() == 204
   })
 }
 
@@ -176,7 +179,8 @@ fn Giver.change(edit self, mia: TestClient, role: Role?, disabled: Bool?) {
 data Handed { code: Text, giver: Text, is_stopped: Bool = false }
 
 fn Handed.expect_outcome(self) {
-  expect try_code(@code) == if @is_stopped { "403 inviter_left" } else { "204" }
+  expect outcome(join(@code, "thief password"))
+    == if @is_stopped { "403 inviter_left" } else { "204" }
 }
 
 test "through any history, a code works just if its giver has been a manager ever since" (
@@ -199,7 +203,7 @@ test "through any history, a code works just if its giver has been a manager eve
         :is_changed(role, disabled) => giver.change(mia, role, disabled)
         :is_restored => giver.change(mia, :manager, false)
         :is_reinvited => if not giver.disabled {
-          expect join(reinvite(mia, giver.id), "{giver.name} password") == 204
+          expect join(reinvite(mia, giver.id), "{giver.name} password").status() == 204
           giver.role = :agent
         }
         :sees_a_try(pick) => if codes.get(agents[pick % 3]) is some(handed) {
@@ -231,7 +235,8 @@ test "a code that's given while its giver is being demoted doesn't outlast that"
 
     expect replies[1].status() == 200
     expect mia.patch("/people/{max.id}", `{"role":"manager"}`).status() == 200
-    expect replies[0].status() == 403 or try_code(replies[0].text_at("code")) == "403 inviter_left"
+    expect replies[0].status() == 403
+      or outcome(join(replies[0].text_at("code"), "thief password")) == "403 inviter_left"
   })
 }
 
@@ -354,9 +359,9 @@ test "a call where nothing applies gets no score" with scenarios {
     optional = support_form
       .replace(`, "may_not_apply": true`, "")
       .replace(`"scale":`, `"may_not_apply": true, "scale":`)
-    center.form = center.mia.post("/forms", optional).text_at("id")
+    center.form = center.add_form(optional)
     reply = center.review(center.ann, "greeting=n/a identity=n/a solution=n/a hold=n/a extra=yes")
-    expect reply.status() == 400 and reply.text_at("error") == "nothing_applies"
+    expect outcome(reply) == "400 nothing_applies"
   })
 }
 
@@ -364,11 +369,11 @@ test "a newcomer isn't given the account of a namesake who is waiting to join" w
   with_server(() => {
     center = open_center()
     _ = center.review(center.ann, failed_call)
-    code = center.mia.post("/people/{center.ann.id}/invitation", "").text_at("code")
+    code = reinvite(center.mia, center.ann.id)
 
-    namesake = center.mia.post("/people", `{"name":"Ann"}`)
-    expect namesake.status() == 409 and namesake.text_at("error") == "taken"
-    expect join(code, "ann password") == 204 and scores(log_in("ann")) == "60.00"
+    namesake = invite(center.mia, "Ann")
+    expect outcome(namesake) == "409 taken"
+    expect join(code, "ann password").status() == 204 and scores(log_in("ann")) == "60.00"
   })
 }
 
@@ -380,23 +385,23 @@ test "nor that of a first manager whose name is an address" with scenarios {
     login = anonymous().post("/login", `{"name":"mia@example.com","password":"mia password"}`)
     max = hire(as_user("mia").with_login(login), "max", "manager").client
     expect max.post("/people/{login.text_at("id")}/invitation", "").status() == 201
-    expect max.post("/people", `{"name":"mia@example.com"}`).status() == 409
+    expect invite(max, "mia@example.com").status() == 409
   })
 }
 
 test "an invitation ends after seven days, and its account and reviews stay" with scenarios {
   with_server(() => {
     center = open_center()
-    (cy, dee) = (center.invite("cy"), center.invite("dee"))
+    (cy, dee) = (invite(center.mia, "cy"), invite(center.mia, "dee"))
     _ = center.mia.post("/reviews", review_body(center.form, dee.text_at("id"), failed_call))
     scenarios.wait(167h)
-    expect join(cy.text_at("code"), "cy password") == 204
+    expect join(cy.text_at("code"), "cy password").status() == 204
     scenarios.wait(2h)
-    expect join(dee.text_at("code"), "dee password") == 403
+    expect join(dee.text_at("code"), "dee password").status() == 403
 
     scenarios.wait(24h * 30)
-    code = log_in("mia").post("/people/{dee.text_at("id")}/invitation", "").text_at("code")
-    expect join(code, "dee password") == 204 and scores(log_in("dee")) == "60.00"
+    code = reinvite(log_in("mia"), dee.text_at("id"))
+    expect join(code, "dee password").status() == 204 and scores(log_in("dee")) == "60.00"
   })
 }
 
@@ -427,23 +432,19 @@ data Account {
   reviews: List<Text> = [],
 }
 
-fn Center.invite(self, name: Str) -> Reply {
-  @mia.post("/people", json.object().put("name", name).finish())
-}
-
-fn is_conflict(reply: Reply, code: Str) -> Bool {
-  reply.status() == 409 and reply.text_at("error") == code
+fn invite(manager: TestClient, name: Str) -> Reply {
+  manager.post("/people", json.object().put("name", name).finish())
 }
 
 fn Center.take_step(self, edit account: Account, who: Newcomer, step: AccountStep) {
   path = "/people/{account.id}"
   match step {
-    :invite => expect is_conflict(@invite(who.spelling), "taken")
-    :invite_respelled => expect is_conflict(@invite(who.other_spelling), "taken")
+    :invite => expect outcome(invite(@mia, who.spelling)) == "409 taken"
+    :invite_respelled => expect outcome(invite(@mia, who.other_spelling)) == "409 taken"
     :invite_again => {
       reply = @mia.post("{path}/invitation", "")
       if account.disabled {
-        expect is_conflict(reply, "disabled")
+        expect outcome(reply) == "409 disabled"
         return
       }
 
@@ -452,7 +453,8 @@ fn Center.take_step(self, edit account: Account, who: Newcomer, step: AccountSte
       account.code_works = true
     }
     :join => {
-      expect join(account.code, "their password") == if account.code_works { 204 } else { 403 }
+      expect join(account.code, "their password").status()
+        == if account.code_works { 204 } else { 403 }
       if not account.code_works { return }
       account.code_works = false
       login = json.object().put("name", who.spelling).put("password", "their password").finish()
@@ -480,7 +482,7 @@ test "through any history, a code only opens the account of the person it was as
     center = open_center()
     var accounts = Map<Newcomer, Account>()
     for who in Newcomer.all {
-      invitation = center.invite(who.spelling)
+      invitation = invite(center.mia, who.spelling)
       expect accounts.all((_, account) => account.id != invitation.text_at("id"))
       accounts[who] = Account { id: invitation.text_at("id"), code: invitation.text_at("code") }
     }
@@ -495,7 +497,7 @@ test "a lead lists everyone's reviews, and an agent only their own" with scenari
     Center { mia, lee, ann, bo, form } = center
     _ = center.review(ann, good_call)
     _ = center.review(bo, failed_call)
-    other_form = mia.post("/forms", support_form).text_at("id")
+    other_form = center.add_form(support_form)
     _ = mia.post("/reviews", review_body(other_form, ann.id, mixed_call))
 
     expect scores(lee.client) == "61.67 60.00 100.00"
@@ -515,8 +517,8 @@ test "a review is withdrawn once, and never by its agent" with scenarios {
   with_server(() => {
     center = open_center()
     path = "/reviews/{center.review(center.ann, failed_call).text_at("id")}"
-    _ = center.mia.patch("/people/{center.ann.id}", `{"role":"manager"}`)
-    _ = center.mia.patch("/people/{center.bo.id}", `{"role":"lead"}`)
+    center.set_role(center.ann, "manager")
+    center.set_role(center.bo, "lead")
     expect center.ann.client.delete(path).status() == 403
     expect center.bo.client.delete(path).status() == 403
 
@@ -654,11 +656,11 @@ test "a trial reads each review by its own version, and leaves out other forms" 
   with_server(() => {
     center = open_center()
     lee = center.lee.client
-    other_form = lee.post("/forms", support_form).text_at("id")
+    other_form = center.add_form(support_form)
     _ = lee.post("/reviews", review_body(other_form, center.ann.id, good_call))
     _ = center.review(center.ann, failed_call)
     second = support_form_with(`"id": "hold"`, `"id": "transfer"`)
-    _ = lee.post("{center.draft(second)}/adopt", "")
+    center.adopt(second)
     _ = center.review(center.ann, failed_call.replace("hold=yes", "transfer=no"), version: 2)
 
     draft = center.draft(second.replace(`, "critical": true`, ""))
@@ -674,49 +676,49 @@ test "a trial reads each review by its own version, and leaves out other forms" 
   })
 }
 
-// What a trial says of each review, oldest first: its range, its change and its unknown items.
+fn range_text(reply: Reply, path: Str) -> Text {
+  "{reply.json_at("{path}.low")} to {reply.json_at("{path}.high")}"
+}
+
+// A review's range and its change. `prefix` is the path to its row.
+fn verdict(reply: Reply, prefix: Str = "") -> Text {
+  "{range_text(reply, "{prefix}after")} {reply.text_at("{prefix}change")}"
+}
+
+// Each review's verdict and unknown items, from a trial's list. The oldest comes first.
 fn Center.tried(self, draft: Str) -> List<Text> {
   rows = @lee.client.get("{draft}/trial/reviews")
-  List
-    .filled_by(rows.int_at("reviews.size"), at => {
-      row = "reviews.{at}"
-      range = "{rows.json_at("{row}.after.low")} to {rows.json_at("{row}.after.high")}"
-      unknown = json.decode<List<Text>>(rows.json_at("{row}.unknown"))
-      "{range} {rows.text_at("{row}.change")} [{unknown.join(" ")}]"
-    })
-    .reversed()
+  newest_first = List.filled_by(rows.int_at("reviews.size"), at => {
+    unknown = json.decode<List<Text>>(rows.json_at("reviews.{at}.unknown"))
+    "{verdict(rows, "reviews.{at}.")} [{unknown.join(" ")}]"
+  })
+
+  newest_first.reversed()
 }
 
 fn Center.averages(self, draft: Str) -> Text {
   summary = @lee.client.get("{draft}/trial")
-  after = "{summary.json_at("average_after.low")} to {summary.json_at("average_after.high")}"
-  "{summary.json_at("average_before")}, then {after}"
+  "{summary.json_at("average_before")}, then {range_text(summary, "average_after")}"
 }
 
 const clean_call = "greeting=yes identity=yes solution=good hold=n/a extra=no"
-
-// The sample form, where an old "good" could now be any of these levels.
-fn stricter_form(levels: Str) -> Text {
-  converts = `"converts": [{"poor": ["poor"], "fair": ["fair"], "good": ` + levels + "}]"
-  support_form_with(`"id": "quality"`, `"id": "quality", ` + converts)
-}
 
 test "a scale can get stricter and keep its names, and a copy of it isn't stricter again"
     with scenarios {
   with_server(() => {
     center = open_center()
     _ = center.review(center.ann, clean_call)
-    stricter = center.draft(stricter_form(`["fair", "good"]`))
+    stricter = center.draft(converting_form(tightening))
     expect center.tried(stricter) == ["70.00 to 100.00 uncertain [solution]"]
 
-    _ = center.lee.client.post("{stricter}/adopt", "")
+    center.adopt_draft(stricter)
     _ = center.review(center.ann, clean_call, version: 2)
-    copied = center.draft(stricter_form(`["good", "fair"]`))
+    copied = center.draft(converting_form(good_becomes(`["good", "fair"]`)))
     expect center.tried(copied)
       == ["70.00 to 100.00 uncertain [solution]", "100.00 to 100.00 same []"]
     expect center.averages(copied) == "100.00, then 85.00 to 100.00"
 
-    expect center.tried(center.draft(stricter_form(`["fair"]`)))
+    expect center.tried(center.draft(converting_form(good_becomes(`["fair"]`))))
       == ["40.00 to 100.00 uncertain [solution]", "70.00 to 70.00 falls []"]
   })
 }
@@ -741,7 +743,7 @@ test "an item that's newly allowed not to apply is unknown, until that's been re
     ]
     expect center.tried(draft) == on_first
 
-    _ = center.lee.client.post("{draft}/adopt", "")
+    center.adopt_draft(draft)
     _ = center.review(center.ann, ungreeted, version: 2)
     expect center.tried(center.draft(redesign)) == on_first + ["86.67 to 86.67 same []"]
   })
@@ -787,7 +789,7 @@ test "a call that might have nothing to score is counted apart, and is in neithe
     var center = open_center()
     lee = center.lee.client
     b = Item { id: "b", text: "?", scale: "yes_no", weight: 1 }
-    center.form = lee.post("/forms", short_form([b])).text_at("id")
+    center.form = center.add_form(short_form([b]))
     _ = center.review(center.ann, "a=yes b=yes x=yes")
     _ = center.review(center.bo, "a=n/a b=yes x=no")
 
@@ -827,8 +829,7 @@ fn consent_design(may_not_apply: Bool = false) -> Design {
 
 // The greeting may not apply, and an old "good" could be "fair".
 fn doubtful_form() -> Text {
-  stricter_form(`["fair", "good"]`)
-    .replace(`"id": "greeting"`, `"id": "greeting", "may_not_apply": true`)
+  converting_form(tightening).replace(`"id": "greeting"`, `"id": "greeting", "may_not_apply": true`)
 }
 
 // The ids of two reviews of Ann and one of Bo, oldest first, and a draft that asks about consent.
@@ -850,11 +851,10 @@ fn Center.row(self, draft: Str, review: Str) -> Reply {
   @lee.client.get("{draft}/trial/reviews/{review}")
 }
 
-// A review's range, its change and its choices.
+// One review's verdict and choices, from its own route.
 fn Center.outlook(self, draft: Str, review: Str) -> Text {
   row = @row(draft, review)
-  range = "{row.json_at("after.low")} to {row.json_at("after.high")}"
-  "{range} {row.text_at("change")} {row.json_at("choices")}"
+  "{verdict(row)} {row.json_at("choices")}"
 }
 
 test "a lead sees one review's row of a trial, and what each unknown item could be" with scenarios {
@@ -866,7 +866,7 @@ test "a lead sees one review's row of a trial, and what each unknown item could 
     expect center.outlook(center.draft(doubtful_form()), b1)
       == `70.00 to 100.00 uncertain {"greeting":["yes","n/a"],"solution":["fair","good"]}`
 
-    other_form = center.mia.post("/forms", support_form).text_at("id")
+    other_form = center.add_form(support_form)
     elsewhere = center.mia.post("/reviews", review_body(other_form, center.ann.id, good_call))
     expect center.row(draft, elsewhere.text_at("id")).status() == 404
     expect center.row(draft, "x").status() == 404 and center.row("{draft}x", a2).status() == 404
@@ -878,7 +878,7 @@ test "the choices leave out a level that the call couldn't have had, even if its
     with scenarios {
   with_server(() => {
     Audit { center, a1, a2, .. } = open_audit()
-    expect center.outlook(center.draft(stricter_form(`["good", "poor"]`)), a1)
+    expect center.outlook(center.draft(converting_form(good_becomes(`["good", "poor"]`))), a1)
       == `40.00 to 100.00 uncertain {"solution":["poor","good"]}`
     expect center.row(center.draft(form_allowing_not_applicable("solution")), a2).json_at("choices")
       == `{"solution":["fair","n/a"]}`
@@ -920,7 +920,7 @@ test "a follow-up can't overrule anything, and one that's refused saves nothing"
     Audit { center, a1, a2, draft, .. } = open_audit()
     lee = center.lee.client
     _ = follow_up(lee, draft, a2, "consent=yes")
-    other_form = lee.post("/forms", support_form).text_at("id")
+    other_form = center.add_form(support_form)
     elsewhere = lee.post("/reviews", review_body(other_form, center.ann.id, good_call))
     for (review, answers, status, field) in [
       (a2, "consent=yes", 409, "answers.consent"),
@@ -952,7 +952,7 @@ test "of two leads who answer an item at once, one is refused" with scenarios {
     }))
 
     (won, lost) = if replies[0].status() == 201 { (0, 1) } else { (1, 0) }
-    expect is_conflict(replies[lost], "settled")
+    expect outcome(replies[lost]) == "409 settled"
     expect center.counted(draft, a2) == "[{replies[won].body}]"
   })
 }
@@ -1018,7 +1018,8 @@ test "a follow-up outlasts its draft and a restart, until it's withdrawn" with s
     discarded = center.draft(json.encode(consent_design(may_not_apply: true)))
     followup = follow_up(lee, draft, a2, "consent=yes")
     _ = follow_up(kim.client, discarded, a2, "consent=n/a")
-    expect lee.delete(discarded).status() == 204 and lee.post("{draft}/adopt", "").status() == 201
+    expect lee.delete(discarded).status() == 204
+    center.adopt_draft(draft)
 
     kill()
     start([])
@@ -1037,7 +1038,7 @@ test "a follow-up is withdrawn once, and never by the call's agent" with scenari
     Audit { center, kim, a2, draft, .. } = open_audit()
     followup = follow_up(center.lee.client, draft, a2, "consent=no")
     expect withdraw(center.ann.client, followup) == 403 and withdraw(kim.client, followup) == 403
-    _ = center.mia.patch("/people/{center.ann.id}", `{"role":"manager"}`)
+    center.set_role(center.ann, "manager")
     expect withdraw(center.ann.client, followup) == 403
     expect center.mia.delete("/followups/{"x".repeat(4_000)}").status() == 404
 
@@ -1075,11 +1076,11 @@ test "an outdated draft takes follow-ups, though not of one's own call" with sce
   with_server(() => {
     Audit { center, kim, draft, .. } = open_audit()
     outdated = center.draft(json.encode(consent_design(may_not_apply: true)))
-    _ = kim.client.post("{draft}/adopt", "")
+    center.adopt_draft(draft)
     body = review_body(center.form, center.lee.id, "{clean_call} consent=yes", version: 2)
     review = kim.client.post("/reviews", body).text_at("id")
     refusal = follow_up(center.lee.client, outdated, review, "consent=n/a")
-    expect refusal.status() == 403 and refusal.text_at("error") == "own_call"
+    expect outcome(refusal) == "403 own_call"
     expect follow_up(kim.client, outdated, review, "consent=n/a").status() == 201
   })
 }
@@ -1089,7 +1090,7 @@ test "a follow-up decides whether a call has anything to score" with scenarios {
     var center = open_center()
     lee = center.lee.client
     b = Item { id: "b", text: "?", scale: "yes_no", weight: 1 }
-    center.form = lee.post("/forms", short_form([b])).text_at("id")
+    center.form = center.add_form(short_form([b]))
     review = center.review(center.ann, "a=n/a b=yes x=no").text_at("id")
     draft = center.draft(short_form([Item { ..b, id: "c", may_not_apply: true }]))
     expect center.row(draft, review).text_at("change") == "maybe_unscored"
@@ -1177,7 +1178,7 @@ test "a review scores no more than its cap, and its lines still add up" with sce
   with_server(() => {
     var center = open_center()
     uncapped = center.review(center.bo, mixed_call)
-    center.form = center.mia.post("/forms", with_cap("100")).text_at("id")
+    center.form = center.add_form(with_cap("100"))
     under = center.review(center.ann, mixed_call)
     expect under.json_at("score") == "61.67"
     expect under.json_at("sections") == uncapped.json_at("sections")
@@ -1199,7 +1200,7 @@ test "a review says what its cap took off, if it took anything" with scenarios {
   with_server(() => {
     var center = open_center()
     expect not center.review(center.ann, bonus_call).contains("capped")
-    center.form = center.mia.post("/forms", with_cap("100")).text_at("id")
+    center.form = center.add_form(with_cap("100"))
     over = center.review(center.ann, bonus_call)
     expect over.json_at("score") == "100.00" and over.json_at("sections.1.items.2.bonus") == "0.00"
     expect over.json_at("capped") == `{"cap":100,"took_off":5.00}`
@@ -1275,7 +1276,7 @@ test "adopting a cap changes no old review, and a trial goes by its own draft's 
   with_server(() => {
     center = open_center()
     (lee, old_review) = (center.lee.client, center.review_over_and_under())
-    expect lee.post("{center.draft(with_cap("100"))}/adopt", "").status() == 201
+    center.adopt(with_cap("100"))
 
     kill()
     start([])
@@ -1296,7 +1297,7 @@ test "a cap also holds for a call that might have nothing to score" with scenari
   with_server(() => {
     var center = open_center()
     b = Item { id: "b", text: "?", scale: "yes_no", weight: 1 }
-    center.form = center.mia.post("/forms", short_form([b])).text_at("id")
+    center.form = center.add_form(short_form([b]))
     _ = center.review(center.ann, "a=n/a b=yes x=yes")
     optional = short_form([Item { ..b, id: "c", may_not_apply: true }])
     expect center.tried(center.draft(with_cap("104", optional)))
@@ -1304,16 +1305,18 @@ test "a cap also holds for a call that might have nothing to score" with scenari
   })
 }
 
-fn Center.adopt(self, design: Str) {
-  expect @lee.client.post("{@draft(design)}/adopt", "").status() == 201
+fn Center.adopt_draft(self, draft: Str) {
+  expect @lee.client.post("{draft}/adopt", "").status() == 201
 }
 
-// The sample form, where `quality` has this conversion.
-fn converting_form(conversion: Str) -> Text {
-  support_form_with(`"id": "quality"`, `"id": "quality", "converts": [` + conversion + "]")
-}
+fn Center.adopt(self, design: Str) { @adopt_draft(@draft(design)) }
 
-const tightening = `{"poor": ["poor"], "fair": ["fair"], "good": ["fair", "good"]}`
+// Returns the new form's id.
+fn Center.add_form(self, design: Str) -> Text { @mia.post("/forms", design).text_at("id") }
+
+fn Center.set_role(self, person: Person, role: Str) {
+  expect @mia.patch("/people/{person.id}", json.object().put("role", role).finish()).status() == 200
+}
 
 test "an answer from before a tightening could be any level, unless the draft has that tightening"
     with scenarios {
@@ -1373,7 +1376,7 @@ fn five_level_form(names: Str, converts: Str = "[]") -> Text {
 test "a tightening doesn't turn over an answer from before its scale was reversed" with scenarios {
   with_server(() => {
     var center = open_center()
-    center.form = center.mia.post("/forms", five_level_form("12345")).text_at("id")
+    center.form = center.add_form(five_level_form("12345"))
     first = center.review(center.ann, bonus_call.replace("good", "5"))
     reversal = `[{"1": ["5"], "2": ["4"], "3": ["3"], "4": ["2"], "5": ["1"]}]`
     center.adopt(five_level_form("54321", reversal))
@@ -1528,8 +1531,8 @@ test "a correction replaces its review, on a version that's no longer in use" wi
     first = center.review(ann, mixed_call).text_at("id")
     draft = center.draft(json.encode(consent_design()))
     followup = follow_up(lee.client, draft, first, "consent=yes")
-    expect lee.client.post("{draft}/adopt", "").status() == 201
-    expect is_conflict(center.review(ann, greeted_call), "other_version")
+    center.adopt_draft(draft)
+    expect outcome(center.review(ann, greeted_call)) == "409 other_version"
 
     body = replacing(first, review_body(form, ann.id, greeted_call))
     retrying = lee.client.with_header("idempotency-key", "key")
@@ -1555,9 +1558,9 @@ test "a correction that's refused leaves its review exactly as it was" with scen
     first = center.review(ann, mixed_call)
     id = first.text_at("id")
     center.adopt(support_form)
-    other_form = mia.post("/forms", support_form).text_at("id")
+    other_form = center.add_form(support_form)
     kim = hire(mia, "kim", "lead")
-    _ = mia.patch("/people/{ann.id}", `{"role":"manager"}`)
+    center.set_role(ann, "manager")
 
     (right, all_wrong) = (review_body(form, ann.id, greeted_call), review_body("x", "x", "", 9))
     for (sender, replaces, body, status, field) in [
@@ -1719,7 +1722,7 @@ test "through any history, a given score stands and a trial agrees with a plain 
     for at, quarter in quarters {
       design = json.encode(quarter.form.design())
       if at == 0 {
-        center.form = center.mia.post("/forms", design).text_at("id")
+        center.form = center.add_form(design)
       } else {
         expect center.mia.post("{center.draft(design)}/adopt", "").int_at("version") == at + 1
         for edit kept in reviews { kept.call.later.push(quarter.form.design()) }
@@ -1769,7 +1772,7 @@ test "through any history, a correction either replaces its review or changes no
     var center = open_center(), reviews = List<Kept>()
     Center { mia, lee, ann, bo, .. } = copy center
     senders = [("lee", lee.client), ("mia", mia), ("kim", hire(mia, "kim", "lead").client)]
-    center.form = mia.post("/forms", json.encode(versions[0].design())).text_at("id")
+    center.form = center.add_form(json.encode(versions[0].design()))
     for at, form in versions {
       if at > 0 { center.adopt(json.encode(form.design())) }
       if center.keep(ann, form, at + 1, calls) is some(kept) { reviews.push(kept) }
@@ -1843,7 +1846,7 @@ fn Center.listen(self, draft: Str, design: Design, review: Kept, step: Listening
   if answers.is_empty() {
     expect shown.status() == 400
   } else if answers.any((item, _) => not unknown.has(item)) {
-    expect is_conflict(shown, "settled")
+    expect outcome(shown) == "409 settled"
   } else {
     expect shown.status() == 201 and shown.json_at("answers") == json.encode(answers)
     return Given { review: id, design, answers, shown }
@@ -1888,7 +1891,7 @@ test "through any history of follow-ups, each draft's trial agrees with a plain 
   set_time_limit(5m)
   with_server(() => {
     var center = open_center(), reviews = List<Kept>(), followups = List<Given>()
-    center.form = center.mia.post("/forms", json.encode(form.design())).text_at("id")
+    center.form = center.add_form(json.encode(form.design()))
     for i, agent in [center.ann, center.bo, center.ann] {
       if center.keep(agent, form, 1, calls[i]) is some(kept) { reviews.push(kept) }
     }
@@ -1954,9 +1957,8 @@ test "a review that a redesign can't score is counted, and is in neither average
 fn set_up_agent(name: Str) -> Customer {
   mia = log_in("mia")
   (agent, lead) = (hire(mia, name), hire(mia, "lead_of_{name}", "lead"))
-  design = with_cap("100")
+  design = with_cap("100", converting_form(`{"no": ["poor"], "yes": ["good"]}`))
     .replace(`"critical": true`, `"critical": true, "passes_at": "yes"`)
-    .replace(`"id": "quality"`, `"id": "quality", "converts": [{"no": ["poor"], "yes": ["good"]}]`)
   form = lead.client.post("/forms", design).text_at("id")
   body = review_body(form, agent.id, mixed_call)
     .replace(`"call 1"`, "\"call of {name}\",\"comment\":\"about {name}\"")
@@ -2045,9 +2047,9 @@ test "a lead who is an agent again can't tell how Ann has scored since" with sce
   set_time_limit(5m)
   two_worlds.run(with_short_routes, worlds => {
     center = open_center()
-    _ = center.mia.patch("/people/{center.bo.id}", `{"role":"lead"}`)
+    center.set_role(center.bo, "lead")
     _ = center.bo.client.post("/reviews", review_body(center.form, center.ann.id, good_call))
-    _ = center.mia.patch("/people/{center.bo.id}", `{"role":"agent"}`)
+    center.set_role(center.bo, "agent")
     _ = worlds.secretly_either(
       owner: center.ann.client,
       outsiders: [center.bo.client],

@@ -2,7 +2,7 @@ import json
 import ./design { ScaleLevel }
 import ./model { Call }
 import ./rubric { Range, Rubric }
-import ./samples { support_design, support_form_with }
+import ./samples { converting_form, support_design, support_form_with }
 
 // The greeting was missed, the solution was fair and there was no hold, which scored 56.67.
 const recorded: Answers = [[:level(0), :level(1)], [:level(1), :not_applicable, :level(0)]]
@@ -74,9 +74,7 @@ test "a redesign that only reorders the form changes no score" (call: Call) {
 }
 
 fn rescored_on_pass_fail(conversion: Str) -> (Int, Int) {
-  redesign =
-    support_form_with(`"id": "quality"`, `"id": "quality", "converts": [` + conversion + "]")
-  var design = json.decode<Design>(redesign)
+  var design = json.decode<Design>(converting_form(conversion))
   design.scales[1].levels = [
     ScaleLevel { name: "fail", credit: 0 },
     ScaleLevel { name: "weak", credit: 25 },

@@ -38,3 +38,15 @@ pub fn with_cap(cap: Str, form: Str = support_form) -> Text {
 }
 
 pub fn support_design() -> Design { json.decode<Design>(support_form) }
+
+// The sample form, where `quality` has these conversions, with commas between them.
+pub fn converting_form(conversions: Str) -> Text {
+  support_form_with(`"id": "quality"`, `"id": "quality", "converts": [` + conversions + "]")
+}
+
+// A conversion of `quality` to itself, where an old "good" could be any level in this JSON list.
+pub fn good_becomes(levels: Str) -> Text {
+  `{"poor": ["poor"], "fair": ["fair"], "good": ` + levels + "}"
+}
+
+pub const tightening = good_becomes(`["fair", "good"]`)
