@@ -6,36 +6,18 @@ import server/request_search
 import server/scenarios { Reply, TestClient, anonymous, as_user, kill, start }
 import server/two_worlds
 import ./access { Role }
+import ./design { Conversion, Design, Item, Scale, ScaleLevel, Section }
 import ./redesigns { Choice, Edit, Form, Reviewed, Said }
 import ./rubric { Range }
 import ./samples {
-  converting_form, good_becomes, tightening, support_design, support_form, support_form_with,
-  with_cap,
+  bonus_call, clean_call, consent_design, converting_form, doubtful_form, failed_call,
+  form_allowing_not_applicable, good_becomes, good_call, greeted_call, mixed_call, short_form,
+  support_design, support_form, support_form_with, tightening, with_cap,
 }
 import ./short_server
-import ./design { Conversion, Design, Item, Scale, ScaleLevel, Section }
-
-const first_manager: List<Text> = ["MANAGER_NAME=mia", "MANAGER_PASSWORD=mia password"]
-
-fn with_server(scenario: fn()) { scenarios.run(main, settings: first_manager, scenario) }
-
-fn log_in(name: Str) -> TestClient {
-  as_user(name)
-    .with_login(anonymous().post("/login", "name={name}&password={name}+password", :form))
-}
-
-data Person { id: Text, client: TestClient }
-
-fn join(code: Str, password: Str) -> Reply {
-  anonymous().post("/join", json.object().put("code", code).put("password", password).finish())
-}
-
-fn hire(manager: TestClient, name: Str, role: Str = "agent") -> Person {
-  invitation = invite(manager, name)
-  id = invitation.text_at("id")
-  expect join(invitation.text_at("code"), "{name} password").status() == 204
-  expect manager.patch("/people/{id}", json.object().put("role", role).finish()).status() == 200
-  Person { id, client: log_in(name) }
+import ./scenes/center {
+  Audit, Center, Person, column, counts, first_manager, follow_up, hire, invite, join, log_in,
+  open_audit, open_center, outcome, reinvite, replacing, review_body, scores, with_server, withdraw,
 }
 
 test "an invitation works once, and only a manager gives one" with scenarios {
@@ -121,16 +103,6 @@ test "an invitation doesn't outlast the manager who gave it" with scenarios {
     expect anonymous().post("/login", "name=ann&password=thief+password", :form).status() == 401
     expect join(reinvite(mia, ann.id), "ann password").status() == 204
   })
-}
-
-// The status, and the error's code if there is one, as in "409 taken".
-fn outcome(reply: Reply) -> Text {
-  status = reply.status()
-  if status < 400 { "{status}" } else { "{status} {reply.text_at("error")}" }
-}
-
-fn reinvite(manager: TestClient, id: Str) -> Text {
-  manager.post("/people/{id}/invitation", "").text_at("code")
 }
 
 test "a code stays stopped once its giver is a manager again" with scenarios {
@@ -276,36 +248,6 @@ test "a flawed form is refused, with the field that's at fault" with scenarios {
   })
 }
 
-// A lead, two agents and the sample form.
-data Center { mia: TestClient, lee: Person, ann: Person, bo: Person, form: Text }
-
-fn open_center() -> Center {
-  mia = log_in("mia")
-  form = mia.post("/forms", support_form).text_at("id")
-  Center { mia, lee: hire(mia, "lee", "lead"), ann: hire(mia, "ann"), bo: hire(mia, "bo"), form }
-}
-
-// `answers` is a list such as "greeting=yes hold=n/a".
-fn written(answers: Str) -> Map<Text, Text> {
-  Map.of(answers.words().list(), pair => {
-    (item, level) = pair.cut('=')
-    (Text(item), Text(level else panic("each answer has a level")))
-  })
-}
-
-fn review_body(form: Str, agent: Str, answers: Str, version: Int = 1) -> Text {
-  body = json.object().put("form", form).put("version", version).put("agent", agent)
-  body.put("call", "call 1").put("answers", written(answers)).finish()
-}
-
-fn Center.review(self, agent: Person, answers: Str, version: Int = 1) -> Reply {
-  @lee.client.post("/reviews", review_body(@form, agent.id, answers, version))
-}
-
-const good_call = "greeting=yes identity=yes solution=good hold=yes extra=no"
-const mixed_call = "greeting=no identity=yes solution=fair hold=n/a extra=yes"
-const failed_call = "greeting=yes identity=no solution=good hold=yes extra=no"
-
 test "an agent sees their score and what each miss cost, and no other agent does" with scenarios {
   with_server(() => {
     center = open_center()
@@ -405,15 +347,6 @@ test "an invitation ends after seven days, and its account and reviews stay" wit
   })
 }
 
-// The values of one field in a reply's list, with spaces between them.
-fn column(reply: Reply, list: Str, field: Str) -> Text {
-  List.filled_by(reply.int_at("{list}.size"), at => reply.json_at("{list}.{at}.{field}")).join(" ")
-}
-
-fn scores(client: TestClient, query: Str = "") -> Text {
-  column(client.get("/reviews{query}"), "reviews", "score")
-}
-
 // Both of someone's spellings are the same name. The second José has a combining accent.
 table Newcomer | spelling: Str     | other_spelling: Str {
   cy           | "cy"              | "CY"
@@ -430,10 +363,6 @@ data Account {
   code_works: Bool = true,
   disabled: Bool = false,
   reviews: List<Text> = [],
-}
-
-fn invite(manager: TestClient, name: Str) -> Reply {
-  manager.post("/people", json.object().put("name", name).finish())
 }
 
 fn Center.take_step(self, edit account: Account, who: Newcomer, step: AccountStep) {
@@ -546,12 +475,6 @@ test "whatever fails, an acknowledged review is kept and a retry doesn't save it
     expect tasks.map_index(2, i => center.review_once(i)).all(reply => reply.status() == 201)
     expect scores(center.ann.client) == "61.67 61.67"
   })
-}
-
-// Returns the new draft's path.
-fn Center.draft(self, design: Str) -> Text {
-  drafts = "/forms/{@form}/drafts"
-  "{drafts}/{@lee.client.post(drafts, design).text_at("id")}"
 }
 
 test "adopting a draft changes new scores, and no old one" with scenarios {
@@ -676,33 +599,6 @@ test "a trial reads each review by its own version, and leaves out other forms" 
   })
 }
 
-fn range_text(reply: Reply, path: Str) -> Text {
-  "{reply.json_at("{path}.low")} to {reply.json_at("{path}.high")}"
-}
-
-// A review's range and its change. `prefix` is the path to its row.
-fn verdict(reply: Reply, prefix: Str = "") -> Text {
-  "{range_text(reply, "{prefix}after")} {reply.text_at("{prefix}change")}"
-}
-
-// Each review's verdict and unknown items, from a trial's list. The oldest comes first.
-fn Center.tried(self, draft: Str) -> List<Text> {
-  rows = @lee.client.get("{draft}/trial/reviews")
-  newest_first = List.filled_by(rows.int_at("reviews.size"), at => {
-    unknown = json.decode<List<Text>>(rows.json_at("reviews.{at}.unknown"))
-    "{verdict(rows, "reviews.{at}.")} [{unknown.join(" ")}]"
-  })
-
-  newest_first.reversed()
-}
-
-fn Center.averages(self, draft: Str) -> Text {
-  summary = @lee.client.get("{draft}/trial")
-  "{summary.json_at("average_before")}, then {range_text(summary, "average_after")}"
-}
-
-const clean_call = "greeting=yes identity=yes solution=good hold=n/a extra=no"
-
 test "a scale can get stricter and keep its names, and a copy of it isn't stricter again"
     with scenarios {
   with_server(() => {
@@ -721,11 +617,6 @@ test "a scale can get stricter and keep its names, and a copy of it isn't strict
     expect center.tried(center.draft(converting_form(good_becomes(`["fair"]`))))
       == ["40.00 to 100.00 uncertain [solution]", "70.00 to 70.00 falls []"]
   })
-}
-
-// The sample form, where this item may not apply.
-fn form_allowing_not_applicable(id: Str) -> Text {
-  support_form_with(`"id": "` + id + `"`, `"id": "` + id + `", "may_not_apply": true`)
 }
 
 test "an item that's newly allowed not to apply is unknown, until that's been recorded"
@@ -768,21 +659,6 @@ test "one with a middle level gets the range of a new item" with scenarios {
   })
 }
 
-// One section of yes/no items: `a`, which may not apply, then these, and a bonus called `x`.
-fn short_form(items: List<Item>) -> Text {
-  a = Item { id: "a", text: "?", scale: "yes_no", weight: 1, may_not_apply: true }
-  x = Item { id: "x", text: "?", scale: "yes_no", bonus: 10 }
-  section = Section { title: "s", weight: 1, items: [a] + items + [x] }
-  json.encode(Design { ..support_design(), sections: [section] })
-}
-
-// The number of reviews, and then each of the counts that they're split into.
-fn counts(summary: Reply, prefix: Str = "") -> List<Int> {
-  ["reviews", "rises", "falls", "same", "uncertain", "maybe_unscored", "unscored"].map(
-    name => summary.int_at("{prefix}{name}")
-  )
-}
-
 test "a call that might have nothing to score is counted apart, and is in neither average"
     with scenarios {
   with_server(() => {
@@ -812,51 +688,6 @@ test "a call that might have nothing to score is counted apart, and is in neithe
   })
 }
 
-// The sample form, with a critical question added to its opening.
-fn consent_design(may_not_apply: Bool = false) -> Design {
-  var design = support_design()
-  design.sections[0].items.push(Item {
-    id: "consent",
-    text: "Asked for consent",
-    scale: "yes_no",
-    weight: 1,
-    critical: true,
-    may_not_apply,
-  })
-
-  design
-}
-
-// The greeting may not apply, and an old "good" could be "fair".
-fn doubtful_form() -> Text {
-  converting_form(tightening).replace(`"id": "greeting"`, `"id": "greeting", "may_not_apply": true`)
-}
-
-// The ids of two reviews of Ann and one of Bo, oldest first, and a draft that asks about consent.
-data Audit { center: Center, kim: Person, a1: Text, a2: Text, b1: Text, draft: Text }
-
-fn open_audit() -> Audit {
-  center = open_center()
-  Audit {
-    kim: hire(center.mia, "kim", "lead"),
-    a1: center.review(center.ann, clean_call).text_at("id"),
-    a2: center.review(center.ann, mixed_call).text_at("id"),
-    b1: center.review(center.bo, clean_call).text_at("id"),
-    draft: center.draft(json.encode(consent_design())),
-    center,
-  }
-}
-
-fn Center.row(self, draft: Str, review: Str) -> Reply {
-  @lee.client.get("{draft}/trial/reviews/{review}")
-}
-
-// One review's verdict and choices, from its own route.
-fn Center.outlook(self, draft: Str, review: Str) -> Text {
-  row = @row(draft, review)
-  "{verdict(row)} {row.json_at("choices")}"
-}
-
 test "a lead sees one review's row of a trial, and what each unknown item could be" with scenarios {
   with_server(() => {
     Audit { center, a2, b1, draft, .. } = open_audit()
@@ -883,16 +714,6 @@ test "the choices leave out a level that the call couldn't have had, even if its
     expect center.row(center.draft(form_allowing_not_applicable("solution")), a2).json_at("choices")
       == `{"solution":["fair","n/a"]}`
   })
-}
-
-fn follow_up(client: TestClient, draft: Str, review: Str, answers: Str) -> Reply {
-  body = json.object().put("review", review).put("answers", written(answers)).finish()
-  client.post("{draft}/followups", body)
-}
-
-// The follow-ups that count for a review in a trial.
-fn Center.counted(self, draft: Str, review: Str) -> Text {
-  @row(draft, review).json_at("followups")
 }
 
 test "a follow-up settles an answer in the trial, and its agent sees no difference" with scenarios {
@@ -1006,10 +827,6 @@ test "a follow-up may settle part of a call, within what a conversion allows" wi
   })
 }
 
-fn withdraw(client: TestClient, followup: Reply) -> Int {
-  client.delete("/followups/{followup.text_at("id")}").status()
-}
-
 test "a follow-up outlasts its draft and a restart, until it's withdrawn" with scenarios {
   with_server(() => {
     Audit { center, kim, a2, draft, .. } = open_audit()
@@ -1107,19 +924,6 @@ test "a follow-up decides whether a call has anything to score" with scenarios {
   })
 }
 
-// The ids in a trial's list, through all of its pages. The summary has to count as many.
-fn Center.sampled(self, draft: Str, query: Str) -> List<Text> {
-  var ids = List<Text>(), from = ""
-  loop {
-    page = @lee.client.get("{draft}/trial/reviews?{query}&from={from}")
-    for at in 0..page.int_at("reviews.size") { ids.push(page.text_at("reviews.{at}.id")) }
-    from = json.parse(page.body).at("next").opt_text() else break
-  }
-
-  expect @lee.client.get("{draft}/trial?{query}").int_at("reviews") == ids.size
-  ids
-}
-
 test "a sample keeps the open calls, those that were followed up, or each agent's newest"
     with scenarios {
   with_server(() => {
@@ -1172,8 +976,6 @@ test "a form or a draft may have a cap, which is a whole number from 100 to 1,00
   })
 }
 
-const bonus_call = "greeting=yes identity=yes solution=good hold=n/a extra=yes"
-
 test "a review scores no more than its cap, and its lines still add up" with scenarios {
   with_server(() => {
     var center = open_center()
@@ -1220,13 +1022,6 @@ test "a review says what its cap took off, if it took anything" with scenarios {
     expect center.ann.client.get("/reviews/{over.text_at("id")}").body == over.body
     expect not center.ann.client.get("/reviews").contains("capped")
   })
-}
-
-// Ann's calls score 105 and 61.67 on the sample form. Returns the first one's review.
-fn Center.review_over_and_under(self) -> Reply {
-  over = @review(@ann, bonus_call)
-  expect over.json_at("score") == "105.00" and @review(@ann, mixed_call).status() == 201
-  over
 }
 
 test "a trial caps each call, and then compares and averages them" with scenarios {
@@ -1303,19 +1098,6 @@ test "a cap also holds for a call that might have nothing to score" with scenari
     expect center.tried(center.draft(with_cap("104", optional)))
       == ["10.00 to 104.00 maybe_unscored [c]"]
   })
-}
-
-fn Center.adopt_draft(self, draft: Str) {
-  expect @lee.client.post("{draft}/adopt", "").status() == 201
-}
-
-fn Center.adopt(self, design: Str) { @adopt_draft(@draft(design)) }
-
-// Returns the new form's id.
-fn Center.add_form(self, design: Str) -> Text { @mia.post("/forms", design).text_at("id") }
-
-fn Center.set_role(self, person: Person, role: Str) {
-  expect @mia.patch("/people/{person.id}", json.object().put("role", role).finish()).status() == 200
 }
 
 test "an answer from before a tightening could be any level, unless the draft has that tightening"
@@ -1518,11 +1300,6 @@ test "through any history, a draft is refused just if it brings a conversion tha
     }
   })
 }
-
-// A review's body, as a correction of another.
-fn replacing(id: Str, body: Str) -> Text { `{"replaces":` + json.quote(id) + "," + body[1..] }
-
-const greeted_call = "greeting=yes identity=yes solution=fair hold=n/a extra=yes"
 
 test "a correction replaces its review, on a version that's no longer in use" with scenarios {
   with_server(() => {

@@ -1,6 +1,6 @@
-// A form that several files' tests use.
+// The forms and calls that several files' tests use.
 import json
-import ./design { Design }
+import ./design { Design, Item, Section }
 
 pub const support_form = `
   {
@@ -50,3 +50,44 @@ pub fn good_becomes(levels: Str) -> Text {
 }
 
 pub const tightening = good_becomes(`["fair", "good"]`)
+
+// The sample form, where this item may not apply.
+pub fn form_allowing_not_applicable(id: Str) -> Text {
+  support_form_with(`"id": "` + id + `"`, `"id": "` + id + `", "may_not_apply": true`)
+}
+
+// The greeting may not apply, and an old "good" could be "fair".
+pub fn doubtful_form() -> Text {
+  converting_form(tightening).replace(`"id": "greeting"`, `"id": "greeting", "may_not_apply": true`)
+}
+
+// The sample form, with a critical question added to its opening.
+pub fn consent_design(may_not_apply: Bool = false) -> Design {
+  var design = support_design()
+  design.sections[0].items.push(Item {
+    id: "consent",
+    text: "Asked for consent",
+    scale: "yes_no",
+    weight: 1,
+    critical: true,
+    may_not_apply,
+  })
+
+  design
+}
+
+// One section of yes/no items: `a`, which may not apply, then these, and a bonus called `x`.
+pub fn short_form(items: List<Item>) -> Text {
+  a = Item { id: "a", text: "?", scale: "yes_no", weight: 1, may_not_apply: true }
+  x = Item { id: "x", text: "?", scale: "yes_no", bonus: 10 }
+  section = Section { title: "s", weight: 1, items: [a] + items + [x] }
+  json.encode(Design { ..support_design(), sections: [section] })
+}
+
+// Answers to the sample form, and their scores.
+pub const good_call = "greeting=yes identity=yes solution=good hold=yes extra=no"      // 100
+pub const clean_call = "greeting=yes identity=yes solution=good hold=n/a extra=no"     // 100
+pub const bonus_call = "greeting=yes identity=yes solution=good hold=n/a extra=yes"    // 105
+pub const greeted_call = "greeting=yes identity=yes solution=fair hold=n/a extra=yes"  // 75
+pub const mixed_call = "greeting=no identity=yes solution=fair hold=n/a extra=yes"     // 61.67
+pub const failed_call = "greeting=yes identity=no solution=good hold=yes extra=no"     // 60
