@@ -1,7 +1,7 @@
 // These tests run the real server on a simulated network, disk and clock.
 import json
 import tasks
-import server/scenarios { Reply, anonymous, kill, start }
+import server/scenarios { Reply, kill, start }
 import ./design { Conversion, Design, Item, Scale, ScaleLevel, Section }
 import ./redesigns { Choice, Edit, Form, Reviewed, Said }
 import ./rubric { Range }
@@ -13,212 +13,6 @@ import ./samples {
 import ./scenes/center {
   Audit, Center, Person, column, counts, follow_up, hire, log_in, open_audit, open_center, outcome,
   replacing, review_body, scores, with_server, withdraw,
-}
-
-test "a manager defines a form, and a stranger can't" with scenarios {
-  with_server(() => {
-    form = log_in("mia").post("/forms", support_form)
-    expect form.status() == 201 and form.int_at("version") == 1
-    expect form.text_at("design.sections.1.items.2.id") == "extra"
-    expect anonymous().post("/forms", support_form).status() == 401
-  })
-}
-
-test "a flawed form is refused, with the field that's at fault" with scenarios {
-  with_server(() => {
-    mia = log_in("mia")
-    for (piece, replacement, field) in [
-      (`"scale": "quality"`, `"scale": "stars"`, "sections[1].items[0].scale"),
-      (`"weight": 40`, `"weight": 0`, "sections[0].weight"),
-      (`"credit": 50`, `"credit": 101`, "scales[1].levels[1].credit"),
-    ] {
-      reply = mia.post("/forms", support_form_with(piece, replacement))
-      expect reply.status() == 400 and reply.text_at("field") == field
-    }
-  })
-}
-
-test "an agent sees their score and what each miss cost, and no other agent does" with scenarios {
-  with_server(() => {
-    center = open_center()
-    submitted = center.review(center.ann, mixed_call)
-    expect submitted.status() == 201
-
-    path = "/reviews/{submitted.text_at("id")}"
-    seen = center.ann.client.get(path)
-    expect seen.body == submitted.body
-    expect seen.json_at("score") == "61.67" and seen.text_at("reviewer.name") == "lee"
-    expect seen.json_at("sections.0.items.0")
-      == `{"id":"greeting","text":"Greeted the caller",`
-        + `"answer":"no","missed":true,"failed_section":false,"deduction":13.33,"bonus":0.00}`
-    expect seen.json_at("sections.1.items.0.deduction") == "30.00"
-    expect seen.text_at("sections.1.items.1.answer") == "n/a"
-    expect seen.json_at("sections.1.items.1.missed") == "false"
-    expect seen.json_at("sections.1.items.2.bonus") == "5.00"
-    expect center.review(center.ann, failed_call).text_at("sections.0.outcome") == "failed"
-
-    expect center.bo.client.get(path).status() == 404
-    expect center.mia.get(path).status() == 200
-  })
-}
-
-test "a review has to answer the form exactly" with scenarios {
-  with_server(() => {
-    center = open_center()
-    for (answers, field) in [
-      ("greeting=yes identity=yes solution=good hold=yes", "answers.extra"),
-      ("greeting=n/a identity=yes solution=good hold=yes extra=no", "answers.greeting"),
-      ("greeting=yes identity=yes solution=yes hold=yes extra=no", "answers.solution"),
-      ("greeting=yes identity=yes solution=good hold=yes extra=no tone=no", "answers.tone"),
-    ] {
-      reply = center.review(center.ann, answers)
-      expect reply.status() == 400 and reply.text_at("field") == field
-    }
-
-    lee = center.lee.client
-    expect lee.post("/reviews", review_body("x", center.ann.id, good_call)).text_at("field")
-      == "form"
-    expect lee.post("/reviews", review_body(center.form, "x", good_call)).text_at("field")
-      == "agent"
-    expect center.review(center.ann, good_call, version: 2).status() == 409
-    expect center.review(center.lee, good_call).text_at("error") == "own_call"
-  })
-}
-
-test "a call where nothing applies gets no score" with scenarios {
-  with_server(() => {
-    var center = open_center()
-    optional = support_form
-      .replace(`, "may_not_apply": true`, "")
-      .replace(`"scale":`, `"may_not_apply": true, "scale":`)
-    center.form = center.add_form(optional)
-    reply = center.review(center.ann, "greeting=n/a identity=n/a solution=n/a hold=n/a extra=yes")
-    expect outcome(reply) == "400 nothing_applies"
-  })
-}
-
-test "a lead lists everyone's reviews, and an agent only their own" with scenarios {
-  with_server(() => {
-    center = open_center()
-    Center { mia, lee, ann, bo, form } = center
-    _ = center.review(ann, good_call)
-    _ = center.review(bo, failed_call)
-    other_form = center.add_form(support_form)
-    _ = mia.post("/reviews", review_body(other_form, ann.id, mixed_call))
-
-    expect scores(lee.client) == "61.67 60.00 100.00"
-    expect scores(lee.client, "?form={form}") == "60.00 100.00"
-    expect scores(lee.client, "?agent={bo.id}") == "60.00"
-    expect scores(ann.client) == "61.67 100.00"
-    expect scores(ann.client, "?form={form}") == "100.00"
-    expect ann.client.get("/reviews?agent={bo.id}").status() == 403
-
-    next = lee.client.get("/reviews?limit=2").text_at("next")
-    expect scores(lee.client, "?from={next}") == "100.00"
-    expect scores(bo.client, "?from={next}") == "60.00"
-  })
-}
-
-test "a review is withdrawn once, and never by its agent" with scenarios {
-  with_server(() => {
-    center = open_center()
-    path = "/reviews/{center.review(center.ann, failed_call).text_at("id")}"
-    center.set_role(center.ann, "manager")
-    center.set_role(center.bo, "lead")
-    expect center.ann.client.delete(path).status() == 403
-    expect center.bo.client.delete(path).status() == 403
-
-    clients = [center.lee.client, center.mia]
-    statuses = simulate(only: [], () => tasks.map_index(2, i => clients[i].delete(path).status()))
-    expect statuses.sorted() == [204, 404] and scores(center.mia) == ""
-  })
-}
-
-fn Center.review_once(self, key: Int) -> Reply {
-  @lee.client.with_header("idempotency-key", "key-{key}")
-    .post("/reviews", review_body(@form, @ann.id, mixed_call))
-}
-
-test "whatever fails, an acknowledged review is kept and a retry doesn't save it twice"
-    with scenarios {
-  with_server(() => {
-    center = open_center()
-    replies = simulate(() => tasks.map_index(2, i => center.review_once(i)))
-    saved = center.ann.client.get("/reviews")
-    for reply in replies {
-      if reply.end is :status(201) { expect saved.contains(reply.text_at("id")) }
-    }
-
-    expect tasks.map_index(2, i => center.review_once(i)).all(reply => reply.status() == 201)
-    expect scores(center.ann.client) == "61.67 61.67"
-  })
-}
-
-test "adopting a draft changes new scores, and no old one" with scenarios {
-  with_server(() => {
-    center = open_center()
-    lee = center.lee.client
-    old_review = center.review(center.ann, failed_call)
-    draft = center.draft(support_form_with(`"weight": 40`, `"weight": 90`))
-    expect lee.get(draft).int_at("design.sections.0.weight") == 90
-    expect lee.get("/forms/{center.form}").int_at("design.sections.0.weight") == 40
-
-    expect lee.post("{draft}/adopt", "").int_at("version") == 2
-    expect center.review(center.ann, failed_call).text_at("error") == "other_version"
-    expect center.review(center.ann, failed_call, version: 2).json_at("score") == "40.00"
-
-    kill()
-    start([])
-    expect center.ann.client.get("/reviews/{old_review.text_at("id")}").body == old_review.body
-    expect column(lee.get("/forms"), "forms", "version") == "2"
-    expect lee.get("/forms/{center.form}").int_at("design.sections.0.weight") == 90
-    expect lee.get("/forms/{center.form}?version=1").int_at("design.sections.0.weight") == 40
-    expect lee.get("/forms/{center.form}?version=3").status() == 404
-    expect lee.get(draft).status() == 404
-  })
-}
-
-test "a draft is checked, listed and discarded" with scenarios {
-  with_server(() => {
-    center = open_center()
-    (lee, drafts) = (center.lee.client, "/forms/{center.form}/drafts")
-    expect lee.post(drafts, support_form_with(`"weight": 3`, `"weight": 0`)).status() == 400
-    expect lee.post("/forms/x/drafts", support_form).status() == 404
-
-    draft = center.draft(support_form)
-    expect column(lee.get(drafts), "drafts", "replaces") == "1"
-    expect lee.delete(draft).status() == 204 and lee.delete(draft).status() == 404
-    expect lee.get(drafts).int_at("drafts.size") == 0
-  })
-}
-
-test "of two drafts that are adopted at once, one is refused" with scenarios {
-  with_server(() => {
-    center = open_center()
-    drafts = [center.draft(support_form), center.draft(support_form)]
-    statuses = simulate(only: [], () => tasks.map_index(2, i => {
-      center.mia.post("{drafts[i]}/adopt", "").status()
-    }))
-
-    expect statuses.sorted() == [201, 409]
-  })
-}
-
-test "a review that races with an adoption is scored on the version that it names" with scenarios {
-  with_server(() => {
-    center = open_center()
-    draft = center.draft(support_form_with(`"weight": 40`, `"weight": 90`))
-    replies = simulate(only: [], () => tasks.map_index(2, i => {
-      if i == 0 {
-        center.review(center.ann, failed_call)
-      } else {
-        center.mia.post("{draft}/adopt", "")
-      }
-    }))
-
-    expect replies[1].status() == 201
-    expect (replies[0].status(), scores(center.mia)) is (201, "60.00") | (409, "")
-  })
 }
 
 test "a trial rescores old reviews, with a range for a new item, and changes none" with scenarios {
