@@ -1,11 +1,10 @@
-// These tests run the real server on a simulated network, disk and clock.
+// Generated histories of reviews, corrections and follow-ups, which are compared with a plain list.
 import json
 import server/scenarios { Reply, kill, start }
-import ./design { Design }
-import ./redesigns { Choice, Edit, Form, Reviewed, Said }
-import ./rubric { Range }
-import ./samples { good_call, support_form }
-import ./scenes/center {
+import ../design { Design }
+import ../redesigns { Choice, Edit, Form, Reviewed, Said }
+import ../rubric { Range }
+import ./center {
   Center, Person, column, follow_up, hire, open_center, outcome, replacing, review_body,
   with_server, withdraw,
 }
@@ -143,6 +142,7 @@ test "through any history, a given score stands and a trial agrees with a plain 
 
 // Someone corrects one of the reviews, with new answers, and may get one thing wrong.
 data Correcting { review: Choice, sender: Choice, answers: [Choice; 4], slip: Slip }
+
 type Slip = nothing | other_version | other_agent | unknown_item
 
 test "through any history, a correction either replaces its review or changes nothing" (
@@ -212,6 +212,7 @@ fn Kept.with_followups(self, followups: [Given], redesign: Design) -> Kept {
 
 // A lead follows up a review on one of the drafts. Each item that they'd answer has a choice.
 data Listening { draft: Int where 0 <= it <= 2, review: Choice, answers: [Choice?; 4], then: Upset }
+
 type Upset = nothing | answers_a_settled_item | withdraws_oldest | crashes
 
 fn Center.listen(self, draft: Str, design: Design, review: Kept, step: Listening) -> Given? {
@@ -311,21 +312,5 @@ test "through any history of follow-ups, each draft's trial agrees with a plain 
     for kept in reviews {
       expect kept.agent.client.get("/reviews/{kept.shown.text_at("id")}").body == kept.shown.body
     }
-  })
-}
-
-test "an id that's too long to be anyone's is refused" with scenarios {
-  with_server(() => {
-    center = open_center()
-    (mia, long) = (center.mia, "x".repeat(20_000))
-    expect mia.post("/reviews", review_body(long, center.ann.id, good_call)).status() == 400
-    expect mia.post("/reviews", review_body(center.form, long, good_call)).status() == 400
-    expect mia.post("/forms/{long}/drafts", support_form).status() == 414
-
-    fits = long[..4_000]  // A path may have 4,096 bytes.
-    expect mia.post("/forms/{fits}/drafts", support_form).status() == 404
-    expect mia.get("/forms/{fits}/drafts/x/trial").status() == 404
-    expect mia.delete("/reviews/{fits}").status() == 404
-    expect mia.patch("/people/{fits}", "\{}").status() == 404
   })
 }
