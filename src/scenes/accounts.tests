@@ -70,6 +70,20 @@ test "a second invitation replaces a forgotten password, and ends the role" with
   })
 }
 
+test "a restart keeps a manager's password, and adds a manager who has a new name" with scenarios {
+  with_server(() => {
+    kill()
+    start(["MANAGER_PASSWORD=max password"])
+    login = anonymous().post("/login", "name=mia&password=mia+password", :form)
+    expect login.status() == 200
+    expect anonymous().post("/login", "name=mia&password=max+password", :form).status() == 401
+
+    kill()
+    start(["MANAGER_NAME=max", "MANAGER_PASSWORD=max password"])
+    expect log_in("max").post("/people/{login.text_at("id")}/invitation", "").status() == 201
+  })
+}
+
 test "a disabled account has to be enabled before it gets a second invitation" with scenarios {
   with_server(() => {
     mia = log_in("mia")

@@ -88,8 +88,13 @@ pub fn review_body(form: Str, agent: Str, answers: Str, version: Int = 1) -> Tex
   body.put("call", "call 1").put("answers", written(answers)).finish()
 }
 
+// A JSON object with one more field, whose value is also JSON.
+pub fn with_field(name: Str, value: Str, body: Str) -> Text {
+  "\{{json.quote(name)}:{value},{body[1..]}"
+}
+
 // A review's body, as a correction of another.
-pub fn replacing(id: Str, body: Str) -> Text { `{"replaces":` + json.quote(id) + "," + body[1..] }
+pub fn replacing(id: Str, body: Str) -> Text { with_field("replaces", json.quote(id), body) }
 
 pub fn Center.review(self, agent: Person, answers: Str, version: Int = 1) -> Reply {
   @lee.client.post("/reviews", review_body(@form, agent.id, answers, version))

@@ -75,6 +75,24 @@ test "a tightening that was dropped can't be brought back, and a follow-up still
   })
 }
 
+test "a tightening that's adopted again doesn't change reviews from when it first held"
+    with scenarios {
+  with_server(() => {
+    center = open_center()
+    tightened = converting_form(tightening)
+    for at, next in [tightened, support_form, tightened] {
+      _ = center.review(center.ann, bonus_call, version: at + 1)
+      center.adopt(next)
+    }
+
+    expect center.tried(center.draft(tightened)) == [
+      "45.00 to 105.00 uncertain [solution]",
+      "105.00 to 105.00 same []",
+      "75.00 to 105.00 uncertain [solution]",
+    ]
+  })
+}
+
 // The sample form, where `quality` has five levels with these names.
 fn five_level_form(names: Str, converts: Str = "[]") -> Text {
   var design = support_design()

@@ -2,9 +2,9 @@
 import json
 import tasks
 import server/scenarios
-import ../samples { bonus_call, consent_design, greeted_call, mixed_call, support_form }
+import ../samples { bonus_call, consent_design, greeted_call, mixed_call, support_form, with_cap }
 import ./center {
-  Center, column, follow_up, hire, open_center, outcome, replacing, review_body, scores,
+  Center, column, follow_up, hire, open_center, outcome, replacing, review_body, scores, with_field,
   with_server, withdraw,
 }
 
@@ -32,6 +32,28 @@ test "a correction replaces its review, on a version that's no longer in use" wi
     retried = retrying.post("/reviews", body)
     expect retried.status() == 201 and retried.body == corrected.body
     expect column(ann.client.get("/reviews"), "reviews", "id") == corrected.json_at("id")
+  })
+}
+
+test "a correction has its own comment, and the cap of its review's version" with scenarios {
+  with_server(() => {
+    var center = open_center()
+    center.form = center.add_form(with_cap("100"))
+    Center { lee, ann, form, .. } = center
+    commented = with_field("comment", `"Say hello"`, review_body(form, ann.id, mixed_call))
+    first = lee.client.post("/reviews", commented)
+    expect first.text_at("comment") == "Say hello"
+    center.adopt(support_form)
+
+    body = review_body(form, ann.id, bonus_call)
+    refusal = lee.client.post("/reviews", with_field("replaces", "null", body))
+    expect outcome(refusal) == "409 other_version"
+
+    corrected = lee.client.post("/reviews", replacing(first.text_at("id"), body))
+    expect corrected.status() == 201 and corrected.json_at("score") == "100.00"
+    expect corrected.json_at("capped") == `{"cap":100,"took_off":5.00}`
+    expect corrected.text_at("comment") == ""
+    expect center.tried(center.draft(support_form)) == ["105.00 to 105.00 rises []"]
   })
 }
 

@@ -4,11 +4,12 @@ import tasks
 import server/scenarios { kill, start }
 import ../design { Item }
 import ../samples {
-  clean_call, consent_design, doubtful_form, form_allowing_not_applicable, good_call, short_form,
-  support_form,
+  bonus_call, clean_call, consent_design, doubtful_form, form_allowing_not_applicable, good_call,
+  greeted_call, mixed_call, short_form, support_form,
 }
 import ./center {
-  Audit, counts, follow_up, open_audit, open_center, outcome, review_body, with_server, withdraw,
+  Audit, Center, counts, follow_up, open_audit, open_center, outcome, replacing, review_body,
+  with_server, withdraw,
 }
 
 test "a follow-up settles an answer in the trial, and its agent sees no difference" with scenarios {
@@ -245,5 +246,27 @@ test "a sample keeps the open calls, those that were followed up, or each agent'
         expect refusal.status() == 400 and query.starts_with(refusal.text_at("field"))
       }
     }
+  })
+}
+
+test "a correction is its agent's newest review in a sample" with scenarios {
+  with_server(() => {
+    center = open_center()
+    Center { lee, ann, form, .. } = center
+    older = center.review(ann, mixed_call).text_at("id")
+    newer = center.review(ann, bonus_call).text_at("id")
+    draft = center.draft(json.encode(consent_design()))
+    expect center.sampled(draft, "per_agent=1") == [newer]
+    expect center.outlook(draft, newer) == `65.00 to 105.00 uncertain {"consent":["no","yes"]}`
+
+    body = replacing(older, review_body(form, ann.id, greeted_call))
+    corrected = lee.client.post("/reviews", body).text_at("id")
+    expect center.sampled(draft, "per_agent=1") == [corrected]
+    expect center.outlook(draft, corrected) == `35.00 to 75.00 uncertain {"consent":["no","yes"]}`
+
+    expect follow_up(lee.client, draft, corrected, "consent=no").status() == 201
+    expect center.sampled(draft, "per_agent=1") == [corrected]
+    expect center.outlook(draft, corrected) == `35.00 to 35.00 falls {}`
+    expect center.sampled(draft, "per_agent=1&only=open") == [newer]
   })
 }
