@@ -1,4 +1,4 @@
-// The stored data, and the rules that every change to it has to keep.
+// The stored data. The rules that every change to it has to keep are in state_rules.stet.
 import server/private_rows { Private }
 import server/saved_state { Tx }
 import server/store
@@ -9,6 +9,8 @@ import ./grading
 import ./meaning { Origin, fills_in, is_card_for, is_usable }
 import ./rubric { Answer, Answers, Heard }
 import ./scoring { Scorecard }
+
+part state_rules
 
 pub data Version { design: Design, adopted_by: Text, adopted_at: Moment }
 
@@ -185,124 +187,3 @@ pub spec fn contents(stored: Private<Review>) -> Review? {
 }
 
 pub proof fn new_state_is_valid() { claim State {}.is_valid() }
-
-// Whether a change withdraws a review of this agent on the same version, as a correction does.
-fn withdraws_one_like(before: State, after: State, agent: Str, added: Review) -> Bool {
-  not after.reviews.all_changes(before.reviews, (_, old_row, new_row) => {
-    (some(stored), none) = (old_row, new_row) else return true
-    review = stored.read(private_rows.read_as(stored.owner)) else panic("its owner can read it")
-    stored.owner != agent or review.form != added.form or review.version != added.version
-  })
-}
-
-pub State is saved_state.Stored {
-  keeps_members = true
-
-  fn rules(before: State, after: State, edit tx: Tx) {
-    // A new table won't compile until it's listed here.
-    State { versions, drafts, reviews, followups, inviters } = after
-    is_lead = tx.role >= rank(:lead)
-
-    versions_are_fixed = versions.all_old_rows(before.versions, _ => false)
-    kept_versions_are_fixed = tx.keeps_rule("an adopted version never changes", versions_are_fixed)
-    proved require kept_versions_are_fixed
-
-    adopted_in_order = versions.all_changes(before.versions, ((form, number), _, _) => {
-      is_lead and number == before.versions.count_under(form) + 1
-    })
-
-    kept_adopted_in_order =
-      tx.keeps_rule("only a lead adopts a version, and it's the form's next", adopted_in_order)
-    proved require kept_adopted_in_order
-
-    own_invitations = inviters.all_new_values(
-      before.inviters,
-      id => id,
-      id => { id == tx.user_id and tx.role >= rank(:manager) },
-    )
-
-    kept_own_invitations =
-      tx.keeps_rule("only a manager invites someone, in their own name", own_invitations)
-    proved require kept_own_invitations
-
-    drafts_are_fixed = drafts.all_changes(before.drafts, (_, old_row, new_row) => {
-      is_lead and (old_row is none or new_row is none)
-    })
-
-    kept_drafts_are_fixed =
-      tx.keeps_rule("only a lead adds or removes a draft, and nobody edits one", drafts_are_fixed)
-    proved require kept_drafts_are_fixed
-
-    reviews_are_fair = reviews.all_changes(before.reviews, (_, old_row, new_row) => {
-      stored = new_row else old_row else panic("a change has a row")
-      review = stored.read(private_rows.read_as(stored.owner)) else panic("its owner can read it")
-      match (old_row, new_row) {
-        (none, _) => access.may_review(tx, stored.owner)
-          and review.reviewer == tx.user_id
-          and (after.current_version(review.form) == review.version
-            or withdraws_one_like(before, after, stored.owner, review))
-        (_, none) => access.may_withdraw(tx, stored.owner, review.reviewer)
-        else => false
-      }
-    })
-
-    kept_reviews_are_fair = tx.keeps_rule(
-      "a review is added or withdrawn by someone who may, and never edited",
-      reviews_are_fair,
-    )
-    proved require kept_reviews_are_fair
-
-    cards_are_earned = reviews.all_changes(before.reviews, (_, _, new_row) => {
-      stored = new_row else return true
-      review = stored.read(private_rows.read_as(stored.owner)) else panic("its owner can read it")
-      versions.get((review.form, review.version)) is some(version)
-        and grading.grade(version.design, review.answers) == review.card
-    })
-
-    kept_cards_are_earned =
-      tx.keeps_rule("a review has the scorecard that its answers earn", cards_are_earned)
-    proved require kept_cards_are_earned
-
-    followups_are_fair = followups.all_changes(
-      before.followups,
-      ((review, _), old_row, new_row) => {
-        agent = before.reviews.get(review)?.owner else return false
-        match (old_row, new_row) {
-          (none, some(added)) => access.may_review(tx, agent) and added.reviewer == tx.user_id
-          (some(withdrawn), none) => access.may_withdraw(tx, agent, withdrawn.reviewer)
-            or (access.may_review(tx, agent) and not reviews.has(review))
-          else => false
-        }
-      },
-    )
-
-    kept_followups_are_fair = tx.keeps_rule(
-      "a follow-up is added or withdrawn by someone who may, and never edited",
-      followups_are_fair,
-    )
-    proved require kept_followups_are_fair
-
-    none_is_left_behind = reviews.all_changes(before.reviews, (id, _, new_row) => {
-      new_row is not none or followups.count_under(id) == 0
-    })
-
-    kept_none_is_left_behind =
-      tx.keeps_rule("withdrawing a review withdraws its follow-ups", none_is_left_behind)
-    proved require kept_none_is_left_behind
-
-    nothing_is_overruled = followups.all_changes(before.followups, ((review, _), _, new_row) => {
-      added = new_row else return true
-      before.followups.keys_in(:under(review)).all(key => {
-        before.followups.get(key) is some(earlier) and earlier.has_none_of(added.answers)
-      })
-    })
-
-    kept_nothing_is_overruled =
-      tx.keeps_rule("a follow-up doesn't answer what an earlier one did", nothing_is_overruled)
-    proved require kept_nothing_is_overruled
-
-    if not tx.skips_proof {
-      proved require if before.is_valid() { after.is_valid() }
-    }
-  }
-}
