@@ -114,14 +114,31 @@ fn save(edit state: State, tx: Tx, caller: Lead, id: Str, new: NewReview) -> Rev
       or identical(state.reviews.row(other), (old state).reviews.row(other))
   }
 
-  if new.replaces is some(corrected) { check_correction(state, tx, caller, corrected, new) }
-  _ = error.check_field("agent", tx.members.get(new.agent), "isn't anyone's id")
-  review = review_from(state, tx, new)
-  state.reviews.insert(id, Private(new.agent, review))
-  if new.replaces is some(corrected) { state.remove_review(corrected) }
+  corrected = new.replaces else {
+    check_fresh(state, tx, new)
+    return add(edit state, tx, id, new)
+  }
+
+  check_correction(state, tx, caller, corrected, new)
+  review = add(edit state, tx, id, new)
+  state.remove_review(corrected)
   review
 }
 
+// A review that isn't a correction has to be of someone else's call, and on the version in use.
+fn check_fresh(state: State, tx: Tx, new: NewReview) {
+  _ = error.check_field("agent", tx.members.get(new.agent), "isn't anyone's id")
+  if not access.may_review(tx, new.agent) {
+    fail error.forbidden("You can't review your own call.", code: "own_call")
+  }
+
+  current = error.check_field("form", state.current_version(new.form), "isn't a form's id")
+  if new.version != current {
+    fail error.conflict("The form is at version {current}.", code: "other_version")
+  }
+}
+
+// A correction has to match a review that its sender may withdraw.
 fn check_correction(state: State, tx: Tx, caller: Lead, corrected: Str, new: NewReview) {
   (agent, review) = find_to_withdraw(state, tx, caller, corrected)
   reason: Literal = "isn't that of the review that this replaces"
@@ -130,21 +147,18 @@ fn check_correction(state: State, tx: Tx, caller: Lead, corrected: Str, new: New
   if new.agent != agent { fail forms.refusal(Flaw { field: "agent", reason }) }
 }
 
-fn review_from(state: State, tx: Tx, new: NewReview) -> Review {
+fn add(edit state: State, tx: Tx, id: Str, new: NewReview) -> Review {
+  review = graded(state, tx, new)
+  state.reviews.insert(id, Private(new.agent, review))
+  review
+}
+
+fn graded(state: State, tx: Tx, new: NewReview) -> Review {
   claim if succeeds {
     result.form == new.form
       and result.version == new.version
       and state.versions.row((new.form, new.version)) is some(version)
       and meaning.is_written_as(version.design, result.answers, new.answers)
-  }
-
-  if not access.may_review(tx, new.agent) {
-    fail error.forbidden("You can't review your own call.", code: "own_call")
-  }
-
-  current = error.check_field("form", state.current_version(new.form), "isn't a form's id")
-  if new.version != current and new.replaces is none {
-    fail error.conflict("The form is at version {current}.", code: "other_version")
   }
 
   design = state.design(new.form, new.version)
