@@ -93,9 +93,13 @@ fn drafts_are_fixed(before: State, after: State, tx: Tx) -> Bool {
 
 fn reviews_are_fair(before: State, after: State, tx: Tx) -> Bool {
   after.reviews.all_changes(before.reviews, (_, old_row, new_row) => match (old_row, new_row) {
-    (none, some(added)) => access.may_review(tx, added.owner)
-      and opened(added).reviewer == tx.user_id
-      and (is_on_version_in_use(after, opened(added)) or is_correction(before, after, added))
+    (none, some(added)) => {
+      review = opened(added)
+      access.may_review(tx, added.owner)
+        and review.reviewer == tx.user_id
+        and (is_on_version_in_use(after, review)
+          or is_correction(before, after, added.owner, review))
+    }
     (some(withdrawn), none) => access.may_withdraw(tx, withdrawn.owner, opened(withdrawn).reviewer)
     else => false
   })
@@ -107,12 +111,13 @@ fn is_on_version_in_use(state: State, review: Review) -> Bool {
 
 // A correction is on the version of the review that it replaces, which may be an old one. It isn't
 // marked, so it's known by the same change withdrawing a review of that agent on that version.
-fn is_correction(before: State, after: State, added: Private<Review>) -> Bool {
+fn is_correction(before: State, after: State, agent: Str, added: Review) -> Bool {
+  // Reading as the agent passes over anyone else's review. The proof can't follow `opened` here.
   any_review_change(before, after, (old_row, new_row) => {
-    (old_row, new_row) is (some(withdrawn), none)
-      and withdrawn.owner == added.owner
-      and opened(withdrawn).form == opened(added).form
-      and opened(withdrawn).version == opened(added).version
+    (old_row, new_row) is (some(stored), none)
+      and stored.read(private_rows.read_as(agent)) is some(withdrawn)
+      and withdrawn.form == added.form
+      and withdrawn.version == added.version
   })
 }
 
