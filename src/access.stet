@@ -34,10 +34,17 @@ pub fn is_manager(everyone: Members, id: Str) -> Bool {
 
 // A review's owner is the agent whose call it was. Returns none if the caller may not see it.
 pub fn read_review(caller: http.SignedIn<Text>, stored: Private<Review>) -> read Review? {
+  from stored
   claim if result is not none { stored.owner == caller.id or caller.role >= rank(:lead) }
 
   reader = if caller.role >= rank(:lead) { stored.owner } else { caller.id }
   stored.read(private_rows.read_as(reader))
+}
+
+pub fn read_as_lead(lead: Lead, stored: Private<Review>) -> read Review {
+  from stored
+
+  read_review(http.caller_of_staff(lead), stored) else panic("a lead may see every review")
 }
 
 pub fn may_invite(tx: Tx) -> Bool { tx.role >= rank(:manager) }

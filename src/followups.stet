@@ -50,8 +50,7 @@ fn submit(caller: Lead, request: Request, form: Str, id: Str, new: NewFollowup) 
     draft = error.found(state.drafts.get((form, id)))
     not_this_forms = Flaw { field: "review", reason: "isn't the id of a review on this form" }
     stored = state.reviews.get(new.review) else fail forms.refusal(not_this_forms)
-    review = access.read_review(http.caller_of_staff(caller), stored)
-      else panic("a lead may see every review")
+    review = access.read_as_lead(caller, stored)
     if review.form != form { fail forms.refusal(not_this_forms) }
     if not access.may_review(tx, stored.owner) {
       fail error.forbidden("You can't follow up your own call.", code: "own_call")

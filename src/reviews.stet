@@ -257,7 +257,7 @@ fn withdraw(caller: Lead, request: Request, id: Str) -> Response {
 // Returns the review and its agent, or fails if the caller may not withdraw it.
 fn find_to_withdraw(state: State, tx: Tx, caller: Lead, id: Str) -> (Text, Review) {
   stored = error.found(state.reviews.get(id))
-  review = access.read_review(http.caller_of_staff(caller), stored) else fail error.not_found()
+  review = access.read_as_lead(caller, stored)
   if not access.may_withdraw(tx, stored.owner, review.reviewer) {
     fail error.forbidden("Only its reviewer or a manager may, and never its agent.")
   }

@@ -65,12 +65,12 @@ fn reviewed_on(versions: [Form], at: Int) -> Reviewed {
 }
 
 // The name of each answer that the review could have had for an item of the trial's draft.
-fn choices_in(edit rescorer: Trial, review: Review, id: Str) -> List<Text> {
-  outdated = rescorer.outdated(review.version)
-  item = rescorer.redesign.find_item(id) else panic("it's on the draft")
-  original = rescorer.state.design(review.form, review.version)
-  choices = rescoring.choices(original, outdated, review.answers, rescorer.redesign, item)
-  choices.map(answer => answers.name_of(rescorer.redesign, item, answer))
+fn choices_in(edit trial: Trial, review: Review, id: Str) -> List<Text> {
+  outdated = trial.outdated(review.version)
+  item = trial.redesign.find_item(id) else panic("it's on the draft")
+  original = trial.state.design(review.form, review.version)
+  choices = rescoring.choices(original, outdated, review.answers, trial.redesign, item)
+  choices.map(answer => answers.name_of(trial.redesign, item, answer))
 }
 
 // Tries the draft on one review from each version, and compares the results with the model's.
@@ -78,19 +78,19 @@ fn expect_as_modeled(versions: [Form], draft: Form) {
   state = state_with(versions)
   redesign = draft.design()
   redesign.check()
-  var rescorer = Trial(state, "form", redesign)
+  var trial = Trial(state, "form", redesign)
   for turn in 0..2 * versions.size {  // A version that's met again comes from the trial's cache.
     at = (turn + 1) % versions.size
     review = review_on(versions[at], at + 1) else continue
     reviewed = reviewed_on(versions, at)
-    expect rescorer.rescore(review, Map()) == Rescored {
+    expect trial.rescore(review, Map()) == Rescored {
       before: review.card.score,
       after: reviewed.outlook_on(redesign),
       unknown: reviewed.unknown_on(redesign),
     }
 
     for id, names in reviewed.choices_on(redesign) {
-      expect choices_in(edit rescorer, review, id) == names
+      expect choices_in(edit trial, review, id) == names
     }
   }
 }
@@ -150,8 +150,8 @@ test "so does any draft of a form whose item is reworked again and again" (
 fn levels_on(versions: [Form], draft: Form) -> Set<Text>? {
   state = state_with(versions)
   _ = try draft.design().find_item("1")
-  var rescorer = Trial(state, "form", draft.design())
-  choices = choices_in(edit rescorer, try review_on(versions[0], 1), "1")
+  var trial = Trial(state, "form", draft.design())
+  choices = choices_in(edit trial, try review_on(versions[0], 1), "1")
   Set.of(choices.filter(name => name != "n/a"))
 }
 
@@ -177,11 +177,11 @@ test "whatever wasn't recorded, the averaged calls get scores, and their average
   draft: Form,
 ) {
   state = state_with(versions)
-  var rescorer = Trial(state, "form", draft.design()), tally = Tally(), totals = Set.of([0])
+  var trial = Trial(state, "form", draft.design()), tally = Tally(), totals = Set.of([0])
   for at, form in versions {
     review = review_on(form, at + 1) else continue
     averaged = tally.scored
-    tally.add(rescorer.rescore(review, Map()))
+    tally.add(trial.rescore(review, Map()))
     if tally.scored == averaged { continue }
     scores = reviewed_on(versions, at).scores_on(draft.design())
     expect not scores.has(none)
@@ -199,8 +199,8 @@ test "a redesign that changes nothing changes no score" (form: Form) {
   state = state_with([form])
   review = review_on(form, 1) else return
   score = review.card.score
-  var rescorer = Trial(state, "form", form.design())
-  expect rescorer.rescore(review, Map())
+  var trial = Trial(state, "form", form.design())
+  expect trial.rescore(review, Map())
     == Rescored { before: score, after: :scored(Range { low: score, high: score }), unknown: [] }
 }
 
@@ -209,8 +209,8 @@ fn expect_to_narrow(form: Form, draft: Form, picks: [Choice; 4]) {
   (state, redesign) = (state_with([form]), draft.design())
   review = review_on(form, 1) else return
   reviewed = Reviewed { form }
-  var rescorer = Trial(state, "form", redesign), said: Said = Map(), heard: Heard = Map()
-  var rescored = rescorer.rescore(review, heard)
+  var trial = Trial(state, "form", redesign), said: Said = Map(), heard: Heard = Map()
+  var rescored = trial.rescore(review, heard)
   for pick in picks {
     if rescored.unknown.is_empty() { break }
     id = rescored.unknown[pick % rescored.unknown.size]
@@ -218,11 +218,11 @@ fn expect_to_narrow(form: Form, draft: Form, picks: [Choice; 4]) {
     names = reviewed.choices_on(redesign)[id]
     at = pick / 4 % names.size
     said[id] = names[at]
-    outdated = rescorer.outdated(1)
+    outdated = trial.outdated(1)
     heard[id] = rescoring.choices(form.design(), outdated, review.answers, redesign, item)[at]
 
     wider = rescored.after.range()
-    rescored = rescorer.rescore(review, heard)
+    rescored = trial.rescore(review, heard)
     expect rescored.after == reviewed.outlook_on(redesign, said)
     expect rescored.unknown == reviewed.unknown_on(redesign, said)
     if rescored.after.range() is some(range) {

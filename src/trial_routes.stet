@@ -11,7 +11,7 @@ import ./paging { Paging }
 import ./people { Named }
 import ./rescoring
 import ./rubric { Range }
-import ./sampling { Focus, Sample, Scope }
+import ./sampling { Focus, Sample, Scope, Tried }
 import ./state { database, Review, State }
 import ./statement { Points }
 import ./trial { Change, Rescored, Tally, Trial }
@@ -76,27 +76,21 @@ data Summary is Json {
 }
 
 fn summarize(
-  caller: Lead,
+  lead: Lead,
   request: Request,
   form: Str,
   id: Str,
   scope: Scope,
   focus: Focus,
 ) -> Summary {
-  lead = http.caller_of_staff(caller)
   (overall, by_agent, unknown) = database.read(request, state => {
-    var rescorer = trial_of(state, form, id)
-    sample = Sample(lead, edit rescorer, scope, focus)
+    var sample = Sample(lead, trial_of(state, form, id), scope, focus)
     var all = Tally(), agents = Map<Text, Tally>(), items = Map<Text, Int>()
-    for row in state.reviews.all_with_key(it => it.scope, (scope.agent else "", form)) {
-      stored = row.value()
-      review = access.read_review(lead, stored) else panic("a lead may see every review")
-      if not sample.includes(edit rescorer, row.key(), review) { continue }
-      rescored = rescorer.rescore(review, rescorer.heard(row.key()))
-      all.add(rescored)
-      agents.get_or_insert(stored.owner, Tally()).add(rescored)
-      for item in rescored.unknown { items.increment(item) }
-    }
+    sample.try_each(tried => {
+      all.add(tried.rescored)
+      agents.get_or_insert(tried.agent, Tally()).add(tried.rescored)
+      for item in tried.rescored.unknown { items.increment(item) }
+    })
 
     (all, agents, items)
   })
@@ -122,7 +116,8 @@ data Listed {
 
 Listed is Json { writes_null = true }
 
-fn listed(id: Str, agent: Str, review: Review, take rescored: Rescored) -> Listed {
+fn listed(take tried: Tried) -> Listed {
+  Tried { id, agent, review, rescored } = take tried
   Listed {
     id,
     version: review.version,
@@ -139,7 +134,7 @@ data Reviews is Json { reviews: List<Listed>, next: Text? }
 
 // The newest come first.
 fn list(
-  caller: Lead,
+  lead: Lead,
   request: Request,
   form: Str,
   id: Str,
@@ -147,18 +142,9 @@ fn list(
   focus: Focus,
   paging: Paging,
 ) -> Reviews {
-  lead = http.caller_of_staff(caller)
   database.read(request, state => {
-    var rescorer = trial_of(state, form, id)
-    sample = Sample(lead, edit rescorer, scope, focus)
-    rows = state.reviews.all_with_key(it => it.scope, (scope.agent else "", form)).reversed()
-    page = rows.page(paging.from, paging.limit, (review_id, stored) => {
-      review = access.read_review(lead, stored) else panic("a lead may see every review")
-      if not sample.includes(edit rescorer, review_id, review) { return none }
-      rescored = rescorer.rescore(review, rescorer.heard(review_id))
-      some(listed(review_id, stored.owner, review, rescored))
-    })
-
+    var sample = Sample(lead, trial_of(state, form, id), scope, focus)
+    page = sample.try_page(paging, listed)
     Reviews { reviews: page.items, next: page.next }
   })
 }
@@ -169,25 +155,24 @@ data Shown is Json {
   followups: List<FollowupResponse>,
 }
 
-fn show(caller: Lead, request: Request, form: Str, id: Str, review_id: Str) -> Shown {
-  lead = http.caller_of_staff(caller)
+fn show(lead: Lead, request: Request, form: Str, id: Str, review_id: Str) -> Shown {
   (row, choices, counted) = database.read(request, state => {
-    var rescorer = trial_of(state, form, id)
+    var trial = trial_of(state, form, id)
     stored = error.found(state.reviews.get(review_id))
-    review = access.read_review(lead, stored) else panic("a lead may see every review")
+    review = access.read_as_lead(lead, stored)
     if review.form != form { fail error.not_found() }
-    rescored = rescorer.rescore(review, rescorer.heard(review_id))
-    row = listed(review_id, stored.owner, review, rescored)
+    rescored = trial.rescore(review, trial.heard(review_id))
+    row = listed(Tried { id: review_id, agent: stored.owner, review, rescored })
     original = state.design(form, review.version)
-    outdated = rescorer.outdated(review.version)
+    outdated = trial.outdated(review.version)
     choices = Map.of(row.unknown, unknown => {
-      item = rescorer.redesign.find_item(unknown) else panic("an unknown item is on the draft")
-      possible = rescoring.choices(original, outdated, review.answers, rescorer.redesign, item)
-      (unknown, possible.map(answer => answers.name_of(rescorer.redesign, item, answer)))
+      item = trial.redesign.find_item(unknown) else panic("an unknown item is on the draft")
+      possible = rescoring.choices(original, outdated, review.answers, trial.redesign, item)
+      (unknown, possible.map(answer => answers.name_of(trial.redesign, item, answer)))
     })
 
     counted = state.followups.all().under(review_id).to_list().filter(((_, followup)) => {
-      followup.answers.any((item, given) => given.counts(item, rescorer.ways))
+      followup.answers.any((item, given) => given.counts(item, trial.ways))
     })
 
     (row, choices, counted)
