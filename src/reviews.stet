@@ -13,7 +13,7 @@ import ./design { Flaw, Name, Title }
 import ./forms
 import ./grading
 import ./meaning
-import ./paging { PageSize }
+import ./paging { Paging }
 import ./people { Named }
 import ./state { Comment, contents, database, Followup, Review, State }
 import ./statement { Points, Statement }
@@ -225,7 +225,7 @@ pub fn a_followup_changes_no_review(
   proof_only(identical(before, after))
 }
 
-data Search is http.Query { agent: Name?, form: Name?, from: Text = "", limit: PageSize = 50 }
+data Search is http.Query { agent: Name?, form: Name?, paging: format.Flat<Paging> }
 data Listed is Json { heading: format.Flat<Heading>, score: Points }
 data Reviews is Json { reviews: List<Listed>, next: Text? }
 
@@ -235,7 +235,8 @@ fn list(caller: SignedIn<Text>, search: Search) -> Reviews {
   everyone = database.members()
   scope = (access.agent_to_list(caller, search.agent) else "", search.form else "")
   rows = state.reviews.all_with_key(it => it.scope, scope).reversed()
-  page = rows.page(search.from, search.limit, (id, stored) => {
+  paging = search.paging.value
+  page = rows.page(paging.from, paging.limit, (id, stored) => {
     review = try access.read_review(caller, stored)
     Listed {
       heading: format.Flat(heading(everyone, id, stored.owner, review)),
