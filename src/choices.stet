@@ -5,27 +5,27 @@ part of rescoring
 // The levels come first, from worst to best, and then "n/a". There's just one if the review settles
 // the item.
 pub fn choices(
-  from: Design,
+  version: Design,
   outdated: Outdated,
   recorded: Answers,
-  to: Design,
+  redesign: Design,
   item: Item,
 ) -> List<Answer> {
-  claim if is_usable(from) and fills_in(from, recorded) {
-    every original: Origin, answer: Answer {
-      if history.describes(outdated, from, original, to) {
+  claim if is_usable(version) and fills_in(version, recorded) {
+    every origin: Origin, answer: Answer {
+      if history.describes(outdated, version, origin, redesign) {
         result.has(answer)
-          == (meaning.is_offered(to, item, answer)
-            and meaning.agrees_with(original, recorded, to, item, answer))
+          == (meaning.is_offered(redesign, item, answer)
+            and meaning.agrees_with(origin, recorded, redesign, item, answer))
       }
     }
   }
 
-  scale = to.scale_of(item)
-  (section, position) = from.find_place(item.id) else return offered(scale, item)
-  old_item = from.sections[section].items[position]
-  proof if is_usable(from) and fills_in(from, recorded) {
-    only_its_namesake_matters(from, recorded, to, item, section, position)
+  scale = redesign.scale_of(item)
+  (section, position) = version.find_place(item.id) else return offered(scale, item)
+  old_item = version.sections[section].items[position]
+  proof if is_usable(version) and fills_in(version, recorded) {
+    only_its_namesake_matters(version, recorded, redesign, item, section, position)
   }
 
   :level(old_level) = recorded[section][position] else {
@@ -35,7 +35,7 @@ pub fn choices(
   var possible = if outdated[section][position][old_level] {
     every_level(scale)
   } else {
-    converted(from.scale_of(old_item), old_level, scale)
+    converted(version.scale_of(old_item), old_level, scale)
   }
 
   if item.may_not_apply and not old_item.may_not_apply { possible.push(:not_applicable) }
@@ -70,21 +70,21 @@ fn converted(from: Scale, old_level: Level, to: Scale) -> List<Answer> {
 }
 
 proof fn only_its_namesake_matters(
-  from: Design,
+  version: Design,
   recorded: Answers,
-  to: Design,
+  redesign: Design,
   item: Item,
   at: Int,
   i: Int,
 ) {
-  require is_usable(from) and fills_in(from, recorded) and is_at(from, item.id, at, i)
-  claim every original: Origin, answer: Answer {
-    if identical(original.design, from) {
-      meaning.agrees_with(original, recorded, to, item, answer) == meaning.could_become(
-        original,
-        from.sections[at].items[i],
+  require is_usable(version) and fills_in(version, recorded) and is_at(version, item.id, at, i)
+  claim every origin: Origin, answer: Answer {
+    if identical(origin.design, version) {
+      meaning.agrees_with(origin, recorded, redesign, item, answer) == meaning.could_become(
+        origin,
+        version.sections[at].items[i],
         recorded[at][i],
-        to,
+        redesign,
         item,
         answer,
       )

@@ -97,11 +97,11 @@ fn read_answers(
 
   if new.answers.is_empty() { fail Flaw { field: "answers", reason: "can't be empty" } }
 
-  original = state.design(review.form, review.version)
+  version = state.design(review.form, review.version)
   var past = History(redesign)
   outdated = past.outdated(state, review.form, review.version)
   prove state.origin(review.form, review.version) is some(origin)
-    and history.describes(outdated, original, origin, redesign)
+    and history.describes(outdated, version, origin, redesign)
 
   ways = asking.ways_in(redesign)
   heard = state.heard(new.review, ways)
@@ -109,8 +109,8 @@ fn read_answers(
   for id, name in new.answers {
     invariant every done, each in given { each.counts(done, ways) and not heard.has(done) }
     invariant if state.origin(review.form, review.version) is some(origin)
-        and meaning.is_usable(original)
-        and meaning.fills_in(original, review.answers) {
+        and meaning.is_usable(version)
+        and meaning.fills_in(version, review.answers) {
       every done, each in given {
         redesign.find_item(done) is some(item)
           and meaning.is_offered(redesign, item, each.answer)
@@ -120,7 +120,7 @@ fn read_answers(
 
     field = "answers.{id}"
     item = redesign.find_item(id) else fail Flaw { field, reason: "isn't an item of the draft" }
-    choices = rescoring.choices(original, outdated, review.answers, redesign, item)
+    choices = rescoring.choices(version, outdated, review.answers, redesign, item)
     if choices.size == 1 or heard.has(id) {
       fail error.with_field(error.conflict("is already settled", code: "settled"), field)
     }

@@ -16,16 +16,16 @@ pub type Outdated = List<List<List<Bool>>>
 pub spec fn describes(
   outdated: Outdated,
   version: Design,
-  original: Origin,
+  origin: Origin,
   redesign: Design,
 ) -> Bool {
-  identical(original.design, version)
+  identical(origin.design, version)
     and outdated.size == version.sections.size
     and every at, section in version.sections {
       outdated[at].size == section.items.size and every i, item in section.items {
         outdated[at][i].size == levels_for(version, item).size
           and every level, found in outdated[at][i] {
-            found == is_outdated(original, item, level, redesign)
+            found == is_outdated(origin, item, level, redesign)
           }
       }
     }
@@ -34,7 +34,7 @@ pub spec fn describes(
 // Once any adopted version has said that an answer could be some other level, every later trial
 // allows that level, and all the others that it said, wherever its draft has their names.
 pub proof fn no_trial_forgets_a_change(
-  original: Origin,
+  origin: Origin,
   old_item: Item,
   old_level: Level,
   adopted: Int,
@@ -42,29 +42,29 @@ pub proof fn no_trial_forgets_a_change(
   at: Int,
   position: Int,
 ) {
-  require 0 <= adopted < original.later.size
+  require 0 <= adopted < origin.later.size
   require meaning.is_usable(redesign) and meaning.is_at(redesign, old_item.id, at, position)
 
   spec item = redesign.sections[at].items[position]
-  claim if meaning.scale_for(original.design, old_item) is some(own)
-      and scale_in(original.later[adopted], item.id) is some(changed)
+  claim if meaning.scale_for(origin.design, old_item) is some(own)
+      and scale_in(origin.later[adopted], item.id) is some(changed)
       and meaning.changes_meaning(own, old_level, changed) {
     every said: Level, level: Level {
       if meaning.could_convert(
         own.levels, own.converts, old_level, changed.levels, changed.converts, said,
       ) and levels_for(redesign, item).get(level)?.name == changed.levels[said].name {
-        meaning.could_become(original, old_item, :level(old_level), redesign, item, :level(level))
+        meaning.could_become(origin, old_item, :level(old_level), redesign, item, :level(level))
       }
     }
   }
 
   an_item_has_its_own_scale(redesign, at, position)
-  if meaning.scale_for(original.design, old_item) is some(own)
-      and scale_in(original.later[adopted], item.id) is some(changed)
+  if meaning.scale_for(origin.design, old_item) is some(own)
+      and scale_in(origin.later[adopted], item.id) is some(changed)
       and meaning.changes_meaning(own, old_level, changed)
       and scale_in(redesign, item.id) is some(drafted)
-      and not is_outdated(original, old_item, old_level, redesign) {
-    a_kept_answer_matches_each_change(original, old_item, old_level, adopted, redesign)
+      and not is_outdated(origin, old_item, old_level, redesign) {
+    a_kept_answer_matches_each_change(origin, old_item, old_level, adopted, redesign)
     matching_scales_convert_alike(own, old_level, changed, drafted)
   }
 }
@@ -210,8 +210,8 @@ pub fn History.outdated(edit self, state: State, form: Str, version: Int) -> Out
   claim every redesign: Design {
     if (old self).is_for(state, form, redesign) {
       @is_for(state, form, redesign)
-        and state.origin(form, version) is some(original)
-        and describes(result, original.design, original, redesign)
+        and state.origin(form, version) is some(origin)
+        and describes(result, origin.design, origin, redesign)
     }
   }
 
@@ -236,11 +236,11 @@ pub fn History.outdated(edit self, state: State, form: Str, version: Int) -> Out
 
 // `age` is how many versions have been adopted since this one.
 fn History.outdated_in(self, design: Design, age: Int) -> Outdated {
-  claim every original: Origin, redesign: Design {
-    if identical(original.design, design)
-        and original.later.size == max(age, 0)
-        and @has_read(original, redesign) {
-      describes(result, design, original, redesign)
+  claim every origin: Origin, redesign: Design {
+    if identical(origin.design, design)
+        and origin.later.size == max(age, 0)
+        and @has_read(origin, redesign) {
+      describes(result, design, origin, redesign)
     }
   }
 
@@ -252,21 +252,21 @@ fn History.outdated_in(self, design: Design, age: Int) -> Outdated {
 
 fn History.outdated_levels(self, item: Item, own: Sense, age: Int) -> List<Bool> {
   claim result.size == own.names.size
-  claim every original: Origin, redesign: Design, level: Int {
+  claim every origin: Origin, redesign: Design, level: Int {
     if 0 <= level < result.size
-        and meaning.scale_for(original.design, item) is some(scale)
+        and meaning.scale_for(origin.design, item) is some(scale)
         and own.is_of(scale)
-        and original.later.size == max(age, 0)
-        and @has_read(original, redesign) {
-      result[level] == is_outdated(original, item, level, redesign)
+        and origin.later.size == max(age, 0)
+        and @has_read(origin, redesign) {
+      result[level] == is_outdated(origin, item, level, redesign)
     }
   } by {
     if @timelines.get(item.id) is some(timeline)
         and scale_in(redesign, item.id) is some(drafted)
-        and meaning.scale_for(original.design, item) is some(scale)
+        and meaning.scale_for(origin.design, item) is some(scale)
         and own.is_of(scale)
-        and @has_read(original, redesign) {
-      timeline_follows_the_rule(timeline, own, scale, drafted, original, item, level, redesign)
+        and @has_read(origin, redesign) {
+      timeline_follows_the_rule(timeline, own, scale, drafted, origin, item, level, redesign)
     }
   }
 

@@ -418,28 +418,27 @@ pub spec fn scales_match(a: Scale, b: Scale) -> Bool {
 
 // Whether the first version that changed what this answer means fails to match the redesign, or any
 // version since that has the item.
-pub spec fn is_outdated(original: Origin, item: Item, level: Int, redesign: Design) -> Bool {
+pub spec fn is_outdated(origin: Origin, item: Item, level: Int, redesign: Design) -> Bool {
   opaque
 
-  claim if result { original.later.size > 0 }
+  claim if result { origin.later.size > 0 }
 
-  own = scale_for(original.design, item) else return false
+  own = scale_for(origin.design, item) else return false
   drafted = scale_in(redesign, item.id) else return false
-  first = original.later.find_where(design => {
+  first = origin.later.find_where(design => {
     scale_in(design, item.id) is some(scale) and changes_meaning(own, level, scale)
   }) else return false
 
-  changed = scale_in(original.later[first], item.id) else return false
-  not scales_match(changed, drafted) or any at, design in original.later {
+  changed = scale_in(origin.later[first], item.id) else return false
+  not scales_match(changed, drafted) or any at, design in origin.later {
     at > first and scale_in(design, item.id) is some(scale) and not scales_match(changed, scale)
   }
 }
 
-pub spec fn has_outdated_answer(original: Origin, recorded: Answers, redesign: Design) -> Bool {
-  any at, section in original.design.sections {
+pub spec fn has_outdated_answer(origin: Origin, recorded: Answers, redesign: Design) -> Bool {
+  any at, section in origin.design.sections {
     any i, item in section.items {
-      recorded.get(at)?.get(i) is some(:level(level))
-        and is_outdated(original, item, level, redesign)
+      recorded.get(at)?.get(i) is some(:level(level)) and is_outdated(origin, item, level, redesign)
     }
   }
 }
@@ -449,7 +448,7 @@ pub spec fn has_outdated_answer(original: Origin, recorded: Answers, redesign: D
 // only known to have applied if the old form would have taken "n/a", and could be any level if
 // it's outdated.
 pub spec fn could_become(
-  original: Origin,
+  origin: Origin,
   old_item: Item,
   recorded: Answer,
   redesign: Design,
@@ -459,10 +458,10 @@ pub spec fn could_become(
   match (recorded, answer) {
     (:not_applicable, _) => answer is :not_applicable or not item.may_not_apply
     (:level(_), :not_applicable) => item.may_not_apply and not old_item.may_not_apply
-    (:level(old_level), :level(level)) => is_outdated(original, old_item, old_level, redesign)
+    (:level(old_level), :level(level)) => is_outdated(origin, old_item, old_level, redesign)
       or could_convert(
-        levels_for(original.design, old_item),
-        conversions_for(original.design, old_item),
+        levels_for(origin.design, old_item),
+        conversions_for(origin.design, old_item),
         old_level,
         levels_for(redesign, item),
         conversions_for(redesign, item),
@@ -473,16 +472,16 @@ pub spec fn could_become(
 
 // Whether `answer` agrees with the old review's for the same id. Any answer does, if it has none.
 pub spec fn agrees_with(
-  original: Origin,
+  origin: Origin,
   recorded: Answers,
   redesign: Design,
   item: Item,
   answer: Answer,
 ) -> Bool {
-  fills_in(original.design, recorded) and every at, section in original.design.sections {
+  fills_in(origin.design, recorded) and every at, section in origin.design.sections {
     every i, old_item in section.items {
       old_item.id != item.id
-        or could_become(original, old_item, recorded[at][i], redesign, item, answer)
+        or could_become(origin, old_item, recorded[at][i], redesign, item, answer)
     }
   }
 }
@@ -490,7 +489,7 @@ pub spec fn agrees_with(
 // Whether a lead who gave `recorded` on one form could have given `actual` on its redesign. What a
 // follow-up heard is taken exactly as it was given.
 pub spec fn could_have_given(
-  original: Origin,
+  origin: Origin,
   recorded: Answers,
   heard: Heard,
   redesign: Design,
@@ -500,7 +499,7 @@ pub spec fn could_have_given(
     every i, item in section.items {
       match heard.get(item.id) {
         some(answer) => actual[at][i] == answer
-        none => agrees_with(original, recorded, redesign, item, actual[at][i])
+        none => agrees_with(origin, recorded, redesign, item, actual[at][i])
       }
     }
   }
@@ -508,22 +507,22 @@ pub spec fn could_have_given(
 
 // Whether an item could be "n/a", and could also be at a middle level. A range may treat it as new.
 pub spec fn may_count_as_new(
-  original: Origin,
+  origin: Origin,
   recorded: Answers,
   redesign: Design,
   item: Item,
 ) -> Bool {
   item.may_not_apply
-    and agrees_with(original, recorded, redesign, item, :not_applicable)
+    and agrees_with(origin, recorded, redesign, item, :not_applicable)
     and any level: Level {
       0 < level < levels_for(redesign, item).size - 1
-        and agrees_with(original, recorded, redesign, item, :level(level))
+        and agrees_with(origin, recorded, redesign, item, :level(level))
     }
 }
 
 // The same as `could_have_given`, but those items may have any answer until they're heard.
 pub spec fn could_roughly_have_given(
-  original: Origin,
+  origin: Origin,
   recorded: Answers,
   heard: Heard,
   redesign: Design,
@@ -533,32 +532,31 @@ pub spec fn could_roughly_have_given(
     every i, item in section.items {
       match heard.get(item.id) {
         some(answer) => actual[at][i] == answer
-        none => agrees_with(original, recorded, redesign, item, actual[at][i])
-          or may_count_as_new(original, recorded, redesign, item)
+        none => agrees_with(origin, recorded, redesign, item, actual[at][i])
+          or may_count_as_new(origin, recorded, redesign, item)
       }
     }
   }
 }
 
 pub spec fn could_be_scored(
-  original: Origin,
+  origin: Origin,
   recorded: Answers,
   heard: Heard,
   redesign: Design,
 ) -> Bool {
   any actual: Answers {
-    could_have_given(original, recorded, heard, redesign, actual) and is_scored(redesign, actual)
+    could_have_given(origin, recorded, heard, redesign, actual) and is_scored(redesign, actual)
   }
 }
 
 pub spec fn could_go_unscored(
-  original: Origin,
+  origin: Origin,
   recorded: Answers,
   heard: Heard,
   redesign: Design,
 ) -> Bool {
   any actual: Answers {
-    could_have_given(original, recorded, heard, redesign, actual)
-      and not is_scored(redesign, actual)
+    could_have_given(origin, recorded, heard, redesign, actual) and not is_scored(redesign, actual)
   }
 }

@@ -203,15 +203,15 @@ fn Reviewed.levels_now(self, id: Str, name: Text, own: Scale, scale: Scale) -> L
 
 // Each answer that a lead could have given to an item of the redesign.
 fn Reviewed.possible_answers(self, redesign: Design, item: Item) -> List<Text> {
-  original = @form.design()
+  version = @form.design()
   old_item =
-    items_of(original).first_where(each => each.id == item.id) else return offered(redesign, item)
+    items_of(version).first_where(each => each.id == item.id) else return offered(redesign, item)
   name = @form.written()[item.id]
   if name == "n/a" {
     return if item.may_not_apply { [name] } else { offered(redesign, item) }
   }
 
-  var names = @levels_now(item.id, name, scale_for(original, old_item), scale_for(redesign, item))
+  var names = @levels_now(item.id, name, scale_for(version, old_item), scale_for(redesign, item))
   if item.may_not_apply and not old_item.may_not_apply { names.push("n/a") }
   names
 }

@@ -25,42 +25,42 @@ type Source = asked(Asked) | new(Evidence)
 // A source for each item of the redesign.
 pub type Translation { sources: List<List<Source>> }
 
-pub spec fn Translation.is_between(self, from: Origin, to: Design) -> Bool {
-  @sources.size == to.sections.size and every at, section in to.sections {
+pub spec fn Translation.is_between(self, origin: Origin, redesign: Design) -> Bool {
+  @sources.size == redesign.sections.size and every at, section in redesign.sections {
     @sources[at].size == section.items.size
-      and every i, item in section.items { @sources[at][i].is_for(from, to, item) }
+      and every i, item in section.items { @sources[at][i].is_for(origin, redesign, item) }
   }
 }
 
-spec fn Source.is_for(self, from: Origin, to: Design, item: Item) -> Bool {
+spec fn Source.is_for(self, origin: Origin, redesign: Design, item: Item) -> Bool {
   match self {
-    :asked(asked) => asked.is_for(from, to, item)
-    :new(known) => not has_item(from.design, item.id) and is_any_answer(known, to, item)
+    :asked(asked) => asked.is_for(origin, redesign, item)
+    :new(known) => not has_item(origin.design, item.id) and is_any_answer(known, redesign, item)
   }
 }
 
-spec fn Asked.is_for(self, from: Origin, to: Design, item: Item) -> Bool {
-  section = from.design.sections.get(@section) else return false
+spec fn Asked.is_for(self, origin: Origin, redesign: Design, item: Item) -> Bool {
+  section = origin.design.sections.get(@section) else return false
   old_item = section.items.get(@position) else return false
   old_item.id == item.id
     and @may_not_have_applied == (item.may_not_apply and not old_item.may_not_apply)
     and (if item.may_not_apply {
       @if_not_applicable is :did_not_apply
     } else {
-      is_any_answer(@if_not_applicable, to, item)
+      is_any_answer(@if_not_applicable, redesign, item)
     })
-    and @by_level.size == levels_for(from.design, old_item).size
+    and @by_level.size == levels_for(origin.design, old_item).size
     and every old_level, known in @by_level {
-      if meaning.is_outdated(from, old_item, old_level, to) {
-        known is :between(0, high) and high == levels_for(to, item).size - 1
+      if meaning.is_outdated(origin, old_item, old_level, redesign) {
+        known is :between(0, high) and high == levels_for(redesign, item).size - 1
       } else {
         covers(
           known,
-          levels_for(from.design, old_item),
-          conversions_for(from.design, old_item),
+          levels_for(origin.design, old_item),
+          conversions_for(origin.design, old_item),
           old_level,
-          levels_for(to, item),
-          conversions_for(to, item),
+          levels_for(redesign, item),
+          conversions_for(redesign, item),
         )
       }
     }
@@ -96,23 +96,23 @@ spec fn covers(
 }
 
 // Items are matched by id, wherever they've moved to.
-pub fn Translation.new(from: Design, outdated: Outdated, to: Design) -> Translation {
-  claim every original: Origin {
-    if is_usable(to) and history.describes(outdated, from, original, to) {
-      result.is_between(original, to)
+pub fn Translation.new(version: Design, outdated: Outdated, redesign: Design) -> Translation {
+  claim every origin: Origin {
+    if is_usable(redesign) and history.describes(outdated, version, origin, redesign) {
+      result.is_between(origin, redesign)
     }
   }
 
-  places = places_in(from)
-  sources = to.sections.map(each => each.items.map(item => {
-    scale = to.scale_of(item)
+  places = places_in(version)
+  sources = redesign.sections.map(each => each.items.map(item => {
+    scale = redesign.scale_of(item)
     any_level = Evidence.between(0, scale.levels.size - 1)
     (section, position) = places.get(item.id) else return Source.new(
       if item.may_not_apply { any_level.or_not_applicable() } else { any_level }
     )
 
-    old_item = from.sections[section].items[position]
-    meant = meanings(from.scale_of(old_item), scale)
+    old_item = version.sections[section].items[position]
+    meant = meanings(version.scale_of(old_item), scale)
     Source.asked(Asked {
       section,
       position,
@@ -208,31 +208,32 @@ fn Source.evidence(self, answers: Answers) -> Evidence {
   }
 }
 
-// The same, once what the review's follow-ups heard is taken as recorded. `to` is the redesign.
+// The same, once what the review's follow-ups heard is taken as recorded.
 pub fn Translation.evidence_with(
   self,
   answers: Answers,
   heard: Heard,
-  to: Design,
+  redesign: Design,
 ) -> List<List<Evidence>> {
   known = @evidence(answers)
   if heard.is_empty() { return known }
   List.filled_by(known.size, at => List.filled_by(known[at].size, i => {
-    answer = heard.get(to.sections[at].items[i].id) else return known[at][i]
+    answer = heard.get(redesign.sections[at].items[i].id) else return known[at][i]
     known[at][i].narrowed_to(answer)
   }))
 }
 
 pub proof fn evidence_allows_what_could_have_been(
   translation: Translation,
-  from: Origin,
+  origin: Origin,
   recorded: Answers,
   heard: Heard,
-  to: Design,
+  redesign: Design,
   actual: Answers,
 ) {
-  require translation.is_between(from, to) and could_have_given(from, recorded, heard, to, actual)
-  claim if translation.evidence_with(recorded, heard, to) returns known {
+  require translation.is_between(origin, redesign)
+    and could_have_given(origin, recorded, heard, redesign, actual)
+  claim if translation.evidence_with(recorded, heard, redesign) returns known {
     allows_all(known, actual)
   }
 }
@@ -242,25 +243,27 @@ pub proof fn hearing_more_narrows_the_evidence(
   recorded: Answers,
   less: Heard,
   more: Heard,
-  to: Design,
+  redesign: Design,
 ) {
   require every id, answer in less { more.get(id) == answer }
-  claim if translation.evidence_with(recorded, more, to) returns narrow
-      and translation.evidence_with(recorded, less, to) returns wide {
+  claim if translation.evidence_with(recorded, more, redesign) returns narrow
+      and translation.evidence_with(recorded, less, redesign) returns wide {
     rubric.narrows(narrow, wide)
   }
 }
 
 pub proof fn a_copy_knows_every_answer(
   translation: Translation,
-  from: Origin,
+  origin: Origin,
   recorded: Answers,
   heard: Heard,
 ) {
-  spec design = from.design
+  spec design = origin.design
 
-  require is_usable(design) and fills_in(design, recorded) and translation.is_between(from, design)
-  require not meaning.has_outdated_answer(from, recorded, design)
+  require is_usable(design)
+    and fills_in(design, recorded)
+    and translation.is_between(origin, design)
+  require not meaning.has_outdated_answer(origin, recorded, design)
 
   claim if translation.evidence_with(recorded, heard, design) returns known {
     rubric.pins_down(known, recorded)
@@ -269,59 +272,62 @@ pub proof fn a_copy_knows_every_answer(
 
 pub proof fn evidence_is_about_the_redesign(
   translation: Translation,
-  from: Origin,
+  origin: Origin,
   recorded: Answers,
   heard: Heard,
-  to: Design,
+  redesign: Design,
 ) {
-  require translation.is_between(from, to)
-  claim if translation.evidence_with(recorded, heard, to) returns known { is_about(to, known) }
+  require translation.is_between(origin, redesign)
+  claim if translation.evidence_with(recorded, heard, redesign) returns known {
+    is_about(redesign, known)
+  }
 }
 
 pub proof fn ends_could_have_been(
   translation: Translation,
-  from: Origin,
+  origin: Origin,
   recorded: Answers,
   heard: Heard,
-  to: Design,
+  redesign: Design,
   end: Answers,
 ) {
-  require is_usable(from.design) and fills_in(from.design, recorded)
-  require is_usable(to) and translation.is_between(from, to)
-  claim if translation.evidence_with(recorded, heard, to) returns known
-      and is_an_end(to, known, end) {
-    could_have_given(from, recorded, heard, to, end)
+  require is_usable(origin.design) and fills_in(origin.design, recorded)
+  require is_usable(redesign) and translation.is_between(origin, redesign)
+  claim if translation.evidence_with(recorded, heard, redesign) returns known
+      and is_an_end(redesign, known, end) {
+    could_have_given(origin, recorded, heard, redesign, end)
   }
 
-  claim if translation.evidence_with(recorded, heard, to) returns known
-      and is_a_wide_end(to, known, end) {
-    could_roughly_have_given(from, recorded, heard, to, end)
+  claim if translation.evidence_with(recorded, heard, redesign) returns known
+      and is_a_wide_end(redesign, known, end) {
+    could_roughly_have_given(origin, recorded, heard, redesign, end)
   }
 
-  if translation.evidence_with(recorded, heard, to) returns known {
-    prove every at, section in to.sections {
+  if translation.evidence_with(recorded, heard, redesign) returns known {
+    prove every at, section in redesign.sections {
       every i, item in section.items {
-        if known[at][i].is_widened(levels_for(to, item)) {
-          not heard.has(item.id) and meaning.may_count_as_new(from, recorded, to, item)
+        if known[at][i].is_widened(levels_for(redesign, item)) {
+          not heard.has(item.id) and meaning.may_count_as_new(origin, recorded, redesign, item)
         }
       }
     } by {
-      only_middle_levels_are_widened(translation.sources[at][i], from, recorded, to, item)
+      only_middle_levels_are_widened(translation.sources[at][i], origin, recorded, redesign, item)
     }
   }
 }
 
 proof fn only_middle_levels_are_widened(
   source: Source,
-  from: Origin,
+  origin: Origin,
   recorded: Answers,
-  to: Design,
+  redesign: Design,
   item: Item,
 ) {
-  require is_usable(from.design)
-    and fills_in(from.design, recorded)
-    and source.is_for(from, to, item)
-  claim if source.evidence(recorded) returns known and known.is_widened(levels_for(to, item)) {
-    meaning.may_count_as_new(from, recorded, to, item)
+  require is_usable(origin.design)
+    and fills_in(origin.design, recorded)
+    and source.is_for(origin, redesign, item)
+  claim if source.evidence(recorded) returns known
+      and known.is_widened(levels_for(redesign, item)) {
+    meaning.may_count_as_new(origin, recorded, redesign, item)
   }
 }

@@ -60,7 +60,7 @@ pub type Trial {
   claim @history.is_for(@state, @form, @redesign)
   claim if is_usable(@redesign) {
     @rubric.is_for(@redesign) and every number, translation in @translations {
-      @state.origin(@form, number) is some(original) and translation.is_between(original, @redesign)
+      @state.origin(@form, number) is some(origin) and translation.is_between(origin, @redesign)
     }
   }
 
@@ -81,8 +81,8 @@ pub fn Trial.heard(self, review_id: Str) -> Heard { @state.heard(review_id, @way
 // The answers on one of the form's versions that this trial can't read.
 pub fn Trial.outdated(edit self, version: Int) -> Outdated {
   claim identical(self, Trial { ..old self, history: @history })
-  claim @state.origin(@form, version) is some(original)
-    and history.describes(result, original.design, original, @redesign)
+  claim @state.origin(@form, version) is some(origin)
+    and history.describes(result, origin.design, origin, @redesign)
 
   @history.outdated(@state, @form, version)
 }
@@ -92,15 +92,15 @@ pub fn Trial.rescore(edit self, review: Review, heard: Heard) -> Rescored {
   claim result.before == review.card.score
   claim identical(self, Trial { ..old self, history: @history, translations: @translations })
   claim if is_usable(@redesign) {
-    @state.origin(@form, review.version) is some(original)
-      and holds_every_score(result.after, original, review.answers, heard, @redesign)
+    @state.origin(@form, review.version) is some(origin)
+      and holds_every_score(result.after, origin, review.answers, heard, @redesign)
   }
 
   claim if is_usable(@redesign)
-      and @state.origin(@form, review.version) is some(original)
-      and is_usable(original.design)
-      and fills_in(original.design, review.answers) {
-    is_tight(result.after, original, review.answers, heard, @redesign)
+      and @state.origin(@form, review.version) is some(origin)
+      and is_usable(origin.design)
+      and fills_in(origin.design, review.answers) {
+    is_tight(result.after, origin, review.answers, heard, @redesign)
   }
 
   claim if is_usable(@redesign) and result.after.range() is some(range) {
@@ -110,10 +110,10 @@ pub fn Trial.rescore(edit self, review: Review, heard: Heard) -> Rescored {
   // An exact copy of the review's own version leaves its score as it is, with nothing unknown,
   // unless a version since has outdated one of its answers.
   claim if is_usable(@redesign)
-      and @state.origin(@form, review.version) is some(original)
-      and identical(original.design, @redesign)
+      and @state.origin(@form, review.version) is some(origin)
+      and identical(origin.design, @redesign)
       and fills_in(@redesign, review.answers)
-      and not meaning.has_outdated_answer(original, review.answers, @redesign)
+      and not meaning.has_outdated_answer(origin, review.answers, @redesign)
       and grading.grade(@redesign, review.answers) returns some(card) {
     result.after is :scored(range)
       and range.low == card.score == range.high
@@ -121,9 +121,9 @@ pub fn Trial.rescore(edit self, review: Review, heard: Heard) -> Rescored {
   }
 
   claim if is_usable(@redesign)
-      and @state.origin(@form, review.version) is some(original)
+      and @state.origin(@form, review.version) is some(origin)
       and result.unknown.is_empty() {
-    is_exact(result.after, original, review.answers, heard, @redesign)
+    is_exact(result.after, origin, review.answers, heard, @redesign)
   }
 
   // This lets `a_followup_only_narrows` compare two calls.
@@ -143,11 +143,11 @@ pub fn Trial.rescore(edit self, review: Review, heard: Heard) -> Rescored {
   known = @translations[review.version].evidence_with(review.answers, heard, @redesign)
   unknown = unsettled_items(@redesign, known)
   after = @rubric.outlook(known)
-  proof if is_usable(@redesign) and @state.origin(@form, review.version) is some(original) {
+  proof if is_usable(@redesign) and @state.origin(@form, review.version) is some(origin) {
     rescoring_holds_every_score(
       @rubric,
       @translations[review.version],
-      original,
+      origin,
       review.answers,
       heard,
       @redesign,
@@ -155,26 +155,26 @@ pub fn Trial.rescore(edit self, review: Review, heard: Heard) -> Rescored {
     settled_answers_are_exact(
       @rubric,
       @translations[review.version],
-      original,
+      origin,
       review.answers,
       heard,
       @redesign,
     )
-    if is_usable(original.design) and fills_in(original.design, review.answers) {
+    if is_usable(origin.design) and fills_in(origin.design, review.answers) {
       rescoring_is_tight(
         @rubric,
         @translations[review.version],
-        original,
+        origin,
         review.answers,
         heard,
         @redesign,
       )
-      if identical(original.design, @redesign)
-          and not meaning.has_outdated_answer(original, review.answers, @redesign) {
+      if identical(origin.design, @redesign)
+          and not meaning.has_outdated_answer(origin, review.answers, @redesign) {
         copying_changes_nothing(
           @rubric,
           @translations[review.version],
-          original,
+          origin,
           review.answers,
           heard,
         )
@@ -212,13 +212,13 @@ pub fn a_followup_only_narrows(
 // Both ends are the score that the call's answers earn, or it's unscored if they earn none.
 pub spec fn is_exact(
   after: Outlook,
-  original: Origin,
+  origin: Origin,
   recorded: Answers,
   heard: Heard,
   redesign: Design,
 ) -> Bool {
   every actual: Answers {
-    if could_have_given(original, recorded, heard, redesign, actual)
+    if could_have_given(origin, recorded, heard, redesign, actual)
         and grading.grade(redesign, actual) returns graded {
       match graded {
         some(card) => after is :scored(range) and range.low == card.score == range.high
@@ -232,14 +232,14 @@ pub spec fn is_exact(
 // the score is in it. If it wouldn't, the call isn't one that's averaged.
 pub spec fn holds_every_score(
   after: Outlook,
-  original: Origin,
+  origin: Origin,
   recorded: Answers,
   heard: Heard,
   redesign: Design,
 ) -> Bool {
-  (if after is :scored(_) { not could_go_unscored(original, recorded, heard, redesign) })
+  (if after is :scored(_) { not could_go_unscored(origin, recorded, heard, redesign) })
     and every actual: Answers {
-      if could_have_given(original, recorded, heard, redesign, actual)
+      if could_have_given(origin, recorded, heard, redesign, actual)
           and grading.grade(redesign, actual) returns some(card) {
         after.range() is some(range) and range.low <= card.score <= range.high
       }
@@ -250,30 +250,30 @@ pub spec fn holds_every_score(
 // that it could get, allowing for the items that may count as new.
 pub spec fn is_tight(
   after: Outlook,
-  original: Origin,
+  origin: Origin,
   recorded: Answers,
   heard: Heard,
   redesign: Design,
 ) -> Bool {
   match after {
-    :scored(range) => could_score(range.low, original, recorded, heard, redesign)
-      and could_score(range.high, original, recorded, heard, redesign)
-    :maybe_unscored(range) => could_be_scored(original, recorded, heard, redesign)
-      and could_go_unscored(original, recorded, heard, redesign)
+    :scored(range) => could_score(range.low, origin, recorded, heard, redesign)
+      and could_score(range.high, origin, recorded, heard, redesign)
+    :maybe_unscored(range) => could_be_scored(origin, recorded, heard, redesign)
+      and could_go_unscored(origin, recorded, heard, redesign)
       and 0 <= range.low <= range.high <= meaning.perfect_score(redesign)
-    :unscored => not could_be_scored(original, recorded, heard, redesign)
+    :unscored => not could_be_scored(origin, recorded, heard, redesign)
   }
 }
 
 pub spec fn could_score(
   score: Int,
-  original: Origin,
+  origin: Origin,
   recorded: Answers,
   heard: Heard,
   redesign: Design,
 ) -> Bool {
   any given: Answers {
-    could_roughly_have_given(original, recorded, heard, redesign, given)
+    could_roughly_have_given(origin, recorded, heard, redesign, given)
       and meaning.is_scored(redesign, given)
       and if grading.grade(redesign, given) returns some(card) { card.score == score }
   }

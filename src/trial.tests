@@ -68,8 +68,8 @@ fn reviewed_on(versions: [Form], at: Int) -> Reviewed {
 fn choices_in(edit trial: Trial, review: Review, id: Str) -> List<Text> {
   outdated = trial.outdated(review.version)
   item = trial.redesign.find_item(id) else panic("it's on the draft")
-  original = trial.state.design(review.form, review.version)
-  choices = rescoring.choices(original, outdated, review.answers, trial.redesign, item)
+  version = trial.state.design(review.form, review.version)
+  choices = rescoring.choices(version, outdated, review.answers, trial.redesign, item)
   choices.map(answer => answers.name_of(trial.redesign, item, answer))
 }
 

@@ -163,11 +163,11 @@ fn show(lead: Lead, request: Request, form: Str, id: Str, review_id: Str) -> Sho
     if review.form != form { fail error.not_found() }
     rescored = trial.rescore(review, trial.heard(review_id))
     row = listed(Tried { id: review_id, agent: stored.owner, review, rescored })
-    original = state.design(form, review.version)
+    version = state.design(form, review.version)
     outdated = trial.outdated(review.version)
     choices = Map.of(row.unknown, unknown => {
       item = trial.redesign.find_item(unknown) else panic("an unknown item is on the draft")
-      possible = rescoring.choices(original, outdated, review.answers, trial.redesign, item)
+      possible = rescoring.choices(version, outdated, review.answers, trial.redesign, item)
       (unknown, possible.map(answer => answers.name_of(trial.redesign, item, answer)))
     })
 

@@ -45,11 +45,11 @@ spec fn Timeline.outdates(self, own: Sense, level: Int, count: Int) -> Bool {
 }
 
 // Whether it's for this redesign, and goes back at least as far as the review's version.
-spec fn History.has_read(self, original: Origin, redesign: Design) -> Bool {
+spec fn History.has_read(self, origin: Origin, redesign: Design) -> Bool {
   (every id: Text { is_sense_in(@timelines.get(id)?.drafted, redesign, id) })
     and every id, timeline in @timelines {
-      original.later.size <= timeline.by_age.size and every at, design in original.later {
-        is_sense_in(timeline.by_age[original.later.size - 1 - at], design, id)
+      origin.later.size <= timeline.by_age.size and every at, design in origin.later {
+        is_sense_in(timeline.by_age[origin.later.size - 1 - at], design, id)
       }
     }
 }
@@ -87,23 +87,23 @@ proof fn timeline_follows_the_rule(
   own: Sense,
   scale: Scale,
   drafted: Scale,
-  original: Origin,
+  origin: Origin,
   item: Item,
   level: Int,
   redesign: Design,
 ) {
-  require identical(meaning.scale_for(original.design, item), some(scale)) and own.is_of(scale)
+  require identical(meaning.scale_for(origin.design, item), some(scale)) and own.is_of(scale)
   require identical(scale_in(redesign, item.id), some(drafted)) and timeline.drafted.is_of(drafted)
-  require original.later.size <= timeline.by_age.size
-  require every at, design in original.later {
-    is_sense_in(timeline.by_age[original.later.size - 1 - at], design, item.id)
+  require origin.later.size <= timeline.by_age.size
+  require every at, design in origin.later {
+    is_sense_in(timeline.by_age[origin.later.size - 1 - at], design, item.id)
   }
 
-  claim timeline.outdates(own, level, original.later.size)
-    == is_outdated(original, item, level, redesign)
+  claim timeline.outdates(own, level, origin.later.size)
+    == is_outdated(origin, item, level, redesign)
 
-  spec count = original.later.size
-  prove every at, design in original.later {
+  spec count = origin.later.size
+  prove every at, design in origin.later {
     if scale_in(design, item.id) is some(to) and timeline.by_age[count - 1 - at] is some(sense) {
       sense.changes(own, level) == meaning.changes_meaning(scale, level, to)
     }
@@ -113,15 +113,15 @@ proof fn timeline_follows_the_rule(
     }
   }
 
-  spec first = original.later.find_where(design => {
+  spec first = origin.later.find_where(design => {
     scale_in(design, item.id) is some(to) and meaning.changes_meaning(scale, level, to)
   })
 
   if first is some(at)
-      and scale_in(original.later[at], item.id) is some(changed)
+      and scale_in(origin.later[at], item.id) is some(changed)
       and timeline.by_age[count - 1 - at] is some(sense) {
     equal_senses_match(sense, changed, timeline.drafted, drafted)
-    prove every i, design in original.later {
+    prove every i, design in origin.later {
       if scale_in(design, item.id) is some(to) and timeline.by_age[count - 1 - i] is some(other) {
         (sense == other) == meaning.scales_match(changed, to)
       }
@@ -134,27 +134,27 @@ proof fn timeline_follows_the_rule(
 }
 
 proof fn a_kept_answer_matches_each_change(
-  original: Origin,
+  origin: Origin,
   item: Item,
   level: Int,
   adopted: Int,
   redesign: Design,
 ) {
-  require 0 <= adopted < original.later.size and not is_outdated(original, item, level, redesign)
-  claim if meaning.scale_for(original.design, item) is some(own)
-      and scale_in(original.later[adopted], item.id) is some(changed)
+  require 0 <= adopted < origin.later.size and not is_outdated(origin, item, level, redesign)
+  claim if meaning.scale_for(origin.design, item) is some(own)
+      and scale_in(origin.later[adopted], item.id) is some(changed)
       and meaning.changes_meaning(own, level, changed)
       and scale_in(redesign, item.id) is some(drafted) {
     meaning.scales_match(changed, drafted)
   }
 
-  if meaning.scale_for(original.design, item) is some(own)
-      and scale_in(original.later[adopted], item.id) is some(changed)
+  if meaning.scale_for(origin.design, item) is some(own)
+      and scale_in(origin.later[adopted], item.id) is some(changed)
       and scale_in(redesign, item.id) is some(drafted)
-      and original.later.find_where(design => {
+      and origin.later.find_where(design => {
         scale_in(design, item.id) is some(scale) and meaning.changes_meaning(own, level, scale)
       }) is some(first)
-      and scale_in(original.later[first], item.id) is some(earliest) {
+      and scale_in(origin.later[first], item.id) is some(earliest) {
     matching_is_transitive(earliest, changed, drafted)
   }
 }

@@ -4,23 +4,23 @@ part of trial
 proof fn rescoring_holds_every_score(
   rules: Rubric,
   translation: Translation,
-  original: Origin,
+  origin: Origin,
   recorded: Answers,
   heard: Heard,
   redesign: Design,
 ) {
   require is_usable(redesign)
     and rules.is_for(redesign)
-    and translation.is_between(original, redesign)
+    and translation.is_between(origin, redesign)
   claim if translation.evidence_with(recorded, heard, redesign) returns known
       and rules.outlook(known) returns after {
-    holds_every_score(after, original, recorded, heard, redesign)
+    holds_every_score(after, origin, recorded, heard, redesign)
   }
 
   if translation.evidence_with(recorded, heard, redesign) returns known
       and rules.outlook(known) returns after {
     prove every actual: Answers {
-      if could_have_given(original, recorded, heard, redesign, actual) {
+      if could_have_given(origin, recorded, heard, redesign, actual) {
         (if after is :scored(_) { meaning.is_scored(redesign, actual) })
           and if grading.grade(redesign, actual) returns some(card) {
             after.range() is some(range) and range.low <= card.score <= range.high
@@ -28,7 +28,7 @@ proof fn rescoring_holds_every_score(
       }
     } by {
       rescoring.evidence_allows_what_could_have_been(
-        translation, original, recorded, heard, redesign, actual,
+        translation, origin, recorded, heard, redesign, actual,
       )
       grading.grades_as_its_rubric_does(rules, redesign, actual)
       rubric.range_holds_every_possible_score(rules, known, actual)
@@ -40,35 +40,35 @@ proof fn rescoring_holds_every_score(
 proof fn rescoring_is_tight(
   rules: Rubric,
   translation: Translation,
-  original: Origin,
+  origin: Origin,
   recorded: Answers,
   heard: Heard,
   redesign: Design,
 ) {
   require is_usable(redesign)
     and rules.is_for(redesign)
-    and translation.is_between(original, redesign)
-  require is_usable(original.design) and fills_in(original.design, recorded)
+    and translation.is_between(origin, redesign)
+  require is_usable(origin.design) and fills_in(origin.design, recorded)
   claim if translation.evidence_with(recorded, heard, redesign) returns known
       and rules.outlook(known) returns after {
-    is_tight(after, original, recorded, heard, redesign)
+    is_tight(after, origin, recorded, heard, redesign)
   }
 
   if translation.evidence_with(recorded, heard, redesign) returns known
       and rules.outlook(known) returns after {
-    rescoring.evidence_is_about_the_redesign(translation, original, recorded, heard, redesign)
+    rescoring.evidence_is_about_the_redesign(translation, origin, recorded, heard, redesign)
     rubric.range_ends_at_scores(rules, redesign, known)
     rubric.range_is_within_limits(rules, redesign, known)
     rubric.maybe_unscored_goes_either_way(rules, redesign, known)
     prove every end: Answers {
       (if rubric.is_an_end(redesign, known, end) {
-        could_have_given(original, recorded, heard, redesign, end)
+        could_have_given(origin, recorded, heard, redesign, end)
       })
         and if rubric.is_a_wide_end(redesign, known, end) {
-          could_roughly_have_given(original, recorded, heard, redesign, end)
+          could_roughly_have_given(origin, recorded, heard, redesign, end)
         }
     } by {
-      rescoring.ends_could_have_been(translation, original, recorded, heard, redesign, end)
+      rescoring.ends_could_have_been(translation, origin, recorded, heard, redesign, end)
     }
 
     prove every given: Answers {
@@ -84,7 +84,7 @@ proof fn rescoring_is_tight(
     }
 
     prove every given: Answers {
-      if could_have_given(original, recorded, heard, redesign, given) {
+      if could_have_given(origin, recorded, heard, redesign, given) {
         match after.range() {
           some(range) => range.low <= range.high
           none => not meaning.is_scored(redesign, given)
@@ -92,7 +92,7 @@ proof fn rescoring_is_tight(
       }
     } by {
       rescoring.evidence_allows_what_could_have_been(
-        translation, original, recorded, heard, redesign, given,
+        translation, origin, recorded, heard, redesign, given,
       )
       rubric.range_holds_every_possible_score(rules, known, given)
       rubric.outlook_is_sure(rules, known, given)
@@ -103,15 +103,15 @@ proof fn rescoring_is_tight(
 proof fn copying_changes_nothing(
   rules: Rubric,
   translation: Translation,
-  original: Origin,
+  origin: Origin,
   recorded: Answers,
   heard: Heard,
 ) {
-  spec design = original.design
+  spec design = origin.design
 
   require is_usable(design) and fills_in(design, recorded)
-  require rules.is_for(design) and translation.is_between(original, design)
-  require not meaning.has_outdated_answer(original, recorded, design)
+  require rules.is_for(design) and translation.is_between(origin, design)
+  require not meaning.has_outdated_answer(origin, recorded, design)
 
   claim if translation.evidence_with(recorded, heard, design) returns known {
     is_all_settled(known)
@@ -123,7 +123,7 @@ proof fn copying_changes_nothing(
     after is :scored(range) and range.low == card.score == range.high
   }
 
-  rescoring.a_copy_knows_every_answer(translation, original, recorded, heard)
+  rescoring.a_copy_knows_every_answer(translation, origin, recorded, heard)
   grading.grades_as_its_rubric_does(rules, design, recorded)
   if translation.evidence_with(recorded, heard, design) returns known {
     rubric.known_answers_give_one_score(rules, known, recorded)
@@ -133,26 +133,26 @@ proof fn copying_changes_nothing(
 proof fn settled_answers_are_exact(
   rules: Rubric,
   translation: Translation,
-  original: Origin,
+  origin: Origin,
   recorded: Answers,
   heard: Heard,
   redesign: Design,
 ) {
   require is_usable(redesign)
     and rules.is_for(redesign)
-    and translation.is_between(original, redesign)
+    and translation.is_between(origin, redesign)
   claim if translation.evidence_with(recorded, heard, redesign) returns known
       and rules.outlook(known) returns after {
     rubric.is_about(redesign, known)
-      and if is_all_settled(known) { is_exact(after, original, recorded, heard, redesign) }
+      and if is_all_settled(known) { is_exact(after, origin, recorded, heard, redesign) }
   }
 
-  rescoring.evidence_is_about_the_redesign(translation, original, recorded, heard, redesign)
+  rescoring.evidence_is_about_the_redesign(translation, origin, recorded, heard, redesign)
   if translation.evidence_with(recorded, heard, redesign) returns known
       and rules.outlook(known) returns after
       and is_all_settled(known) {
     prove every actual: Answers {
-      if could_have_given(original, recorded, heard, redesign, actual)
+      if could_have_given(origin, recorded, heard, redesign, actual)
           and grading.grade(redesign, actual) returns graded {
         match graded {
           some(card) => after is :scored(range) and range.low == card.score == range.high
@@ -161,7 +161,7 @@ proof fn settled_answers_are_exact(
       }
     } by {
       rescoring.evidence_allows_what_could_have_been(
-        translation, original, recorded, heard, redesign, actual,
+        translation, origin, recorded, heard, redesign, actual,
       )
       grading.grades_as_its_rubric_does(rules, redesign, actual)
       rubric.known_answers_give_one_score(rules, known, actual)
