@@ -2,6 +2,7 @@
 // asks its item the same way.
 import json
 import sha256
+import ./conversions
 import ./design { Design, Scale }
 
 // This is saved with each answer. It has a digest of the scale, since a scale with its conversions
@@ -26,11 +27,6 @@ pub fn ways_in(design: Design) -> Ways {
 // This covers the level names in their order, and the conversions in any. If it changed, every
 // saved follow-up would stop counting.
 fn digest(scale: Scale) -> [u8; 32] {
-  names = scale.names()
-  conversions = scale.converts.map(conversion => conversion.keys().sorted().map(old_name => {
-    listed = conversion[old_name]
-    (old_name, names.filter(name => listed.has(name)))
-  }))
-
-  sha256.sha256(json.encode((names, conversions.sorted())))
+  converts = scale.converts.map(each => conversions.normal_form(each, scale.levels))
+  sha256.sha256(json.encode((scale.names(), converts.sorted())))
 }

@@ -5,7 +5,8 @@ import json { Json }
 import server/http { Created, Reply, Request, Response }
 import server/verbs { Verbs }
 import ./access { Lead }
-import ./design { Conversion, Design, Flaw }
+import ./conversions { NormalForm }
+import ./design { Design, Flaw, Scale }
 import ./forms
 import ./paging { Paging }
 import ./state { database, Draft, State }
@@ -45,12 +46,13 @@ fn create(caller: Lead, request: Request, form: Str, design: Design) -> Response
 fn stray_conversion(state: State, form: Str, in_use: Int, draft: Design) -> Text? {
   if draft.scales.all(scale => scale.converts.is_empty()) { return none }
 
-  copied = Set.of(state.design(form, in_use).scales.flat_map(scale => scale.converts.map(in_order)))
+  copied = Set.of(state.design(form, in_use).scales.flat_map(normal_forms))
   var strays = List<(Text, List<Text>)>()
   for at, scale in draft.scales {
-    for position, conversion in scale.converts {
-      if copied.has(in_order(conversion)) { continue }
-      strays.push(("scales[{at}].converts[{position}]", conversion.keys().sorted()))
+    for position, conversion in normal_forms(scale) {
+      if copied.has(conversion) { continue }
+      old_names = conversion.map(((old_name, _)) => old_name)
+      strays.push(("scales[{at}].converts[{position}]", old_names))
     }
   }
 
@@ -63,9 +65,11 @@ fn stray_conversion(state: State, form: Str, in_use: Int, draft: Design) -> Text
   strays.first()?.0
 }
 
-// Two conversions are the same if these are equal.
-fn in_order(conversion: Conversion) -> List<(Text, List<Text>)> {
-  conversion.map((old_name, names) => (old_name, Set.of(names).keys().sorted())).sorted()
+// The levels are sorted, since a conversion may be copied to a scale that has them in another
+// order.
+fn normal_forms(scale: Scale) -> List<NormalForm> {
+  levels = scale.levels.sorted_by(level => level.name)
+  scale.converts.map(each => conversions.normal_form(each, levels))
 }
 
 data Listed is Json { id: Text, title: Text, replaces: Int, created_at: Moment }

@@ -2,6 +2,7 @@
 //
 // A conversion doesn't say which version it's for. So once a version has changed what an answer
 // means, the answer can only be read by that version's scale, and is outdated if that's replaced.
+import ./conversions { Sense }
 import ./design { Design, Item, Scale }
 import ./meaning { Origin, is_outdated, levels_for, scale_in }
 import ./rubric { Level }
@@ -66,41 +67,6 @@ pub proof fn no_trial_forgets_a_change(
       and not is_outdated(origin, old_item, old_level, redesign) {
     a_kept_answer_matches_each_change(origin, old_item, old_level, adopted, redesign)
     matching_scales_convert_alike(own, old_level, changed, drafted)
-  }
-}
-
-// What a scale's level names mean. Two scales match if these are equal.
-data Sense {
-  names: List<Text>,
-  converts: List<List<Bool>>?,  // From those names, if it has that: which levels each could be.
-}
-
-fn Sense.new(scale: Scale) -> Sense {
-  claim result.is_of(scale)
-
-  names = scale.names()
-  found = scale.find_conversion(names) else return Sense { names, converts: none }
-  converts = names.map(from => {
-    listed = scale.converts[found][from]
-    names.map(to => listed.has(to))
-  })
-
-  Sense { names, converts }
-}
-
-// Whether this keeps the names of `own`, and a trial wouldn't let its answers stand.
-fn Sense.rereads(self, own: Sense) -> Bool {
-  if @names == own.names { return @converts is not none and @converts != own.converts }
-  @names.size == own.names.size
-    and own.names.all(name => @names.has(name))
-    and @names.all(name => own.names.has(name))
-}
-
-// Whether an answer with this name could be another level, where it's reread.
-fn Sense.moves(self, name: Str) -> Bool {
-  converts = @converts else return @names.any(other => other != name)
-  any from, each in @names {
-    each == name and any to, other in @names { converts[from].get(to) == true and other != name }
   }
 }
 

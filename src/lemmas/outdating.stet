@@ -1,21 +1,5 @@
-// What's true of an item's senses is true of the scales that they came from.
+// The lemmas behind history.stet's claims.
 part of history
-
-spec fn Sense.is_of(self, scale: Scale) -> Bool {
-  opaque
-  @names.size == scale.levels.size
-    and (every at, level in scale.levels { @names[at] == level.name })
-    and match meaning.own_conversion(scale) {
-      some(conversion) => @converts is some(converts)
-        and converts.size == scale.levels.size
-        and every i, from in scale.levels {
-          converts[i].size == scale.levels.size and every at, to in scale.levels {
-            converts[i][at] == meaning.leads_to(conversion, from, to)
-          }
-        }
-      none => @converts is none
-    }
-}
 
 spec fn is_sense_in(sense: Frozen<Sense>?, design: Design, id: Str) -> Bool {
   match scale_in(design, id) {
@@ -29,10 +13,6 @@ spec fn was_replaced(by_age: [Frozen<Sense>?], age: Int, drafted: Frozen<Sense>)
   0 <= age < by_age.size
     and by_age[age] is not none
     and any newer in 0..=age { by_age[newer] is some(sense) and sense != drafted }
-}
-
-spec fn Sense.changes(self, own: Sense, level: Int) -> Bool {
-  0 <= level < own.names.size and @rereads(own) and @moves(own.names[level])
 }
 
 spec fn Timeline.outdates(self, own: Sense, level: Int, count: Int) -> Bool {
@@ -52,33 +32,6 @@ spec fn History.has_read(self, origin: Origin, redesign: Design) -> Bool {
         is_sense_in(timeline.by_age[origin.later.size - 1 - at], design, id)
       }
     }
-}
-
-proof fn equal_senses_match(a: Sense, first: Scale, b: Sense, second: Scale) {
-  require a.is_of(first) and b.is_of(second)
-  claim (a == b) == meaning.scales_match(first, second)
-}
-
-proof fn senses_change_as_scales_do(own: Sense, from: Scale, level: Int, sense: Sense, to: Scale) {
-  require own.is_of(from) and sense.is_of(to)
-  claim sense.changes(own, level) == meaning.changes_meaning(from, level, to)
-
-  spec keeps_names = from.levels.size == to.levels.size
-    and meaning.has_names_of(from.levels, to.levels)
-    and meaning.has_names_of(to.levels, from.levels)
-  prove if sense.rereads(own) { keeps_names }
-  if keeps_names and 0 <= level < from.levels.size {
-    same_names_find_the_same_conversion(from, to)
-    equal_senses_match(own, from, sense, to)
-    prove sense.rereads(own)
-      == not meaning.answer_stands(from.levels, from.converts, to.levels, to.converts)
-    prove sense.moves(own.names[level]) == any other in to.levels {
-      other.name != from.levels[level].name
-        and if meaning.own_conversion(to) is some(conversion) {
-          meaning.leads_to(conversion, from.levels[level], other)
-        }
-    }
-  }
 }
 
 // Some version that changed the answer has been replaced, just when the first that did has.
@@ -109,7 +62,7 @@ proof fn timeline_follows_the_rule(
     }
   } by {
     if scale_in(design, item.id) is some(to) and timeline.by_age[count - 1 - at] is some(sense) {
-      senses_change_as_scales_do(own, scale, level, sense, to)
+      conversions.senses_change_as_scales_do(own, scale, level, sense, to)
     }
   }
 
@@ -120,14 +73,14 @@ proof fn timeline_follows_the_rule(
   if first is some(at)
       and scale_in(origin.later[at], item.id) is some(changed)
       and timeline.by_age[count - 1 - at] is some(sense) {
-    equal_senses_match(sense, changed, timeline.drafted, drafted)
+    conversions.equal_senses_match(sense, changed, timeline.drafted, drafted)
     prove every i, design in origin.later {
       if scale_in(design, item.id) is some(to) and timeline.by_age[count - 1 - i] is some(other) {
         (sense == other) == meaning.scales_match(changed, to)
       }
     } by {
       if scale_in(design, item.id) is some(to) and timeline.by_age[count - 1 - i] is some(other) {
-        equal_senses_match(sense, changed, other, to)
+        conversions.equal_senses_match(sense, changed, other, to)
       }
     }
   }
@@ -173,16 +126,8 @@ proof fn matching_scales_convert_alike(own: Scale, old_level: Int, a: Scale, b: 
       == meaning.could_convert(own.levels, own.converts, old_level, b.levels, b.converts, level)
   }
 
-  same_names_find_the_same_conversion(own, a)
-  same_names_find_the_same_conversion(own, b)
-}
-
-proof fn same_names_find_the_same_conversion(from: Scale, to: Scale) {
-  require from.levels.size == to.levels.size
-  require meaning.has_names_of(from.levels, to.levels)
-    and meaning.has_names_of(to.levels, from.levels)
-  claim to.converts.find_where(each => meaning.is_conversion_from(each, from.levels))
-    == to.converts.find_where(each => meaning.is_conversion_from(each, to.levels))
+  conversions.same_names_find_the_same_conversion(own, a)
+  conversions.same_names_find_the_same_conversion(own, b)
 }
 
 proof fn an_item_has_its_own_scale(design: Design, at: Int, position: Int) {

@@ -1,0 +1,99 @@
+// What a conversion means: when two are the same, and which levels an old answer could be.
+//
+// A conversion is written as lists of names, whose order and repeats mean nothing. Everything here
+// is built on `listed_for`, which reads such a list as a set of levels.
+import arrays
+import ./design { Conversion, Scale, ScaleLevel }
+import ./meaning
+
+part lemmas/senses
+
+// Some of a scale's levels, by position. A scale has at most 21.
+pub type LevelSet = [Bool; 21]
+
+// Which of these levels the conversion says that an old one could be.
+fn listed_for(conversion: Conversion, old_name: Str, levels: [ScaleLevel]) -> LevelSet {
+  claim conversion.get(old_name) is some(names) and every at, is_listed in result {
+    is_listed == (at < levels.size and names.has(levels[at].name))
+  }
+
+  listed = conversion[old_name]
+  arrays.filled_by(at => at < levels.size and listed.has(levels[at].name))
+}
+
+// Each old name, in sorted order, with the names that it could be.
+pub type NormalForm = List<(Text, List<Text>)>
+
+// Two conversions are the same if these are equal. Each list is in the order of `levels`, which are
+// those of the conversion's scale. The digests that are saved with follow-ups are made from this,
+// so it can't change.
+pub fn normal_form(conversion: Conversion, levels: [ScaleLevel]) -> NormalForm {
+  conversion.keys().sorted().map(old_name => {
+    var names = List<Text>()
+    for at, is_listed in listed_for(conversion, old_name, levels) {
+      if is_listed { names.push(levels[at].name) }
+    }
+
+    (old_name, names)
+  })
+}
+
+// What a scale's level names mean. That's the names in their order, and the scale's conversion from
+// those same names, if it has one. So "poor, fair, good" has one sense, and gets another once it
+// says that an old "good" could be "fair". Two scales match if their senses are equal.
+pub data Sense { names: List<Text>, converts: List<LevelSet>? }
+
+pub spec fn Sense.is_of(self, scale: Scale) -> Bool {
+  opaque
+  @names.size == scale.levels.size
+    and (every at, level in scale.levels { @names[at] == level.name })
+    and match meaning.own_conversion(scale) {
+      some(conversion) => @converts is some(converts)
+        and converts.size == scale.levels.size
+        and every i, from in scale.levels {
+          every at, is_listed in converts[i] {
+            is_listed
+              == (at < scale.levels.size and meaning.leads_to(conversion, from, scale.levels[at]))
+          }
+        }
+      none => @converts is none
+    }
+}
+
+pub fn Sense.new(scale: Scale) -> Sense {
+  claim result.is_of(scale)
+
+  names = scale.names()
+  found = scale.find_conversion(names) else return Sense { names, converts: none }
+  converts = names.map(name => listed_for(scale.converts[found], name, scale.levels))
+  Sense { names, converts }
+}
+
+// Whether an answer that was given in the sense `own` stands in this one. A draft starts as a copy
+// of the form in use, so a conversion that the old scale already had isn't news about its answers.
+fn Sense.lets_stand(self, own: Sense) -> Bool {
+  @names == own.names and (@converts is none or @converts == own.converts)
+}
+
+// Whether this has the names of `own`, in any order, but doesn't let its answers stand. A scale
+// that has been tightened or reversed rereads the old one, and one whose levels were renamed
+// doesn't.
+pub fn Sense.rereads(self, own: Sense) -> Bool {
+  if @names == own.names { return not @lets_stand(own) }
+  @names.size == own.names.size
+    and own.names.all(name => @names.has(name))
+    and @names.all(name => own.names.has(name))
+}
+
+// Whether an answer with this name could be another level, once it's reread. A tightening that only
+// says that an old "good" could be "fair" moves "good", and doesn't move "fair".
+pub fn Sense.moves(self, name: Str) -> Bool {
+  converts = @converts else return @names.any(other => other != name)
+  any from, each in @names {
+    each == name and any to, other in @names { converts[from].get(to) == true and other != name }
+  }
+}
+
+pub spec fn Sense.changes(self, own: Sense, level: Int) -> Bool {
+  0 <= level < own.names.size and @rereads(own) and @moves(own.names[level])
+}
