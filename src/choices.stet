@@ -4,23 +4,12 @@ part of rescoring
 
 // The levels come first, from worst to best, and then "n/a". There's just one if the review settles
 // the item.
-pub fn choices(
-  version: Design,
-  outdated: Outdated,
-  recorded: Answers,
-  redesign: Design,
-  item: Item,
-) -> List<Answer> {
-  claim if is_usable(version) and fills_in(version, recorded) {
-    every origin: Origin, answer: Answer {
-      if history.describes(outdated, version, origin, redesign) {
-        result.has(answer)
-          == (meaning.is_offered(redesign, item, answer)
-            and meaning.agrees_with(origin, recorded, redesign, item, answer))
-      }
-    }
+pub fn choices(past: PastVersion, recorded: Answers, redesign: Design, item: Item) -> List<Answer> {
+  claim every origin: Origin {
+    if past.is_for(origin, redesign) { are_choices(result, origin, recorded, redesign, item) }
   }
 
+  version = past.design
   scale = redesign.scale_of(item)
   (section, position) = version.find_place(item.id) else return offered(scale, item)
   old_item = version.sections[section].items[position]
@@ -32,7 +21,7 @@ pub fn choices(
     return if item.may_not_apply { [:not_applicable] } else { offered(scale, item) }
   }
 
-  var possible = if outdated[section][position][old_level] {
+  var possible = if past.outdated[section][position][old_level] {
     every_level(scale)
   } else {
     converted(version.scale_of(old_item), old_level, scale)
@@ -40,6 +29,23 @@ pub fn choices(
 
   if item.may_not_apply and not old_item.may_not_apply { possible.push(:not_applicable) }
   possible
+}
+
+// Whether these are just the answers that the redesign offers and the review allows.
+pub spec fn are_choices(
+  listed: [Answer],
+  origin: Origin,
+  recorded: Answers,
+  redesign: Design,
+  item: Item,
+) -> Bool {
+  if is_usable(origin.design) and fills_in(origin.design, recorded) {
+    every answer: Answer {
+      listed.has(answer)
+        == (meaning.is_offered(redesign, item, answer)
+          and meaning.agrees_with(origin, recorded, redesign, item, answer))
+    }
+  }
 }
 
 fn offered(scale: Scale, item: Item) -> List<Answer> {

@@ -7,14 +7,12 @@ import server/members { Members }
 import server/verbs { Verbs }
 import ./access { Lead }
 import ./answers
-import ./asking
 import ./design { Design, Flaw }
 import ./forms
-import ./history { History }
 import ./meaning
 import ./people { Named }
-import ./rescoring
 import ./state { database, Followup, FollowupAnswer, Review, State }
+import ./trial { Trial }
 
 pub fn add_routes(edit router: http.Router<Text>) {
   claim before http.Router.adds(_, route, _) { route.entry is :staff }
@@ -97,20 +95,14 @@ fn read_answers(
 
   if new.answers.is_empty() { fail Flaw { field: "answers", reason: "can't be empty" } }
 
-  version = state.design(review.form, review.version)
-  var past = History(redesign)
-  outdated = past.outdated(state, review.form, review.version)
-  prove state.origin(review.form, review.version) is some(origin)
-    and history.describes(outdated, version, origin, redesign)
-
-  ways = asking.ways_in(redesign)
-  heard = state.heard(new.review, ways)
+  var trial = Trial(state, review.form, redesign)
+  heard = trial.heard(new.review)
   var given = Map<Text, FollowupAnswer>()
   for id, name in new.answers {
-    invariant every done, each in given { each.counts(done, ways) and not heard.has(done) }
+    invariant every done, each in given { each.counts(done, trial.ways) and not heard.has(done) }
     invariant if state.origin(review.form, review.version) is some(origin)
-        and meaning.is_usable(version)
-        and meaning.fills_in(version, review.answers) {
+        and meaning.is_usable(origin.design)
+        and meaning.fills_in(origin.design, review.answers) {
       every done, each in given {
         redesign.find_item(done) is some(item)
           and meaning.is_offered(redesign, item, each.answer)
@@ -120,14 +112,14 @@ fn read_answers(
 
     field = "answers.{id}"
     item = redesign.find_item(id) else fail Flaw { field, reason: "isn't an item of the draft" }
-    choices = rescoring.choices(version, outdated, review.answers, redesign, item)
+    choices = trial.choices(review, item)
     if choices.size == 1 or heard.has(id) {
       fail error.with_field(error.conflict("is already settled", code: "settled"), field)
     }
 
     answer = choices.first_where(choice => answers.name_of(redesign, item, choice) == name)
       else fail Flaw { field, reason: "isn't an answer that this call could have had" }
-    given[id] = FollowupAnswer { name, answer, way: ways[id] }
+    given[id] = FollowupAnswer { name, answer, way: trial.ways[id] }
   }
 
   given

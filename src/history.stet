@@ -1,7 +1,14 @@
 // Which old answers a redesign can't read, because their meaning has changed since they were given.
 //
-// A conversion doesn't say which version it's for. So once a version has changed what an answer
-// means, the answer can only be read by that version's scale, and is outdated if that's replaced.
+// Say that version 2 tightens a scale, so that a "good" from version 1 could now be "fair". A
+// redesign that keeps that conversion can read the old "good". One that drops or replaces it can't,
+// since a conversion doesn't say which version it's for. That "good" is then *outdated*, and could
+// be any level. A "fair" from version 1 isn't, since no version has changed what it means.
+//
+// So an answer is outdated if a later version changes it, and that version's `Sense` has since been
+// replaced. Being replaced only depends on what came after a version. So this walks backwards from
+// the redesign, and what it has read for one review serves every other. A trial of recent reviews
+// never reads the older versions.
 import ./conversions { Sense }
 import ./design { Design, Item, Scale }
 import ./meaning { Origin, is_outdated, levels_for, scale_in }
@@ -10,22 +17,19 @@ import ./state { State }
 
 part lemmas/outdating
 
-// For each of a version's items, section by section, whether each of its levels is outdated.
-pub type Outdated = List<List<List<Bool>>>
+// One of a form's versions, as a redesign finds it.
+pub data PastVersion {
+  design: Design,
+  outdated: List<List<List<Bool>>>,  // by section, item and level
+}
 
-// Whether `outdated` is right about this version, for this redesign.
-pub spec fn describes(
-  outdated: Outdated,
-  version: Design,
-  origin: Origin,
-  redesign: Design,
-) -> Bool {
-  identical(origin.design, version)
-    and outdated.size == version.sections.size
-    and every at, section in version.sections {
-      outdated[at].size == section.items.size and every i, item in section.items {
-        outdated[at][i].size == levels_for(version, item).size
-          and every level, found in outdated[at][i] {
+pub spec fn PastVersion.is_for(self, origin: Origin, redesign: Design) -> Bool {
+  identical(origin.design, @design)
+    and @outdated.size == @design.sections.size
+    and every at, section in @design.sections {
+      @outdated[at].size == section.items.size and every i, item in section.items {
+        @outdated[at][i].size == levels_for(@design, item).size
+          and every level, found in @outdated[at][i] {
             found == is_outdated(origin, item, level, redesign)
           }
       }
@@ -70,7 +74,7 @@ pub proof fn no_trial_forgets_a_change(
   }
 }
 
-// By item id.
+// By item id. Many items are on one scale, so they share a frozen sense, and none needs a copy.
 fn senses_in(design: Design) -> Map<Text, Frozen<Sense>> {
   claim every id: Text { is_sense_in(result.get(id), design, id) }
 
@@ -92,7 +96,9 @@ fn senses_in(design: Design) -> Map<Text, Frozen<Sense>> {
   senses
 }
 
-// `age` is how many versions have been adopted since the last of a run that had this sense.
+// A sense that an item had before a later version or the redesign gave it another. `age` counts
+// back from the version in use, which is 0. So if versions 2 and 3 had the sense, and version 5 is
+// in use, its age is 2, and it concerns reviews on versions that are older than that.
 data Replaced { sense: Frozen<Sense>, age: Int }
 
 // The senses that an item has had, going back from the redesign's.
@@ -172,12 +178,12 @@ pub fn History.new(redesign: Design) -> History {
 }
 
 // Every call has to be given the same state and form.
-pub fn History.outdated(edit self, state: State, form: Str, version: Int) -> Outdated {
+pub fn History.past_version(edit self, state: State, form: Str, version: Int) -> PastVersion {
   claim every redesign: Design {
     if (old self).is_for(state, form, redesign) {
       @is_for(state, form, redesign)
         and state.origin(form, version) is some(origin)
-        and describes(result, origin.design, origin, redesign)
+        and result.is_for(origin, redesign)
     }
   }
 
@@ -197,23 +203,25 @@ pub fn History.outdated(edit self, state: State, form: Str, version: Int) -> Out
     }
   }
 
-  @outdated_in(state.design(form, version), newest - version)
+  @look_back_at(state.design(form, version), newest - version)
 }
 
 // `age` is how many versions have been adopted since this one.
-fn History.outdated_in(self, design: Design, age: Int) -> Outdated {
+fn History.look_back_at(self, take design: Design, age: Int) -> PastVersion {
   claim every origin: Origin, redesign: Design {
-    if identical(origin.design, design)
+    if identical(origin.design, old design)
         and origin.later.size == max(age, 0)
         and @has_read(origin, redesign) {
-      describes(result, design, origin, redesign)
+      result.is_for(origin, redesign)
     }
   }
 
   by_scale = design.scales.map(scale => Sense(scale))
-  design.sections.map(section => section.items.map(item => {
+  outdated = design.sections.map(section => section.items.map(item => {
     @outdated_levels(item, by_scale[design.find_scale(item)], age)
   }))
+
+  PastVersion { design, outdated }
 }
 
 fn History.outdated_levels(self, item: Item, own: Sense, age: Int) -> List<Bool> {

@@ -1,6 +1,6 @@
 // What an old review's answers say about a redesign's items.
 import ./design { Conversion, Design, Item, Scale, ScaleLevel }
-import ./history { Outdated }
+import ./history { PastVersion }
 import ./meaning {
   Origin, conversions_for, could_convert, could_have_given, could_roughly_have_given, fills_in,
   has_item, is_at, is_usable, is_usable_scale, levels_for,
@@ -96,14 +96,12 @@ spec fn covers(
 }
 
 // Items are matched by id, wherever they've moved to.
-pub fn Translation.new(version: Design, outdated: Outdated, redesign: Design) -> Translation {
+pub fn Translation.new(past: PastVersion, redesign: Design) -> Translation {
   claim every origin: Origin {
-    if is_usable(redesign) and history.describes(outdated, version, origin, redesign) {
-      result.is_between(origin, redesign)
-    }
+    if is_usable(redesign) and past.is_for(origin, redesign) { result.is_between(origin, redesign) }
   }
 
-  places = places_in(version)
+  places = places_in(past.design)
   sources = redesign.sections.map(each => each.items.map(item => {
     scale = redesign.scale_of(item)
     any_level = Evidence.between(0, scale.levels.size - 1)
@@ -111,13 +109,13 @@ pub fn Translation.new(version: Design, outdated: Outdated, redesign: Design) ->
       if item.may_not_apply { any_level.or_not_applicable() } else { any_level }
     )
 
-    old_item = version.sections[section].items[position]
-    meant = meanings(version.scale_of(old_item), scale)
+    old_item = past.design.sections[section].items[position]
+    meant = meanings(past.design.scale_of(old_item), scale)
     Source.asked(Asked {
       section,
       position,
       by_level: List.filled_by(meant.size, level => {
-        if outdated[section][position][level] { any_level } else { meant[level] }
+        if past.outdated[section][position][level] { any_level } else { meant[level] }
       }),
       if_not_applicable: if item.may_not_apply { :did_not_apply } else { any_level },
       may_not_have_applied: item.may_not_apply and not old_item.may_not_apply,

@@ -1,19 +1,20 @@
 import json
 import ./design { ScaleLevel }
+import ./history { History }
 import ./model { Call }
 import ./rubric { Range, Rubric }
 import ./samples { converting_form, support_design, support_form_with }
+import ./state { State, Version }
 
 // The greeting was missed, the solution was fair and there was no hold, which scored 56.67.
 const recorded: Answers = [[:level(0), :level(1)], [:level(1), :not_applicable, :level(0)]]
 
-// No version has been adopted since `from`, so none of its answers is outdated.
-fn from_latest(from: Design, to: Design) -> Translation {
-  outdated = from.sections.map(section => section.items.map(item => {
-    List.filled(from.scale_of(item).levels.size, false)
-  }))
-
-  Translation(from, outdated, to)
+// No other has been adopted since this version, so none of its answers is outdated.
+fn from_latest(version: Design, redesign: Design) -> Translation {
+  var state = State {}, history = History(redesign)
+  adopted = Version { design: version, adopted_by: "lee", adopted_at: Moment.epoch() }
+  state.versions.insert(("form", 1), adopted)
+  Translation(history.past_version(state, "form", 1), redesign)
 }
 
 fn rescored(redesign: Design) -> (Int, Int) {

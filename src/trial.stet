@@ -1,14 +1,15 @@
 // Rescoring past reviews with a redesign, and adding up how they'd change.
+import ./answers
 import ./asking { Ways }
-import ./design { Design }
+import ./design { Design, Item }
 import ./grading
-import ./history { History, Outdated }
+import ./history { History, PastVersion }
 import ./meaning {
   Origin, could_be_scored, could_go_unscored, could_have_given, could_roughly_have_given, fills_in,
   is_over_cap, is_usable,
 }
 import ./rescoring { Translation }
-import ./rubric { Answers, Evidence, Heard, Outlook, Range, Rubric }
+import ./rubric { Answer, Answers, Evidence, Heard, Outlook, Range, Rubric }
 import ./state { Review, State }
 
 part lemmas/trying
@@ -56,12 +57,18 @@ pub type Trial {
   rubric: Rubric,
   history: History,
   translations: Map<Int, Translation> = Map(),  // from each version that's been met so far
+  // Only `choices` keeps these. A whole trial may meet every version, and they can be large.
+  past_versions: Map<Int, PastVersion> = Map(),
 }
   claim @history.is_for(@state, @form, @redesign)
   claim if is_usable(@redesign) {
     @rubric.is_for(@redesign) and every number, translation in @translations {
       @state.origin(@form, number) is some(origin) and translation.is_between(origin, @redesign)
     }
+  }
+
+  claim every number, past in @past_versions {
+    @state.origin(@form, number) is some(origin) and past.is_for(origin, @redesign)
   }
 
 pub fn Trial.new(state: State, form: Str, take redesign: Design) -> Trial {
@@ -78,13 +85,24 @@ pub fn Trial.new(state: State, form: Str, take redesign: Design) -> Trial {
 // The answers of a review's follow-ups that count in this trial.
 pub fn Trial.heard(self, review_id: Str) -> Heard { @state.heard(review_id, @ways) }
 
-// The answers on one of the form's versions that this trial can't read.
-pub fn Trial.outdated(edit self, version: Int) -> Outdated {
-  claim identical(self, Trial { ..old self, history: @history })
-  claim @state.origin(@form, version) is some(origin)
-    and history.describes(result, origin.design, origin, @redesign)
+// The answers that a call could have had for an item of the redesign, leaving its follow-ups aside.
+pub fn Trial.choices(edit self, review: Review, item: Item) -> List<Answer> {
+  require review.form == @form
+  claim identical(self, Trial { ..old self, history: @history, past_versions: @past_versions })
+  claim @state.origin(@form, review.version) is some(origin)
+    and rescoring.are_choices(result, origin, review.answers, @redesign, item)
 
-  @history.outdated(@state, @form, version)
+  if not @past_versions.has(review.version) {
+    @past_versions[review.version] = @history.past_version(@state, @form, review.version)
+  }
+
+  rescoring.choices(@past_versions[review.version], review.answers, @redesign, item)
+}
+
+// The same, as people write them. `id` has to be an item of the redesign.
+pub fn Trial.choice_names(edit self, review: Review, id: Str) -> List<Text> {
+  item = copy (@redesign.find_item(id) else panic("the item is on the redesign"))
+  @choices(review, item).map(answer => answers.name_of(@redesign, item, answer))
 }
 
 pub fn Trial.rescore(edit self, review: Review, heard: Heard) -> Rescored {
@@ -135,9 +153,8 @@ pub fn Trial.rescore(edit self, review: Review, heard: Heard) -> Rescored {
         }
 
   if not @translations.has(review.version) {
-    outdated = @outdated(review.version)
-    @translations[review.version] =
-      Translation(@state.design(@form, review.version), outdated, @redesign)
+    past = @history.past_version(@state, @form, review.version)
+    @translations[review.version] = Translation(past, @redesign)
   }
 
   known = @translations[review.version].evidence_with(review.answers, heard, @redesign)

@@ -64,15 +64,6 @@ fn reviewed_on(versions: [Form], at: Int) -> Reviewed {
   Reviewed { form: versions[at], later: versions[at + 1..].map(form => form.design()) }
 }
 
-// The name of each answer that the review could have had for an item of the trial's draft.
-fn choices_in(edit trial: Trial, review: Review, id: Str) -> List<Text> {
-  outdated = trial.outdated(review.version)
-  item = trial.redesign.find_item(id) else panic("it's on the draft")
-  version = trial.state.design(review.form, review.version)
-  choices = rescoring.choices(version, outdated, review.answers, trial.redesign, item)
-  choices.map(answer => answers.name_of(trial.redesign, item, answer))
-}
-
 // Tries the draft on one review from each version, and compares the results with the model's.
 fn expect_as_modeled(versions: [Form], draft: Form) {
   state = state_with(versions)
@@ -90,7 +81,7 @@ fn expect_as_modeled(versions: [Form], draft: Form) {
     }
 
     for id, names in reviewed.choices_on(redesign) {
-      expect choices_in(edit trial, review, id) == names
+      expect trial.choice_names(review, id) == names
     }
   }
 }
@@ -151,7 +142,7 @@ fn levels_on(versions: [Form], draft: Form) -> Set<Text>? {
   state = state_with(versions)
   _ = try draft.design().find_item("1")
   var trial = Trial(state, "form", draft.design())
-  choices = choices_in(edit trial, try review_on(versions[0], 1), "1")
+  choices = trial.choice_names(try review_on(versions[0], 1), "1")
   Set.of(choices.filter(name => name != "n/a"))
 }
 
@@ -218,8 +209,7 @@ fn expect_to_narrow(form: Form, draft: Form, picks: [Choice; 4]) {
     names = reviewed.choices_on(redesign)[id]
     at = pick / 4 % names.size
     said[id] = names[at]
-    outdated = trial.outdated(1)
-    heard[id] = rescoring.choices(form.design(), outdated, review.answers, redesign, item)[at]
+    heard[id] = trial.choices(review, item)[at]
 
     wider = rescored.after.range()
     rescored = trial.rescore(review, heard)

@@ -5,11 +5,9 @@ import json { Json }
 import server/http { Request }
 import server/verbs { Verbs }
 import ./access { Lead }
-import ./answers
 import ./followups { FollowupResponse }
 import ./paging { Paging }
 import ./people { Named }
-import ./rescoring
 import ./rubric { Range }
 import ./sampling { Focus, Sample, Scope, Tried }
 import ./state { database, Review, State }
@@ -163,14 +161,7 @@ fn show(lead: Lead, request: Request, form: Str, id: Str, review_id: Str) -> Sho
     if review.form != form { fail error.not_found() }
     rescored = trial.rescore(review, trial.heard(review_id))
     row = listed(Tried { id: review_id, agent: stored.owner, review, rescored })
-    version = state.design(form, review.version)
-    outdated = trial.outdated(review.version)
-    choices = Map.of(row.unknown, unknown => {
-      item = trial.redesign.find_item(unknown) else panic("an unknown item is on the draft")
-      possible = rescoring.choices(version, outdated, review.answers, trial.redesign, item)
-      (unknown, possible.map(answer => answers.name_of(trial.redesign, item, answer)))
-    })
-
+    choices = Map.of(row.unknown, item => (item, trial.choice_names(review, item)))
     counted = state.followups.all().under(review_id).to_list().filter(((_, followup)) => {
       followup.answers.any((item, given) => given.counts(item, trial.ways))
     })
