@@ -3,13 +3,18 @@
 // A conversion is written as lists of names, whose order and repeats mean nothing. Everything here
 // is built on `listed_for`, which reads such a list as a set of levels.
 import arrays
-import ./design { Conversion, Scale, ScaleLevel }
-import ./meaning
+import ./design { Conversion, Design, Scale, ScaleLevel }
+import ./meaning { could_convert }
+import ./rubric { Level }
 
 part lemmas/senses
 
 // Some of a scale's levels, by position. A scale has at most 21.
 pub type LevelSet = [Bool; 21]
+
+pub const no_levels: LevelSet = [false; 21]
+
+pub fn all_levels(scale: Scale) -> LevelSet { arrays.filled_by(at => at < scale.levels.size) }
 
 // Which of these levels the conversion says that an old one could be.
 fn listed_for(conversion: Conversion, old_name: Str, levels: [ScaleLevel]) -> LevelSet {
@@ -96,4 +101,61 @@ pub fn Sense.moves(self, name: Str) -> Bool {
 
 pub spec fn Sense.changes(self, own: Sense, level: Int) -> Bool {
   0 <= level < own.names.size and @rereads(own) and @moves(own.names[level])
+}
+
+// One for each of a design's scales. They're frozen so that they can be shared, since a history
+// keeps one for each item of each version.
+pub type Senses = List<Frozen<Sense>>
+
+pub spec fn are_senses_of(senses: Senses, design: Design) -> Bool {
+  senses.size == design.scales.size and every at, scale in design.scales { senses[at].is_of(scale) }
+}
+
+pub fn senses_of(design: Design) -> Senses {
+  claim are_senses_of(result, design)
+
+  design.scales.map(scale => Frozen.of(Sense(scale)))
+}
+
+// How a scale reads the answers that were given on an older one. `converted` has the position of
+// its conversion for them. Without one, a name doesn't carry over to other levels, since a 3 out of
+// 5 isn't a 3 out of 3.
+pub type Reading = stands | converted(Int) | any_level
+
+pub spec fn Reading.is_between(self, from: Scale, to: Scale) -> Bool {
+  stands = meaning.answer_stands(from.levels, from.converts, to.levels, to.converts)
+  found = to.converts.find_where(each => meaning.is_conversion_from(each, from.levels))
+  match self {
+    :stands => stands
+    :converted(at) => not stands and found == at
+    :any_level => not stands and found is none
+  }
+}
+
+// `own` is the old scale's sense, and `sense` is that of `to`.
+pub fn reading(own: Sense, sense: Sense, to: Scale) -> Reading {
+  claim every from: Scale {
+    if own.is_of(from) and sense.is_of(to) { result.is_between(from, to) }
+  } by {
+    senses_stand_as_scales_do(own, from, sense, to)
+  }
+
+  if sense.lets_stand(own) { return :stands }
+  :converted(to.find_conversion(own.names) else return :any_level)
+}
+
+// The levels of `to` that a level of `from` could be.
+pub fn Reading.levels(self, from: Scale, old_level: Level, to: Scale) -> LevelSet {
+  claim if @is_between(from, to) and old_level < from.levels.size {
+    every level, could_be in result {
+      could_be
+        == could_convert(from.levels, from.converts, old_level, to.levels, to.converts, level)
+    }
+  }
+
+  match self {
+    :stands => arrays.filled_by(at => at == old_level)
+    :converted(at) => listed_for(to.converts[at], from.levels[old_level].name, to.levels)
+    :any_level => all_levels(to)
+  }
 }

@@ -9,7 +9,7 @@
 // replaced. Being replaced only depends on what came after a version. So this walks backwards from
 // the redesign, and what it has read for one review serves every other. A trial of recent reviews
 // never reads the older versions.
-import ./conversions { Sense }
+import ./conversions { Sense, Senses, are_senses_of, senses_of }
 import ./design { Design, Item, Scale }
 import ./meaning { Origin, is_outdated, levels_for, scale_in }
 import ./rubric { Level }
@@ -21,10 +21,14 @@ part lemmas/outdating
 pub data PastVersion {
   design: Design,
   outdated: List<List<List<Bool>>>,  // by section, item and level
+  senses: Senses,
+  drafted: Senses,  // the redesign's
 }
 
 pub spec fn PastVersion.is_for(self, origin: Origin, redesign: Design) -> Bool {
   identical(origin.design, @design)
+    and are_senses_of(@senses, @design)
+    and are_senses_of(@drafted, redesign)
     and @outdated.size == @design.sections.size
     and every at, section in @design.sections {
       @outdated[at].size == section.items.size and every i, item in section.items {
@@ -75,10 +79,10 @@ pub proof fn no_trial_forgets_a_change(
 }
 
 // By item id. Many items are on one scale, so they share a frozen sense, and none needs a copy.
-fn senses_in(design: Design) -> Map<Text, Frozen<Sense>> {
+fn by_item(design: Design, by_scale: Senses) -> Map<Text, Frozen<Sense>> {
+  proved require are_senses_of(by_scale, design)
   claim every id: Text { is_sense_in(result.get(id), design, id) }
 
-  by_scale = design.scales.map(scale => Frozen.of(Sense(scale)))
   var senses = Map<Text, Frozen<Sense>>()
   items = design.sections.flat_map(section => section.items)
   for at, item in items {
@@ -141,11 +145,12 @@ fn Timeline.outdated(self, own: Sense, count: Int) -> List<Bool> {
 }
 
 // A timeline for each of a redesign's items. It reads each version once, and only if it's needed.
-pub type History { timelines: Map<Text, Timeline>, versions: Int = 0 }
+pub type History { drafted: Senses, timelines: Map<Text, Timeline>, versions: Int = 0 }
 
 // Whether all that it has read so far is from this form's versions, and for this redesign.
 pub spec fn History.is_for(self, state: State, form: Str, redesign: Design) -> Bool {
-  (every id: Text { is_sense_in(@timelines.get(id)?.drafted, redesign, id) })
+  are_senses_of(@drafted, redesign)
+    and (every id: Text { is_sense_in(@timelines.get(id)?.drafted, redesign, id) })
     and (every number: Int {
       if 0 <= state.versions.count_under(form) - number < @versions {
         state.versions.row((form, number)) is not none
@@ -162,7 +167,8 @@ pub spec fn History.is_for(self, state: State, form: Str, redesign: Design) -> B
 pub fn History.new(redesign: Design) -> History {
   claim every state: State, form: Text { result.is_for(state, form, redesign) }
 
-  senses = senses_in(redesign)
+  by_scale = senses_of(redesign)
+  senses = by_item(redesign, by_scale)
   var timelines = Map<Text, Timeline>()
   for id, drafted in senses {
     invariant every other: Text {
@@ -174,7 +180,7 @@ pub fn History.new(redesign: Design) -> History {
     timelines[id] = Timeline { drafted }
   }
 
-  History { timelines }
+  History { drafted: by_scale, timelines }
 }
 
 // Every call has to be given the same state and form.
@@ -193,7 +199,10 @@ pub fn History.past_version(edit self, state: State, form: Str, version: Int) ->
       if (old self).is_for(state, form, redesign) { @is_for(state, form, redesign) }
     }
 
-    senses = state.versions.read((form, newest - @versions), each => senses_in(each.design))
+    senses = state.versions.read((form, newest - @versions), each => {
+      by_item(each.design, senses_of(each.design))
+    })
+
     @go_back(senses else panic("an adopted version is never removed"))
   }
 
@@ -210,18 +219,19 @@ pub fn History.past_version(edit self, state: State, form: Str, version: Int) ->
 fn History.look_back_at(self, take design: Design, age: Int) -> PastVersion {
   claim every origin: Origin, redesign: Design {
     if identical(origin.design, old design)
+        and are_senses_of(@drafted, redesign)
         and origin.later.size == max(age, 0)
         and @has_read(origin, redesign) {
       result.is_for(origin, redesign)
     }
   }
 
-  by_scale = design.scales.map(scale => Sense(scale))
+  senses = senses_of(design)
   outdated = design.sections.map(section => section.items.map(item => {
-    @outdated_levels(item, by_scale[design.find_scale(item)], age)
+    @outdated_levels(item, senses[design.find_scale(item)], age)
   }))
 
-  PastVersion { design, outdated }
+  PastVersion { design, outdated, senses, drafted: @drafted }
 }
 
 fn History.outdated_levels(self, item: Item, own: Sense, age: Int) -> List<Bool> {

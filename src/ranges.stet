@@ -8,10 +8,6 @@ part of rubric
 // applied.
 pub type Evidence = between(Level, Level) | between_or_not_applicable(Level, Level) | did_not_apply
 
-pub fn Evidence.or_not_applicable(self) -> Evidence {
-  if self is :between(low, high) { :between_or_not_applicable(low, high) } else { self }
-}
-
 // What's known once a follow-up has given the answer.
 pub fn Evidence.narrowed_to(self, answer: Answer) -> Evidence {
   claim @allows(answer) and result.is_just(answer)

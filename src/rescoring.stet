@@ -1,9 +1,10 @@
 // What an old review's answers say about a redesign's items.
-import ./design { Conversion, Design, Item, Scale, ScaleLevel }
+import ./conversions { LevelSet, Reading, all_levels, no_levels }
+import ./design { Design, Item, Scale }
 import ./history { PastVersion }
 import ./meaning {
-  Origin, conversions_for, could_convert, could_have_given, could_roughly_have_given, fills_in,
-  has_item, is_at, is_usable, is_usable_scale, levels_for,
+  Origin, could_have_given, could_roughly_have_given, fills_in, has_item, is_at, is_offered,
+  is_usable, levels_for,
 }
 import ./rubric {
   Answer, Answers, Evidence, Heard, Level, allows_all, is_a_wide_end, is_about, is_an_end,
@@ -12,13 +13,7 @@ import ./rubric {
 part choices
 
 // Where an old review has an item's answer, and what each answer means in the redesign.
-data Asked {
-  section: Int,
-  position: Int,
-  by_level: List<Evidence>,
-  if_not_applicable: Evidence,
-  may_not_have_applied: Bool,  // The redesign takes "n/a", and the old form had no way to say so.
-}
+data Asked { section: Int, position: Int, by_level: List<Evidence>, if_not_applicable: Evidence }
 
 type Source = asked(Asked) | new(Evidence)
 
@@ -43,25 +38,11 @@ spec fn Asked.is_for(self, origin: Origin, redesign: Design, item: Item) -> Bool
   section = origin.design.sections.get(@section) else return false
   old_item = section.items.get(@position) else return false
   old_item.id == item.id
-    and @may_not_have_applied == (item.may_not_apply and not old_item.may_not_apply)
-    and (if item.may_not_apply {
-      @if_not_applicable is :did_not_apply
-    } else {
-      is_any_answer(@if_not_applicable, redesign, item)
-    })
+    and covers(@if_not_applicable, origin, old_item, :not_applicable, redesign, item)
     and @by_level.size == levels_for(origin.design, old_item).size
-    and every old_level, known in @by_level {
-      if meaning.is_outdated(origin, old_item, old_level, redesign) {
-        known is :between(0, high) and high == levels_for(redesign, item).size - 1
-      } else {
-        covers(
-          known,
-          levels_for(origin.design, old_item),
-          conversions_for(origin.design, old_item),
-          old_level,
-          levels_for(redesign, item),
-          conversions_for(redesign, item),
-        )
+    and every level: Level {
+      if level < @by_level.size {
+        covers(@by_level[level], origin, old_item, :level(level), redesign, item)
       }
     }
 }
@@ -76,22 +57,26 @@ spec fn is_any_answer(known: Evidence, design: Design, item: Item) -> Bool {
   }
 }
 
-// Whether the evidence runs from the lowest level that an old one could stand for to the highest.
+// Whether the evidence runs from the lowest level that a recorded answer could be to the highest,
+// and allows "n/a" just if it could be that.
 spec fn covers(
   known: Evidence,
-  old_levels: [ScaleLevel],
-  old_conversions: [Conversion],
-  old_level: Int,
-  levels: [ScaleLevel],
-  conversions: [Conversion],
+  origin: Origin,
+  old_item: Item,
+  recorded: Answer,
+  redesign: Design,
+  item: Item,
 ) -> Bool {
-  known is :between(low, high)
-    and could_convert(old_levels, old_conversions, old_level, levels, conversions, low)
-    and could_convert(old_levels, old_conversions, old_level, levels, conversions, high)
-    and every level in 0..levels.size {
-      if could_convert(old_levels, old_conversions, old_level, levels, conversions, level) {
-        low <= level <= high
+  known.allows(:not_applicable)
+      == could_be(origin, old_item, recorded, redesign, item, :not_applicable)
+    and (every level: Level {
+      if could_be(origin, old_item, recorded, redesign, item, :level(level)) {
+        known.allows(:level(level))
       }
+    })
+    and if known is :between(low, high) | :between_or_not_applicable(low, high) {
+      could_be(origin, old_item, recorded, redesign, item, :level(low))
+        and could_be(origin, old_item, recorded, redesign, item, :level(high))
     }
 }
 
@@ -103,26 +88,27 @@ pub fn Translation.new(past: PastVersion, redesign: Design) -> Translation {
 
   places = places_in(past.design)
   sources = redesign.sections.map(each => each.items.map(item => {
-    scale = redesign.scale_of(item)
-    any_level = Evidence.between(0, scale.levels.size - 1)
-    (section, position) = places.get(item.id) else return Source.new(
-      if item.may_not_apply { any_level.or_not_applicable() } else { any_level }
-    )
-
-    old_item = past.design.sections[section].items[position]
-    meant = meanings(past.design.scale_of(old_item), scale)
-    Source.asked(Asked {
-      section,
-      position,
-      by_level: List.filled_by(meant.size, level => {
-        if past.outdated[section][position][level] { any_level } else { meant[level] }
-      }),
-      if_not_applicable: if item.may_not_apply { :did_not_apply } else { any_level },
-      may_not_have_applied: item.may_not_apply and not old_item.may_not_apply,
-    })
+    place = places.get(item.id) else return Source.new(offered(redesign, item).span())
+    Source.asked(Asked(past, place, redesign, item))
   }))
 
   Translation { sources }
+}
+
+fn Asked.new(past: PastVersion, place: (Int, Int), redesign: Design, item: Item) -> Asked {
+  claim every origin: Origin {
+    if past.is_for(origin, redesign) and is_at(past.design, item.id, place.0, place.1) {
+      result.is_for(origin, redesign, item)
+    }
+  }
+
+  kept = Kept(past, place, redesign, item)
+  Asked {
+    section: place.0,
+    position: place.1,
+    by_level: List.filled_by(kept.old_scale.levels.size, at => kept.possible(:level(at)).span()),
+    if_not_applicable: kept.possible(:not_applicable).span(),
+  }
 }
 
 // Each item's section, and its position there, by its id.
@@ -140,56 +126,6 @@ fn places_in(design: Design) -> Map<Text, (Int, Int)> {
   places
 }
 
-// A name alone doesn't carry over, since a 3 out of 5 isn't a 3 out of 3.
-fn meanings(from: Scale, to: Scale) -> List<Evidence> {
-  claim if is_usable_scale(to.levels) {
-    result.size == from.levels.size and every old_level, known in result {
-      covers(known, from.levels, from.converts, old_level, to.levels, to.converts)
-    }
-  }
-
-  if keeps_its_meaning(from, to) {
-    return List.filled_by(to.levels.size, at => :between(at, at))
-  }
-
-  found = to.find_conversion(from.names())
-    else return List.filled(from.levels.size, :between(0, to.levels.size - 1))
-  from.levels.map(level => span(to, to.converts[found][level.name]))
-}
-
-// A draft starts as a copy of the form in use, so a conversion that the old scale already had
-// isn't news about its answers.
-fn keeps_its_meaning(from: Scale, to: Scale) -> Bool {
-  claim result == meaning.answer_stands(from.levels, from.converts, to.levels, to.converts)
-
-  names = from.names()
-  if names != to.names() { return false }
-  now = to.find_conversion(names) else return true
-  was = from.find_conversion(names) else return false
-  names.all(name => {
-    old_list = from.converts[was][name]
-    new_list = to.converts[now][name]
-    names.all(level => old_list.has(level) == new_list.has(level))
-  })
-}
-
-fn span(scale: Scale, names: [Text]) -> Evidence {
-  claim if is_usable_scale(scale.levels) {
-    result is :between(low, high)
-      and low < scale.levels.size
-      and names.has(scale.levels[low].name)
-      and high < scale.levels.size
-      and names.has(scale.levels[high].name)
-      and every at, level in scale.levels {
-        if names.has(level.name) { low <= at <= high }
-      }
-  }
-
-  levels = names.map(name => scale.find_level(name) else panic("a conversion's levels are checked"))
-  (some(low), some(high)) = (levels.min(), levels.max()) else panic("a conversion lists a level")
-  :between(low, high)
-}
-
 // `answers` has to be from a review on the old form.
 pub fn Translation.evidence(self, answers: Answers) -> List<List<Evidence>> {
   @sources.map(section => section.map(source => source.evidence(answers)))
@@ -199,7 +135,6 @@ fn Source.evidence(self, answers: Answers) -> Evidence {
   match self {
     :new(known) => known
     :asked(asked) => match answers[asked.section][asked.position] {
-      :level(level) if asked.may_not_have_applied => asked.by_level[level].or_not_applicable()
       :level(level) => asked.by_level[level]
       :not_applicable => asked.if_not_applicable
     }

@@ -3,7 +3,7 @@ import ./design { ScaleLevel }
 import ./history { History }
 import ./model { Call }
 import ./rubric { Range, Rubric }
-import ./samples { converting_form, support_design, support_form_with }
+import ./samples { converting_form, good_becomes, support_design, support_form_with }
 import ./state { State, Version }
 
 // The greeting was missed, the solution was fair and there was no hold, which scored 56.67.
@@ -104,20 +104,18 @@ test "a conversion is obeyed even if the scale keeps its names" {
   expect rescored_with(`"id": "yes_no"`, swapped) == (35_00, 35_00)
 }
 
-// What each level of the sample's quality scale means, where a "good" converts to these lists.
-fn quality_meanings(old_list: List<Text>, new_list: List<Text>) -> List<Evidence> {
-  scales = [old_list, new_list].map(good => {
-    conversion: Conversion = Map.of_pairs([("poor", ["poor"]), ("fair", ["fair"]), ("good", good)])
-    Scale { ..support_design().scales[1], converts: [conversion] }
-  })
-
-  meanings(scales[0], scales[1])
+// What's known of a "good" solution, where its version and the redesign convert it to these lists.
+fn good_solution(old_list: Str, new_list: Str) -> Evidence {
+  forms = [old_list, new_list].map(list => json.decode<Design>(converting_form(good_becomes(list))))
+  var answers = copy recorded
+  answers[1][0] = :level(2)
+  from_latest(forms[0], forms[1]).evidence(answers)[1][0]
 }
 
 test "two conversions are the same if they give the same levels, in any order or with repeats" {
-  expect quality_meanings(["fair", "good"], ["good", "fair", "good"])[2] is :between(2, 2)
-  expect quality_meanings(["poor", "good"], ["poor", "fair", "good"])[2] is :between(0, 2)
-  expect quality_meanings(["poor", "fair", "good"], ["poor", "good"])[2] is :between(0, 2)
+  expect good_solution(`["fair", "good"]`, `["good", "fair", "good"]`) is :between(2, 2)
+  expect good_solution(`["poor", "good"]`, `["poor", "fair", "good"]`) is :between(0, 2)
+  expect good_solution(`["poor", "fair", "good"]`, `["poor", "good"]`) is :between(0, 2)
 }
 
 test "a call that could only fail or go unscored has a range up to full marks" {

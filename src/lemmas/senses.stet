@@ -6,6 +6,17 @@ pub proof fn equal_senses_match(a: Sense, first: Scale, b: Sense, second: Scale)
   claim (a == b) == meaning.scales_match(first, second)
 }
 
+proof fn senses_stand_as_scales_do(own: Sense, from: Scale, sense: Sense, to: Scale) {
+  require own.is_of(from) and sense.is_of(to)
+  claim sense.lets_stand(own)
+    == meaning.answer_stands(from.levels, from.converts, to.levels, to.converts)
+
+  equal_senses_match(own, from, sense, to)
+  if meaning.have_same_names(from.levels, to.levels) {
+    same_names_find_the_same_conversion(from, to)
+  }
+}
+
 pub proof fn senses_change_as_scales_do(
   own: Sense,
   from: Scale,
