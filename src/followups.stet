@@ -54,9 +54,8 @@ fn submit(caller: Lead, request: Request, form: Str, id: Str, new: NewFollowup) 
       fail error.forbidden("You can't follow up your own call.", code: "own_call")
     }
 
-    given = read_answers(state, review, draft.design, new) catch Flaw(flaw) {
-      fail forms.refusal(flaw)
-    }
+    var trial = Trial(state, form, draft.design)
+    given = read_answers(edit trial, review, new) catch Flaw(flaw) { fail forms.refusal(flaw) }
 
     followup = Followup { reviewer: tx.user_id, submitted_at: tx.now, answers: given }
     followup_id = tx.new_id()
@@ -65,15 +64,12 @@ fn submit(caller: Lead, request: Request, form: Str, id: Str, new: NewFollowup) 
   })
 }
 
-fn read_answers(
-  state: State,
-  review: Review,
-  redesign: Design,
-  new: NewFollowup,
-) -> Map<Text, FollowupAnswer> {
+fn read_answers(edit trial: Trial, review: Review, new: NewFollowup) -> Map<Text, FollowupAnswer> {
+  require review.form == trial.form
+  claim identical(trial.state, old trial.state) and identical(trial.redesign, old trial.redesign)
   claim if succeeds {
     every key: (Text, Text) {
-      if key.0 == new.review and state.followups.row(key) is some(earlier) {
+      if key.0 == new.review and trial.state.followups.row(key) is some(earlier) {
         earlier.has_none_of(result)
       }
     }
@@ -81,43 +77,43 @@ fn read_answers(
 
   // Each answer is the one that was sent, and agrees with the review and the draft's conversions.
   claim if succeeds
-      and state.origin(review.form, review.version) is some(origin)
+      and trial.state.origin(review.form, review.version) is some(origin)
       and meaning.is_usable(origin.design)
       and meaning.fills_in(origin.design, review.answers) {
     every id, given in result {
       new.answers.get(id) == given.name
-        and redesign.find_item(id) is some(item)
-        and meaning.is_called(redesign, item, given.answer, given.name)
-        and meaning.is_offered(redesign, item, given.answer)
-        and meaning.agrees_with(origin, review.answers, redesign, item, given.answer)
+        and trial.redesign.find_item(id) is some(item)
+        and meaning.is_called(trial.redesign, item, given.answer, given.name)
+        and meaning.is_offered(trial.redesign, item, given.answer)
+        and meaning.agrees_with(origin, review.answers, trial.redesign, item, given.answer)
     }
   }
 
   if new.answers.is_empty() { fail Flaw { field: "answers", reason: "can't be empty" } }
 
-  var trial = Trial(state, review.form, redesign)
   heard = trial.heard(new.review)
   var given = Map<Text, FollowupAnswer>()
   for id, name in new.answers {
     invariant every done, each in given { each.counts(done, trial.ways) and not heard.has(done) }
-    invariant if state.origin(review.form, review.version) is some(origin)
+    invariant if trial.state.origin(review.form, review.version) is some(origin)
         and meaning.is_usable(origin.design)
         and meaning.fills_in(origin.design, review.answers) {
       every done, each in given {
-        redesign.find_item(done) is some(item)
-          and meaning.is_offered(redesign, item, each.answer)
-          and meaning.agrees_with(origin, review.answers, redesign, item, each.answer)
+        trial.redesign.find_item(done) is some(item)
+          and meaning.is_offered(trial.redesign, item, each.answer)
+          and meaning.agrees_with(origin, review.answers, trial.redesign, item, each.answer)
       }
     }
 
     field = "answers.{id}"
-    item = redesign.find_item(id) else fail Flaw { field, reason: "isn't an item of the draft" }
+    item = copy (trial.redesign.find_item(id)
+      else fail Flaw { field, reason: "isn't an item of the draft" })
     choices = trial.choices(review, item)
     if choices.size == 1 or heard.has(id) {
       fail error.with_field(error.conflict("is already settled", code: "settled"), field)
     }
 
-    answer = choices.first_where(choice => answers.name_of(redesign, item, choice) == name)
+    answer = choices.first_where(choice => answers.name_of(trial.redesign, item, choice) == name)
       else fail Flaw { field, reason: "isn't an answer that this call could have had" }
     given[id] = FollowupAnswer { name, answer, way: trial.ways[id] }
   }
