@@ -18,12 +18,33 @@ pub fn all_levels(scale: Scale) -> LevelSet { arrays.filled_by(at => at < scale.
 
 // Which of these levels the conversion says that an old one could be.
 fn listed_for(conversion: Conversion, old_name: Str, levels: [ScaleLevel]) -> LevelSet {
-  claim conversion.get(old_name) is some(names) and every at, is_listed in result {
-    is_listed == (at < levels.size and names.has(levels[at].name))
+  claim if have_distinct_names(levels) {
+    conversion.get(old_name) is some(names) and every at, is_listed in result {
+      is_listed == (at < levels.size and names.has(levels[at].name))
+    }
   }
 
   listed = conversion[old_name]
-  arrays.filled_by(at => at < levels.size and listed.has(levels[at].name))
+  var found = no_levels
+  for done, name in listed {
+    invariant if have_distinct_names(levels) {
+      every at, is_listed in found {
+        is_listed == (at < levels.size and listed[..done].has(levels[at].name))
+      }
+    }
+
+    at = levels.find_where(level => level.name == name) else panic("a conversion has been checked")
+    found[at] = true
+  }
+
+  found
+}
+
+// `Design.check` refuses a scale that repeats a name.
+fn have_distinct_names(levels: [ScaleLevel]) -> Bool {
+  every at, level in levels {
+    every earlier in 0..at { levels[earlier].name != level.name }
+  }
 }
 
 // Each old name, in sorted order, with the names that it could be.
@@ -50,7 +71,8 @@ pub data Sense { names: List<Text>, converts: List<LevelSet>? }
 
 pub spec fn Sense.is_of(self, scale: Scale) -> Bool {
   opaque
-  @names.size == scale.levels.size
+  have_distinct_names(scale.levels)
+    and @names.size == scale.levels.size
     and (every at, level in scale.levels { @names[at] == level.name })
     and match meaning.own_conversion(scale) {
       some(conversion) => @converts is some(converts)
@@ -66,6 +88,7 @@ pub spec fn Sense.is_of(self, scale: Scale) -> Bool {
 }
 
 pub fn Sense.new(scale: Scale) -> Sense {
+  require have_distinct_names(scale.levels)
   claim result.is_of(scale)
 
   names = scale.names()
@@ -125,7 +148,7 @@ pub type Reading = stands | converted(Int) | any_level
 pub spec fn Reading.is_between(self, from: Scale, to: Scale) -> Bool {
   stands = meaning.answer_stands(from.levels, from.converts, to.levels, to.converts)
   found = to.converts.find_where(each => meaning.is_conversion_from(each, from.levels))
-  match self {
+  have_distinct_names(to.levels) and match self {
     :stands => stands
     :converted(at) => not stands and found == at
     :any_level => not stands and found is none
