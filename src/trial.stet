@@ -85,6 +85,13 @@ pub fn Trial.new(state: State, form: Str, take redesign: Design) -> Trial {
 // The answers of a review's follow-ups that count in this trial.
 pub fn Trial.heard(self, review_id: Str) -> Heard { @state.heard(review_id, @ways) }
 
+fn Trial.past_version(edit self, number: Int) -> PastVersion {
+  claim identical(self, Trial { ..old self, history: @history })
+  claim @state.origin(@form, number) is some(origin) and result.is_for(origin, @redesign)
+
+  @history.past_version(@state, @form, number)
+}
+
 // The answers that a call could have had for an item of the redesign, leaving its follow-ups aside.
 pub fn Trial.choices(edit self, review: Review, item: Item) -> List<Answer> {
   require review.form == @form
@@ -93,7 +100,7 @@ pub fn Trial.choices(edit self, review: Review, item: Item) -> List<Answer> {
     and rescoring.are_choices(result, origin, review.answers, @redesign, item)
 
   if not @past_versions.has(review.version) {
-    @past_versions[review.version] = @history.past_version(@state, @form, review.version)
+    @past_versions[review.version] = @past_version(review.version)
   }
 
   rescoring.choices(@past_versions[review.version], review.answers, @redesign, item)
@@ -153,7 +160,7 @@ pub fn Trial.rescore(edit self, review: Review, heard: Heard) -> Rescored {
         }
 
   if not @translations.has(review.version) {
-    past = @history.past_version(@state, @form, review.version)
+    past = @past_version(review.version)
     @translations[review.version] = Translation(past, @redesign)
   }
 
