@@ -10,7 +10,7 @@
 // the redesign, and what it has read for one review serves every other. A trial of recent reviews
 // never reads the older versions.
 import ./conversions { Sense, Senses, are_senses_of, senses_of }
-import ./design { Design, Item, Scale }
+import ./design { Design, Item, Scale, Section }
 import ./meaning { Origin, is_outdated, levels_for, scale_in }
 import ./rubric { Level }
 import ./state { State }
@@ -84,17 +84,19 @@ fn by_item(design: Design, by_scale: Senses) -> Map<Text, Frozen<Sense>> {
   claim every id: Text { is_sense_in(result.get(id), design, id) }
 
   var senses = Map<Text, Frozen<Sense>>()
-  items = design.sections.flat_map(section => section.items)
-  for at, item in items {
-    invariant every id: Text {
-      match items[..at].last_where(each => each.id == id) {
-        some(found) => design.scales.find_where(scale => scale.id == found.scale) is some(i)
-          and senses.get(id) == by_scale[i]
-        none => not senses.has(id)
-      }
-    }
+  for done, section in design.sections {
+    invariant are_by_item(senses, items_in(design.sections[..done]), design, by_scale)
 
-    senses[item.id] = by_scale[design.find_scale(item)]
+    for at, item in section.items {
+      invariant are_by_item(
+        senses,
+        items_in(design.sections[..done]) + section.items[..at],
+        design,
+        by_scale,
+      )
+
+      senses[item.id] = by_scale[design.find_scale(item)]
+    }
   }
 
   senses
@@ -102,7 +104,7 @@ fn by_item(design: Design, by_scale: Senses) -> Map<Text, Frozen<Sense>> {
 
 // A sense that an item had before a later version or the redesign gave it another. `age` counts
 // back from the version in use, which is 0. So if versions 2 and 3 had the sense, and version 5 is
-// in use, its age is 2, and it concerns reviews on versions that are older than that.
+// in use, its age is 2, and it can only outdate answers from before version 3.
 data Replaced { sense: Frozen<Sense>, age: Int }
 
 // The senses that an item has had, going back from the redesign's.

@@ -8,6 +8,24 @@ spec fn is_sense_in(sense: Frozen<Sense>?, design: Design, id: Str) -> Bool {
   }
 }
 
+spec fn items_in(sections: [Section]) -> [Item] { sections.flat_map(section => section.items) }
+
+// Whether just these items have a sense, which is that of their scale.
+spec fn are_by_item(
+  senses: Map<Text, Frozen<Sense>>,
+  items: [Item],
+  design: Design,
+  by_scale: Senses,
+) -> Bool {
+  every id: Text {
+    match items.last_where(each => each.id == id) {
+      some(found) => design.scales.find_where(scale => scale.id == found.scale) is some(i)
+        and senses.get(id) == by_scale.get(i)
+      none => not senses.has(id)
+    }
+  }
+}
+
 // Whether the version of this age has the item, and it or a newer one doesn't match the redesign.
 spec fn was_replaced(by_age: [Frozen<Sense>?], age: Int, drafted: Frozen<Sense>) -> Bool {
   0 <= age < by_age.size
