@@ -119,11 +119,6 @@ fn Possible.list(self) -> List<Answer> {
 
   var answers = List<Answer>()
   for at, is_possible in @levels {
-    invariant not answers.has(:not_applicable)
-    invariant every level: Level {
-      answers.has(:level(level)) == (level < at and @levels[level])
-    }
-
     if is_possible { answers.push(:level(at)) }
   }
 
@@ -138,10 +133,6 @@ pub fn choices(past: PastVersion, recorded: Answers, redesign: Design, item: Ite
   }
 
   (section, position) = past.design.find_place(item.id) else return offered(redesign, item).list()
-  proof if is_usable(past.design) and fills_in(past.design, recorded) {
-    only_its_namesake_matters(past.design, recorded, redesign, item, section, position)
-  }
-
   Kept(past, (section, position), redesign, item).possible(recorded[section][position]).list()
 }
 
@@ -158,29 +149,6 @@ pub spec fn are_choices(
       listed.has(answer)
         == (meaning.is_offered(redesign, item, answer)
           and meaning.agrees_with(origin, recorded, redesign, item, answer))
-    }
-  }
-}
-
-proof fn only_its_namesake_matters(
-  version: Design,
-  recorded: Answers,
-  redesign: Design,
-  item: Item,
-  at: Int,
-  i: Int,
-) {
-  require is_usable(version) and fills_in(version, recorded) and is_at(version, item.id, at, i)
-  claim every origin: Origin, answer: Answer {
-    if identical(origin.design, version) {
-      meaning.agrees_with(origin, recorded, redesign, item, answer) == meaning.could_become(
-        origin,
-        version.sections[at].items[i],
-        recorded[at][i],
-        redesign,
-        item,
-        answer,
-      )
     }
   }
 }

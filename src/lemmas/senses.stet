@@ -12,9 +12,6 @@ proof fn senses_stand_as_scales_do(own: Sense, from: Scale, sense: Sense, to: Sc
     == meaning.answer_stands(from.levels, from.converts, to.levels, to.converts)
 
   equal_senses_match(own, from, sense, to)
-  if meaning.have_same_names(from.levels, to.levels) {
-    same_names_find_the_same_conversion(from, to)
-  }
 }
 
 pub proof fn senses_change_as_scales_do(
