@@ -2,7 +2,6 @@
 //
 // A conversion is written as lists of names, whose order and repeats mean nothing. Everything here
 // is built on `listed_for`, which reads such a list as a set of levels.
-import arrays
 import ./design { Conversion, Design, Scale, ScaleLevel }
 import ./meaning { could_convert }
 import ./rubric { Level }
@@ -14,7 +13,19 @@ pub type LevelSet = [Bool; 21]
 
 pub const no_levels: LevelSet = [false; 21]
 
-pub fn all_levels(scale: Scale) -> LevelSet { arrays.filled_by(at => at < scale.levels.size) }
+pub fn all_levels(scale: Scale) -> LevelSet {
+  claim every at, is_in in result { is_in == (at < scale.levels.size) }
+
+  var levels = no_levels
+  for at in 0..scale.levels.size { levels[at] = true }
+  levels
+}
+
+fn only(level: Level) -> LevelSet {
+  var levels = no_levels
+  levels[level] = true
+  levels
+}
 
 // Which of these levels the conversion says that an old one could be.
 fn listed_for(conversion: Conversion, old_name: Str, levels: [ScaleLevel]) -> LevelSet {
@@ -177,7 +188,7 @@ pub fn Reading.levels(self, from: Scale, old_level: Level, to: Scale) -> LevelSe
   }
 
   match self {
-    :stands => arrays.filled_by(at => at == old_level)
+    :stands => only(old_level)
     :converted(at) => listed_for(to.converts[at], from.levels[old_level].name, to.levels)
     :any_level => all_levels(to)
   }

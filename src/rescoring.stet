@@ -4,7 +4,7 @@ import ./design { Design, Item, Scale }
 import ./history { PastVersion }
 import ./meaning {
   Origin, could_have_given, could_roughly_have_given, fills_in, has_item, is_at, is_offered,
-  is_usable, levels_for,
+  is_usable, is_usable_scale, levels_for,
 }
 import ./rubric {
   Answer, Answers, Evidence, Heard, Level, allows_all, is_a_wide_end, is_about, is_an_end,
@@ -88,11 +88,17 @@ pub fn Translation.new(past: PastVersion, redesign: Design) -> Translation {
 
   places = places_in(past.design)
   sources = redesign.sections.map(each => each.items.map(item => {
-    place = places.get(item.id) else return Source.new(offered(redesign, item).span())
+    place = places.get(item.id) else return Source.new(any_answer(redesign, item))
     Source.asked(Asked(past, place, redesign, item))
   }))
 
   Translation { sources }
+}
+
+fn any_answer(redesign: Design, item: Item) -> Evidence {
+  claim if is_usable_scale(levels_for(redesign, item)) { is_any_answer(result, redesign, item) }
+
+  offered(redesign, item).span()
 }
 
 fn Asked.new(past: PastVersion, place: (Int, Int), redesign: Design, item: Item) -> Asked {
